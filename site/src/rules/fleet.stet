@@ -1,0 +1,36 @@
+// What the district knows about its tablets. Everything else is worked out from these records.
+import ./timetable { App, Timetable }
+
+pub type Percent = Int where 0 <= it <= 100
+
+pub table School | label: Str    | code: Str {
+  alder          | "Alder Grove" | "AG"
+  brook          | "Brookside"   | "BR"
+  cedar          | "Cedar Hill"  | "CH"
+  dune           | "Dune Road"   | "DR"
+}
+
+pub table Model | label: Str  | watt_hours: Int {
+  finch         | "Finch 8"   | 26
+  heron         | "Heron 10"  | 29
+  osprey        | "Osprey 11" | 32
+}
+
+// The energy in one percentage point of a new battery. All energy is in milliwatt-minutes.
+pub fn Model.energy_per_point(self) -> Int { @watt_hours * 600 }
+
+pub data Cart { school: School, number: Int }
+pub data Slot { cart: Cart, number: Int }
+
+// `app` is what has been on the screen since the reading before.
+pub data Reading { minute: Int, level: Percent, app: App }
+
+// A night and the school day after it. `slot` is none if the tablet was left out of its cart.
+pub data Day { slot: Slot?, lessons: Timetable, readings: List<Reading> } where readings.size > 0
+
+pub data Tablet { name: Text, cart: Cart, model: Model, days: List<Day> }
+
+// Returns the latest level that had been reported by then, or else the first of all.
+pub fn Day.level_at(self, minute: Int) -> Percent {
+  @readings[@readings.find_last_where(reading => reading.minute <= minute) else 0].level
+}
