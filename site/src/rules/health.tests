@@ -1,0 +1,42 @@
+import ./samples { all_writing, finch, hourly }
+import ./timetable { App }
+
+fn health_after(days: Size, levels: [Percent], app: App = :notes) -> Percent? {
+  day = Day { slot: none, lessons: all_writing, readings: hourly(levels, app) }
+  estimate(finch(List.filled(days, day)))
+}
+
+test "a battery that drains twice as fast as a new one has half its health" {
+  expect health_after(2, [100, 80, 60, 40, 19]) == 50
+}
+
+test "a sound battery that starts low and dies every morning is still sound" {
+  expect health_after(20, [25, 15, 5, 0, 0]) == 100
+}
+
+test "the same fall gives the same health from any height" {
+  start = each(42..=100)
+  expect health_after(5, [start, start - 20, start - 41]) == 50
+}
+
+test "a fast fall is no sign of wear if the app is a heavy one" {
+  expect health_after(3, [100, 68, 35], app: :virtual_lab) == 100
+  expect health_after(3, [100, 68, 35], app: :notes) == 31
+}
+
+test "a sudden drop to zero doesn't count against the battery" {
+  expect health_after(10, [100, 90, 80, 0]) == 100
+}
+
+test "time on the charger doesn't count as work" {
+  expect health_after(4, [20, 60, 100, 100, 80, 59]) == 50
+}
+
+test "a battery isn't judged on too few readings" {
+  expect health_after(0, [100]) is none
+  expect health_after(2, [100, 25]) is none
+  expect health_after(2, [100, 24]) == 13
+  expect health_after(200, [2, 1, 0], app: :asleep) is none
+}
+
+expect condition(69) == :worn and condition(70) == :sound and condition(none) == :unmeasured
