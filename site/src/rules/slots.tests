@@ -1,0 +1,61 @@
+import ./fleet { Reading }
+import ./samples { all_writing, cart, finch }
+
+const slot = Slot { cart, number: 1 }
+const other_slot = Slot { cart, number: 2 }
+
+fn failed(tablet: Str) -> Night { Night { slot, tablet, day: 0, evening: 30, morning: 26 } }
+fn charged(tablet: Str) -> Night { Night { ..failed(tablet), morning: 100 } }
+
+// Each tablet fails in the slot, and charges in another.
+fn failures_of(tablets: [Str]) -> List<Night> {
+  tablets.flat_map(tablet => [failed(tablet), Night { ..charged(tablet), slot: other_slot }])
+}
+
+test "three different tablets convict a slot, and leave the next one alone" {
+  nights = failures_of(["a", "b", "c"])
+  expect inspect(slot, nights).verdict == :faulty
+  expect inspect(slot, nights).witnesses == ["a", "b", "c"]
+  expect inspect(other_slot, nights).verdict == :fine
+}
+
+test "two tablets don't, however often they fail" {
+  expect inspect(slot, failures_of(["a", "b", "a", "b", "a", "a"])).verdict == :unproven
+}
+
+test "a tablet that charges nowhere is no witness" {
+  nights = failures_of(["a", "b"]) + [failed("c"), Night { ..failed("c"), slot: other_slot }]
+  expect inspect(slot, nights).witnesses == ["a", "b"]
+  expect inspect(slot, nights).verdict == :unproven
+}
+
+test "a slot has to fail on a quarter of its nights" {
+  nights = failures_of(["a", "b", "c"])
+  expect inspect(slot, nights + List.filled(9, charged("d"))).verdict == :faulty
+  expect inspect(slot, nights + List.filled(10, charged("d"))).verdict == :unproven
+}
+
+test "a slot that was never used, or seldom failed, is fine" {
+  expect inspect(slot, []).verdict == :fine
+  expect inspect(slot, failures_of(["a", "b"])).verdict == :fine
+}
+
+test "a night fails only if the tablet needed a charge and got next to none" {
+  expect Night { ..failed("a"), evening: 80, morning: 89 }.has_failed()
+  expect not Night { ..failed("a"), evening: 79, morning: 89 }.has_failed()
+  expect not Night { ..failed("a"), evening: 95, morning: 90 }.has_failed()
+}
+
+test "a night runs from the day's first reading to the first bell" {
+  readings = [(-540, 35), (480, 31), (900, 0)].map(((minute, level)) => Reading {
+    minute,
+    level,
+    app: :asleep,
+  })
+
+  in_cart = Day { slot, lessons: all_writing, readings }
+  tablet = finch([Day { ..in_cart, slot: none }, in_cart])
+  expect night_before(tablet, 0) is none
+  expect night_before(tablet, 1)
+    == Night { slot, tablet: "AG-101", day: 1, evening: 35, morning: 31 }
+}
