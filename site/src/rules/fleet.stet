@@ -3,6 +3,9 @@ import ./timetable { App, Timetable }
 
 pub type Percent = Int where 0 <= it <= 100
 
+// A reading is from a school day or the day before it.
+pub type Minute = Int where -24 * 60 <= it <= 24 * 60
+
 pub table School | label: Str    | code: Str {
   alder          | "Alder Grove" | "AG"
   brook          | "Brookside"   | "BR"
@@ -23,7 +26,7 @@ pub data Cart { school: School, number: Int }
 pub data Slot { cart: Cart, number: Int }
 
 // `app` is what has been on the screen since the reading before.
-pub data Reading { minute: Int, level: Percent, app: App }
+pub data Reading { minute: Minute, level: Percent, app: App }
 
 // A night and the school day after it. `slot` is none if the tablet was left out of its cart.
 pub data Day { slot: Slot?, lessons: Timetable, readings: List<Reading> } where readings.size > 0

@@ -1,5 +1,5 @@
 // Small, hand-made records for the tests of the rules.
-import ./fleet { Cart, Day, Percent, Reading, Tablet }
+import ./fleet { Cart, Day, Percent, Reading, Slot, Tablet }
 import ./timetable { App, Timetable }
 
 pub const cart = Cart { school: :alder, number: 1 }
@@ -15,4 +15,40 @@ pub fn hourly(levels: [Percent], app: App = :notes) -> List<Reading> {
 
 pub fn finch(days: [Day], name: Str = "AG-101") -> Tablet {
   Tablet { name, cart, model: :finch, days }
+}
+
+// A new Finch uses 124 points on this, and 68 on its lighter form.
+pub const three_labs: Timetable = [:science, :science, :film, :writing, :lunch, :writing, :writing]
+
+// A Finch's day, worked out minute by minute. It had 30 points the evening before.
+pub fn school_day(
+  start: Percent,
+  health: Percent = 100,
+  lessons: Timetable = all_writing,
+  slot: Slot? = none,
+) -> Day {
+  var readings: List<Reading> = [Reading { minute: -540, level: 30, app: :asleep }]
+  var left = start * health * 156
+  var app = App.asleep
+  for minute in 480..=900 {
+    if minute > 480 {
+      app = lessons[(minute - 481) / 60].app
+      left = max(left - app.milliwatts, 0)
+    }
+
+    if minute % 15 == 0 {
+      readings.push(Reading { minute, level: left.ceil_div(health * 156), app })
+    }
+  }
+
+  Day { slot, lessons, readings }
+}
+
+// The tablet goes dark at ten o'clock, whatever it had left.
+pub fn cut_short(take day: Day) -> Day {
+  for edit reading in day.readings {
+    if reading.minute >= 600 { reading.level = 0 }
+  }
+
+  day
 }

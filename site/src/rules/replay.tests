@@ -1,0 +1,68 @@
+import ./samples { all_writing, cut_short, school_day, three_labs }
+import ./timetable { Lesson }
+
+type Health = Int where 1 <= it <= 100
+
+fn run_of(start: Percent, percent: Percent, lessons: Timetable = all_writing) -> Run {
+  Run(:finch, percent, school_day(start, percent, lessons))
+}
+
+test "a tablet that started low needs only a charge" {
+  run = run_of(30, 100)
+  expect run.died_at() == 12
+  expect run.need() == :full_charge
+  levels = run.levels(Fixes { full_charge: true })
+  expect [0, 4, 16, 20, 28].map(tick => levels[tick]) == [100, 90, 60, 60, 40]
+}
+
+test "so does a worn one, if it would have lasted from full" {
+  expect run_of(30, 61).need() == :full_charge
+  expect run_of(100, 61).need() == :nothing
+}
+
+test "a worn battery that can't last from full needs replacing, however it started" {
+  expect run_of(100, 60).died_at() == last_tick
+  expect run_of(each(0, 30, 100), 60).need() == :new_battery
+}
+
+test "a day that's too much for a sound battery needs lighter lessons" {
+  run = run_of(100, 100, three_labs)
+  expect run.need() == :lighter_lessons
+  expect run.levels(Fixes { lighter_lessons: true })[last_tick] == 32
+}
+
+test "a worn battery on a heavy day may need both" {
+  expect run_of(100, 50, three_labs).need() == :both
+}
+
+test "a sound battery isn't replaced, even if a new one would last" {
+  run = run_of(100, 70, [:science, :writing, :writing, :writing, :lunch, :writing, :writing])
+  expect run.levels(Fixes { new_battery: true }) == run.recorded
+  expect run.need() == :lighter_lessons
+}
+
+test "no fix is promised for a tablet that went dark with plenty left" {
+  run = Run(:finch, each(some(100), some(50), none), cut_short(school_day(each(90, 100))))
+  expect run.need() == :unknown
+  expect run.levels(every_fix) == run.recorded
+}
+
+test "the prediction matches a minute-by-minute model" (
+  start: Percent,
+  percent: Health,
+  lessons: [Lesson; 7],
+) {
+  run = run_of(start, percent, lessons[..])
+  expect run.predict(Fixes {}) == run.recorded
+  expect run.predict(Fixes { full_charge: true }) == run_of(100, percent, lessons[..]).recorded
+}
+
+test "every fix together does at least as well as some" (
+  start: Percent,
+  percent: Health,
+  lessons: [Lesson; 7],
+  fixes: Fixes,
+) {
+  run = run_of(start, percent, lessons[..])
+  expect run.levels(every_fix)[last_tick] >= run.levels(fixes)[last_tick]
+}
