@@ -1,0 +1,52 @@
+import ./fleet { Day }
+import ./samples { cart, cut_short, finch, school_day, three_labs }
+
+const bad_slot = Slot { cart, number: 1 }
+const good_slot = Slot { cart, number: 2 }
+
+fn causes(day: Day, health: Percent = 100) -> List<Cause> {
+  of_tablet(finch([day]), health, [bad_slot]).map(failure => failure.cause)
+}
+
+test "a low start is put down to the slot only if that's a faulty one" {
+  expect causes(school_day(28, slot: bad_slot)) == [:bad_slot]
+  expect causes(school_day(28, slot: good_slot)) == [:missed_charge]
+  expect causes(school_day(28)) == [:missed_charge]
+}
+
+test "a faulty slot isn't blamed for a night on which it did charge" {
+  expect causes(school_day(50, slot: bad_slot)) == [:missed_charge]
+}
+
+test "wear isn't blamed if a full charge would have saved the day" {
+  expect causes(school_day(28, health: 65), health: 65) == [:missed_charge]
+  expect causes(school_day(28, health: 50), health: 50) == [:worn_battery]
+}
+
+test "lessons are blamed if even a new battery wouldn't last them" {
+  health = each(50, 100)
+  expect causes(school_day(100, health, three_labs), health) == [:heavy_lessons]
+}
+
+test "a tablet that goes dark with plenty left is unexplained" {
+  expect causes(cut_short(school_day(100))) == [:unexplained]
+}
+
+test "a failure is counted once, though the tablet reads zero for hours" {
+  tablet = finch([school_day(100), school_day(20, lessons: three_labs), school_day(0)])
+  found =
+    of_tablet(tablet, 100, []).map(failure => (failure.day, failure.died_at, failure.lesson()))
+  expect found == [(1, 3, :science), (2, 0, :writing)]
+}
+
+test "a tablet that's revived and dies again is one failure" {
+  var day = school_day(10)
+  day.readings[12].level = 20
+  expect of_tablet(finch([day]), 100, []).map(failure => failure.died_at) == [4]
+}
+
+test "being flat the evening before is no failure" {
+  var day = school_day(100)
+  day.readings[0].level = 0
+  expect causes(day).is_empty()
+}

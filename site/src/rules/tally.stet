@@ -1,0 +1,58 @@
+// Narrows the failures down, and counts them by cause.
+import ./failures { Cause, Failure }
+import ./fleet { Model, School, Slot }
+import ./timetable { Lesson }
+
+// Something that a person can click to narrow the failures down.
+pub type Pick = school(School) | slot(Slot) | model(Model) | lesson(Lesson) | cause(Cause)
+
+pub fn Pick.matches(self, failure: Failure) -> Bool {
+  match self {
+    :school(school) => failure.cart.school == school
+    :slot(slot) => failure.slot == slot
+    :model(model) => failure.run.model == model
+    :lesson(lesson) => failure.lesson() == lesson
+    :cause(cause) => failure.cause == cause
+  }
+}
+
+// Two picks clash if they're of the same kind, or name places in different schools.
+fn clash(a: Pick, b: Pick) -> Bool {
+  match (a, b) {
+    (:school(school), :slot(slot)) | (:slot(slot), :school(school)) => slot.cart.school != school
+    (:school(_), :school(_)) | (:slot(_), :slot(_)) | (:model(_), :model(_)) => true
+    (:lesson(_), :lesson(_)) | (:cause(_), :cause(_)) => true
+    else => false
+  }
+}
+
+pub fn adding(picks: [Pick], pick: Pick) -> List<Pick> {
+  picks.filter(other => not clash(other, pick)) + [pick]
+}
+
+pub fn toggled(picks: [Pick], pick: Pick) -> List<Pick> {
+  if picks.has(pick) { picks.filter(other => other != pick) } else { adding(picks, pick) }
+}
+
+pub fn matching(failures: [Failure], picks: [Pick]) -> List<Failure> {
+  failures.filter(failure => picks.all(pick => pick.matches(failure)))
+}
+
+// How many failures have each cause.
+pub type Tally { counts: [Int; 5] }
+
+pub fn Tally.new(failures: [Failure]) -> Tally {
+  claim every cause: Cause {
+    result.of(cause) == failures.count(failure => failure.cause == cause)
+  }
+
+  // The causes add up to the number of failures, so none is lost or counted twice.
+  claim result.total() == failures.size
+
+  var counts = [0; 5]
+  for failure in failures { counts[Int(failure.cause)] += 1 }
+  Tally { counts }
+}
+
+pub fn Tally.of(self, cause: Cause) -> Int { @counts[Int(cause)] }
+pub fn Tally.total(self) -> Int { @counts.sum() }

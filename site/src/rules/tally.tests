@@ -1,0 +1,47 @@
+import ./failures
+import ./fleet { Cart, Tablet }
+import ./samples { cart, finch, school_day, three_labs }
+
+const slot = Slot { cart, number: 1 }
+
+fn three_failures() -> List<Failure> {
+  at_alder = finch([school_day(20, slot: slot), school_day(100, lessons: three_labs)])
+  at_brook = Tablet {
+    name: "BR-101",
+    cart: Cart { school: :brook, number: 1 },
+    model: :heron,
+    days: [school_day(20, lessons: three_labs)],
+  }
+
+  failures.of_tablet(at_alder, 100, []) + failures.of_tablet(at_brook, 100, [])
+}
+
+fn found(picks: [Pick]) -> List<Text> {
+  matching(three_failures(), picks).map(failure => "{failure.tablet}/{failure.day}")
+}
+
+test "a failure has to match every pick" {
+  expect found([]) == ["AG-101/0", "AG-101/1", "BR-101/0"]
+  expect found([:school(:brook)]) == ["BR-101/0"]
+  expect found([:slot(slot)]) == ["AG-101/0"]
+  expect found([:lesson(:science)]) == ["BR-101/0"]
+  expect found([:model(:finch), :cause(:missed_charge)]) == ["AG-101/0"]
+  expect found([:model(:heron), :school(:alder)]).is_empty()
+}
+
+test "a pick replaces one of its kind, and a second click takes it off" {
+  picks: List<Pick> = [:model(:finch), :school(:alder)]
+  expect toggled(picks, :model(:heron)) == [:school(:alder), :model(:heron)]
+  expect toggled(picks, :model(:finch)) == [:school(:alder)]
+}
+
+test "a slot and another school are never picked together" {
+  expect toggled([:slot(slot)], :school(:brook)) == [:school(:brook)]
+  expect toggled([:school(:brook)], :slot(slot)) == [:slot(slot)]
+  expect toggled([:school(:alder)], :slot(slot)) == [:school(:alder), :slot(slot)]
+}
+
+test "a tally counts each cause" {
+  tally = Tally(three_failures())
+  expect Cause.all.map(cause => tally.of(cause)) == [1, 0, 0, 2, 0]
+}
