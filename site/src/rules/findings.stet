@@ -1,0 +1,72 @@
+// Runs every rule over a whole district.
+import ./failures { Failure, died_on, is_fair }
+import ./fleet { Percent, Slot, Tablet }
+import ./health { Condition }
+import ./replay { Run }
+import ./slots { Inspection, Night }
+
+pub data Battery { tablet: Tablet, health: Percent? }
+
+pub fn Battery.condition(self) -> Condition { health.condition(@health) }
+pub fn Battery.run(self, day: Int) -> Run { Run(@tablet.model, @health, @tablet.days[day]) }
+
+pub type Findings {
+  pub readonly batteries: List<Battery>,
+  pub readonly inspections: List<Inspection>,
+  pub readonly faulty_slots: List<Slot>,
+  pub readonly failures: List<Failure>,
+}
+
+pub fn Findings.new(tablets: [Tablet], all_slots: [Slot]) -> Findings {
+  claim every failure in result.failures { is_fair(failure, result.faulty_slots) }
+  claim every slot in result.faulty_slots {
+    any inspection in result.inspections {
+      inspection.slot == slot and inspection.verdict == :faulty
+    }
+  }
+
+  batteries = tablets.map(tablet => Battery { tablet, health: health.estimate(tablet) })
+  nights = tablets.flat_map(tablet => nights_of(tablet))
+  inspections = all_slots.map(slot => slots.inspect(slot, nights))
+  faulty_slots = inspections.filter(found => found.verdict == :faulty).map(found => found.slot)
+  Findings { failures: all_failures(batteries, faulty_slots), batteries, inspections, faulty_slots }
+}
+
+fn nights_of(tablet: Tablet) -> List<Night> {
+  var nights = List<Night>()
+  for day in 0..tablet.days.size {
+    if slots.night_before(tablet, day) is some(night) { nights.push(night) }
+  }
+
+  nights
+}
+
+fn all_failures(batteries: [Battery], faulty_slots: [Slot]) -> List<Failure> {
+  // There's one failure for each day that a tablet died on, and no others.
+  claim every name: Text {
+    every day: Int {
+      result.count(failure => failure.tablet == name and failure.day == day)
+        == deaths(batteries, name, day)
+    }
+  }
+
+  claim every failure in result { is_fair(failure, faulty_slots) }
+
+  var all = List<Failure>()
+  for at, battery in batteries {
+    invariant every name: Text {
+      every day: Int {
+        all.count(failure => failure.tablet == name and failure.day == day)
+          == deaths(batteries[..at], name, day)
+      }
+    }
+
+    all.append(failures.of_tablet(battery.tablet, battery.health, faulty_slots))
+  }
+
+  all
+}
+
+spec fn deaths(batteries: [Battery], name: Str, day: Int) -> Int {
+  batteries.count(battery => battery.tablet.name == name and died_on(battery.tablet, day))
+}
