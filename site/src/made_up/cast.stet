@@ -47,7 +47,7 @@ fn classroom(edit rng: Rng, cart: Cart) -> Classroom {
   usual_model = one_of(edit rng, Model.all)
   devices = List.filled_by(slots_per_cart, at => {
     model = if rng.chance(0.6) { usual_model } else { one_of(edit rng, Model.all) }
-    health = if rng.chance(chance_worn(model)) { rng.between(36, 64) } else { rng.between(80, 98) }
+    health = if rng.chance(chance_worn(model)) { rng.between(36, 64) } else { rng.between(84, 99) }
     Device { name: "{cart.school.code}-{cart.number}{(at + 1).zero_pad(2)}", model, health }
   })
 
@@ -62,7 +62,7 @@ table chance_worn(model: Model) -> F64 {
 
 fn ordinary_day(edit rng: Rng) -> Timetable {
   var lessons = List.filled_by(period_count, _ => one_of(edit rng, light_lessons))
-  if rng.chance(0.4) {
+  if rng.chance(0.3) {
     lessons[rng.below(period_count)] = one_of(edit rng, heavy_lessons)
   }
 

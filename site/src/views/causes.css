@@ -1,0 +1,40 @@
+.causes { display: grid; grid-template-columns: repeat(5, 1fr); gap: 0.75rem }
+
+.causes button {
+  display: grid;
+  place-content: start stretch;
+  gap: 0.15rem;
+  padding: 0.8rem 1rem;
+  text-align: start;
+  background: var(--card);
+  border: 1px solid var(--border);
+  border-radius: var(--panel-radius);
+}
+.causes button:hover { border-color: var(--tone) }
+.causes button[aria-pressed="true"] {
+  background: color-mix(in srgb, var(--tone) 12%, var(--card));
+  border-color: var(--tone);
+  box-shadow: 0 0 0 1px var(--tone);
+}
+
+.name { display: flex; align-items: center; gap: 0.5rem; font-weight: 600 }
+.name :global(svg) {
+  flex: none;
+  width: 1.6rem;
+  height: 1.6rem;
+  padding: 0.3rem;
+  color: var(--card);
+  background: var(--tone);
+  border-radius: 50%;
+}
+b { font-size: 2rem; line-height: 1.2; font-variant-numeric: tabular-nums }
+small { color: var(--muted-foreground); line-height: 1.35 }
+
+.cause-bar { display: flex; height: 0.65rem; overflow: hidden; background: var(--track); border-radius: 3px }
+.cause-bar i { background: var(--tone); transition: width var(--glide) }
+
+@media (width < 56rem) {
+  .causes { grid-template-columns: repeat(2, 1fr); gap: 0.5rem }
+  .causes button { padding: 0.7rem }
+  .causes button:last-child { grid-column: span 2 }
+}

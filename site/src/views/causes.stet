@@ -1,0 +1,51 @@
+// The five causes, as cards to filter by and as a bar.
+import icons { Icon }
+import ../dashboard
+import ../rules/failures { Cause }
+import ../rules/tally { Tally }
+
+table meaning(cause: Cause) -> Str {
+  :missed_charge => "Started low, and would have lasted from full."
+  :bad_slot      => "Put away properly, in a slot that doesn't charge."
+  :worn_battery  => "Dies even from full. A new battery would last."
+  :heavy_lessons => "Dies even from full, until the lessons are lighter."
+  :unexplained   => "The readings don't account for it."
+}
+
+pub view CauseCards() {
+  <div class="causes" role="group" aria-label="Causes">
+    for cause in Cause.all {
+      <button
+        class="plain {cause.name}"
+        aria-pressed={dashboard.picks.has(:cause(cause))}
+        on.click={dashboard.toggle(:cause(cause))}
+      >
+        <span class="name"><CauseIcon cause={cause}/>{cause.label}</span>
+        <b>"{dashboard.tally_with(:cause(cause)).total()}"</b>
+        <small>{meaning(cause)}</small>
+      </button>
+    }
+  </div>
+}
+
+pub view CauseIcon(cause: Cause) {
+  match cause {
+    :missed_charge => <Icon name={icons.unplug}/>
+    :bad_slot => <Icon name={icons.zap_off}/>
+    :worn_battery => <Icon name={icons.battery_warning}/>
+    :heavy_lessons => <Icon name={icons.weight}/>
+    :unexplained => <Icon name={icons.circle_dashed}/>
+  }
+}
+
+// The bar fills its space when the tally's total is `most`.
+pub view CauseBar(counts: Tally, most: Int) {
+  <span class="cause-bar" aria-hidden="true">
+    for cause in Cause.all {
+      <i
+        class="{cause.name}"
+        style.width="{(F64(counts.of(cause) * 100) / F64(max(most, 1))).round_to(1)}%"
+      ></i>
+    }
+  </span>
+}

@@ -1,0 +1,8 @@
+circle { fill: var(--tone); transition: cx var(--glide), cy var(--glide), fill var(--glide) }
+circle.filtered-out { fill: var(--border) }
+
+/* The drawing shrinks to fit a phone, so its labels have to start larger. */
+@media (width < 40rem) {
+  .deaths { overflow: visible }
+  .deaths .axis { font-size: 21px }
+}

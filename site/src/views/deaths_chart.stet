@@ -1,0 +1,72 @@
+// Every failure as one dot, piled up at the time that the tablet died.
+import ../dashboard
+import ../rules/failures { Failure }
+import ../rules/tally { Pick }
+import ../rules/timetable { last_tick, lunch_period, minute_of, ticks_per_period }
+import ./words
+
+const dots_across = 3
+const dot_pitch = 8
+const pile_width = 27
+const margin = 8
+const chart_width = (last_tick + 1) * pile_width + 2 * margin
+
+// The baseline is at y = 0, so the piles rise through negative numbers.
+data Dot { failure: Failure, x: Int = 0, y: Int = 0, is_shown: Bool }
+
+// The dots keep the failures' order, so each one glides to its new place when a filter changes.
+fn pile_up(failures: [Failure], picks: [Pick]) -> List<Dot> {
+  var dots =
+    failures.map(failure => Dot { failure, is_shown: picks.all(pick => pick.matches(failure)) })
+  var heights = List.filled(last_tick + 1, 0)
+  from_bottom = List
+    .filled_by(dots.size, at => at)
+    .sorted_by(at => (not dots[at].is_shown, Int(failures[at].cause)))
+  for at in from_bottom {
+    tick = failures[at].died_at
+    dots[at].x = x_of(tick) + (heights[tick] % dots_across - 1) * dot_pitch
+    dots[at].y = -(heights[tick] / dots_across * dot_pitch + 6)
+    heights[tick] += 1
+  }
+
+  dots
+}
+
+fn x_of(tick: Int) -> Int { margin + tick * pile_width + pile_width / 2 }
+
+pub view DeathsChart() {
+  live dots = pile_up(dashboard.found.failures, dashboard.picks)
+  live top = (@dots.map(dot => dot.y).min() else 0) - 28
+
+  lunch_x = x_of(lunch_period * ticks_per_period) + pile_width / 2
+  lunch_width = ticks_per_period * pile_width
+
+  <section class="panel">
+    <hgroup><h2>"When they died"</h2><p>"Each dot is one tablet on one day."</p></hgroup>
+    <svg
+      class="deaths"
+      viewBox="0 {@top} {chart_width} {24 - @top}"
+      role="img"
+      aria-label="Failures by time of day"
+    >
+      <rect class="band" x={lunch_x} y={@top} width={lunch_width} height={-@top} rx="4"/>
+      <text class="axis" x={lunch_x + lunch_width / 2} y={@top + 16}>"Lunch"</text>
+      <line class="grid" x1="0" x2={chart_width} y1="0" y2="0"/>
+      for tick in 0..=last_tick by ticks_per_period {
+        <text class="axis" x={x_of(tick)} y="18">{words.hour(minute_of(tick))}</text>
+      }
+      for at, dot in @dots key at {
+        failure = dot.failure
+        <circle
+          class="{failure.cause.name}"
+          class.filtered-out={not dot.is_shown}
+          cx={dot.x}
+          cy={dot.y}
+          r="3.5"
+        >
+          <title>"{failure.tablet}, {words.date(failure.day)}: {failure.cause.label}"</title>
+        </circle>
+      }
+    </svg>
+  </section>
+}

@@ -1,0 +1,29 @@
+// The first screen: the failures, and everything that filters them.
+import ../dashboard
+import ../rules/timetable { lunch_period, period_of }
+import ./causes { CauseCards }
+import ./deaths_chart { DeathsChart }
+
+pub view Overview() {
+  <Headline/>
+  <CauseCards/>
+  <DeathsChart/>
+}
+
+view Headline() {
+  failures = dashboard.found.failures
+  tablets = Set.of(failures.map(failure => failure.tablet)).size
+  by_lunch = failures.count(failure => period_of(failure.died_at) <= lunch_period)
+  worn = dashboard.found.batteries.count(battery => battery.condition() == :worn)
+
+  <hgroup class="headline">
+    <h1>
+      "{tablets} of {dashboard.found.batteries.size} tablets died in class. "
+      <em>"Only {worn.with_noun("battery is worn", "batteries are worn")}."</em>
+    </h1>
+    <p>
+      "They ran flat {failures.size} times in four weeks, {by_lunch} of them by the end of lunch. "
+      "Click a cause, school, model, lesson or cart slot to see why."
+    </p>
+  </hgroup>
+}

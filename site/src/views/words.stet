@@ -1,0 +1,44 @@
+// How times, days and places are written on the page.
+import ../rules/fleet { Cart, Slot }
+import ../rules/tally { Pick }
+import ../rules/timetable { Tick, minute_of }
+
+pub const weekdays: List<Text> = ["Monday", "Tuesday", "Wednesday", "Thursday", "Friday"]
+
+// The first school day is Monday, October 5.
+pub fn day_of_month(day: Int) -> Int { 5 + day / 5 * 7 + day % 5 }
+
+pub fn date(day: Int) -> Text {
+  "{weekdays[day % 5].first_bytes(3)}, Oct {day_of_month(day)}"
+}
+
+pub fn clock(minute: Int) -> Text {
+  "{hour_on_clock(minute)}:{minute.floor_mod(60).zero_pad(2)} {half_of_day(minute)}"
+}
+
+pub fn hour(minute: Int) -> Text { "{hour_on_clock(minute)} {half_of_day(minute)}" }
+pub fn time(tick: Tick) -> Text { clock(minute_of(tick)) }
+
+fn hour_on_clock(minute: Int) -> Int { (minute.floor_div(60) - 1).floor_mod(12) + 1 }
+
+fn half_of_day(minute: Int) -> Text {
+  if minute.floor_mod(24 * 60) < 12 * 60 { "am" } else { "pm" }
+}
+
+pub fn cart_name(cart: Cart) -> Text { "{cart.school.label} cart {cart.number}" }
+pub fn slot_name(slot: Slot) -> Text { "{cart_name(slot.cart)}, slot {slot.number}" }
+
+pub fn pick_name(pick: Pick) -> Text {
+  match pick {
+    :school(school) => school.label
+    :slot(slot) => slot_name(slot)
+    :model(model) => model.label
+    :lesson(lesson) => lesson.label
+    :cause(cause) => cause.label
+  }
+}
+
+expect [0, 4, 5, 19].map(date) == ["Mon, Oct 5", "Fri, Oct 9", "Mon, Oct 12", "Fri, Oct 30"]
+
+expect [-540, 0, 495, 720, 795].map(clock)
+  == ["3:00 pm", "12:00 am", "8:15 am", "12:00 pm", "1:15 pm"]
