@@ -33,6 +33,12 @@ html, body { background: var(--paper) }
 .page { max-width: 80rem; margin: auto; padding: 0 clamp(0.75rem, 3vw, 2rem) 3rem }
 .screen, .column { display: flex; flex-direction: column; gap: 0.75rem; min-width: 0 }
 
+.with-aside { display: grid; gap: 0.75rem }
+
+@media (width >= 56rem) {
+  .with-aside { grid-template-columns: minmax(0, 9fr) minmax(0, 4fr) }
+}
+
 .masthead {
   display: flex;
   flex-wrap: wrap;
@@ -64,3 +70,7 @@ html, body { background: var(--paper) }
 svg .axis { font-size: 12px; text-anchor: middle; fill: var(--muted-foreground) }
 svg .grid { stroke: var(--border) }
 svg .band { fill: var(--track) }
+
+.legend { display: flex; flex-wrap: wrap; gap: 0.25rem 1rem; padding: 0; font-size: 0.8rem; color: var(--muted-foreground) }
+.legend li { display: flex; align-items: center; gap: 0.35rem; margin: 0 }
+.legend i { width: 0.8rem; height: 0.8rem; background: var(--tone); border-radius: 3px }

@@ -1,10 +1,10 @@
 // The state that the views share: which district is showing, and how its failures are filtered.
 import ./made_up/cast
-import ./made_up/district { District }
+import ./made_up/district { District, first_seed }
 import ./rules/findings { Findings }
 import ./rules/tally { Pick, Tally }
 
-pub var seed = 1
+pub var seed = first_seed
 pub var picks: List<Pick> = []
 
 pub live made_up = District(@seed)

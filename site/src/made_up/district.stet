@@ -8,6 +8,9 @@ import ./cast { Cast, Classroom, Device, slots_per_cart }
 
 pub const day_count = 20
 
+// The page opens on this district, in which no one cause swamps the rest.
+pub const first_seed = 9
+
 const chance_of_forgotten_cable = 0.008
 const chance_of_sudden_death = 0.005
 const chance_of_wandering_off = 0.08

@@ -1,3 +1,4 @@
+.deaths { margin-top: auto }
 circle { fill: var(--tone); transition: cx var(--glide), cy var(--glide), fill var(--glide) }
 circle.filtered-out { fill: var(--border) }
 

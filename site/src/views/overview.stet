@@ -1,13 +1,34 @@
 // The first screen: the failures, and everything that filters them.
 import ../dashboard
-import ../rules/timetable { lunch_period, period_of }
+import ../rules/fleet { Model, School }
+import ../rules/tally { Pick }
+import ../rules/timetable { Lesson, lunch_period, period_of }
+import ./carts { Carts, SlotEvidence }
 import ./causes { CauseCards }
 import ./deaths_chart { DeathsChart }
+import ./filters { FilterBar, PickList }
 
 pub view Overview() {
   <Headline/>
+  <FilterBar/>
   <CauseCards/>
-  <DeathsChart/>
+  <div class="with-aside">
+    <DeathsChart/>
+    <section class="panel">
+      <PickList title="School" choices={School.all.map(school => Pick.school(school))}/>
+      <PickList title="Model" choices={Model.all.map(model => Pick.model(model))}/>
+    </section>
+    <Carts/>
+    <div class="column">
+      <section class="panel">
+        <PickList
+          title="Lesson it died in"
+          choices={Lesson.all.map(lesson => Pick.lesson(lesson))}
+        />
+      </section>
+      <SlotEvidence/>
+    </div>
+  </div>
 }
 
 view Headline() {

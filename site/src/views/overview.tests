@@ -11,3 +11,63 @@ test "each failure is on one card, and is one dot of that cause's color" {
   expect Cause.all.map(cause => "{tab.count(css(".deaths .{cause.name}"))}") == by_cause(failures)
   expect tab.count(css(".deaths circle")) == failures.size
 }
+
+test "the headline counts tablets, worn batteries and failures" {
+  tab = open_tab("/")
+  found = findings_of()
+  died = found.batteries.count(
+    battery => found.failures.any(failure => failure.tablet == battery.tablet.name)
+  )
+  by_one_o_clock = found.failures.count(failure => failure.died_at <= 20)
+  expect tab.texts(css("h1"))
+    == ["{died} of 144 tablets died in class. Only 12 batteries are worn."]
+  expect tab.has_text(
+    css(".headline p"),
+    "flat {found.failures.size} times in four weeks, {by_one_o_clock} of them",
+  )
+}
+
+test "a school, a model and a lesson each narrow the causes down" {
+  tab = open_tab("/")
+  all = findings_of().failures
+  tab.click(css(".pick-list span", text: "Brookside"))
+  at_school = all.filter(failure => failure.tablet.starts_with("BR"))
+  expect tab.texts(css(".causes b")) == by_cause(at_school)
+
+  tab.click(css(".pick-list span", text: "Finch 8"))
+  tab.click(css(".pick-list span", text: "Math"))
+  left = at_school.filter(failure => failure.run.model == :finch and failure.lesson() == :math)
+  expect not left.is_empty()
+  expect tab.texts(css(".causes b")) == by_cause(left)
+  expect tab.is_visible("{left.size} of {all.size} failures")
+
+  tab.click("Remove the filter Finch 8")
+  tab.click(css(".pick-list span", text: "Math"))
+  expect tab.texts(css(".causes b")) == by_cause(at_school)
+  tab.click("Clear filters")
+  expect tab.is_visible("All {all.size} failures")
+}
+
+test "a list's figures follow the other filters, and not its own" {
+  tab = open_tab("/")
+  tab.click(css("button.worn_battery"))
+  tab.click(css(".pick-list span", text: "Brookside"))
+  worn = findings_of().failures.filter(failure => failure.cause == :worn_battery)
+  expect tab.texts(css("[aria-label=School] b")) == ["AG", "BR", "CH", "DR"].map(
+    code => "{worn.count(failure => failure.tablet.starts_with(code))}"
+  )
+  expect tab.attribute(css(".filter-bar .worn_battery"), "style") == "width: 100%;"
+}
+
+test "the dots that pass the filter stand over the time that they died" {
+  tab = open_tab("/")
+  tab.click(css("button.missed_charge"))
+  missed = findings_of().failures.filter(failure => failure.cause == :missed_charge)
+  expect tab.count(css(".deaths circle:not(.filtered-out)")) == missed.size
+  for (label, tick) in [("8 am", 0), ("10 am", 8), ("11 am", 12)] {
+    x = (tab.attribute(css(".deaths text", text: label), "x") else "").to_int()
+      else panic("it has an x")
+    pile = [x - 8, x, x + 8].sum(cx => tab.count(css("circle[cx='{cx}']:not(.filtered-out)")))
+    expect pile == missed.count(failure => failure.died_at == tick)
+  }
+}

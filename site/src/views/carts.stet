@@ -1,0 +1,95 @@
+// Every cart with its slots, and the evidence about the slot that's picked.
+import icons { Icon }
+import ../dashboard
+import ../made_up/cast
+import ../rules/slots { Inspection, Night, Verdict, least_witnesses }
+import ./words
+
+pub view Carts() {
+  <section class="panel">
+    <hgroup>
+      <h2>
+        "{dashboard.found.faulty_slots.size.with_noun("cart slot doesn't", "cart slots don't")} charge"
+      </h2>
+      <p>"Under each slot's number are the failures that followed a night in it."</p>
+    </hgroup>
+    <div class="carts">
+      for cart in cast.carts key words.cart_name(cart) {
+        <div>
+          <h3>{words.cart_name(cart)}</h3>
+          <div class="cart">
+            for inspection in dashboard.found.inspections.filter(found => found.slot.cart == cart)
+                key inspection.slot.number {
+              <SlotButton inspection={inspection}/>
+            }
+          </div>
+        </div>
+      }
+    </div>
+    <ul class="legend">
+      for verdict in Verdict.all { <li><i class="{verdict.name}"></i>{verdict.label}</li> }
+    </ul>
+  </section>
+}
+
+view SlotButton(inspection: Inspection) {
+  live count = dashboard.tally_with(:slot(inspection.slot)).total()
+
+  slot = inspection.slot
+
+  <button
+    class="plain {inspection.verdict.name}"
+    aria-label="{words.slot_name(slot)}: {inspection.verdict.label}, {@count.with_noun("failure", "failures")}"
+    aria-pressed={dashboard.picks.has(:slot(slot))}
+    on.click={dashboard.toggle(:slot(slot))}
+  >
+    <small>"{slot.number}"</small>
+    if @count > 0 { <b>"{@count}"</b> }
+  </button>
+}
+
+pub view SlotEvidence() {
+  live picked =
+    dashboard.found.inspections.first_where(found => dashboard.picks.has(:slot(found.slot)))
+
+  <section class="panel evidence">
+    if @picked is some(inspection) {
+      <hgroup><h2>{words.slot_name(inspection.slot)}</h2><p>{explain(inspection)}</p></hgroup>
+      <ol class="nights" aria-label="Nights in this slot">
+        for at, night in inspection.nights.sorted_by(night => night.day) key at {
+          <NightTile night={night}/>
+        }
+      </ol>
+    } else {
+      <div class="invitation">
+        <Icon name={icons.plug_zap}/>
+        <h2>"The slot, or the tablet?"</h2>
+        <p class="muted">
+          "One tablet with a loose port can make a good slot look bad. So a slot is blamed only after "
+          "{least_witnesses} different tablets have failed to charge in it. Click one to see its nights."
+        </p>
+      </div>
+    }
+  </section>
+}
+
+view NightTile(night: Night) {
+  <li class.failed={night.has_failed()} title="The night before {words.date(night.day)}">
+    <b>{night.tablet}</b>" {night.evening}→{night.morning}%"
+  </li>
+}
+
+fn explain(inspection: Inspection) -> Text {
+  failed = inspection.nights.filter(night => night.has_failed())
+  record = "It failed on {failed.size} of {inspection.nights.size.with_noun("night", "nights")}"
+  witnesses = inspection.witnesses.size
+  match inspection.verdict {
+    :faulty => "Mend this slot. {record}, with {witnesses} different tablets that charge elsewhere."
+    :unproven if failed.all(night => night.tablet == failed[0].tablet) =>
+      "Not blamed. {record}, but always with {failed[0].tablet}. Try another tablet in it."
+    :unproven if witnesses < least_witnesses =>
+      "Not blamed. {record}, but with too few tablets that charge elsewhere."
+    :fine if failed.is_empty() => "No tablet has failed to charge here."
+    :unproven | :fine => "Not blamed. {record}, which could be forgotten cables."
+  }
+}

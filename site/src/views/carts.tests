@@ -1,0 +1,36 @@
+import test_tabs { css, open_tab }
+import ../expected { by_cause, findings_of }
+
+with test_tabs
+
+test "clicking a faulty slot shows its failures, and the nights that convict it" {
+  tab = open_tab("/")
+  found = findings_of()
+  expect tab.is_visible("5 cart slots don't charge")
+  expect tab.count(css("button.faulty")) == 5
+
+  for inspection in found.inspections.filter(inspection => inspection.verdict == :faulty) {
+    failures = found.failures.filter(failure => failure.slot == inspection.slot)
+    failed = inspection.nights.filter(night => night.morning < 90)
+    tablets = Set.of(failed.map(night => night.tablet)).size
+    tab.click("{words.slot_name(inspection.slot)}: Doesn't charge, {failures.size} failures")
+    expect tab.texts(css(".causes b")) == by_cause(failures)
+    expect tab.has_text(
+      css(".evidence p"),
+      "on {failed.size} of {inspection.nights.size} nights, with {tablets} different",
+    )
+    expect tab.texts(css(".nights .failed b"))
+      == failed.sorted_by(night => night.day).map(night => night.tablet)
+  }
+}
+
+test "the slot where one tablet keeps failing isn't blamed" {
+  tab = open_tab("/")
+  found = findings_of()
+  inspection =
+    found.inspections.first_where(it => it.verdict == :unproven) else panic("one is planted")
+  count = found.failures.count(failure => failure.slot == inspection.slot)
+  tab.click("{words.slot_name(inspection.slot)}: Not enough evidence, {count} failures")
+  expect tab.has_text(css(".evidence p"), "but always with {inspection.nights[0].tablet}")
+  expect tab.texts(css(".causes .bad_slot b")) == ["0"]
+}
