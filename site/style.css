@@ -23,16 +23,20 @@
 }
 
 /* A cause has the same color wherever it's drawn, and so does its remedy. */
-.missed_charge { --tone: var(--amber) }
+.missed_charge, .full_charge { --tone: var(--amber) }
 .bad_slot { --tone: var(--violet) }
-.worn_battery { --tone: var(--red) }
-.heavy_lessons { --tone: var(--teal) }
-.unexplained { --tone: var(--gray) }
+.worn_battery, .worn, .new_battery { --tone: var(--red) }
+.heavy_lessons, .lighter_lessons, .both { --tone: var(--teal) }
+.unexplained, .unknown, .unmeasured { --tone: var(--gray) }
+.sound, .charging { --tone: var(--green) }
+.draining { --tone: var(--foreground) }
+.dead { --tone: light-dark(#b9b3a9, #6b665f) }
 
 html, body { background: var(--paper) }
 .page { max-width: 80rem; margin: auto; padding: 0 clamp(0.75rem, 3vw, 2rem) 3rem }
 .screen, .column { display: flex; flex-direction: column; gap: 0.75rem; min-width: 0 }
 
+:where(.screen, .column, .panel) :where(h2, h3, p, ul, ol, dl, hgroup, label) { margin-block: 0 }
 .with-aside { display: grid; gap: 0.75rem }
 
 @media (width >= 56rem) {
@@ -56,6 +60,7 @@ html, body { background: var(--paper) }
 .headline p { margin-top: 0.4rem; font-size: 1rem }
 
 .panel {
+  --background: var(--card);
   display: flex;
   flex-direction: column;
   gap: 0.75rem;

@@ -27,6 +27,8 @@
   background: var(--tone);
   border-radius: 50%;
 }
+.tag { display: inline-flex; font-weight: 500; vertical-align: middle }
+.tag :global(svg) { width: 1.3rem; height: 1.3rem; padding: 0.22rem }
 b { font-size: 2rem; line-height: 1.2; font-variant-numeric: tabular-nums }
 small { color: var(--muted-foreground); line-height: 1.35 }
 

@@ -49,3 +49,7 @@ pub view CauseBar(counts: Tally, most: Int) {
     }
   </span>
 }
+
+pub view CauseTag(cause: Cause) {
+  <span class="name tag {cause.name}"><CauseIcon cause={cause}/>{cause.label}</span>
+}

@@ -1,5 +1,6 @@
 .deaths { margin-top: auto }
 circle { fill: var(--tone); transition: cx var(--glide), cy var(--glide), fill var(--glide) }
+circle:hover { cursor: pointer; stroke: var(--foreground); stroke-width: 2 }
 circle.filtered-out { fill: var(--border) }
 
 /* The drawing shrinks to fit a phone, so its labels have to start larger. */

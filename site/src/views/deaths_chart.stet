@@ -42,7 +42,9 @@ pub view DeathsChart() {
   lunch_width = ticks_per_period * pile_width
 
   <section class="panel">
-    <hgroup><h2>"When they died"</h2><p>"Each dot is one tablet on one day."</p></hgroup>
+    <hgroup>
+      <h2>"When they died"</h2><p>"Each dot is one tablet on one day. Click it for the story."</p>
+    </hgroup>
     <svg
       class="deaths"
       viewBox="0 {@top} {chart_width} {24 - @top}"
@@ -57,12 +59,15 @@ pub view DeathsChart() {
       }
       for at, dot in @dots key at {
         failure = dot.failure
+        // The keyboard reaches the same failures through the table.
         <circle
           class="{failure.cause.name}"
           class.filtered-out={not dot.is_shown}
           cx={dot.x}
           cy={dot.y}
           r="3.5"
+          role="presentation"
+          on.click={dashboard.open(failure.tablet, failure.day)}
         >
           <title>"{failure.tablet}, {words.date(failure.day)}: {failure.cause.label}"</title>
         </circle>

@@ -6,6 +6,7 @@ import ../rules/timetable { Lesson, lunch_period, period_of }
 import ./carts { Carts, SlotEvidence }
 import ./causes { CauseCards }
 import ./deaths_chart { DeathsChart }
+import ./failure_table { FailureTable }
 import ./filters { FilterBar, PickList }
 
 pub view Overview() {
@@ -29,6 +30,9 @@ pub view Overview() {
       <SlotEvidence/>
     </div>
   </div>
+
+  // A change of filter starts the table over, at its first page.
+  <FailureTable key={dashboard.picks}/>
 }
 
 view Headline() {

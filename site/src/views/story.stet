@@ -1,0 +1,30 @@
+// Tells what happened to a tablet, in sentences.
+import ../rules/failures { Failure }
+import ../rules/fleet { Day }
+import ../rules/replay { Run }
+import ../rules/timetable { last_tick }
+import ./words
+
+pub fn of_day(day: Day, run: Run, failure: Failure?) -> Text {
+  night = if day.slot is some(slot) {
+    "spent the night in slot {slot.number}"
+  } else {
+    "was left out of its cart"
+  }
+
+  morning = "It {night}, and began the day at {run.recorded[0]}%."
+  death = failure else return "{morning} It lasted, with {run.recorded[last_tick]}% to spare."
+
+  blame = if death.cause == :bad_slot { " That slot doesn't charge." } else { "" }
+  "{morning}{blame} It was flat by {words.time(death.died_at)}, in {death.lesson().label}. {remedy(run)}"
+}
+
+fn remedy(run: Run) -> Text {
+  need = run.need()
+  ending = "it would have ended the day at {run.levels(need.fixes)[last_tick]}%."
+  match need {
+    :nothing | :unknown => "Its charge, its battery and its lessons don't account for that."
+    :full_charge => "From full, {ending}"
+    else => "A full charge isn't enough, but with {need.label.lower_ascii()} too, {ending}"
+  }
+}

@@ -1,0 +1,105 @@
+// One tablet's battery, its four weeks, and the story of one of its days.
+import icons { Icon }
+import widgets/dialog
+import ../dashboard
+import ../rules/failures { Failure }
+import ../rules/findings { Battery }
+import ../rules/fleet { Day, Tablet }
+import ../rules/health { worn_below }
+import ../rules/spells
+import ./causes { CauseIcon, CauseTag }
+import ./day_chart { DayChart, DayThumbnail }
+import ./gauge { Gauge }
+import ./story
+import ./words
+
+pub view TabletSheet(name: Text, day: Int) {
+  live battery = dashboard.battery_of(name)
+  live failures = dashboard.found.failures.filter(failure => failure.tablet == name)
+  live failure = @failures.first_where(found => found.day == day)
+  live run = @battery.run(day)
+
+  tablet = @battery.tablet
+
+  <dialog.Sheet
+    side={:right}
+    class="tablet"
+    aria-label="Tablet {name}"
+    on.close={dashboard.close()}
+  >
+    <div class="column">
+      <header>
+        <hgroup>
+          <h2>{name}</h2><p>"{tablet.model.label}, {words.cart_name(tablet.cart)}"</p>
+        </hgroup>
+        <button class="icon ghost" aria-label="Close" on.click={dashboard.close()}>
+          <Icon name={icons.x}/>
+        </button>
+      </header>
+      <Health battery={@battery}/>
+      <Calendar tablet={tablet} failures={@failures} chosen={day}/>
+      <header>
+        <h3>{words.date(day)}</h3>
+        if @failure is some(failure) { <CauseTag cause={failure.cause}/> }
+      </header>
+      <p class="story" role="status">{story.of_day(tablet.days[day], @run, @failure)}</p>
+      <DayChart day={tablet.days[day]} run={@run}/>
+      <SpellList day={tablet.days[day]}/>
+    </div>
+  </dialog.Sheet>
+}
+
+view Health(battery: Battery) {
+  condition = battery.condition()
+  percent = battery.health else return
+
+  <div class="health {condition.name}">
+    <Gauge percent={percent}/>
+    <p>
+      <b>"{condition.label} battery: it holds {percent}% of what a new one does."</b>
+      <small class="muted">
+        "That's judged by how fast it drains for the apps in use. Under {worn_below}% is worn."
+      </small>
+    </p>
+  </div>
+}
+
+view Calendar(tablet: Tablet, failures: List<Failure>, chosen: Int) {
+  <div class="calendar" role="group" aria-label="School days">
+    for day, record in tablet.days key day {
+      cause = failures.first_where(failure => failure.day == day)?.cause
+      <button
+        class="plain"
+        aria-label="{words.date(day)}: {cause?.label else "Lasted"}"
+        aria-pressed={day == chosen}
+        on.click={dashboard.open(tablet.name, day)}
+      >
+        <small>
+          <span><span class="wide-only">"Oct "</span>"{words.day_of_month(day)}"</span>
+          if cause is some(found) {
+            <span class="mark {found.name}"><CauseIcon cause={found}/></span>
+          }
+        </small>
+        <DayThumbnail day={record}/>
+      </button>
+    }
+  </div>
+}
+
+view SpellList(day: Day) {
+  <ol class="spells" aria-label="Spells">
+    for spell in spells.cut(day.readings) key spell.first {
+      (first, last) = (day.readings[spell.first], day.readings[spell.last])
+      <li class="{spell.trend.name}">
+        <b>
+          if spell.trend == :dead {
+            "Dead"
+          } else {
+            "{spell.trend.label} {first.level}→{last.level}%"
+          }
+        </b>
+        <small class="muted">"{words.clock(first.minute)} to {words.clock(last.minute)}"</small>
+      </li>
+    }
+  </ol>
+}

@@ -1,0 +1,58 @@
+import test_tabs { BrowserTab, css, open_tab }
+import ../expected { findings_of }
+
+with test_tabs
+
+fn open_failure(tab: BrowserTab) {
+  tab.click("Alder Grove cart 2, slot 14: Doesn't charge, 20 failures")
+  tab.click("AG-217 on Thu, Oct 29")
+}
+
+test "a row opens the story of that tablet's day" {
+  tab = open_tab("/")
+  open_failure(tab)
+  expect tab.is_visible("Sound battery: it holds 93% of what a new one does.")
+
+  // The day's lessons take 21.98 Wh, of the 29.76 that this battery holds.
+  expect tab.texts(css(".story")) == [
+    "It spent the night in slot 14, and began the day at 23%. That slot doesn't charge. "
+      + "It was flat by 9:00 am, in Coding. From full, it would have ended the day at 27%.",
+  ]
+  expect tab.texts(css(".spells b")) == ["Draining 28→0%", "Dead"]
+  expect tab.texts(css(".spells small")) == ["3:00 pm to 9:00 am", "9:00 am to 3:00 pm"]
+  expect tab.count(css(".calendar .mark"))
+    == findings_of().failures.count(failure => failure.tablet == "AG-217")
+}
+
+test "the chart draws the readings and the replay to the same scale" {
+  tab = open_tab("/")
+  open_failure(tab)
+
+  // The bells are at x = 176 and 596, and a level is at y = 224 - 2 × level.
+  drained = tab.attribute(css(".day-chart .draining"), "points") else ""
+  expect drained.starts_with("40,168 ")
+    and drained.contains(" 176,178 ")
+    and drained.ends_with(" 236,224")
+  replayed = tab.attribute(css(".day-chart .replayed"), "points") else ""
+  expect replayed.starts_with("176,24 ") and replayed.ends_with(" 596,170")
+}
+
+test "another day can be chosen, and closing the sheet keeps the filters" {
+  tab = open_tab("/")
+  open_failure(tab)
+  tab.click("Fri, Oct 30: Lasted")
+  expect tab.has_text(css(".story"), "began the day at 100%. It lasted")
+  expect tab.count(css(".day-chart .replayed")) == 0
+  tab.click("Mon, Oct 26: Heavy lessons")
+  expect tab.has_text(css(".story"), "A full charge isn't enough, but with a lighter timetable")
+  tab.press("escape")
+  expect tab.count(css("dialog")) == 0
+  expect tab.is_visible("20 of 584 failures")
+}
+
+test "a dot opens its own failure" {
+  tab = open_tab("/")
+  first = findings_of().failures[0]
+  tab.click(css(".deaths circle:first-of-type"))
+  expect tab.texts(css("dialog h2, dialog h3")) == [first.tablet, words.date(first.day)]
+}
