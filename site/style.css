@@ -35,6 +35,7 @@
 html, body { background: var(--paper) }
 .page { max-width: 80rem; margin: auto; padding: 0 clamp(0.75rem, 3vw, 2rem) 3rem }
 .screen, .column { display: flex; flex-direction: column; gap: 0.75rem; min-width: 0 }
+.screen { padding: 0 }
 
 :where(.screen, .column, .panel) :where(h2, h3, p, ul, ol, dl, hgroup, label) { margin-block: 0 }
 .with-aside { display: grid; gap: 0.75rem }
@@ -48,9 +49,10 @@ html, body { background: var(--paper) }
   flex-wrap: wrap;
   align-items: center;
   gap: 0.25rem 2rem;
-  padding-block: 0.6rem;
   border-bottom: 1px solid var(--border);
 }
+.masthead [role="tablist"] { margin: 0; border: 0; box-shadow: none }
+.masthead [role="tab"] { min-height: 3.2rem }
 .masthead .title { display: flex; align-items: center; gap: 0.5rem; font-weight: 700 }
 .masthead .title svg { width: 1.6rem; height: 1.6rem; color: var(--red) }
 

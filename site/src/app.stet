@@ -1,14 +1,45 @@
 import icons { Icon }
+import widgets/tabs
 import ./dashboard
+import ./player
 import ./views/overview { Overview }
+import ./views/replay_screen { ReplayScreen }
 import ./views/tablet_sheet { TabletSheet }
+
+table Screen | label: Str {
+  failures   | "Failures"
+  replay     | "Replay"
+}
+
+var screen = Screen.failures
+
+fn show(chosen: Screen) {
+  player.pause()
+  @screen = chosen
+}
 
 view Page() {
   <div class="page">
     <header class="masthead">
       <span class="title"><Icon name={icons.battery_low}/>"Tablets That Die by Lunch"</span>
+      <tabs.Tabs
+        id="screens"
+        aria-label="Screens"
+        items={Screen.all}
+        selected={@screen}
+        on.select={show(value)}
+      >
+        view label(item) { {item.label} }
+      </tabs.Tabs>
     </header>
-    <main class="screen"><Overview/></main>
+    <main>
+      <tabs.Panel id="screens" class="screen">
+        match @screen {
+          :failures => <Overview/>
+          :replay => <ReplayScreen/>
+        }
+      </tabs.Panel>
+    </main>
     if dashboard.opened is some(opened) { <TabletSheet name={opened.tablet} day={opened.day}/> }
   </div>
 }

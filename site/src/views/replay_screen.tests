@@ -1,0 +1,97 @@
+import test_tabs { BrowserTab, css, open_tab, wait }
+import ../expected { findings_of }
+import ../rules/failures { Failure }
+
+with test_tabs
+
+fn open_replay() -> BrowserTab {
+  tab = open_tab("/")
+  tab.click("Replay")
+  tab.type("Day", "Mon, Oct 12")
+  tab
+}
+
+fn failures_that_day() -> List<Failure> {
+  findings_of().failures.filter(failure => failure.day == 5)
+}
+
+fn lacked_charge(failure: Failure) -> Bool { failure.cause is :missed_charge | :bad_slot }
+
+test "with no fixes, the replay shows who really was dead at each time" {
+  tab = open_replay()
+  failures = failures_that_day()
+  for (tick, time) in [(0, "8:00 am"), (13, "11:15 am"), (28, "3:00 pm")] {
+    tab.type("Time", "{tick}")
+    dead = failures.count(failure => failure.died_at <= tick)
+    expect tab.texts(css(".score > *")) == [time, "{dead} dead", "as it happened"]
+    expect tab.count(css(".wall .flat")) == dead
+    expect tab.attribute(css(".toll span:nth-child({tick + 1}) .replayed"), "style")
+      == "height: {dead * 100 / failures.size}%;"
+  }
+}
+
+test "a full charge saves just the tablets that are listed as needing one" {
+  tab = open_replay()
+  failures = failures_that_day()
+  saved = failures.filter(lacked_charge).map(failure => failure.tablet)
+  expect not saved.is_empty()
+  expect tab.texts(css("h1"))
+    == ["{failures.size} died on Mon, Oct 12. A full charge would have saved {saved.size}."]
+  expect tab.texts(css(".need.full_charge button")) == saved
+
+  tab.click("Full charge")
+  expect tab.texts(css(".score b, .score small"))
+    == ["{failures.size - saved.size} dead", "against {failures.size} on the day"]
+  expect tab.count(css(".wall .rescued")) == saved.size
+  expect tab.count(css(".wall .flat.full_charge")) == 0
+}
+
+test "every fix together leaves only the unexplained, and taking them off undoes it" {
+  tab = open_replay()
+  failures = failures_that_day()
+  worn = failures.filter(failure => failure.cause == :worn_battery).map(failure => failure.tablet)
+  expect tab.texts(css(".need.new_battery button")) == worn
+
+  tab.click("Full charge")
+  expect tab.count(css(".wall .flat.new_battery")) == worn.size
+  tab.click("Replace worn batteries")
+  expect tab.count(css(".wall .flat.new_battery")) == 0
+  tab.click("Lighter timetable")
+  expect tab.count(css(".wall .flat")) == failures.count(failure => failure.cause == :unexplained)
+
+  for fix in ["Full charge", "Replace worn batteries", "Lighter timetable"] { tab.click(fix) }
+  expect tab.count(css(".wall .flat")) == failures.size
+}
+
+test "the day plays from the first bell, can be paused, and stops at the last" {
+  tab = open_replay()
+  tab.click("Play the day")
+  wait(1250ms)
+  tab.click("Pause")
+  wait(2s)
+  expect tab.texts(css("time")) == ["9:00 am"]
+  tab.click("Play the day")
+  wait(20s)
+  expect tab.texts(css("time")) == ["3:00 pm"]
+  expect tab.is_visible("Play the day")
+}
+
+test "moving the slider or leaving the screen stops the clock" {
+  tab = open_replay()
+  tab.click("Play the day")
+  tab.type("Time", "28")
+  wait(1s)
+  expect tab.texts(css("time")) == ["3:00 pm"]
+
+  tab.click("Play the day")
+  tab.click("Failures")
+  wait(2s)
+  tab.click("Replay")
+  expect tab.texts(css("time")) == ["8:00 am"]
+}
+
+test "a battery on the wall opens its tablet on the replay's day" {
+  tab = open_replay()
+  tab.click("AG-217: 0%")
+  expect tab.texts(css("dialog h2, dialog h3")) == ["AG-217", "Mon, Oct 12"]
+}
