@@ -4,6 +4,7 @@
 @palette { color: #2f6fb0; gray: warm; buttons: ink }
 
 :root {
+  --background: var(--card);
   --panel-radius: 12px;
   --glide: 0.35s;
   --serif: "Iowan Old Style", Charter, Georgia, "Liberation Serif", serif;
@@ -62,7 +63,6 @@ html, body { background: var(--paper) }
 .headline p { margin-top: 0.4rem; font-size: 1rem }
 
 .panel {
-  --background: var(--card);
   display: flex;
   flex-direction: column;
   gap: 0.75rem;

@@ -2,6 +2,7 @@ import icons { Icon }
 import widgets/tabs
 import ./dashboard
 import ./player
+import ./views/batteries_screen { BatteriesScreen }
 import ./views/overview { Overview }
 import ./views/replay_screen { ReplayScreen }
 import ./views/tablet_sheet { TabletSheet }
@@ -9,6 +10,7 @@ import ./views/tablet_sheet { TabletSheet }
 table Screen | label: Str {
   failures   | "Failures"
   replay     | "Replay"
+  batteries  | "Batteries"
 }
 
 var screen = Screen.failures
@@ -37,6 +39,7 @@ view Page() {
         match @screen {
           :failures => <Overview/>
           :replay => <ReplayScreen/>
+          :batteries => <BatteriesScreen/>
         }
       </tabs.Panel>
     </main>

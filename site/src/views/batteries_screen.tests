@@ -1,0 +1,38 @@
+import test_tabs { css, open_tab }
+import ../expected { findings_of }
+
+with test_tabs
+
+test "the worst battery heads the table, is plotted where it belongs, and opens" {
+  tab = open_tab("/")
+  tab.click("Batteries")
+  found = findings_of()
+  worst = found.batteries.sorted_by(battery => battery.health else 100)[0]
+  (tablet, percent) = (worst.tablet, worst.health else 100)
+  deaths = found.failures.count(failure => failure.tablet == tablet.name)
+  expect tab.texts(css("tbody tr:first-child td")) == [
+    tablet.name,
+    tablet.cart.school.label,
+    tablet.model.label,
+    "Worn",
+    "Worn battery",
+    "{deaths}",
+    "{percent}%",
+  ]
+  expect tab.count(css(".healths circle")) == 144
+  expect tab.count(css("circle.worn_battery[cx='{percent * 15}'][cy='{270 - deaths * 12}']")) >= 1
+  tab.click(tablet.name)
+  expect tab.is_visible("Worn battery: it holds {percent}% of what a new one does.")
+}
+
+test "the headline counts the sound batteries among the tablets that often die" {
+  tab = open_tab("/")
+  tab.click("Batteries")
+  found = findings_of()
+  dying = found.batteries.filter(
+    battery => found.failures.count(failure => failure.tablet == battery.tablet.name) > 4
+  )
+  sound = dying.count(battery => (battery.health else 0) > 69)
+  expect tab.texts(css("h1"))
+    == ["{dying.size} tablets died 5 times or more. In {sound}, the battery is sound."]
+}
