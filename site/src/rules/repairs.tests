@@ -1,0 +1,56 @@
+import ./failures
+import ./samples { cart, cut_short, finch, school_day, three_labs }
+
+const bad_slot = Slot { cart, number: 1 }
+
+test "each failure is credited to the one job that would have prevented it" {
+  sound = finch([
+    school_day(28, slot: bad_slot),
+    school_day(28),
+    school_day(28),
+    school_day(28, slot: Slot { cart, number: 2 }),
+    cut_short(school_day(100)),
+    school_day(28, lessons: three_labs),
+    school_day(100, lessons: three_labs),
+  ])
+  expect called_for(failures.of_tablet(sound, 100, [bad_slot])) == [
+    Repair { job: :put_away(cart), saves: 2 },
+    Repair { job: :mend_slot(bad_slot), saves: 1 },
+    Repair { job: :check_port("AG-101"), saves: 1 },
+    Repair { job: :lighten(cart, 1), saves: 1 },
+  ]
+}
+
+test "a new battery gets no credit for a day on which it wouldn't have been charged" {
+  worn = finch([school_day(100, health: 50), school_day(28, health: 50)])
+  expect called_for(failures.of_tablet(worn, 50, []))
+    == [Repair { job: :replace_battery("AG-101"), saves: 1 }]
+}
+
+test "no other choice within the budget saves more, or as much for less" (
+  offers: [(Bool, u8); 6],
+  budget: u8,
+) {
+  repairs = List.filled_by(6, at => {
+    (is_slot, saves) = offers[at]
+    job: Job = if is_slot {
+      :mend_slot(Slot { cart, number: at })
+    } else {
+      :replace_battery("{at}")
+    }
+
+    Repair { job, saves }
+  })
+
+  best = best_buys(repairs, budget)
+  expect Set.of(best).size == best.size and best.all(repair => repairs.has(repair))
+  for subset in 0..64 {
+    var other = List<Repair>()
+    for at, repair in repairs {
+      if (subset >> at) % 2 == 1 { other.push(repair) }
+    }
+
+    if cost(other) > budget { continue }
+    expect saved(other) < saved(best) or (saved(other) == saved(best) and cost(other) >= cost(best))
+  }
+}
