@@ -4,6 +4,7 @@ import ./dashboard
 import ./player
 import ./views/batteries_screen { BatteriesScreen }
 import ./views/overview { Overview }
+import ./views/plan_screen { PlanScreen }
 import ./views/replay_screen { ReplayScreen }
 import ./views/tablet_sheet { TabletSheet }
 
@@ -11,6 +12,7 @@ table Screen | label: Str {
   failures   | "Failures"
   replay     | "Replay"
   batteries  | "Batteries"
+  plan       | "Repair plan"
 }
 
 var screen = Screen.failures
@@ -40,6 +42,7 @@ view Page() {
           :failures => <Overview/>
           :replay => <ReplayScreen/>
           :batteries => <BatteriesScreen/>
+          :plan => <PlanScreen/>
         }
       </tabs.Panel>
     </main>

@@ -18,17 +18,9 @@
 }
 
 .name { display: flex; align-items: center; gap: 0.5rem; font-weight: 600 }
-.name :global(svg) {
-  flex: none;
-  width: 1.6rem;
-  height: 1.6rem;
-  padding: 0.3rem;
-  color: var(--card);
-  background: var(--tone);
-  border-radius: 50%;
-}
 .tag { display: inline-flex; font-weight: 500; vertical-align: middle }
-.tag :global(svg) { width: 1.3rem; height: 1.3rem; padding: 0.22rem }
+.cause-icon { display: grid; flex: none; padding: 0.3em; color: var(--card); background: var(--tone); border-radius: 50% }
+.cause-icon :global(svg) { width: 1em; height: 1em }
 b { font-size: 2rem; line-height: 1.2; font-variant-numeric: tabular-nums }
 small { color: var(--muted-foreground); line-height: 1.35 }
 

@@ -29,13 +29,15 @@ pub view CauseCards() {
 }
 
 pub view CauseIcon(cause: Cause) {
-  match cause {
-    :missed_charge => <Icon name={icons.unplug}/>
-    :bad_slot => <Icon name={icons.zap_off}/>
-    :worn_battery => <Icon name={icons.battery_warning}/>
-    :heavy_lessons => <Icon name={icons.weight}/>
-    :unexplained => <Icon name={icons.circle_dashed}/>
-  }
+  <span class="cause-icon {cause.name}">
+    match cause {
+      :missed_charge => <Icon name={icons.unplug}/>
+      :bad_slot => <Icon name={icons.zap_off}/>
+      :worn_battery => <Icon name={icons.battery_warning}/>
+      :heavy_lessons => <Icon name={icons.weight}/>
+      :unexplained => <Icon name={icons.circle_dashed}/>
+    }
+  </span>
 }
 
 // The bar fills its space when the tally's total is `most`.
@@ -51,5 +53,5 @@ pub view CauseBar(counts: Tally, most: Int) {
 }
 
 pub view CauseTag(cause: Cause) {
-  <span class="name tag {cause.name}"><CauseIcon cause={cause}/>{cause.label}</span>
+  <span class="name tag"><CauseIcon cause={cause}/>{cause.label}</span>
 }

@@ -19,7 +19,6 @@ h2 { font: 700 1.7rem / 1.1 var(--serif) }
 .calendar button:hover { background: var(--muted) }
 .calendar button[aria-pressed="true"] { border-color: var(--foreground); box-shadow: 0 0 0 1px var(--foreground) }
 .calendar small { display: flex; justify-content: space-between; height: 1.1rem; font-size: 0.72rem }
-.mark :global(svg) { display: block; width: 1.1rem; height: 1.1rem; padding: 0.18rem; color: var(--card); background: var(--tone); border-radius: 50% }
 
 .story { min-height: 2lh }
 

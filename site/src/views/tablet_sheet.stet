@@ -77,7 +77,7 @@ view Calendar(tablet: Tablet, failures: List<Failure>, chosen: Int) {
         <small>
           <span><span class="wide-only">"Oct "</span>"{words.day_of_month(day)}"</span>
           if cause is some(found) {
-            <span class="mark {found.name}"><CauseIcon cause={found}/></span>
+            <CauseIcon cause={found}/>
           }
         </small>
         <DayThumbnail day={record}/>

@@ -20,7 +20,7 @@ test "a row opens the story of that tablet's day" {
   ]
   expect tab.texts(css(".spells b")) == ["Draining 28→0%", "Dead"]
   expect tab.texts(css(".spells small")) == ["3:00 pm to 9:00 am", "9:00 am to 3:00 pm"]
-  expect tab.count(css(".calendar .mark"))
+  expect tab.count(css(".calendar .cause-icon"))
     == findings_of().failures.count(failure => failure.tablet == "AG-217")
 }
 

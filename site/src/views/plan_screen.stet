@@ -1,0 +1,120 @@
+// What to do about it, for a budget.
+import browser
+import csv
+import icons { Icon }
+import ../dashboard
+import ../rules/failures { Cause }
+import ../rules/repairs { Job, Repair, battery_price, cost, saved, slot_price, tablet_price }
+import ./causes { CauseIcon }
+import ./words
+
+// A free job that would save fewer failures than this isn't worth anyone's time.
+const worth_the_trouble = 5
+
+var budget: Size = 400
+
+live called_for = repairs.called_for(dashboard.found.failures)
+live free = @called_for.filter(repair => repair.price() == 0 and repair.saves >= worth_the_trouble)
+live bought = repairs.best_buys(@called_for, @budget)
+live waiting = @called_for.filter(repair => repair.price() > 0 and not @bought.has(repair))
+
+pub view PlanScreen() {
+  failures = dashboard.found.failures
+  tablets = Set.of(failures.map(failure => failure.tablet)).size
+
+  <hgroup class="headline">
+    <h1>
+      "Spend {dollars(cost(@bought))}, do the free jobs, "
+      <em>"and prevent {saved(@free) + saved(@bought)} of {failures.size} failures."</em>
+    </h1>
+    <p>
+      "That's going by these four weeks. Replacing all {tablets} tablets that died would cost {dollars(tablets * tablet_price)}."
+    </p>
+  </hgroup>
+  <section class="panel"><Budget/><Progress total={failures.size}/></section>
+  <div class="jobs">
+    <JobList title="Free" jobs={@free} empty="No change of habit would do much."/>
+    <JobList title="Buy now" jobs={@bought} empty="The budget doesn't cover any repair."/>
+    <JobList
+      title="When there's more money"
+      jobs={@waiting}
+      empty="The budget covers every repair that would help."
+    />
+  </div>
+}
+
+view Budget() {
+  <div class="budget">
+    <label for="budget">"Budget"</label>
+    <input id="budget" type="range" min="0" max="2000" step="5" value={edit @budget}/>
+    <output>{dollars(@budget)}</output>
+    <small class="muted">
+      "A battery is {dollars(battery_price)}, and mending a slot is {dollars(slot_price)}."
+    </small>
+    <button on.click={Files.download(File([work_order(@free + @bought)], "work-order.csv"))}>
+      <Icon name={icons.download}/>"Download the work order"
+    </button>
+  </div>
+}
+
+view Progress(total: Int) {
+  left = total - saved(@free) - saved(@bought)
+
+  <div class="progress" aria-hidden="true">
+    <i class="free" style.flex-grow="{saved(@free)}"></i>
+    <i class="bought" style.flex-grow="{saved(@bought)}"></i>
+    <i class="left" style.flex-grow="{left}"></i>
+  </div>
+  <ul class="legend">
+    <li><i class="free"></i>"{saved(@free)} prevented for free"</li>
+    <li><i class="bought"></i>"{saved(@bought)} by repairs"</li>
+    <li><i class="left"></i>"{left} left"</li>
+  </ul>
+}
+
+view JobList(title: Str, jobs: List<Repair>, empty: Str) {
+  <section class="panel" aria-label={title}>
+    <header><h2>{title}</h2><small class="muted">"Failures prevented"</small></header>
+    if jobs.is_empty() { <p class="muted">{empty}</p> }
+    <ul class="job-list">
+      for repair in jobs key describe(repair.job) {
+        <li>
+          <CauseIcon cause={cause_behind(repair.job)}/>
+          <span>{describe(repair.job)}</span>
+          <b>"{repair.saves}"</b>
+        </li>
+      }
+    </ul>
+  </section>
+}
+
+fn dollars(amount: Int) -> Text { "${amount.with_commas()}" }
+
+fn describe(job: Job) -> Text {
+  match job {
+    :replace_battery(tablet) => "Replace the battery in {tablet}"
+    :mend_slot(slot) => "Mend {words.slot_name(slot)}"
+    :check_port(tablet) => "Check {tablet}'s port, and try it in another slot"
+    :put_away(cart) => "See that tablets go back in {words.cart_name(cart)}"
+    :lighten(cart, weekday) => "Lighten {words.weekdays[weekday]}s for {words.cart_name(cart)}"
+  }
+}
+
+fn cause_behind(job: Job) -> Cause {
+  match job {
+    :replace_battery(_) => :worn_battery
+    :mend_slot(_) => :bad_slot
+    :check_port(_) | :put_away(_) => :missed_charge
+    :lighten(_, _) => :heavy_lessons
+  }
+}
+
+fn work_order(jobs: [Repair]) -> Text {
+  var writer = csv.Writer.for_people(',')
+  writer.write_row(["Job", "Dollars", "Failures prevented"])
+  for repair in jobs {
+    writer.write_row([describe(repair.job), "{repair.price()}", "{repair.saves}"])
+  }
+
+  writer.take_text()
+}
