@@ -56,6 +56,13 @@ html, body { background: var(--paper) }
 .masthead [role="tab"] { min-height: 3.2rem }
 .masthead .title { display: flex; align-items: center; gap: 0.5rem; font-weight: 700 }
 .masthead .title svg { width: 1.6rem; height: 1.6rem; color: var(--red) }
+.masthead > button { margin-left: auto }
+
+@media (width < 48rem) {
+  .masthead { column-gap: 0; padding-top: 0.6rem }
+  .masthead [role="tablist"] { order: 1; width: 100% }
+  .masthead [role="tab"] { flex: auto; min-height: 2.6rem }
+}
 
 .headline { margin-block: 1.4rem 0.4rem }
 .headline h1 { font: 700 clamp(1.7rem, 3.2vw, 2.4rem) / 1.15 var(--serif); letter-spacing: -0.01em }
@@ -73,6 +80,8 @@ html, body { background: var(--paper) }
   border-radius: var(--panel-radius);
 }
 .panel h2 { font-size: 1rem }
+
+.ruled-out:not(:hover, :focus-visible) { opacity: 0.55 }
 
 svg .axis { font-size: 12px; text-anchor: middle; fill: var(--muted-foreground) }
 svg .grid { stroke: var(--border) }

@@ -6,6 +6,7 @@ import ./views/batteries_screen { BatteriesScreen }
 import ./views/overview { Overview }
 import ./views/plan_screen { PlanScreen }
 import ./views/replay_screen { ReplayScreen }
+import ./views/small_print { SmallPrint }
 import ./views/tablet_sheet { TabletSheet }
 
 table Screen | label: Str {
@@ -35,6 +36,13 @@ view Page() {
       >
         view label(item) { {item.label} }
       </tabs.Tabs>
+      <button
+        class="ghost small"
+        aria-label="Another district"
+        on.click={dashboard.make_up_another()}
+      >
+        <Icon name={icons.dices}/><span class="wide-only">"Another district"</span>
+      </button>
     </header>
     <main>
       <tabs.Panel id="screens" class="screen">
@@ -46,6 +54,7 @@ view Page() {
         }
       </tabs.Panel>
     </main>
+    <SmallPrint/>
     if dashboard.opened is some(opened) { <TabletSheet name={opened.tablet} day={opened.day}/> }
   </div>
 }

@@ -6,7 +6,7 @@ import ./rules/tally { Pick, Tally }
 
 pub data Opened { tablet: Text, day: Int }
 
-pub var seed = first_seed
+var seed = first_seed
 pub var picks: List<Pick> = []
 pub var opened: Opened? = none
 
@@ -14,8 +14,18 @@ pub live made_up = District(@seed)
 pub live found = Findings(@made_up.tablets, cast.slots)
 pub live shown = tally.matching(@found.failures, @picks)
 
+pub fn make_up_another() {
+  @seed += 1
+  clear_picks()
+}
+
 pub fn toggle(pick: Pick) { @picks = tally.toggled(@picks, pick) }
 pub fn clear_picks() { @picks = [] }
+
+// Whether the filters rule this out, so that picking it would take the place of one of them.
+pub fn is_ruled_out(pick: Pick) -> Bool {
+  @picks.any(other => other != pick and tally.clash(other, pick))
+}
 
 // Counts the failures that would show if this were picked, so that a button's figure is a promise.
 pub fn tally_with(pick: Pick) -> Tally {

@@ -17,7 +17,7 @@ pub fn Pick.matches(self, failure: Failure) -> Bool {
 }
 
 // Two picks clash if they're of the same kind, or name places in different schools.
-fn clash(a: Pick, b: Pick) -> Bool {
+pub fn clash(a: Pick, b: Pick) -> Bool {
   match (a, b) {
     (:school(school), :slot(slot)) | (:slot(slot), :school(school)) => slot.cart.school != school
     (:school(_), :school(_)) | (:slot(_), :slot(_)) | (:model(_), :model(_)) => true

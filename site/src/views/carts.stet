@@ -40,6 +40,7 @@ view SlotButton(inspection: Inspection) {
   <button
     class="plain {inspection.verdict.name}"
     aria-label="{words.slot_name(slot)}: {inspection.verdict.label}, {@count.with_noun("failure", "failures")}"
+    class.ruled-out={dashboard.is_ruled_out(:slot(slot))}
     aria-pressed={dashboard.picks.has(:slot(slot))}
     on.click={dashboard.toggle(:slot(slot))}
   >

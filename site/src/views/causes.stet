@@ -17,6 +17,7 @@ pub view CauseCards() {
     for cause in Cause.all {
       <button
         class="plain {cause.name}"
+        class.ruled-out={dashboard.is_ruled_out(:cause(cause))}
         aria-pressed={dashboard.picks.has(:cause(cause))}
         on.click={dashboard.toggle(:cause(cause))}
       >

@@ -14,6 +14,7 @@ pub view PickList(title: Str, choices: List<Pick>) {
     for at, pick in choices key at {
       <button
         class="plain"
+        class.ruled-out={dashboard.is_ruled_out(pick)}
         aria-pressed={dashboard.picks.has(pick)}
         on.click={dashboard.toggle(pick)}
       >

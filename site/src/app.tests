@@ -1,0 +1,39 @@
+import test_tabs { css, open_tab }
+import ./expected { by_cause, findings_of }
+import ./made_up/district { first_seed }
+
+with test_tabs
+
+test "another district replaces every figure, and drops the filters" {
+  tab = open_tab("/")
+  expect tab.has_text(
+    css(".answer-key"),
+    "found 12 of 12 worn batteries and 5 of 5 dead slots, with 0 false alarms",
+  )
+  tab.click(css("button.worn_battery"))
+  expect tab.count(css(".ruled-out")) == 4
+  tab.click("Another district")
+  failures = findings_of(first_seed + 1).failures
+  expect tab.is_visible("All {failures.size} failures")
+  expect tab.count(css(".ruled-out")) == 0
+  expect tab.texts(css(".causes b")) == by_cause(failures)
+  expect tab.count(css(".deaths circle")) == failures.size
+  expect tab.has_text(css(".answer-key"), "found 15 of 15 worn")
+}
+
+test "every screen fits a phone" {
+  set_time_limit(120s)
+  tab = open_tab("/")
+  tab.resize(360, 740)
+  for item in Screen.all {
+    tab.click(css("[role=tab]", text: item.label))
+    expect not tab.overflows_horizontally(css("html"))
+  }
+}
+
+test "random clicks break no screen" {
+  set_time_limit(120s)
+  tab = open_tab("/")
+  tab.click(css("[role=tab]", text: Screen.all[each(0..4)].label))
+  tab.run_random_steps(30)
+}

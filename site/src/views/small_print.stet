@@ -1,0 +1,36 @@
+// The rules that the page keeps, and how well they did on this district.
+import ../dashboard
+import ../made_up/answer_key
+import ../rules/health { worn_below }
+import ../rules/slots { least_witnesses }
+
+pub view SmallPrint() {
+  live batteries = answer_key.for_batteries(dashboard.made_up.cast, dashboard.found)
+  live dead_slots = answer_key.for_slots(dashboard.made_up.cast, dashboard.found)
+
+  false_alarms = @batteries.false_alarms + @dead_slots.false_alarms
+
+  <footer class="small-print">
+    <p>
+      <b>"A low start isn't wear"</b>
+      "Health compares how far a battery fell with the work that its apps did. "
+      "It's worn if it holds under {worn_below}% of what a new one does."
+    </p>
+    <p>
+      <b>"One tablet can't convict a slot"</b>
+      "It takes {least_witnesses} different tablets that charge elsewhere, "
+      "and a failure on at least a quarter of the slot's nights."
+    </p>
+    <p>
+      <b>"Every failure counts once"</b>
+      "Its cause is the first fix that would have saved it: a full charge, then a new battery, "
+      "then lighter lessons. Otherwise it's unexplained."
+    </p>
+    <p class="answer-key">
+      <b>"The readings are made up"</b>
+      "So the page can mark its own work. It found {@batteries.found} of {@batteries.planted} worn batteries "
+      "and {@dead_slots.found} of {@dead_slots.planted} dead slots, "
+      "with {false_alarms.with_noun("false alarm", "false alarms")}."
+    </p>
+  </footer>
+}
