@@ -62,60 +62,62 @@ pub view BatteriesScreen() {
   <BatteryTable rows={@rows}/>
 }
 
-fn x_of(percent: Int) -> Int { percent * 15 }
+// No made-up battery is this bad.
+const axis_start = 30
+
+// This is a percentage of the chart's width, so that it fits any screen without shrinking its text.
+fn x_of(percent: Int) -> F64 {
+  (F64(percent - axis_start) * 100.0 / F64(100 - axis_start)).round_to(1)
+}
+
 fn y_of(deaths: Int) -> Int { 270 - deaths * 12 }
 
 view HealthChart(rows: List<Row>) {
-  // The axis starts at the multiple of ten that's just below the worst battery.
-  lowest = (min(rows.filter_map(row => row.health).min() else 100, worn_below) - 1) / 10 * 10
-  (left, right) = (x_of(lowest), x_of(101))
+  border = x_of(worn_below)
 
   <section class="panel">
     <hgroup>
       <h2>"Days it died, against battery health"</h2>
       <p>"Each dot is a tablet, in the color of its most common cause."</p>
     </hgroup>
-    <div class="sideways">
-      <svg
-        class="healths"
-        viewBox="{left - 32} 0 {right - left + 40} 300"
-        role="img"
-        aria-label="Failures against health"
-      >
-        <rect class="worn-zone" x={left} y="0" width={x_of(worn_below) - left} height={y_of(0)}/>
-        <text class="axis" x={(left + x_of(worn_below)) / 2} y="17">"Worn"</text>
-        <text class="axis" x={(right + x_of(worn_below)) / 2} y="17">"Sound"</text>
-        for deaths in 0..=day_count by 5 {
-          <line class="grid" x1={left} x2={right} y1={y_of(deaths)} y2={y_of(deaths)}/>
-          <text class="axis" x={left - 18} y={y_of(deaths) + 4}>"{deaths}"</text>
-        }
-        for percent in lowest..=100 by 10 {
-          <text class="axis" x={x_of(percent)} y="294">"{percent}%"</text>
-        }
-        // The keyboard reaches the same tablets through the table.
-        for at, row in rows {
-          percent = row.health else continue
-          // Tablets that tie are fanned out, so that none is hidden.
-          ties =
-            rows[..at].count(other => other.health == row.health and other.deaths == row.deaths)
-          <circle
-            class="{row.main_cause?.name else "sound"}"
-            cx={x_of(percent) + 3 * ties}
-            cy={y_of(row.deaths)}
-            r="5.5"
-            role="presentation"
-            on.click={dashboard.open(row.name, row.day_to_open)}
-          >
-            <title>"{row.name}: {percent}%, {row.deaths.with_noun("failure", "failures")}"</title>
-          </circle>
-        }
-      </svg>
-    </div>
+    <svg class="healths" height="300" role="img" aria-label="Failures against health">
+      <rect class="worn-zone" width="{border}%" height={y_of(0)}/>
+      <text class="axis" x="{border / 2.0}%" y="17">"Worn"</text>
+      <text class="axis" x="{(border + 100.0) / 2.0}%" y="17">"Sound"</text>
+      for deaths in 0..=day_count by 5 {
+        <line class="grid" x1="0" x2="100%" y1={y_of(deaths)} y2={y_of(deaths)}/>
+        <text class="axis" x="-16" y={y_of(deaths) + 4}>"{deaths}"</text>
+      }
+      for percent in axis_start..=100 by 10 {
+        <text class="axis" x="{x_of(percent)}%" y="294">"{percent}%"</text>
+      }
+      for at, row in rows {
+        ties = rows[..at].count(other => other.health == row.health and other.deaths == row.deaths)
+        <Dot row={row} ties={ties}/>
+      }
+    </svg>
     <ul class="legend">
       for cause in Cause.all { <li><i class="{cause.name}"></i>{cause.label}</li> }
       <li><i class="sound"></i>"Never died"</li>
     </ul>
   </section>
+}
+
+// Tablets that tie are fanned out, so that none is hidden. The keyboard reaches them by the table.
+view Dot(row: Row, ties: Int) {
+  percent = row.health else return
+
+  <circle
+    class="{row.main_cause?.name else "sound"}"
+    cx="{x_of(percent)}%"
+    cy={y_of(row.deaths)}
+    style.translate="{3 * ties}px"
+    r="5.5"
+    role="presentation"
+    on.click={dashboard.open(row.name, row.day_to_open)}
+  >
+    <title>"{row.name}: {percent}%, {row.deaths.with_noun("failure", "failures")}"</title>
+  </circle>
 }
 
 view BatteryTable(rows: List<Row>) {

@@ -20,7 +20,10 @@ test "the worst battery heads the table, is plotted where it belongs, and opens"
     "{percent}%",
   ]
   expect tab.count(css(".healths circle")) == 144
-  expect tab.count(css("circle.worn_battery[cx='{percent * 15}'][cy='{270 - deaths * 12}']")) >= 1
+
+  // On an axis from 30 to 100, a health of 40 is a seventh of the way along.
+  expect percent == 40
+  expect tab.count(css("circle.worn_battery[cx='14.3%'][cy='{270 - deaths * 12}']")) >= 1
   tab.click(tablet.name)
   expect tab.is_visible("Worn battery: it holds {percent}% of what a new one does.")
 }

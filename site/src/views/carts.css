@@ -48,12 +48,18 @@ h3 { margin-bottom: 0.3rem; font-size: 0.85rem; font-weight: 500 }
 }
 
 .evidence { flex: 1 }
+.under-cart { display: none }
 .invitation { display: grid; justify-items: center; gap: 0.5rem; margin: auto; padding: 1rem; text-align: center }
 .invitation :global(svg) { width: 2.2rem; height: 2.2rem; color: var(--violet) }
 
 .nights { display: grid; grid-template-columns: repeat(auto-fill, minmax(3.9rem, 1fr)); gap: 3px; padding: 0; list-style: none }
 .nights li { display: grid; margin: 0; padding: 0.25rem 0; font-size: 0.68rem; line-height: 1.3; text-align: center; background: var(--track); border-radius: 4px }
 .nights .failed { color: var(--card); background: var(--violet) }
+
+@media (width < 56rem) {
+  .panel.evidence { display: none }
+  .under-cart { display: grid; gap: 0.5rem; margin-top: 1rem }
+}
 
 @media (width < 40rem) {
   .carts { grid-template-columns: 1fr }

@@ -2,8 +2,12 @@
 import icons { Icon }
 import ../dashboard
 import ../made_up/cast
+import ../rules/fleet { Cart }
 import ../rules/slots { Inspection, Night, Verdict, least_witnesses }
 import ./words
+
+live picked =
+  dashboard.found.inspections.first_where(found => dashboard.picks.has(:slot(found.slot)))
 
 pub view Carts() {
   <section class="panel">
@@ -15,21 +19,29 @@ pub view Carts() {
     </hgroup>
     <div class="carts">
       for cart in cast.carts key words.cart_name(cart) {
-        <div>
-          <h3>{words.cart_name(cart)}</h3>
-          <div class="cart">
-            for inspection in dashboard.found.inspections.filter(found => found.slot.cart == cart)
-                key inspection.slot.number {
-              <SlotButton inspection={inspection}/>
-            }
-          </div>
-        </div>
+        <CartSlots cart={cart}/>
       }
     </div>
     <ul class="legend">
       for verdict in Verdict.all { <li><i class="{verdict.name}"></i>{verdict.label}</li> }
     </ul>
   </section>
+}
+
+view CartSlots(cart: Cart) {
+  <div>
+    <h3>{words.cart_name(cart)}</h3>
+    <div class="cart">
+      for found in dashboard.found.inspections.filter(it => it.slot.cart == cart)
+          key found.slot.number {
+        <SlotButton inspection={found}/>
+      }
+    </div>
+    // A narrow screen has no room beside the carts, so the evidence goes here instead.
+    if @picked is some(inspection) and inspection.slot.cart == cart {
+      <div class="under-cart"><Nights inspection={inspection}/></div>
+    }
+  </div>
 }
 
 view SlotButton(inspection: Inspection) {
@@ -50,17 +62,9 @@ view SlotButton(inspection: Inspection) {
 }
 
 pub view SlotEvidence() {
-  live picked =
-    dashboard.found.inspections.first_where(found => dashboard.picks.has(:slot(found.slot)))
-
   <section class="panel evidence">
     if @picked is some(inspection) {
-      <hgroup><h2>{words.slot_name(inspection.slot)}</h2><p>{explain(inspection)}</p></hgroup>
-      <ol class="nights" aria-label="Nights in this slot">
-        for at, night in inspection.nights.sorted_by(night => night.day) key at {
-          <NightTile night={night}/>
-        }
-      </ol>
+      <Nights inspection={inspection}/>
     } else {
       <div class="invitation">
         <Icon name={icons.plug_zap}/>
@@ -72,6 +76,15 @@ pub view SlotEvidence() {
       </div>
     }
   </section>
+}
+
+view Nights(inspection: Inspection) {
+  <hgroup><h2>{words.slot_name(inspection.slot)}</h2><p>{explain(inspection)}</p></hgroup>
+  <ol class="nights" aria-label="Nights in this slot">
+    for at, night in inspection.nights.sorted_by(night => night.day) key at {
+      <NightTile night={night}/>
+    }
+  </ol>
 }
 
 view NightTile(night: Night) {

@@ -19,7 +19,7 @@ test "clicking a faulty slot shows its failures, and the nights that convict it"
       css(".evidence p"),
       "on {failed.size} of {inspection.nights.size} nights, with {tablets} different",
     )
-    expect tab.texts(css(".nights .failed b"))
+    expect tab.texts(css(".evidence .failed b"))
       == failed.sorted_by(night => night.day).map(night => night.tablet)
   }
 }
@@ -33,4 +33,12 @@ test "the slot where one tablet keeps failing isn't blamed" {
   tab.click("{words.slot_name(inspection.slot)}: Not enough evidence, {count} failures")
   expect tab.has_text(css(".evidence p"), "but always with {inspection.nights[0].tablet}")
   expect tab.texts(css(".causes .bad_slot b")) == ["0"]
+}
+
+test "on a phone, a slot's nights show under its own cart" {
+  tab = open_tab("/")
+  tab.click(css("button.unproven"))
+  expect tab.is_visible(css(".evidence")) and not tab.is_visible(css(".under-cart"))
+  tab.resize(390, 800)
+  expect tab.is_visible(css(".under-cart")) and not tab.is_visible(css(".evidence"))
 }

@@ -4,7 +4,7 @@
   display: grid;
   place-content: start stretch;
   gap: 0.15rem;
-  padding: 0.8rem 1rem;
+  padding: 0.8rem min(1rem, 1.2vw);
   text-align: start;
   background: var(--card);
   border: 1px solid var(--border);

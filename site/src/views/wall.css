@@ -4,10 +4,10 @@ h3 { display: grid; font-size: 0.85rem; font-weight: 500 }
 h3 small { font-size: 0.75rem; font-weight: 400; color: var(--muted-foreground) }
 h3 .heavy { font-weight: 600; color: var(--teal) }
 
-.cells { display: grid; grid-template-columns: repeat(18, minmax(0, 1fr)) }
+.cells { container-type: inline-size; display: grid; grid-template-columns: repeat(18, minmax(0, 1fr)) }
 .cells button { position: relative; min-width: 0; height: 2.9rem; padding: 0; border-radius: 6px }
 .cells button:hover { background: var(--track) }
-.cells button > span { position: absolute; inset: 0; font-size: 1.15rem; --gauge-width: 2em }
+.cells button > span { position: absolute; inset: 0; font-size: min(1.15rem, 3.6cqw); --gauge-width: 2em }
 
 /* The batteries stand on end, as the tablets do in their cart. */
 .cells :global(.gauge), .cells :global(svg) { position: absolute; top: 52%; left: 50%; translate: -50% -50%; rotate: -90deg }
@@ -24,4 +24,5 @@ h3 .heavy { font-weight: 600; color: var(--teal) }
   .shelf { grid-template-columns: 1fr }
   h3 { display: flex; justify-content: space-between }
   .cells { grid-template-columns: repeat(9, minmax(0, 1fr)) }
+  .cells button > span { font-size: 1.15rem }
 }
