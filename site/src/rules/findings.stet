@@ -12,6 +12,7 @@ pub fn Battery.run(self, day: Int) -> Run { Run(@tablet.model, @health, @tablet.
 
 pub type Findings {
   pub readonly batteries: List<Battery>,
+  pub readonly nights: List<Night>,
   pub readonly inspections: List<Inspection>,
   pub readonly faulty_slots: List<Slot>,
   pub readonly failures: List<Failure>,
@@ -19,17 +20,21 @@ pub type Findings {
 
 pub fn Findings.new(tablets: [Tablet], all_slots: [Slot]) -> Findings {
   claim every failure in result.failures { is_fair(failure, result.faulty_slots) }
-  claim every slot in result.faulty_slots {
-    any inspection in result.inspections {
-      inspection.slot == slot and inspection.verdict == :faulty
-    }
-  }
+  claim every slot in result.faulty_slots { slots.has_three_witnesses(slot, result.nights) }
+  claim result.batteries.map(battery => battery.tablet) == tablets
+  claim counts_each_once(result.failures, result.batteries)
 
   batteries = tablets.map(tablet => Battery { tablet, health: health.estimate(tablet) })
   nights = tablets.flat_map(tablet => nights_of(tablet))
   inspections = all_slots.map(slot => slots.inspect(slot, nights))
   faulty_slots = inspections.filter(found => found.verdict == :faulty).map(found => found.slot)
-  Findings { failures: all_failures(batteries, faulty_slots), batteries, inspections, faulty_slots }
+  Findings {
+    failures: all_failures(batteries, faulty_slots),
+    batteries,
+    nights,
+    inspections,
+    faulty_slots,
+  }
 }
 
 fn nights_of(tablet: Tablet) -> List<Night> {
@@ -42,24 +47,12 @@ fn nights_of(tablet: Tablet) -> List<Night> {
 }
 
 fn all_failures(batteries: [Battery], faulty_slots: [Slot]) -> List<Failure> {
-  // There's one failure for each day that a tablet died on, and no others.
-  claim every name: Text {
-    every day: Int {
-      result.count(failure => failure.tablet == name and failure.day == day)
-        == deaths(batteries, name, day)
-    }
-  }
-
+  claim counts_each_once(result, batteries)
   claim every failure in result { is_fair(failure, faulty_slots) }
 
   var all = List<Failure>()
   for at, battery in batteries {
-    invariant every name: Text {
-      every day: Int {
-        all.count(failure => failure.tablet == name and failure.day == day)
-          == deaths(batteries[..at], name, day)
-      }
-    }
+    invariant counts_each_once(all, batteries[..at])
 
     all.append(failures.of_tablet(battery.tablet, battery.health, faulty_slots))
   }
@@ -67,6 +60,12 @@ fn all_failures(batteries: [Battery], faulty_slots: [Slot]) -> List<Failure> {
   all
 }
 
-spec fn deaths(batteries: [Battery], name: Str, day: Int) -> Int {
-  batteries.count(battery => battery.tablet.name == name and died_on(battery.tablet, day))
+// There's one failure for each day that a tablet died on, and no others.
+spec fn counts_each_once(all: [Failure], batteries: [Battery]) -> Bool {
+  every name: Text {
+    every day: Int {
+      all.count(failure => failure.tablet == name and failure.day == day)
+        == batteries.count(battery => battery.tablet.name == name and died_on(battery.tablet, day))
+    }
+  }
 }

@@ -42,20 +42,7 @@ pub fn night_before(tablet: Tablet, day: Int) -> Night? {
 // `nights` are those of every slot, since a tablet's nights elsewhere say if it's to be believed.
 pub fn inspect(slot: Slot, nights: [Night]) -> Inspection {
   // A slot is blamed only after three different tablets have failed to charge in it.
-  claim if result.verdict == :faulty {
-    any a in nights {
-      any b in nights {
-        any c in nights {
-          is_evidence(a, slot, nights)
-            and is_evidence(b, slot, nights)
-            and is_evidence(c, slot, nights)
-            and a.tablet != b.tablet
-            and b.tablet != c.tablet
-            and a.tablet != c.tablet
-        }
-      }
-    }
-  }
+  claim if result.verdict == :faulty { has_three_witnesses(slot, nights) }
 
   // Nobody is sent to mend a slot whose tablets were all ready in the morning.
   claim if (every night in nights { night.slot != slot or night.morning >= ready_level }) {
@@ -102,6 +89,21 @@ fn witnesses_against(slot: Slot, nights: [Night]) -> List<Text> {
   }
 
   names
+}
+
+pub spec fn has_three_witnesses(slot: Slot, nights: [Night]) -> Bool {
+  any a in nights {
+    any b in nights {
+      any c in nights {
+        is_evidence(a, slot, nights)
+          and is_evidence(b, slot, nights)
+          and is_evidence(c, slot, nights)
+          and a.tablet != b.tablet
+          and b.tablet != c.tablet
+          and a.tablet != c.tablet
+      }
+    }
+  }
 }
 
 spec fn is_evidence(night: Night, slot: Slot, nights: [Night]) -> Bool {
