@@ -71,3 +71,15 @@ test "the dots that pass the filter stand over the time that they died" {
     expect pile == missed.count(failure => failure.died_at == tick)
   }
 }
+
+test "a list's bars are split by cause, and scaled to its longest" {
+  tab = open_tab("/")
+  tab.click("Alder Grove cart 2, slot 14: Doesn't charge, 20 failures")
+  lessons = "[aria-label='Lesson it died in']"
+  expect tab.texts(css("{lessons} b")) == ["4", "2", "6", "3", "5", "0", "0", "0"]
+
+  // Coding's five are one for the slot and four for the lessons, and the longest bar is six.
+  coding = "{lessons} button:nth-of-type(5)"
+  expect tab.attribute(css("{coding} .bad_slot"), "style") == "width: 16.7%;"
+  expect tab.attribute(css("{coding} .heavy_lessons"), "style") == "width: 66.7%;"
+}

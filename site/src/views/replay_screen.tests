@@ -95,3 +95,30 @@ test "a battery on the wall opens its tablet on the replay's day" {
   tab.click("AG-217: 0%")
   expect tab.texts(css("dialog h2, dialog h3")) == ["AG-217", "Mon, Oct 12"]
 }
+
+test "the replay opens on the day with the most failures" {
+  tab = open_tab("/")
+  tab.click("Replay")
+  failures = findings_of().failures
+  most = List.filled_by(20, day => failures.count(failure => failure.day == day)).max()
+  expect tab.count(css(".wall .flat")) == most
+}
+
+test "the wall shows each cart's lesson, and the replayed levels" {
+  tab = open_replay()
+  tab.type("Day", "Thu, Oct 29")
+  tab.type("Time", "4")
+  tab.click("Full charge")
+  expect tab.texts(css(".shelf small"))[1] == "Coding, a heavy lesson"
+
+  // An hour of coding takes 7 Wh of this battery's 29.76, and an hour in the browser takes 3.3.
+  expect tab.attribute(css("[aria-label='AG-217: 77%'] i"), "style") == "width: 77%;"
+  expect tab.attribute(css(".toll span:first-child .replayed"), "style") == "height: 0%;"
+  expect tab.attribute(css(".toll span:first-child .really"), "style") != "height: 0%;"
+
+  tab.click("Lighter timetable")
+  expect tab.texts(css(".shelf small"))[1] == "Coding, made lighter"
+  expect tab.is_visible("AG-217: 89%")
+  tab.type("Time", "5")
+  expect tab.texts(css(".shelf small"))[1] == "Math"
+}

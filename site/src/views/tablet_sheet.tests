@@ -56,3 +56,13 @@ test "a dot opens its own failure" {
   tab.click(css(".deaths circle:first-of-type"))
   expect tab.texts(css("dialog h2, dialog h3")) == [first.tablet, words.date(first.day)]
 }
+
+test "a day's thumbnail is its chart in small, and only the heavy lesson is shaded" {
+  tab = open_tab("/")
+  open_failure(tab)
+  expect tab.attribute(css(".calendar [aria-pressed=true] .draining"), "points")
+    == tab.attribute(css(".day-chart .draining"), "points")
+  expect tab.texts(css(".day-chart .lesson"))
+    == ["Coding", "Math", "Writing", "Math", "Lunch", "History", "Math"]
+  expect tab.attribute(css(".day-chart .heavy"), "x") == "176"
+}
