@@ -1,5 +1,6 @@
 import ../rules/failures { Cause }
 import ../rules/findings { Findings }
+import ../rules/health { never_drains_fast }
 
 test "the rules find what was planted, from the readings alone" {
   district = District(each(1..=12))
@@ -25,6 +26,18 @@ test "the rules find what was planted, from the readings alone" {
   )
   expect findings.failures.size == dead_days
   expect Cause.all.all(cause => findings.failures.any(failure => failure.cause == cause))
+}
+
+// A claim with a condition is worth little if real batteries don't meet it.
+test "the claim about a low start covers every sound battery, even those that went dark" {
+  set_max_claim_steps(400_000_000)
+  set_time_limit(120s)
+  district = District(first_seed)
+  devices = district.cast.classrooms.flat_map(classroom => classroom.devices)
+  expect devices.count(device => device.health >= 70) == 132
+  claim every at, tablet in district.tablets {
+    never_drains_fast(tablet) == (devices[at].health >= 70)
+  }
 }
 
 test "a seed always gives the same district" {

@@ -1,13 +1,18 @@
 // Runs every rule over a whole district.
 import ./failures { Failure, died_on, is_fair }
 import ./fleet { Percent, Slot, Tablet }
-import ./health { Condition }
+import ./health { Condition, never_drains_fast }
 import ./replay { Run }
 import ./slots { Inspection, Night }
 
-pub data Battery { tablet: Tablet, health: Percent? }
+pub type Battery { pub readonly tablet: Tablet, pub readonly health: Percent? }
+  claim @health == health.estimate(@tablet)
+
+  // However low its days began, a battery that never drained too fast isn't called worn.
+  claim if never_drains_fast(@tablet) { @condition() != :worn }
 
 pub fn Battery.condition(self) -> Condition { health.condition(@health) }
+
 pub fn Battery.run(self, day: Int) -> Run { Run(@tablet.model, @health, @tablet.days[day]) }
 
 pub type Findings {

@@ -20,19 +20,26 @@ pub data Drain { points: Int, energy: Int }
 // Health is the share of a new battery's energy that this one holds.
 pub fn estimate(tablet: Tablet) -> Percent? {
   // However low its days began, a battery that never drained too fast isn't called worn.
-  claim if (every day in tablet.days { never_drains_fast(day.readings, tablet.model) }) {
-    condition(result) != :worn
-  }
+  claim if never_drains_fast(tablet) { condition(result) != :worn }
 
   from_drains(tablet.days.flat_map(day => drains(day)), tablet.model)
 }
 
 pub fn condition(health: Percent?) -> Condition {
+  claim (result == :unmeasured) == (health is none)
+  claim (result == :worn) == (health is some(percent) and percent < 70)
+
   percent = health else return :unmeasured
   if percent < worn_below { :worn } else { :sound }
 }
 
 fn drains(day: Day) -> List<Drain> {
+  claim every model: Model {
+    if falls_gently(day.readings, model) {
+      every drain in result { not is_fast(drain.points, drain.energy, model) }
+    }
+  }
+
   draining = spells.cut(day.readings).filter(spell => spell.trend == :draining)
   draining.map(spell => measure(day.readings, spell))
 }
@@ -47,6 +54,8 @@ pub fn measure(readings: [Reading], spell: Spell) -> Drain {
 }
 
 fn energy_used(readings: [Reading], first: Int, last: Int) -> Int {
+  claim result == work_done(readings, first, last)
+
   var energy = 0
   for at in first..last {
     energy += readings[at + 1].app.milliwatts * (readings[at + 1].minute - readings[at].minute)
@@ -76,19 +85,76 @@ fn from_drains(drains: [Drain], model: Model) -> Percent? {
   (energy * 100 / (points * model.energy_per_point())).clamp(0, 100)
 }
 
-// Whether a fall is more than rounding and a battery that's barely sound could account for.
+// Whether a fall is more than rounding and a battery at 70% could account for. The specs spell out
+// their numbers, so that a change to one of the code's constants doesn't move them too.
 spec fn is_fast(points: Int, energy: Int, model: Model) -> Bool {
-  (points - 1) * model.energy_per_point() * worn_below > energy * 100
+  (points - 1) * model.watt_hours * 60_000 * 70 > energy * 100 * 100
 }
 
-spec fn never_drains_fast(readings: [Reading], model: Model) -> Bool {
+spec fn work_done(readings: [Reading], first: Int, last: Int) -> Int {
+  range_list(first, last)
+    .sum(at => readings[at + 1].app.milliwatts * (readings[at + 1].minute - readings[at].minute))
+}
+
+pub spec fn never_drains_fast(tablet: Tablet) -> Bool {
+  every day in tablet.days { falls_gently(day.readings, tablet.model) }
+}
+
+// This is only about the stretches for which a tablet stayed on, so it may go dark at any level.
+spec fn falls_gently(readings: [Reading], model: Model) -> Bool {
   every last in 0..readings.size {
     every first in 0..=last {
-      not is_fast(
-        readings[first].level - readings[last].level,
-        energy_used(readings, first, last),
-        model,
-      )
+      if (every at in first..=last { readings[at].level > 0 }) {
+        not is_fast(
+          readings[first].level - readings[last].level,
+          work_done(readings, first, last),
+          model,
+        )
+      }
     }
+  }
+}
+
+// Two tablets whose readings rise and fall alike get the same health, however much lower one of
+// them is. That holds of a worn battery too.
+pub proof fn height_is_ignored(high: Tablet, low: Tablet) {
+  require high.model == low.model and high.days.size == low.days.size
+  require every at, day in high.days { move_alike(day.readings, low.days[at].readings) }
+
+  // This only rules out a day with so many readings that its energy overflows.
+  require every day in high.days { drains(day) returns _ }
+  require every day in low.days { drains(day) returns _ }
+
+  claim estimate(high) == estimate(low)
+
+  prove every at in 0..high.days.size {
+    identical(drains(high.days[at]), drains(low.days[at]))
+  } by {
+    same_drains(high.days[at], low.days[at])
+  }
+
+  flat_map_same(high.days, day => drains(day), low.days, day => drains(day))
+}
+
+proof fn same_drains(a: Day, b: Day) {
+  require move_alike(a.readings, b.readings)
+  require drains(a) returns _ and drains(b) returns _
+
+  claim identical(drains(a), drains(b))
+
+  spells.same_trends_same_spells(a.readings, b.readings)
+  prove every spell in spells.cut(a.readings) {
+    if measure(a.readings, spell) returns x and measure(b.readings, spell) returns y { x == y }
+  }
+}
+
+// The two take the same steps, with the same apps, and are flat or full at the same times.
+spec fn move_alike(a: [Reading], b: [Reading]) -> Bool {
+  a.size == b.size and every at in 0..a.size {
+    a[at].minute == b[at].minute
+      and a[at].app == b[at].app
+      and a[at].level - a[0].level == b[at].level - b[0].level
+      and (a[at].level == 0) == (b[at].level == 0)
+      and (a[at].level == 100) == (b[at].level == 100)
   }
 }

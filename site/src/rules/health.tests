@@ -35,6 +35,7 @@ test "time on the charger doesn't count as work" {
 test "a battery isn't judged on too few readings" {
   expect health_after(0, [100]) is none
   expect health_after(2, [100, 25]) is none
+  expect health_after(149, [100, 98]) is none
   expect health_after(2, [100, 24]) == 13
   expect health_after(200, [2, 1, 0], app: :asleep) is none
 }

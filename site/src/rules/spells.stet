@@ -40,6 +40,13 @@ pub fn cut(readings: [Reading]) -> List<Spell> {
 
   claim every i in 1..result.size { result[i].trend != result[i - 1].trend }
 
+  // A tablet is on throughout a draining spell, until its last reading at least.
+  claim every spell in result {
+    if spell.trend == :draining {
+      every at in spell.first..spell.last { readings[at].level > 0 }
+    }
+  }
+
   var spells = List<Spell>(), first = 0
   for last in 1..readings.size {
     trend = trend_between(readings[last - 1], readings[last])
@@ -50,4 +57,32 @@ pub fn cut(readings: [Reading]) -> List<Spell> {
   }
 
   spells
+}
+
+// The spells depend on nothing but which way each step goes.
+pub proof fn same_trends_same_spells(a: [Reading], b: [Reading]) {
+  require a.size == b.size
+  require every at in 0..a.size - 1 {
+    trend_between(a[at], a[at + 1]) == trend_between(b[at], b[at + 1])
+  }
+
+  claim cut(a) == cut(b)
+
+  spec xs = cut(a)
+  spec ys = cut(b)
+  prove every i in 0..min(xs.size, ys.size) { xs[i] == ys[i] } by {
+    prove xs[i].first == ys[i].first
+    prove xs[i].trend == trend_between(a[xs[i].first], a[xs[i].first + 1])
+    prove ys[i].trend == trend_between(b[xs[i].first], b[xs[i].first + 1])
+    prove if i + 1 < xs.size {
+      xs[i + 1].trend == trend_between(a[xs[i].last], a[xs[i].last + 1])
+    }
+
+    prove if i + 1 < ys.size {
+      ys[i + 1].trend == trend_between(b[ys[i].last], b[ys[i].last + 1])
+    }
+
+    prove xs[i].last <= ys[i].last
+    prove xs[i].last >= ys[i].last
+  }
 }
