@@ -19,7 +19,7 @@ Click any tablet to see its charging and draining spells, and the story of each 
 
 ## The rules that it keeps
 
-**A tablet is never called worn merely because it started the day low.** Health compares the points that a battery lost with the energy that its apps took. Under 70% is worn, and a battery isn't judged until it has lost 150 points.
+**A tablet is never called worn merely because it started the day low.** Health compares the points that a battery lost with the energy that its apps took. Under 70% is worn, and a battery isn't judged until it has lost 150 points. A close call, which apps drawing 5% over their listed power would explain, waits for 1,000 points, since a tablet that starts low shows too few days for that to even out.
 
 - Proved: if a battery never fell faster than one at 70% would, give or take a point of rounding, it isn't called worn, however low it started. A failure is put down to wear only if the battery was judged worn and the replay doesn't last from a full charge.
 - Only tested: adding up the apps' energy, that the estimate is close, and that worn batteries are found.

@@ -1,5 +1,6 @@
 import ../rules/failures { Cause }
 import ../rules/findings { Findings }
+import ../rules/fleet { Percent }
 import ../rules/health { never_drains_fast }
 
 test "the rules find what was planted, from the readings alone" {
@@ -36,11 +37,42 @@ test "the claim about a low start covers every sound battery, even those that we
   devices = district.cast.classrooms.flat_map(classroom => classroom.devices)
   expect devices.count(device => device.health >= 70) == 132
   claim every at, tablet in district.tablets {
-    never_drains_fast(tablet) == (devices[at].health >= 70)
+    never_drains_fast(tablet, 100) == (devices[at].health >= 70)
   }
 }
 
 test "a seed always gives the same district" {
   expect District(1) == District(1)
   expect District(1) != District(2)
+}
+
+// A made-up district in which every battery has the same health.
+fn all_at(percent: Percent, seed: Int, chance_left_out: F64) -> Findings {
+  var rng = random.new(seed)
+  var chosen = Cast(edit rng)
+  for edit classroom in chosen.classrooms {
+    classroom.chance_left_out = chance_left_out
+    for edit device in classroom.devices { device.health = percent }
+  }
+
+  tablets = chosen.classrooms.flat_map(room => live_out(edit rng, room, chosen.dead_slots))
+  Findings(tablets, cast.slots)
+}
+
+// The estimate leans high, since each spell is let off a point.
+test "near the 70% line, a battery that's mostly charged reads from 1 point under to 3 over" {
+  percent = each(65..=75)
+  for battery in all_at(percent, percent, 0.01).batteries {
+    expect percent - 1 <= (battery.health else percent) <= percent + 3
+    expect battery.health is not none or percent < 70
+    expect battery.condition() != :worn or percent <= 70
+    expect battery.condition() != :sound or percent >= 68
+  }
+}
+
+// Before close calls had to wait, this found 63 of the 1,440 at 70% worn, and 6 of those at 71%.
+test "a battery that's barely sound isn't called worn for being left out on most nights" {
+  batteries = all_at(each(70, 71), each(1..=10), 0.9).batteries
+  expect batteries.all(battery => battery.condition() != :worn)
+  expect batteries.count(battery => battery.condition() == :sound) > 50
 }

@@ -9,7 +9,7 @@ pub type Battery { pub readonly tablet: Tablet, pub readonly health: Percent? }
   claim @health == health.estimate(@tablet)
 
   // However low its days began, a battery that never drained too fast isn't called worn.
-  claim if never_drains_fast(@tablet) { @condition() != :worn }
+  claim if never_drains_fast(@tablet, 100) { @condition() != :worn }
 
 pub fn Battery.condition(self) -> Condition { health.condition(@health) }
 

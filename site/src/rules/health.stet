@@ -8,6 +8,11 @@ pub const worn_below = 70
 // A battery isn't judged until it has been seen to lose this many points, all told.
 pub const least_points = 150
 
+// On any one day, the apps may draw this percentage of their listed power. That evens out over many
+// days, but a tablet that starts low shows too few, so a close call has to wait for more points.
+const most_power = 105
+const points_for_close_call = 1000
+
 pub table Condition | label: Str {
   worn              | "Worn"
   sound             | "Sound"
@@ -20,7 +25,12 @@ pub data Drain { points: Int, energy: Int }
 // Health is the share of a new battery's energy that this one holds.
 pub fn estimate(tablet: Tablet) -> Percent? {
   // However low its days began, a battery that never drained too fast isn't called worn.
-  claim if never_drains_fast(tablet) { condition(result) != :worn }
+  claim if never_drains_fast(tablet, 100) { condition(result) != :worn }
+
+  // Nor is one whose apps may have been drawing 5% extra, until it has lost 1,000 points.
+  claim if never_drains_fast(tablet, 105) and condition(result) == :worn {
+    tablet.days.flat_map(day => drains(day)).sum(drain => points_in(drain)) >= 1000
+  }
 
   from_drains(tablet.days.flat_map(day => drains(day)), tablet.model)
 }
@@ -35,8 +45,10 @@ pub fn condition(health: Percent?) -> Condition {
 
 fn drains(day: Day) -> List<Drain> {
   claim every model: Model {
-    if falls_gently(day.readings, model) {
-      every drain in result { not is_fast(drain.points, drain.energy, model) }
+    every power in [100, 105] {
+      if falls_gently(day.readings, model, power) {
+        every drain in result { not is_fast(drain.points - 1, drain.energy, model, power) }
+      }
     }
   }
 
@@ -66,14 +78,29 @@ fn energy_used(readings: [Reading], first: Int, last: Int) -> Int {
 
 // Levels are whole numbers, so each spell is let off the one point that may be rounding.
 fn from_drains(drains: [Drain], model: Model) -> Percent? {
-  claim if (every drain in drains { not is_fast(drain.points, drain.energy, model) }) {
-    condition(result) != :worn
+  spec points_seen = drains.sum(drain => points_in(drain))
+  spec energy_seen = drains.sum(drain => if points_in(drain) > 0 { drain.energy } else { 0 })
+  spec looks_worn = is_fast(points_seen, energy_seen, model, 100)
+  spec is_surely_worn = is_fast(points_seen, energy_seen, model, 105)
+
+  claim (result is none)
+    == (points_seen < 150 or (points_seen < 1000 and looks_worn and not is_surely_worn))
+  claim if result is not none { (condition(result) == :worn) == looks_worn }
+  claim every power in [100, 105] {
+    if (every drain in drains { not is_fast(drain.points - 1, drain.energy, model, power) }) {
+      not is_fast(points_seen, energy_seen, model, power)
+    }
   }
 
   var points = 0, energy = 0
-  for drain in drains {
-    invariant if (every other in drains { not is_fast(other.points, other.energy, model) }) {
-      points * model.energy_per_point() * worn_below <= energy * 100
+  for at, drain in drains {
+    invariant points == drains[..at].sum(drain => points_in(drain))
+    invariant energy
+      == drains[..at].sum(drain => if points_in(drain) > 0 { drain.energy } else { 0 })
+    invariant every power in [100, 105] {
+      if (every other in drains { not is_fast(other.points - 1, other.energy, model, power) }) {
+        not is_fast(points, energy, model, power)
+      }
     }
 
     if drain.points <= 1 { continue }
@@ -82,13 +109,20 @@ fn from_drains(drains: [Drain], model: Model) -> Percent? {
   }
 
   if points < least_points { return none }
-  (energy * 100 / (points * model.energy_per_point())).clamp(0, 100)
+  energy_if_new = points * model.energy_per_point()
+  percent = energy * 100 / energy_if_new
+  is_close_call = percent < worn_below and energy * most_power >= energy_if_new * worn_below
+  if is_close_call and points < points_for_close_call { return none }
+  percent.clamp(0, 100)
 }
 
-// Whether a fall is more than rounding and a battery at 70% could account for. The specs spell out
-// their numbers, so that a change to one of the code's constants doesn't move them too.
-spec fn is_fast(points: Int, energy: Int, model: Model) -> Bool {
-  (points - 1) * model.watt_hours * 60_000 * 70 > energy * 100 * 100
+spec fn points_in(drain: Drain) -> Int { max(drain.points - 1, 0) }
+
+// Whether a battery at 70% would have lost fewer points than this, with the apps drawing `power`
+// percent of their listed power. The specs spell out their numbers, so that a change to one of the
+// code's constants doesn't move them too.
+spec fn is_fast(points: Int, energy: Int, model: Model, power: Int) -> Bool {
+  points * model.watt_hours * 60_000 * 70 > energy * power * 100
 }
 
 spec fn work_done(readings: [Reading], first: Int, last: Int) -> Int {
@@ -96,19 +130,20 @@ spec fn work_done(readings: [Reading], first: Int, last: Int) -> Int {
     .sum(at => readings[at + 1].app.milliwatts * (readings[at + 1].minute - readings[at].minute))
 }
 
-pub spec fn never_drains_fast(tablet: Tablet) -> Bool {
-  every day in tablet.days { falls_gently(day.readings, tablet.model) }
+pub spec fn never_drains_fast(tablet: Tablet, power: Int) -> Bool {
+  every day in tablet.days { falls_gently(day.readings, tablet.model, power) }
 }
 
 // This is only about the stretches for which a tablet stayed on, so it may go dark at any level.
-spec fn falls_gently(readings: [Reading], model: Model) -> Bool {
+spec fn falls_gently(readings: [Reading], model: Model, power: Int) -> Bool {
   every last in 0..readings.size {
     every first in 0..=last {
       if (every at in first..=last { readings[at].level > 0 }) {
         not is_fast(
-          readings[first].level - readings[last].level,
+          readings[first].level - readings[last].level - 1,
           work_done(readings, first, last),
           model,
+          power,
         )
       }
     }

@@ -40,4 +40,19 @@ test "a battery isn't judged on too few readings" {
   expect health_after(200, [2, 1, 0], app: :asleep) is none
 }
 
+// A battery at 71% falls like this when its screen is turned up, and so does a worn one at 67%.
+test "a close call waits until a battery has lost 1,000 points" {
+  expect health_after(3, [100, 85, 70, 55, 40]) is none
+  expect health_after(17, [100, 85, 70, 55, 40]) == 67
+  expect health_after(19, [100, 83, 66, 49], app: :quiz) is none
+  expect health_after(20, [100, 83, 66, 49], app: :quiz) == 69
+}
+
+test "a call is close only if 5% more power would account for it" {
+  expect health_after(3, [100, 85, 70, 55, 42]) == 70
+  expect health_after(3, [100, 85, 70, 55, 41]) is none
+  expect health_after(3, [100, 85, 70, 55, 39]) is none
+  expect health_after(3, [100, 85, 70, 55, 38]) == 65
+}
+
 expect condition(69) == :worn and condition(70) == :sound and condition(none) == :unmeasured
