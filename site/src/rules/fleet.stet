@@ -35,5 +35,13 @@ pub data Tablet { name: Text, cart: Cart, model: Model, days: List<Day> }
 
 // Returns the latest level that had been reported by then, or else the first of all.
 pub fn Day.level_at(self, minute: Int) -> Percent {
+  claim every at, reading in @readings {
+    if reading.minute <= minute and (every later in @readings[at + 1..] { later.minute > minute }) {
+      result == reading.level
+    }
+  }
+
+  claim if (every reading in @readings { reading.minute > minute }) { result == @readings[0].level }
+
   @readings[@readings.find_last_where(reading => reading.minute <= minute) else 0].level
 }

@@ -1,7 +1,7 @@
 // Plays one tablet's school day again, with some things put right, to see if it would have lasted.
 import ./fleet { Day, Model, Percent }
 import ./health
-import ./timetable { Tick, Timetable, last_tick, minute_of, period_of, tick_minutes }
+import ./timetable { App, Tick, Timetable, last_tick, minute_of, period_of, tick_minutes }
 
 pub data Fixes {
   full_charge: Bool = false,
@@ -30,18 +30,26 @@ pub type Levels = List<Percent> where it.size == last_tick + 1
 pub data Run { model: Model, health: Percent?, lessons: Timetable, recorded: Levels }
 
 pub fn Run.new(model: Model, health: Percent?, day: Day) -> Run {
+  claim result.is_of(model, health, day)
+
   recorded = List.filled_by(last_tick + 1, tick => day.level_at(minute_of(tick)))
   Run { model, health, lessons: day.lessons, recorded }
 }
 
 pub fn Run.is_worn(self) -> Bool { health.condition(@health) == :worn }
 pub fn Run.died_at(self) -> Tick? { @recorded.find(0) }
-pub fn Run.lasts(self, fixes: Fixes) -> Bool { not @levels(fixes).has(0) }
+
+pub fn Run.lasts(self, fixes: Fixes) -> Bool {
+  claim result == @would_last(fixes)
+
+  not @levels(fixes).has(0)
+}
 
 // The replay keeps to the record if the fixes change nothing, or if it can't account for that
 // record.
 pub fn Run.levels(self, fixes: Fixes) -> Levels {
   claim if fixes == (Fixes {}) { result == @recorded }
+  claim every tick in 0..=last_tick { result[tick] == @would_have(fixes, tick) }
 
   // No fix ever leaves a tablet with less than it really had.
   claim every tick in 0..=last_tick { result[tick] >= @recorded[tick] }
@@ -77,6 +85,8 @@ pub fn Run.applicable(self, fixes: Fixes) -> Fixes {
 }
 
 fn Run.is_mystery(self) -> Bool {
+  claim result == @went_dark_early()
+
   tick = @died_at() else return false
   @predict(Fixes {})[tick] > mystery_margin
 }
@@ -84,18 +94,89 @@ fn Run.is_mystery(self) -> Bool {
 // A battery that hasn't been measured is taken to be as good as new. Like a tablet's own gauge,
 // this rounds up, so it only says 0 when nothing is left.
 fn Run.predict(self, fixes: Fixes) -> Levels {
+  proved require @is_worn() or not fixes.new_battery
+  claim every tick in 0..=last_tick { result[tick] == @should_have(fixes, tick) }
+
   percent = if fixes.new_battery { 100 } else { max(@health else 100, 1) }
   per_point = @model.energy_per_point() * percent / 100
   start: Percent = if fixes.full_charge { 100 } else { @recorded[0] }
 
   var levels: List<Percent> = [start]
   var energy = start * per_point
-  for tick in 1..=last_tick {
+  for tick in 1..last_tick + 1 {
+    invariant energy == max(start * per_point - @used_by(fixes, tick - 1), 0)
+    invariant levels.size == tick
+    invariant every done in 0..tick { levels[done] == @should_have(fixes, done) }
+
     lesson = @lessons[period_of(tick)]
     app = if fixes.lighter_lessons { lesson.lighter_app() } else { lesson.app }
     energy = max(energy - app.milliwatts * tick_minutes, 0)
+    prove per_point == @model.watt_hours * 6 * percent
+    prove energy == max(start * per_point - @used_by(fixes, tick), 0)
+    proof rounds_up(start, @used_by(fixes, tick), per_point)
+    prove energy.ceil_div(per_point) == @should_have(fixes, tick)
     levels.push(energy.ceil_div(per_point))
   }
 
   levels
+}
+
+// Rounding up what's left is the same as rounding down what's gone.
+proof fn rounds_up(start: Int, used: Int, per_point: Int) {
+  require used >= 0 and per_point > 0
+
+  claim max(start * per_point - used, 0).ceil_div(per_point) == max(start - used / per_point, 0)
+}
+
+// The rest says what the replay should come to. It spells out its numbers, so that a change to one
+// of the code's constants doesn't move it too.
+
+// The run has the day's lessons, and its level at each quarter hour from 8 am to 3 pm.
+pub spec fn Run.is_of(self, model: Model, health: Percent?, day: Day) -> Bool {
+  @model == model
+    and @health == health
+    and @lessons == day.lessons
+    and every tick in 0..=28 { @recorded[tick] == day.level_at(8 * 60 + 15 * tick) }
+}
+
+// The energy that the lessons take in their first so many quarter hours.
+pub spec fn Run.used_by(self, fixes: Fixes, quarters: Int) -> Int {
+  require 0 <= quarters <= 28
+  claim result >= 0
+
+  if quarters == 0 { return 0 }
+  listed = @lessons[(quarters - 1) / 4].app.milliwatts
+  milliwatts = if fixes.lighter_lessons { min(listed, App.browser.milliwatts) } else { listed }
+  @used_by(fixes, quarters - 1) + 15 * milliwatts
+}
+
+// The level that the lessons should leave, going by the battery's health alone.
+pub spec fn Run.should_have(self, fixes: Fixes, tick: Tick) -> Int {
+  start = if fixes.full_charge { 100 } else { @recorded[0] }
+  percent = if fixes.new_battery and @is_worn() { 100 } else { max(@health else 100, 1) }
+  max(start - @used_by(fixes, tick) / (@model.watt_hours * 6 * percent), 0)
+}
+
+pub spec fn Run.first_died_at(self, tick: Tick) -> Bool {
+  @recorded[tick] == 0 and every earlier in 0..tick { @recorded[earlier] > 0 }
+}
+
+// The tablet should still have had over 15% when it died.
+pub spec fn Run.went_dark_early(self) -> Bool {
+  any tick in 0..=28 { @first_died_at(tick) and @should_have(Fixes {}, tick) > 15 }
+}
+
+spec fn Run.is_changed_by(self, fixes: Fixes) -> Bool {
+  (fixes.full_charge and @recorded[0] < 100)
+    or (fixes.new_battery and @is_worn())
+    or (fixes.lighter_lessons and any lesson in @lessons { lesson is :coding | :film | :science })
+}
+
+spec fn Run.would_have(self, fixes: Fixes, tick: Tick) -> Int {
+  if @went_dark_early() or not @is_changed_by(fixes) { return @recorded[tick] }
+  max(@should_have(fixes, tick), @recorded[tick])
+}
+
+pub spec fn Run.would_last(self, fixes: Fixes) -> Bool {
+  every tick in 0..=28 { @would_have(fixes, tick) > 0 }
 }

@@ -47,6 +47,12 @@ test "no fix is promised for a tablet that went dark with plenty left" {
   expect run.levels(every_fix) == run.recorded
 }
 
+// Two hours of writing take exactly 20 points, and the tablet goes dark at the end of them.
+test "a death is a mystery if over 15% should have been left, and not at exactly 15%" {
+  expect Run(:finch, 100, cut_short(school_day(35))).need() == :full_charge
+  expect Run(:finch, 100, cut_short(school_day(36))).need() == :unknown
+}
+
 test "the prediction matches a minute-by-minute model" (
   start: Percent,
   percent: Health,
