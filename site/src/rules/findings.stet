@@ -3,7 +3,7 @@ import ./failures { Failure, died_on, is_fair }
 import ./fleet { Percent, Slot, Tablet }
 import ./health { Condition, never_drains_fast }
 import ./replay { Run }
-import ./slots { Inspection, Night }
+import ./slots { Inspection, Night, deserves_blame, has_three_witnesses, is_night_of }
 
 pub type Battery { pub readonly tablet: Tablet, pub readonly health: Percent? }
   claim @health == health.estimate(@tablet)
@@ -22,15 +22,25 @@ pub type Findings {
   pub readonly faulty_slots: List<Slot>,
   pub readonly failures: List<Failure>,
 }
+  // The nights are just those that the tablets' readings show, each once.
+  claim lists_each_night(@nights, @batteries)
+
+  // A slot is blamed only after three different tablets have failed to charge in it.
+  claim every slot in @faulty_slots { has_three_witnesses(slot, @nights) }
+  claim every found in @inspections {
+    (found.verdict == :faulty) == deserves_blame(found.slot, @nights)
+  }
+  claim @faulty_slots
+    == @inspections.filter(found => found.verdict == :faulty).map(found => found.slot)
 
 pub fn Findings.new(tablets: [Tablet], all_slots: [Slot]) -> Findings {
   claim every failure in result.failures { is_fair(failure, result.faulty_slots) }
-  claim every slot in result.faulty_slots { slots.has_three_witnesses(slot, result.nights) }
+  claim result.inspections.map(found => found.slot) == all_slots
   claim result.batteries.map(battery => battery.tablet) == tablets
   claim counts_each_once(result.failures, result.batteries)
 
   batteries = tablets.map(tablet => Battery { tablet, health: health.estimate(tablet) })
-  nights = tablets.flat_map(tablet => nights_of(tablet))
+  nights = all_nights(batteries)
   inspections = all_slots.map(slot => slots.inspect(slot, nights))
   faulty_slots = inspections.filter(found => found.verdict == :faulty).map(found => found.slot)
   Findings {
@@ -42,9 +52,31 @@ pub fn Findings.new(tablets: [Tablet], all_slots: [Slot]) -> Findings {
   }
 }
 
+fn all_nights(batteries: [Battery]) -> List<Night> {
+  claim lists_each_night(result, batteries)
+
+  var all = List<Night>()
+  for at, battery in batteries {
+    invariant lists_each_night(all, batteries[..at])
+
+    all.append(nights_of(battery.tablet))
+  }
+
+  all
+}
+
 fn nights_of(tablet: Tablet) -> List<Night> {
+  claim every night: Night {
+    result.count(other => other == night) == if is_night_of(night, tablet) { 1 } else { 0 }
+  }
+
   var nights = List<Night>()
   for day in 0..tablet.days.size {
+    invariant every night: Night {
+      nights.count(other => other == night)
+        == if night.day < day and is_night_of(night, tablet) { 1 } else { 0 }
+    }
+
     if slots.night_before(tablet, day) is some(night) { nights.push(night) }
   }
 
@@ -72,5 +104,12 @@ spec fn counts_each_once(all: [Failure], batteries: [Battery]) -> Bool {
       all.count(failure => failure.tablet == name and failure.day == day)
         == batteries.count(battery => battery.tablet.name == name and died_on(battery.tablet, day))
     }
+  }
+}
+
+spec fn lists_each_night(nights: [Night], batteries: [Battery]) -> Bool {
+  every night: Night {
+    nights.count(other => other == night)
+      == batteries.count(battery => is_night_of(night, battery.tablet))
   }
 }

@@ -29,6 +29,10 @@ pub fn Night.has_charged(self) -> Bool { @morning - @evening >= least_gain }
 pub fn Night.has_failed(self) -> Bool { not @has_charged() and @morning < ready_level }
 
 pub fn night_before(tablet: Tablet, day: Int) -> Night? {
+  claim every night: Night {
+    (result == night) == (night.day == day and is_night_of(night, tablet))
+  }
+
   record = tablet.days[day]
   Night {
     slot: try record.slot,
@@ -43,13 +47,14 @@ pub fn night_before(tablet: Tablet, day: Int) -> Night? {
 pub fn inspect(slot: Slot, nights: [Night]) -> Inspection {
   // A slot is blamed only after three different tablets have failed to charge in it.
   claim if result.verdict == :faulty { has_three_witnesses(slot, nights) }
+  claim (result.verdict == :faulty) == deserves_blame(slot, nights)
 
   // Nobody is sent to mend a slot whose tablets were all ready in the morning.
-  claim if (every night in nights { night.slot != slot or night.morning >= ready_level }) {
+  claim if (every night in nights { night.slot != slot or night.morning >= 90 }) {
     result.verdict == :fine
   }
 
-  claim result.slot == slot
+  claim result.slot == slot and result.nights == nights.filter(night => night.slot == slot)
 
   here = nights.filter(night => night.slot == slot)
   failed = here.count(night => night.has_failed())
@@ -78,6 +83,10 @@ fn witnesses_against(slot: Slot, nights: [Night]) -> List<Text> {
     any night in nights { night.tablet == name and is_evidence(night, slot, nights) }
   }
 
+  claim every night in nights {
+    if is_evidence(night, slot, nights) { result.has(night.tablet) }
+  }
+
   var names = List<Text>()
   for night in nights {
     if not night.has_failed() or night.slot != slot or names.has(night.tablet) { continue }
@@ -89,6 +98,27 @@ fn witnesses_against(slot: Slot, nights: [Night]) -> List<Text> {
   }
 
   names
+}
+
+// The specs spell out their numbers, so that a change to one of the code's constants doesn't move
+// them too.
+pub spec fn is_night_of(night: Night, tablet: Tablet) -> Bool {
+  if not (0 <= night.day < tablet.days.size) { return false }
+  day = tablet.days[night.day]
+  night.tablet == tablet.name
+    and day.slot == night.slot
+    and night.evening == day.readings[0].level
+    and night.morning == day.level_at(8 * 60)
+}
+
+pub spec fn got_no_charge(evening: Percent, morning: Percent) -> Bool {
+  morning < min(90, evening + 10)
+}
+
+pub spec fn deserves_blame(slot: Slot, nights: [Night]) -> Bool {
+  here = nights.filter(night => night.slot == slot)
+  has_three_witnesses(slot, nights)
+    and 4 * here.count(night => got_no_charge(night.evening, night.morning)) >= here.size
 }
 
 pub spec fn has_three_witnesses(slot: Slot, nights: [Night]) -> Bool {
@@ -107,11 +137,7 @@ pub spec fn has_three_witnesses(slot: Slot, nights: [Night]) -> Bool {
 }
 
 spec fn is_evidence(night: Night, slot: Slot, nights: [Night]) -> Bool {
-  night.slot == slot
-    and night.morning < min(ready_level, night.evening + least_gain)
-    and any other in nights {
-      other.tablet == night.tablet
-        and other.slot != slot
-        and other.morning >= other.evening + least_gain
-    }
+  night.slot == slot and got_no_charge(night.evening, night.morning) and any other in nights {
+    other.tablet == night.tablet and other.slot != slot and other.morning >= other.evening + 10
+  }
 }
