@@ -1,8 +1,8 @@
 // Finds each day on which a tablet died in school hours, and gives it one cause.
 import ./fleet { Cart, Percent, Slot, Tablet }
 import ./replay { Fixes, Run }
-import ./slots
-import ./timetable { Lesson, Tick, last_tick, minute_of, period_of }
+import ./slots { got_no_charge }
+import ./timetable { Lesson, Tick, period_of }
 
 pub table Cause | label: Str {
   missed_charge | "Missed charge"
@@ -31,7 +31,7 @@ pub fn of_tablet(tablet: Tablet, health: Percent?, faulty_slots: [Slot]) -> List
   }
 
   claim every failure in result {
-    failure.tablet == tablet.name and is_fair(failure, faulty_slots)
+    is_true_of(failure, tablet, health, faulty_slots) and is_fair(failure, faulty_slots)
   }
 
   var failures = List<Failure>()
@@ -50,7 +50,9 @@ pub fn of_tablet(tablet: Tablet, health: Percent?, faulty_slots: [Slot]) -> List
 fn on_day(tablet: Tablet, day: Int, health: Percent?, faulty_slots: [Slot]) -> Failure? {
   claim (result is not none) == died_on(tablet, day)
   claim if result is some(failure) {
-    failure.day == day and failure.tablet == tablet.name and is_fair(failure, faulty_slots)
+    failure.day == day
+      and is_true_of(failure, tablet, health, faulty_slots)
+      and is_fair(failure, faulty_slots)
   }
 
   run = Run(tablet.model, health, tablet.days[day])
@@ -72,6 +74,8 @@ fn on_day(tablet: Tablet, day: Int, health: Percent?, faulty_slots: [Slot]) -> F
 
 // If a day needs both, a new battery alone would be money wasted, so the lessons get the blame.
 fn cause_of(run: Run, is_slot_at_fault: Bool) -> Cause {
+  claim result == first_fix(run, is_slot_at_fault)
+
   match run.need() {
     :full_charge => if is_slot_at_fault { :bad_slot } else { :missed_charge }
     :new_battery => :worn_battery
@@ -83,15 +87,56 @@ fn cause_of(run: Run, is_slot_at_fault: Bool) -> Cause {
 
 pub spec fn died_on(tablet: Tablet, day: Int) -> Bool {
   0 <= day < tablet.days.size
-    and any tick in 0..=last_tick { tablet.days[day].level_at(minute_of(tick)) == 0 }
+    and any tick in 0..=28 { tablet.days[day].level_at(8 * 60 + 15 * tick) == 0 }
 }
 
-// Wear is blamed only if the battery is worn and a full charge wouldn't have saved the day. A slot
-// is blamed only if it's a faulty one, and the tablet spent the night in it.
+// Every part of the failure comes from that day of this tablet's, its cause included.
+pub spec fn is_true_of(
+  failure: Failure,
+  tablet: Tablet,
+  health: Percent?,
+  faulty_slots: [Slot],
+) -> Bool {
+  if not (0 <= failure.day < tablet.days.size) { return false }
+  day = tablet.days[failure.day]
+  is_slot_at_fault = day.slot is some(slot)
+    and faulty_slots.has(slot)
+    and got_no_charge(day.readings[0].level, day.level_at(8 * 60))
+  failure.tablet == tablet.name
+    and failure.cart == tablet.cart
+    and failure.slot == day.slot
+    and failure.run.is_of(tablet.model, health, day)
+    and failure.run.first_died_at(failure.died_at)
+    and failure.cause == first_fix(failure.run, is_slot_at_fault)
+}
+
+spec fn first_fix(run: Run, is_slot_at_fault: Bool) -> Cause {
+  if run.would_last(Fixes { full_charge: true }) {
+    return if is_slot_at_fault { :bad_slot } else { :missed_charge }
+  }
+
+  if run.would_last(Fixes { full_charge: true, new_battery: true }) { return :worn_battery }
+  if run.would_last(Fixes { full_charge: true, lighter_lessons: true }) { return :heavy_lessons }
+  if run.would_last(Fixes { full_charge: true, new_battery: true, lighter_lessons: true }) {
+    return :heavy_lessons
+  }
+
+  :unexplained
+}
+
+// Whatever order the fixes are tried in, nothing is blamed that wasn't wrong. Above all, wear isn't
+// blamed for a low start: the battery did run out from full, or it would have.
 pub spec fn is_fair(failure: Failure, faulty_slots: [Slot]) -> Bool {
+  run = failure.run
+  full = Fixes { full_charge: true }
+  if run.went_dark_early() { return failure.cause == :unexplained }
   match failure.cause {
-    :worn_battery => failure.run.is_worn() and not failure.run.lasts(Fixes { full_charge: true })
-    :bad_slot => failure.slot is some(slot) and faulty_slots.has(slot)
-    else => true
+    :worn_battery => run.is_worn()
+      and not run.would_last(full)
+      and (run.recorded[0] == 100 or any tick in 0..=28 { run.should_have(full, tick) == 0 })
+    :bad_slot => run.recorded[0] < 90 and failure.slot is some(slot) and faulty_slots.has(slot)
+    :missed_charge => run.recorded[0] < 100
+    :heavy_lessons => any lesson in run.lessons { lesson is :coding | :film | :science }
+    :unexplained => true
   }
 }

@@ -1,5 +1,6 @@
 import ./fleet { Day }
 import ./samples { cart, cut_short, finch, school_day, three_labs }
+import ./timetable { Timetable }
 
 const bad_slot = Slot { cart, number: 1 }
 const good_slot = Slot { cart, number: 2 }
@@ -16,6 +17,14 @@ test "a low start is put down to the slot only if that's a faulty one" {
 
 test "a faulty slot isn't blamed for a night on which it did charge" {
   expect causes(school_day(50, slot: bad_slot)) == [:missed_charge]
+  expect causes(school_day(40, slot: bad_slot)) == [:missed_charge]
+  expect causes(school_day(39, slot: bad_slot)) == [:bad_slot]
+}
+
+// Without its one lab the day takes 60 points of a new battery, and with it 82.
+test "if either a new battery or lighter lessons would do, the worn battery is blamed" {
+  one_lab: Timetable = [:science, :writing, :writing, :writing, :lunch, :writing, :writing]
+  expect causes(school_day(100, 68, one_lab), health: 68) == [:worn_battery]
 }
 
 test "wear isn't blamed if a full charge would have saved the day" {

@@ -1,5 +1,5 @@
 // Runs every rule over a whole district.
-import ./failures { Failure, died_on, is_fair }
+import ./failures { Failure, died_on, is_fair, is_true_of }
 import ./fleet { Percent, Slot, Tablet }
 import ./health { Condition, never_drains_fast }
 import ./replay { Run }
@@ -13,7 +13,12 @@ pub type Battery { pub readonly tablet: Tablet, pub readonly health: Percent? }
 
 pub fn Battery.condition(self) -> Condition { health.condition(@health) }
 
-pub fn Battery.run(self, day: Int) -> Run { Run(@tablet.model, @health, @tablet.days[day]) }
+pub fn Battery.run(self, day: Int) -> Run {
+  require 0 <= day < @tablet.days.size
+  claim result.is_of(@tablet.model, @health, @tablet.days[day])
+
+  Run(@tablet.model, @health, @tablet.days[day])
+}
 
 pub type Findings {
   pub readonly batteries: List<Battery>,
@@ -33,11 +38,15 @@ pub type Findings {
   claim @faulty_slots
     == @inspections.filter(found => found.verdict == :faulty).map(found => found.slot)
 
+  // Every failure is counted once, is true to its tablet's readings and health, and is fairly
+  // blamed.
+  claim counts_each_once(@failures, @batteries)
+  claim every failure in @failures { is_real(failure, @batteries, @faulty_slots) }
+  claim every failure in @failures { is_fair(failure, @faulty_slots) }
+
 pub fn Findings.new(tablets: [Tablet], all_slots: [Slot]) -> Findings {
-  claim every failure in result.failures { is_fair(failure, result.faulty_slots) }
   claim result.inspections.map(found => found.slot) == all_slots
   claim result.batteries.map(battery => battery.tablet) == tablets
-  claim counts_each_once(result.failures, result.batteries)
 
   batteries = tablets.map(tablet => Battery { tablet, health: health.estimate(tablet) })
   nights = all_nights(batteries)
@@ -85,6 +94,7 @@ fn nights_of(tablet: Tablet) -> List<Night> {
 
 fn all_failures(batteries: [Battery], faulty_slots: [Slot]) -> List<Failure> {
   claim counts_each_once(result, batteries)
+  claim every failure in result { is_real(failure, batteries, faulty_slots) }
   claim every failure in result { is_fair(failure, faulty_slots) }
 
   var all = List<Failure>()
@@ -111,5 +121,11 @@ spec fn lists_each_night(nights: [Night], batteries: [Battery]) -> Bool {
   every night: Night {
     nights.count(other => other == night)
       == batteries.count(battery => is_night_of(night, battery.tablet))
+  }
+}
+
+spec fn is_real(failure: Failure, batteries: [Battery], faulty_slots: [Slot]) -> Bool {
+  any battery in batteries {
+    is_true_of(failure, battery.tablet, battery.health, faulty_slots)
   }
 }
