@@ -42,7 +42,7 @@ It's also proved that the spells cover a day's readings with no gap or overlap, 
 - Its cause is the first fix that would have saved it: a full charge, then that and a new battery in place of a worn one, then lighter lessons. So a worn tablet that also started low counts under wear, if it would have died from full. One that needs both a battery and lighter lessons counts under lessons.
 - A failure is unexplained if no fix saves it, or if the tablet should still have had over 15% when it died.
 - A lighter timetable teaches coding, film and science from the browser. The apps' power and the prices are made up, and a weekend is treated as one night.
-- The plan credits a job only with the failures that it would have prevented alone.
+- The plan credits a job only with the failures that it would have prevented alone, and each failure to one job at most. It leaves out a free job that would prevent fewer than 5 failures, and so does the work order.
 
 ## The code
 

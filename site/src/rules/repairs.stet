@@ -8,6 +8,9 @@ pub const battery_price = 60
 pub const slot_price = 25
 pub const tablet_price = 240
 
+// A free job that would save fewer failures than this isn't worth anyone's time.
+const worth_the_trouble = 5
+
 pub type Job =
   | replace_battery(tablet: Text)
   | mend_slot(Slot)
@@ -15,7 +18,7 @@ pub type Job =
   | put_away(Cart)
   | lighten(cart: Cart, weekday: Int)
 
-// `saves` is how many of the failures wouldn't have happened if this job alone had been done.
+// `saves` is how many failures are put down to what this job mends, and needed nothing else.
 pub data Repair { job: Job, saves: Int }
 
 pub fn Repair.price(self) -> Int {
@@ -31,8 +34,26 @@ pub fn saved(repairs: [Repair]) -> Int { repairs.sum(repair => repair.saves) }
 
 // Those that save the most come first.
 pub fn called_for(failures: [Failure]) -> List<Repair> {
+  claim every repair in result {
+    repair.saves > 0 and repair.saves == failures.count(failure => prevents(repair.job, failure))
+  }
+
+  claim every job: Job {
+    if failures.any(failure => prevents(job, failure)) { result.any(repair => repair.job == job) }
+  }
+
+  // No failure is credited twice.
+  claim result.sum(repair => repair.saves) <= failures.size
+
   var saves = Map<Job, Int>()
-  for failure in failures {
+  for at, failure in failures {
+    invariant every job: Job {
+      (saves.get(job) else 0) == failures[..at].count(failure => prevents(job, failure))
+    }
+
+    invariant every _, count in saves { count > 0 }
+    invariant saves.values().sum() <= at
+
     if job_for(failure) is some(job) { saves.get_or_insert(job, 0) += 1 }
   }
 
@@ -41,6 +62,8 @@ pub fn called_for(failures: [Failure]) -> List<Repair> {
 
 // A failure that would have taken two jobs to prevent is credited to neither.
 fn job_for(failure: Failure) -> Job? {
+  claim every job: Job { (result == job) == prevents(job, failure) }
+
   match failure.cause {
     :worn_battery if failure.run.lasts(Fixes { new_battery: true }) =>
       Job.replace_battery(failure.tablet)
@@ -53,10 +76,57 @@ fn job_for(failure: Failure) -> Job? {
   }
 }
 
+spec fn prevents(job: Job, failure: Failure) -> Bool {
+  match job {
+    :replace_battery(tablet) => failure.cause == :worn_battery
+      and failure.tablet == tablet
+      and failure.run.would_last(Fixes { new_battery: true })
+    :mend_slot(slot) => failure.cause == :bad_slot and failure.slot == slot
+    :check_port(tablet) =>
+      failure.cause == :missed_charge and failure.tablet == tablet and failure.slot is not none
+    :put_away(cart) =>
+      failure.cause == :missed_charge and failure.cart == cart and failure.slot is none
+    :lighten(cart, weekday) => failure.cause == :heavy_lessons
+      and failure.cart == cart
+      and failure.day % 5 == weekday
+      and failure.run.would_last(Fixes { lighter_lessons: true })
+  }
+}
+
+pub type Plan {
+  pub readonly free: List<Repair>,
+  pub readonly bought: List<Repair>,
+  pub readonly waiting: List<Repair>,
+}
+
+pub fn Plan.new(repairs: [Repair], budget: Size) -> Plan {
+  claim (result.free + result.bought).sum(repair => repair.price()) <= budget
+
+  // A free job is listed if it prevents five failures or more. Every other job is bought or waits.
+  claim every repair: Repair {
+    if not repairs.has(repair) {
+      not (result.free + result.bought + result.waiting).has(repair)
+    } else if repair.job is :replace_battery(_) | :mend_slot(_) {
+      result.bought.has(repair) != result.waiting.has(repair) and not result.free.has(repair)
+    } else {
+      result.free.has(repair) == (repair.saves >= 5)
+        and not (result.bought + result.waiting).has(repair)
+    }
+  }
+
+  bought = best_buys(repairs, budget)
+  Plan {
+    free: repairs.filter(repair => repair.price() == 0 and repair.saves >= worth_the_trouble),
+    waiting: repairs.filter(repair => repair.price() > 0 and not bought.has(repair)),
+    bought,
+  }
+}
+
 // There are only two prices, so the best plan is some of the best slots and some of the best
 // batteries. Of two plans that save as much, the cheaper wins.
-pub fn best_buys(repairs: [Repair], budget: Size) -> List<Repair> {
+fn best_buys(repairs: [Repair], budget: Size) -> List<Repair> {
   claim result.sum(repair => repair.price()) <= budget
+  claim every repair in result { repairs.has(repair) and repair.price() > 0 }
 
   ranked = repairs.sorted_by(repair => -repair.saves)
   slots = ranked.filter(repair => repair.job is :mend_slot(_))

@@ -27,6 +27,15 @@ test "a new battery gets no credit for a day on which it wouldn't have been char
     == [Repair { job: :replace_battery("AG-101"), saves: 1 }]
 }
 
+test "a free job is left out if it prevents fewer than five failures, but a paid one never is" {
+  (four, five) =
+    (Repair { job: :put_away(cart), saves: 4 }, Repair { job: :lighten(cart, 0), saves: 5 })
+  slot = Repair { job: :mend_slot(bad_slot), saves: 1 }
+  battery = Repair { job: :replace_battery("AG-101"), saves: 1 }
+  expect Plan([five, four, slot, battery], 84)
+    == Plan { free: [five], bought: [slot], waiting: [battery] }
+}
+
 test "no other choice within the budget saves more, or as much for less" (
   offers: [(Bool, u8); 6],
   budget: u8,
@@ -42,7 +51,7 @@ test "no other choice within the budget saves more, or as much for less" (
     Repair { job, saves }
   })
 
-  best = best_buys(repairs, budget)
+  best = Plan(repairs, budget).bought
   expect Set.of(best).size == best.size and best.all(repair => repairs.has(repair))
   for subset in 0..64 {
     var other = List<Repair>()

@@ -4,19 +4,14 @@ import csv
 import icons { Icon }
 import ../dashboard
 import ../rules/failures { Cause }
-import ../rules/repairs { Job, Repair, battery_price, cost, saved, slot_price, tablet_price }
+import ../rules/repairs { Job, Plan, Repair, battery_price, cost, saved, slot_price, tablet_price }
 import ./causes { CauseIcon }
 import ./words
-
-// A free job that would save fewer failures than this isn't worth anyone's time.
-const worth_the_trouble = 5
 
 var budget: Size = 400
 
 live called_for = repairs.called_for(dashboard.found.failures)
-live free = @called_for.filter(repair => repair.price() == 0 and repair.saves >= worth_the_trouble)
-live bought = repairs.best_buys(@called_for, @budget)
-live waiting = @called_for.filter(repair => repair.price() > 0 and not @bought.has(repair))
+live plan = Plan(@called_for, @budget)
 
 pub view PlanScreen() {
   failures = dashboard.found.failures
@@ -24,8 +19,8 @@ pub view PlanScreen() {
 
   <hgroup class="headline">
     <h1>
-      "Spend {dollars(cost(@bought))}, do the free jobs, "
-      <em>"and prevent {saved(@free) + saved(@bought)} of {failures.size} failures."</em>
+      "Spend {dollars(cost(@plan.bought))}, do the free jobs, "
+      <em>"and prevent {saved(@plan.free) + saved(@plan.bought)} of {failures.size} failures."</em>
     </h1>
     <p>
       "That's going by these four weeks. Replacing all {tablets} tablets that died would cost {dollars(tablets * tablet_price)}."
@@ -33,11 +28,11 @@ pub view PlanScreen() {
   </hgroup>
   <section class="panel"><Budget/><Progress total={failures.size}/></section>
   <div class="jobs">
-    <JobList title="Free" jobs={@free} empty="No change of habit would do much."/>
-    <JobList title="Buy now" jobs={@bought} empty="The budget doesn't cover any repair."/>
+    <JobList title="Free" jobs={@plan.free} empty="No change of habit would do much."/>
+    <JobList title="Buy now" jobs={@plan.bought} empty="The budget doesn't cover any repair."/>
     <JobList
       title="When there's more money"
-      jobs={@waiting}
+      jobs={@plan.waiting}
       empty="The budget covers every repair that would help."
     />
   </div>
@@ -51,23 +46,25 @@ view Budget() {
     <small class="muted">
       "A battery is {dollars(battery_price)}, and mending a slot is {dollars(slot_price)}."
     </small>
-    <button on.click={Files.download(File([work_order(@free + @bought)], "work-order.csv"))}>
+    <button
+      on.click={Files.download(File([work_order(@plan.free + @plan.bought)], "work-order.csv"))}
+    >
       <Icon name={icons.download}/>"Download the work order"
     </button>
   </div>
 }
 
 view Progress(total: Int) {
-  left = total - saved(@free) - saved(@bought)
+  left = total - saved(@plan.free) - saved(@plan.bought)
 
   <div class="progress" aria-hidden="true">
-    <i class="free" style.flex-grow="{saved(@free)}"></i>
-    <i class="bought" style.flex-grow="{saved(@bought)}"></i>
+    <i class="free" style.flex-grow="{saved(@plan.free)}"></i>
+    <i class="bought" style.flex-grow="{saved(@plan.bought)}"></i>
     <i class="left" style.flex-grow="{left}"></i>
   </div>
   <ul class="legend">
-    <li><i class="free"></i>"{saved(@free)} prevented for free"</li>
-    <li><i class="bought"></i>"{saved(@bought)} by repairs"</li>
+    <li><i class="free"></i>"{saved(@plan.free)} prevented for free"</li>
+    <li><i class="bought"></i>"{saved(@plan.bought)} by repairs"</li>
     <li><i class="left"></i>"{left} left"</li>
   </ul>
 }

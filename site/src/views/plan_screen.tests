@@ -24,6 +24,13 @@ test "with no money, only the free jobs are done" {
   expect tab.is_visible("Check CH-209's port, and try it in another slot")
 }
 
+test "the free jobs stop at one that prevents five failures, and the repairs all wait" {
+  tab = open_plan(0)
+  expect tab.texts(css("[aria-label=Free] b")) == ["69", "63", "55", "27", "11", "6", "5", "5", "5"]
+  expect tab.count(css(".jobs > :last-child .worn_battery")) == 12
+  expect tab.count(css(".jobs > :last-child .bad_slot")) == 5
+}
+
 test "a little money goes on the slots, and the change isn't spent" {
   tab = open_plan(140)
   by_slots = findings_of().failures.count(failure => failure.cause == :bad_slot)
