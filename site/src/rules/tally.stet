@@ -35,7 +35,25 @@ pub fn toggled(picks: [Pick], pick: Pick) -> List<Pick> {
 }
 
 pub fn matching(failures: [Failure], picks: [Pick]) -> List<Failure> {
+  // A filter only ever hides failures, and never repeats one.
+  claim every failure: Failure {
+    result.count(other => other == failure)
+      == if (every pick in picks { pick.matches(failure) }) {
+        failures.count(other => other == failure)
+      } else {
+        0
+      }
+  }
+
   failures.filter(failure => picks.all(pick => pick.matches(failure)))
+}
+
+// A cause's card counts what would show if it were picked. Whatever else is picked, a failure that
+// passes the other filters is on its own cause's card, and no failure is on any other.
+pub proof fn is_on_one_card(failure: Failure, picks: [Pick], card: Cause) {
+  spec passes_the_rest = every pick in picks { pick is :cause(_) or pick.matches(failure) }
+  claim (every pick in adding(picks, :cause(card)) { pick.matches(failure) })
+    == (passes_the_rest and failure.cause == card)
 }
 
 // How many failures have each cause.
