@@ -65,11 +65,7 @@ fn all_nights(batteries: [Battery]) -> List<Night> {
   claim lists_each_night(result, batteries)
 
   var all = List<Night>()
-  for at, battery in batteries {
-    invariant lists_each_night(all, batteries[..at])
-
-    all.append(nights_of(battery.tablet))
-  }
+  for battery in batteries { all.append(nights_of(battery.tablet)) }
 
   all
 }

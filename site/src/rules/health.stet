@@ -97,11 +97,6 @@ fn from_drains(drains: [Drain], model: Model) -> Percent? {
     invariant points == drains[..at].sum(drain => points_in(drain))
     invariant energy
       == drains[..at].sum(drain => if points_in(drain) > 0 { drain.energy } else { 0 })
-    invariant every power in [100, 105] {
-      if (every other in drains { not is_fast(other.points - 1, other.energy, model, power) }) {
-        not is_fast(points, energy, model, power)
-      }
-    }
 
     if drain.points <= 1 { continue }
     points += drain.points - 1

@@ -60,6 +60,9 @@ pub fn inspect(slot: Slot, nights: [Night]) -> Inspection {
   failed = here.count(night => night.has_failed())
   witnesses = witnesses_against(slot, nights)
 
+  // The first three witnesses have different names, and each has a night to show.
+  proof three_will_do(slot, nights, witnesses)
+
   // Given enough nights, three pupils will forget the cable of any slot, so it must also fail
   // often.
   is_faulty = witnesses.size >= least_witnesses and failed * 4 >= here.size
@@ -98,6 +101,22 @@ fn witnesses_against(slot: Slot, nights: [Night]) -> List<Text> {
   }
 
   names
+}
+
+proof fn three_will_do(slot: Slot, nights: [Night], names: [Text]) {
+  require every later in 0..names.size {
+    every earlier in 0..later { names[earlier] != names[later] }
+  }
+
+  require every name in names {
+    any night in nights { night.tablet == name and is_evidence(night, slot, nights) }
+  }
+
+  claim if names.size >= 3 { has_three_witnesses(slot, nights) }
+
+  if names.size >= 3 {
+    prove names[0] != names[1] and names[1] != names[2] and names[0] != names[2]
+  }
 }
 
 // The specs spell out their numbers, so that a change to one of the code's constants doesn't move
