@@ -11,7 +11,11 @@ pub type Battery { pub readonly tablet: Tablet, pub readonly health: Percent? }
   // However low its days began, a battery that never drained too fast isn't called worn.
   claim if never_drains_fast(@tablet, 100) { @condition() != :worn }
 
-pub fn Battery.condition(self) -> Condition { health.condition(@health) }
+pub fn Battery.condition(self) -> Condition {
+  claim (result == :worn) == (@health is some(percent) and percent < 70)
+
+  health.condition(@health)
+}
 
 pub fn Battery.run(self, day: Int) -> Run {
   require 0 <= day < @tablet.days.size

@@ -55,4 +55,58 @@ test "a call is close only if 5% more power would account for it" {
   expect health_after(3, [100, 85, 70, 55, 38]) == 65
 }
 
+// A plain version, which goes a step at a time and knows nothing of spells.
+fn plain_health(tablet: Tablet) -> Int? {
+  var points = 0, energy = 0
+  for day in tablet.days {
+    var lost = 0, used = 0
+    for at, before in day.readings {
+      if day.readings.get(at + 1) is some(after) and 0 < after.level <= min(before.level, 99) {
+        lost += before.level - after.level
+        used += after.app.milliwatts * (after.minute - before.minute)
+        continue
+      }
+
+      if lost > 1 {
+        points += lost - 1
+        energy += used
+      }
+
+      lost = 0
+      used = 0
+    }
+  }
+
+  if points < 150 { return none }
+  percent = energy * 100 / (points * tablet.model.watt_hours * 600)
+  is_close = percent < 70 and energy * 105 / (points * tablet.model.watt_hours * 600) >= 70
+  if is_close and points < 1000 { none } else { min(percent, 100) }
+}
+
+// Most steps are small falls, so that the spells are long.
+type Fall = Int where -1 <= it <= 9
+type Copies = Int where 1 <= it <= 20
+
+test "the estimate matches a plain version" (
+  model: Model,
+  start: Percent,
+  steps: [(Fall, App); 46],
+  copies: Copies,
+) {
+  var readings: List<Reading> = [Reading { minute: 0, level: start, app: :asleep }]
+  for at, (fall, app) in steps {
+    level = if fall < 0 { 100 - at } else { max(readings[at].level - fall, 0) }
+    readings.push(Reading { minute: (at + 1) * 10, level, app })
+  }
+
+  day = Day { slot: none, lessons: all_writing, readings }
+  tablet = Tablet { ..finch(List.filled(copies, day)), model }
+  expect estimate(tablet).map(percent => Int(percent)) == plain_health(tablet)
+}
+
+test "a spell that lasts a night and a whole school day counts" {
+  readings = List.filled_by(46, at => Reading { minute: at * 6, level: 99 - 2 * at, app: :notes })
+  expect estimate(finch(List.filled(2, Day { slot: none, lessons: all_writing, readings }))) == 50
+}
+
 expect condition(69) == :worn and condition(70) == :sound and condition(none) == :unmeasured

@@ -36,7 +36,12 @@ pub fn Run.new(model: Model, health: Percent?, day: Day) -> Run {
   Run { model, health, lessons: day.lessons, recorded }
 }
 
-pub fn Run.is_worn(self) -> Bool { health.condition(@health) == :worn }
+pub fn Run.is_worn(self) -> Bool {
+  claim result == (@health is some(percent) and percent < 70)
+
+  health.condition(@health) == :worn
+}
+
 pub fn Run.died_at(self) -> Tick? { @recorded.find(0) }
 
 pub fn Run.lasts(self, fixes: Fixes) -> Bool {

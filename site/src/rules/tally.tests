@@ -35,6 +35,17 @@ test "a pick replaces one of its kind, and a second click takes it off" {
   expect toggled(picks, :model(:finch)) == [:school(:alder)]
 }
 
+test "no two picks of any kind stand together" {
+  pairs: List<(Pick, Pick)> = [
+    (:school(:alder), :school(:brook)),
+    (:slot(slot), :slot(Slot { cart, number: 2 })),
+    (:model(:finch), :model(:heron)),
+    (:lesson(:math), :lesson(:film)),
+    (:cause(:bad_slot), :cause(:unexplained)),
+  ]
+  for (first, second) in pairs { expect toggled([first], second) == [second] }
+}
+
 test "a slot and another school are never picked together" {
   expect toggled([:slot(slot)], :school(:brook)) == [:school(:brook)]
   expect toggled([:school(:brook)], :slot(slot)) == [:slot(slot)]
