@@ -39,3 +39,36 @@ test "the headline counts the sound batteries among the tablets that often die" 
   expect tab.texts(css("h1"))
     == ["{dying.size} tablets died 5 times or more. In {sound}, the battery is sound."]
 }
+
+test "the table calls just the worn batteries worn, however often the others died" {
+  tab = open_tab("/")
+  tab.click("Batteries")
+  by_health = findings_of().batteries.sorted_by(battery => battery.health else 100)
+  var names = List<Text>(), verdicts = List<Text>(), worn_gauges = 0
+  loop {
+    names.append(tab.texts(css("tbody .row-link")))
+    verdicts.append(tab.texts(css("tbody td:nth-child(4)")))
+    worn_gauges += tab.count(css("tbody .worn"))
+    if names.size >= 144 { break }
+    tab.click("Next page")
+  }
+
+  expect names == by_health.map(battery => battery.tablet.name)
+  expect verdicts == List.filled(12, Text("Worn")) + List.filled(132, Text("Sound"))
+  expect worn_gauges == 12
+
+  // On an axis from 30 to 100, the line at 70 is four sevenths of the way along.
+  expect tab.attribute(css(".worn-zone"), "width") == "57.1%"
+}
+
+test "the weakest sound battery is called sound on its own sheet" {
+  tab = open_tab("/")
+  tab.click("Batteries")
+  found = findings_of()
+  weakest = found.batteries
+      .filter(battery => battery.condition() == :sound)
+      .min_by(battery => battery.health else 100)
+    else panic("most are sound")
+  tab.click(weakest.tablet.name)
+  expect tab.is_visible("Sound battery: it holds {weakest.health else 0}% of what a new one does.")
+}

@@ -8,6 +8,7 @@ test "clicking a faulty slot shows its failures, and the nights that convict it"
   found = findings_of()
   expect tab.is_visible("5 cart slots don't charge")
   expect tab.count(css("button.faulty")) == 5
+  expect tab.count(css(".cart button")) == 144
 
   for inspection in found.inspections.filter(inspection => inspection.verdict == :faulty) {
     failures = found.failures.filter(failure => failure.slot == inspection.slot)
@@ -35,6 +36,34 @@ test "the slot where one tablet keeps failing isn't blamed" {
   expect tab.texts(css(".causes .bad_slot b")) == ["0"]
   expect tab.texts(css(".evidence li"))
     == inspection.nights.map(night => "{night.tablet} {night.evening}→{night.morning}%")
+}
+
+// Each of these tablets fails for one night in a slot, which also charges a fourth on some nights.
+fn advice(tablets: [Str], charge_elsewhere: Bool = true, good_nights: Size = 0) -> Text {
+  (slot, other) = (cast.slots[0], cast.slots[1])
+  good = Night { slot, tablet: "d", day: 0, evening: 30, morning: 100 }
+  failed = tablets.map(tablet => Night { ..good, tablet, morning: 26 })
+  var nights = failed + List.filled(good_nights, good)
+  if charge_elsewhere {
+    nights.append(tablets.map(tablet => Night { ..good, tablet, slot: other }))
+  }
+
+  explain(slots.inspect(slot, nights))
+}
+
+test "only a faulty slot's evidence says to mend it" {
+  expect advice(["a", "b", "c"])
+    == "Mend this slot. It failed on 3 of 3 nights, with 3 different tablets that charge elsewhere."
+  expect advice(["a", "a", "a"])
+    == "Not blamed. It failed on 3 of 3 nights, but always with a. Try another tablet in it."
+  too_few =
+    "Not blamed. It failed on 3 of 3 nights, but with too few tablets that charge elsewhere."
+  expect advice(["a", "b", "a"]) == too_few
+  expect advice(["a", "b", "c"], charge_elsewhere: false) == too_few
+  expect advice(["a", "b", "c"], good_nights: 10)
+    == "Not blamed. It failed on 3 of 13 nights, which could be forgotten cables."
+  expect advice(["a"]) == "Not blamed. It failed on 1 of 1 night, which could be forgotten cables."
+  expect advice([]) == "No tablet has failed to charge here."
 }
 
 test "on a phone, a slot's nights show under its own cart" {

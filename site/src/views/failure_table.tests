@@ -1,4 +1,5 @@
 import test_tabs { css, open_tab }
+import ../expected { findings_of }
 
 with test_tabs
 
@@ -15,6 +16,20 @@ test "a filter takes the table back to its first page, with the latest failure o
     "History",
     "Bad cart slot",
   ]
+}
+
+test "each cause's table starts with its own latest failures" {
+  tab = open_tab("/")
+  for cause in Cause.all {
+    tab.click(css("button.{cause.name}"))
+    latest = findings_of().failures
+      .filter(failure => failure.cause == cause)
+      .sorted_by(failure => (-failure.day, failure.died_at))[..10]
+    expect tab.texts(css(".failures .row-link")) == latest.map(failure => failure.tablet)
+    expect tab.texts(css(".failures td:nth-child(3)")).map(night => night == "Left out")
+      == latest.map(failure => failure.slot is none)
+    expect tab.texts(css(".failures td:last-child")).all(label => label == cause.label)
+  }
 }
 
 test "filters that nothing passes get a sentence" {

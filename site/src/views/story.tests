@@ -1,0 +1,34 @@
+import ../rules/failures
+import ../rules/fleet { Percent, Slot }
+import ../rules/samples { cart, cut_short, finch, school_day, three_labs }
+
+const bad_slot = Slot { cart, number: 1 }
+
+fn told(day: Day, health: Percent = 100) -> Text {
+  failure = failures.of_tablet(finch([day]), health, [bad_slot]).first()
+  of_day(day, Run(:finch, health, day), failure)
+}
+
+test "a story blames a slot only if it's a faulty one" {
+  ending = "It was flat by 11:00 am, in Writing. From full, it would have ended the day at 40%."
+  expect told(school_day(28, slot: bad_slot))
+    == "It spent the night in slot 1, and began the day at 28%. That slot doesn't charge. {ending}"
+  expect told(school_day(28, slot: Slot { cart, number: 2 }))
+    == "It spent the night in slot 2, and began the day at 28%. {ending}"
+  expect told(school_day(28)) == "It was left out of its cart, and began the day at 28%. {ending}"
+}
+
+test "a story asks for a new battery only where a worn one wouldn't last from full" {
+  expect told(school_day(28, 65), 65).ends_with("From full, it would have ended the day at 8%.")
+  expect told(school_day(28, 50), 50)
+    .ends_with("but with a new battery too, it would have ended the day at 40%.")
+  expect told(school_day(28, 50, three_labs), 50).ends_with(
+    "but with a new battery and a lighter timetable too, it would have ended the day at 32%."
+  )
+}
+
+test "a story blames nothing for an unexplained failure" {
+  expect told(cut_short(school_day(100))).ends_with(
+    "It was flat by 10:00 am, in Writing. Its charge, its battery and its lessons don't account for that."
+  )
+}
