@@ -8,8 +8,7 @@ pub data Score { planted: Int, found: Int, false_alarms: Int }
 pub fn for_batteries(truth: Cast, findings: Findings) -> Score {
   worn =
     truth.classrooms.flat_map(room => room.devices).filter(device => device.health < worn_below)
-  blamed = findings.batteries.filter(battery => battery.condition() == :worn)
-  score(worn.map(device => device.name), blamed.map(battery => battery.tablet.name))
+  score(worn.map(device => device.name), findings.worn_tablets())
 }
 
 pub fn for_slots(truth: Cast, findings: Findings) -> Score {

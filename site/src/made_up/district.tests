@@ -41,6 +41,18 @@ test "the claim about a low start covers every sound battery, even those that we
   }
 }
 
+// In this district, CH-104 has the loose port and always gets a dead slot.
+test "a tablet that never charges, and so dies every day, isn't judged or counted as worn" {
+  findings = Findings(District(186).tablets, cast.slots)
+  own = findings.failures.filter(failure => failure.tablet == "CH-104")
+  expect own.size == 20 and own.all(failure => failure.cause != :worn_battery)
+  expect findings.batteries
+      .filter(battery => battery.condition() == :unmeasured)
+      .map(battery => battery.tablet.name)
+    == ["CH-104"]
+  expect not findings.worn_tablets().has("CH-104")
+}
+
 test "a seed always gives the same district" {
   expect District(1) == District(1)
   expect District(1) != District(2)

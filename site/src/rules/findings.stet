@@ -65,6 +65,16 @@ pub fn Findings.new(tablets: [Tablet], all_slots: [Slot]) -> Findings {
   }
 }
 
+// A battery that's too little used to judge isn't among these.
+pub fn Findings.worn_tablets(self) -> List<Text> {
+  claim result
+    == @batteries
+      .filter(battery => battery.health is some(percent) and percent < 70)
+      .map(battery => battery.tablet.name)
+
+  @batteries.filter(battery => battery.condition() == :worn).map(battery => battery.tablet.name)
+}
+
 fn all_nights(batteries: [Battery]) -> List<Night> {
   claim lists_each_night(result, batteries)
 

@@ -39,7 +39,7 @@ view Headline() {
   failures = dashboard.found.failures
   tablets = Set.of(failures.map(failure => failure.tablet)).size
   by_lunch = failures.count(failure => period_of(failure.died_at) <= lunch_period)
-  worn = dashboard.found.batteries.count(battery => battery.condition() == :worn)
+  worn = dashboard.found.worn_tablets().size
 
   <hgroup class="headline">
     <h1>
