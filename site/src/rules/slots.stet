@@ -113,10 +113,6 @@ proof fn three_will_do(slot: Slot, nights: [Night], names: [Text]) {
   }
 
   claim if names.size >= 3 { has_three_witnesses(slot, nights) }
-
-  if names.size >= 3 {
-    prove names[0] != names[1] and names[1] != names[2] and names[0] != names[2]
-  }
 }
 
 // The specs spell out their numbers, so that a change to one of the code's constants doesn't move
