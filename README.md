@@ -19,28 +19,42 @@ Click any tablet to see its charging and draining spells, and the story of each 
 
 ## The rules that it keeps
 
+The proofs run from the readings to the findings that the page draws. They hold for any readings, in calls that return.
+
 **A tablet is never called worn merely because it started the day low.** Health compares the points that a battery lost with the energy that its apps took. Under 70% is worn, and a battery isn't judged until it has lost 150 points. A close call, which apps drawing 5% over their listed power would explain, waits for 1,000 points, since a tablet that starts low shows too few days for that to even out.
 
-- Proved: if a battery never fell faster than one at 70% would, give or take a point of rounding, it isn't called worn, however low it started. A failure is put down to wear only if the battery was judged worn and the replay doesn't last from a full charge.
-- Only tested: adding up the apps' energy, that the estimate is close, and that worn batteries are found.
+- Proved: if a battery never fell faster than one at 70% would while it stayed on, give or take a point of rounding, it isn't called worn. That's so however low it started, and even if it went dark with charge left. If it takes the extra 5% to explain its falls, it isn't called worn before it has lost 1,000 points.
+- Proved: two tablets whose readings differ only in height get the same health, if they're flat or full at the same times.
+- Proved: a failure is put down to wear only if that tablet's battery was judged worn, and it ran out from a full charge or would have.
+- Only tested: that every draining spell is counted, the percentage itself, and that worn batteries are found. All 132 sound batteries of the first district meet the first proof's condition.
+- Only tested: near the line, a battery that's mostly charged reads from 1 point under to 3 over. So one at 68% or 69% may pass as sound, and now and then one at exactly 70% is called worn. None at 70% or 71% was called worn when left out on most nights.
 
 **A slot is blamed only after several different tablets failed to charge there.** A night fails if it adds under 10 points and leaves the tablet under 90%.
 
-- Proved: a slot is called faulty only if three different tablets failed in it, each of which charged in another slot. A failure is put down to a slot only if it followed a night in a faulty one.
-- Only tested: taking the nights from the readings, that the slot must also fail on a quarter of its nights, and that dead slots are found.
+- Proved: a slot is called faulty exactly when three tablets with different names failed in it, each of which charged in another slot, and it failed on at least a quarter of its nights. The nights are just those in the readings, each once.
+- Proved: a failure is put down to a slot only if the tablet spent the night before in a faulty one, and that night failed.
+- Only tested: that the rule finds the dead slots, and when a slot is shown as having not enough evidence.
 
 **Every failure is counted once, under one cause or as unexplained.**
 
-- Proved: there's exactly one failure for each tablet and day with a level of 0% at some quarter hour from 8 am to 3 pm, and no others. For any list of failures, the five causes' counts add up to its size.
-- Only tested: looking up the level at a given time, that the cause is the right one, and the filters.
+- Proved: there's exactly one failure for each tablet and day with a level of 0% at some quarter hour from 8 am to 3 pm, and no others. Its cart, slot, levels, time and battery health are that tablet's own for that day, and its cause is the one that the next section gives, with its 15% line.
+- Proved: for any list of failures, the five causes' counts add up to its size. Filters never repeat a failure, and one that passes them is on its own cause's card and no other.
+- Only tested: which failures a school, model, lesson or slot matches, the lesson that a tablet died in, and which filter replaces which.
 
-It's also proved that the spells cover a day's readings with no gap or overlap, that a replay never gives a tablet less charge than it really had, and that the plan stays within its budget. The replay's arithmetic is only tested, against a minute-by-minute model, and so is the plan's being the best one, against every other choice from six repairs. What the screens show is only tested.
+**The spells, the replay and the plan.**
+
+- Proved: the spells cover a day's readings with no gap or overlap. A replay's levels are what the lessons' listed power would leave, and never less than the tablet really had. It keeps to the record if the fixes change nothing, or if the tablet should still have had over 15% when it died.
+- Proved: the plan stays within its budget, credits each job with just the failures that are its own, and credits none twice. It lists a free job exactly when that prevents 5 failures or more, and every other job is either bought or left waiting.
+- Only tested: the prices, that no job is bought twice, and that the plan is the best one, against every other choice from six repairs.
+
+What the screens show is only tested, and so is their passing the right values to the rules. Where it isn't proved that a number is in range, such as a made-up level or the day to replay, that's checked as the page runs.
 
 ## Where the brief was silent
 
 - A "midday failure" is any from the first bell to the last. The first screen says how many came by the end of lunch. A failure's lesson is the one that it died in.
 - Its cause is the first fix that would have saved it: a full charge, then that and a new battery in place of a worn one, then lighter lessons. So a worn tablet that also started low counts under wear, if it would have died from full. One that needs both a battery and lighter lessons counts under lessons.
 - A failure is unexplained if no fix saves it, or if the tablet should still have had over 15% when it died.
+- A battery with too few readings has no health, and is replayed as if it were new. It's never blamed or replaced.
 - A lighter timetable teaches coding, film and science from the browser. The apps' power and the prices are made up, and a weekend is treated as one night.
 - The plan credits a job only with the failures that it would have prevented alone, and each failure to one job at most. It leaves out a free job that would prevent fewer than 5 failures, and so does the work order.
 
