@@ -41,6 +41,14 @@ test "a sound battery isn't replaced, even if a new one would last" {
   expect run.need() == :lighter_lessons
 }
 
+// The estimate is a little high, so the tablet seems to have had 4 points left when it died at 11.
+test "a lighter afternoon does nothing for a tablet that died in the morning" {
+  late_lab: Timetable = [:writing, :writing, :writing, :writing, :lunch, :science, :writing]
+  run = Run(:finch, 100, school_day(34, 88, late_lab))
+  expect run.died_at() == 12
+  expect run.levels(Fixes { lighter_lessons: true }) == run.recorded
+}
+
 test "no fix is promised for a tablet that went dark with plenty left" {
   run = Run(:finch, each(some(100), some(50), none), cut_short(school_day(each(90, 100))))
   expect run.need() == :unknown

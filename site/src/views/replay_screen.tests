@@ -63,6 +63,15 @@ test "every fix together leaves only the unexplained, and taking them off undoes
   expect tab.count(css(".wall .flat")) == failures.size
 }
 
+test "a lighter timetable has saved nobody before the day's first heavy lesson" {
+  tab = open_replay()
+  tab.type("Day", "Wed, Oct 21")
+  tab.click("Lighter timetable")
+  tab.type("Time", "9")
+  expect tab.is_visible("AG-203: 0%")
+  expect tab.texts(css(".score > *")) == ["10:15 am", "8 dead", "against 8 on the day"]
+}
+
 test "the day plays from the first bell, can be paused, and stops at the last" {
   tab = open_replay()
   tab.click("Play the day")
