@@ -59,6 +59,13 @@ pub fn Run.levels(self, fixes: Fixes) -> Levels {
   // No fix ever leaves a tablet with less than it really had.
   claim every tick in 0..=last_tick { result[tick] >= @recorded[tick] }
 
+  // No fix gets the credit for what came before it, and no charge comes from nowhere.
+  claim every tick in 0..=last_tick {
+    if not @is_changed_by_then(fixes, tick) { result[tick] == @recorded[tick] }
+  }
+
+  claim every tick in 1..=last_tick { result[tick] <= max(result[tick - 1], @recorded[tick]) }
+
   applied = @applicable(fixes)
   if applied == (Fixes {}) or @is_mystery() { return @recorded }
   predicted = @predict(applied)
@@ -175,6 +182,14 @@ spec fn Run.is_changed_by(self, fixes: Fixes) -> Bool {
   (fixes.full_charge and @recorded[0] < 100)
     or (fixes.new_battery and @is_worn())
     or (fixes.lighter_lessons and any lesson in @lessons { lesson is :coding | :film | :science })
+}
+
+spec fn Run.is_changed_by_then(self, fixes: Fixes, tick: Tick) -> Bool {
+  (fixes.full_charge and @recorded[0] < 100)
+    or (fixes.new_battery and @is_worn())
+    or (fixes.lighter_lessons and any period, lesson in @lessons {
+      4 * period < tick and lesson is :coding | :film | :science
+    })
 }
 
 spec fn Run.would_have(self, fixes: Fixes, tick: Tick) -> Int {
