@@ -1,7 +1,9 @@
 // Plays one tablet's school day again, with some things put right, to see if it would have lasted.
 import ./fleet { Day, Model, Percent }
 import ./health
-import ./timetable { App, Tick, Timetable, last_tick, minute_of, period_of, tick_minutes }
+import ./timetable {
+  App, Tick, Timetable, last_tick, minute_of, period_of, tick_minutes, ticks_per_period,
+}
 
 pub data Fixes {
   full_charge: Bool = false,
@@ -50,8 +52,8 @@ pub fn Run.lasts(self, fixes: Fixes) -> Bool {
   not @levels(fixes).has(0)
 }
 
-// The replay keeps to the record if the fixes change nothing, or if it can't account for that
-// record.
+// The replay keeps to the record until the fixes change something, and all day if it can't account
+// for that record.
 pub fn Run.levels(self, fixes: Fixes) -> Levels {
   claim if fixes == (Fixes {}) { result == @recorded }
   claim every tick in 0..=last_tick { result[tick] == @would_have(fixes, tick) }
@@ -68,8 +70,23 @@ pub fn Run.levels(self, fixes: Fixes) -> Levels {
 
   applied = @applicable(fixes)
   if applied == (Fixes {}) or @is_mystery() { return @recorded }
+
+  // The prediction may be a few points out. So it only takes over when a fix does, and from no
+  // higher than the tablet then was, which leaves a dead one dead.
+  from = @takes_effect_at(applied)
+  most: Percent = if applied.full_charge { 100 } else { @recorded[from] }
   predicted = @predict(applied)
-  List.filled_by(last_tick + 1, tick => max(predicted[tick], @recorded[tick]))
+  List.filled_by(last_tick + 1, tick => if tick < from {
+    @recorded[tick]
+  } else {
+    max(min(predicted[tick], most), @recorded[tick])
+  })
+}
+
+fn Run.takes_effect_at(self, applied: Fixes) -> Tick {
+  if applied.full_charge or applied.new_battery { return 0 }
+  period = @lessons.find_where(lesson => lesson.is_heavy()) else panic("some fix applies")
+  period * ticks_per_period
 }
 
 pub fn Run.need(self) -> Need {
@@ -178,12 +195,6 @@ pub spec fn Run.went_dark_early(self) -> Bool {
   any tick in 0..=28 { @first_died_at(tick) and @should_have(Fixes {}, tick) > 15 }
 }
 
-spec fn Run.is_changed_by(self, fixes: Fixes) -> Bool {
-  (fixes.full_charge and @recorded[0] < 100)
-    or (fixes.new_battery and @is_worn())
-    or (fixes.lighter_lessons and any lesson in @lessons { lesson is :coding | :film | :science })
-}
-
 spec fn Run.is_changed_by_then(self, fixes: Fixes, tick: Tick) -> Bool {
   (fixes.full_charge and @recorded[0] < 100)
     or (fixes.new_battery and @is_worn())
@@ -193,8 +204,10 @@ spec fn Run.is_changed_by_then(self, fixes: Fixes, tick: Tick) -> Bool {
 }
 
 spec fn Run.would_have(self, fixes: Fixes, tick: Tick) -> Int {
-  if @went_dark_early() or not @is_changed_by(fixes) { return @recorded[tick] }
-  max(@should_have(fixes, tick), @recorded[tick])
+  if @went_dark_early() or not @is_changed_by_then(fixes, tick) { return @recorded[tick] }
+  if @is_changed_by_then(fixes, 0) { return max(@should_have(fixes, tick), @recorded[tick]) }
+  first_heavy = @lessons.find_where(lesson => lesson is :coding | :film | :science) else 0
+  max(min(@should_have(fixes, tick), @recorded[4 * first_heavy]), @recorded[tick])
 }
 
 pub spec fn Run.would_last(self, fixes: Fixes) -> Bool {
