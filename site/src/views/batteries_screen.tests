@@ -1,5 +1,6 @@
 import test_tabs { css, open_tab }
 import ../expected { findings_of }
+import ../made_up/district { first_seed }
 
 with test_tabs
 
@@ -71,4 +72,20 @@ test "the weakest sound battery is called sound on its own sheet" {
     else panic("most are sound")
   tab.click(weakest.tablet.name)
   expect tab.is_visible("Sound battery: it holds {weakest.health else 0}% of what a new one does.")
+}
+
+// In district 172, BR-102 has the loose port and always gets a dead slot.
+test "a battery that can't be judged is said to be so, on the chart and on its sheet" {
+  set_time_limit(120s)
+  tab = open_tab("/")
+  tab.click("Repair plan")
+  for _ in first_seed..172 { tab.click("Another district") }
+  tab.click("Batteries")
+  expect tab.count(css(".healths circle")) == 143
+  expect tab.has_text(css(".panel hgroup"), "Left off for too few readings: BR-102.")
+
+  tab.type("Search", "BR-102")
+  tab.click("BR-102")
+  expect tab.texts(css(".health b")) == ["Too few readings to judge this battery."]
+  expect tab.has_text(css(".story"), "if its battery is as good as new.")
 }

@@ -4,7 +4,7 @@ import ../rules/samples { cart, cut_short, finch, school_day, three_labs }
 
 const bad_slot = Slot { cart, number: 1 }
 
-fn told(day: Day, health: Percent = 100) -> Text {
+fn told(day: Day, health: Percent? = 100) -> Text {
   failure = failures.of_tablet(finch([day]), health, [bad_slot]).first()
   of_day(day, Run(:finch, health, day), failure)
 }
@@ -31,4 +31,10 @@ test "a story blames nothing for an unexplained failure" {
   expect told(cut_short(school_day(100))).ends_with(
     "It was flat by 10:00 am, in Writing. Its charge, its battery and its lessons don't account for that."
   )
+}
+
+// This battery holds 42%, and would have been flat by lunch from full.
+test "a story doesn't promise that a battery which was never judged would last" {
+  expect told(school_day(0, 42), none)
+    .ends_with("From full, it would have ended the day at 40%, if its battery is as good as new.")
 }
