@@ -1,6 +1,7 @@
 import ../rules/failures
 import ../rules/fleet { Percent, Slot }
 import ../rules/samples { cart, cut_short, finch, school_day, three_labs }
+import ../rules/timetable { Lesson }
 
 const bad_slot = Slot { cart, number: 1 }
 
@@ -37,4 +38,20 @@ test "a story blames nothing for an unexplained failure" {
 test "a story doesn't promise that a battery which was never judged would last" {
   expect told(school_day(0, 42), none)
     .ends_with("From full, it would have ended the day at 40%, if its battery is as good as new.")
+}
+
+type Health = Int where 1 <= it <= 100
+
+test "the story of any failure says whether it rests on a guess about the battery" (
+  start: Percent,
+  percent: Health,
+  lessons: [Lesson; 7],
+  goes_dark: Bool,
+  is_judged: Bool,
+) {
+  whole = school_day(start, percent, lessons[..])
+  day = if goes_dark { cut_short(whole) } else { whole }
+  has_died = day.level_at(900) == 0
+  story = told(day, if is_judged { some(percent) } else { none })
+  expect story.ends_with(", if its battery is as good as new.") == (has_died and not is_judged)
 }
