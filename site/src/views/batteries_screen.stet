@@ -74,11 +74,15 @@ fn y_of(deaths: Int) -> Int { 270 - deaths * 12 }
 
 view HealthChart(rows: List<Row>) {
   border = x_of(worn_below)
+  left_off = rows.filter(row => row.health is none).map(row => row.name)
 
   <section class="panel">
     <hgroup>
       <h2>"Days it died, against battery health"</h2>
-      <p>"Each dot is a tablet, in the color of its most common cause."</p>
+      <p>
+        "Each dot is a tablet, in the color of its most common cause."
+        if not left_off.is_empty() { " Left off for too few readings: {left_off.join(", ")}." }
+      </p>
     </hgroup>
     <svg class="healths" height="300" role="img" aria-label="Failures against health">
       <rect class="worn-zone" width="{border}%" height={y_of(0)}/>

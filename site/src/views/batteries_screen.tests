@@ -21,6 +21,7 @@ test "the worst battery heads the table, is plotted where it belongs, and opens"
     "{percent}%",
   ]
   expect tab.count(css(".healths circle")) == 144
+  expect not tab.has_text(css(".panel hgroup"), "Left off")
 
   // On an axis from 30 to 100, a health of 40 is a seventh of the way along.
   expect percent == 40

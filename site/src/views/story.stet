@@ -16,14 +16,15 @@ pub fn of_day(day: Day, run: Run, failure: Failure?) -> Text {
   death = failure else return "{morning} It lasted, with {run.recorded[last_tick]}% to spare."
 
   blame = if death.cause == :bad_slot { " That slot doesn't charge." } else { "" }
-  "{morning}{blame} It was flat by {words.time(death.died_at)}, in {death.lesson().label}. {remedy(run)}"
+  guess = if run.health is none { ", if its battery is as good as new" } else { "" }
+  "{morning}{blame} It was flat by {words.time(death.died_at)}, in {death.lesson().label}. {remedy(run)}{guess}."
 }
 
 fn remedy(run: Run) -> Text {
   need = run.need()
-  ending = "it would have ended the day at {run.levels(need.fixes)[last_tick]}%."
+  ending = "it would have ended the day at {run.levels(need.fixes)[last_tick]}%"
   match need {
-    :nothing | :unknown => "Its charge, its battery and its lessons don't account for that."
+    :nothing | :unknown => "Its charge, its battery and its lessons don't account for that"
     :full_charge => "From full, {ending}"
     else => "A full charge isn't enough, but with {need.label.lower_ascii()} too, {ending}"
   }

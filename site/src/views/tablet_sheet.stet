@@ -51,16 +51,22 @@ pub view TabletSheet(name: Text, day: Int) {
 
 view Health(battery: Battery) {
   condition = battery.condition()
-  percent = battery.health else return
 
   <div class="health {condition.name}">
-    <Gauge percent={percent}/>
-    <p>
-      <b>"{condition.label} battery: it holds {percent}% of what a new one does."</b>
-      <small class="muted">
-        "That's judged by how fast it drains for the apps in use. Under {worn_below}% is worn."
-      </small>
-    </p>
+    if battery.health is some(percent) {
+      <Gauge percent={percent}/>
+      <p>
+        <b>"{condition.label} battery: it holds {percent}% of what a new one does."</b>
+        <small class="muted">
+          "That's judged by how fast it drains for the apps in use. Under {worn_below}% is worn."
+        </small>
+      </p>
+    } else {
+      <p>
+        <b>"Too few readings to judge this battery."</b>
+        <small class="muted">"It may be worn, but its causes and replays take it to be new."</small>
+      </p>
+    }
   </div>
 }
 
