@@ -39,3 +39,13 @@ test "filters that nothing passes get a sentence" {
   expect tab.is_visible("No tablet died that matches all of these filters.")
   expect tab.is_visible("0 of 584 failures")
 }
+
+// AG-205 had been flat since the Friday before.
+test "a tablet that was flat before the first bell didn't die in the first lesson" {
+  tab = open_tab("/")
+  tab.click("Alder Grove cart 2, slot 14: Doesn't charge, 20 failures")
+  expect tab.texts(css(".failures tbody tr:last-child td"))[..6]
+    == ["AG-205", "Mon, Oct 19", "Alder Grove cart 2, slot 14", "0%", "8:00 am", "Before school"]
+  tab.click(css(".pick-list span", text: "Coding"))
+  expect tab.is_visible("AG-206 on Mon, Oct 26") and not tab.is_visible("AG-205 on Mon, Oct 19")
+}

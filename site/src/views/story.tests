@@ -19,6 +19,12 @@ test "a story blames a slot only if it's a faulty one" {
   expect told(school_day(28)) == "It was left out of its cart, and began the day at 28%. {ending}"
 }
 
+test "a story names no lesson for a tablet that was flat before the first bell" {
+  expect told(school_day(0))
+    == "It was left out of its cart, and began the day at 0%. "
+      + "It was flat before school. From full, it would have ended the day at 40%."
+}
+
 test "a story asks for a new battery only where a worn one wouldn't last from full" {
   expect told(school_day(28, 65), 65).ends_with("From full, it would have ended the day at 8%.")
   expect told(school_day(28, 50), 50)
