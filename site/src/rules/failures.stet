@@ -22,7 +22,14 @@ pub data Failure {
   cause: Cause,
 }
 
-pub fn Failure.lesson(self) -> Lesson { @run.lessons[period_of(@died_at)] }
+pub fn Failure.lesson(self) -> Lesson {
+  // A lesson is named just when the tablet went into it with some charge, and ran out during it.
+  claim if @run.first_died_at(@died_at) {
+    every lesson: Lesson { (result == lesson) == ran_out_in(@run, lesson) }
+  }
+
+  @run.lessons[period_of(@died_at)]
+}
 
 pub fn of_tablet(tablet: Tablet, health: Percent?, faulty_slots: [Slot]) -> List<Failure> {
   // Each day that the tablet died on is counted exactly once, and no other day is counted.
@@ -88,6 +95,14 @@ fn cause_of(run: Run, is_slot_at_fault: Bool) -> Cause {
 pub spec fn died_on(tablet: Tablet, day: Int) -> Bool {
   0 <= day < tablet.days.size
     and any tick in 0..=28 { tablet.days[day].level_at(8 * 60 + 15 * tick) == 0 }
+}
+
+spec fn ran_out_in(run: Run, lesson: Lesson) -> Bool {
+  any period, taught in run.lessons {
+    taught == lesson
+      and (every tick in 0..=4 * period { run.recorded[tick] > 0 })
+      and any tick in 4 * period..=4 * period + 4 { run.recorded[tick] == 0 }
+  }
 }
 
 // Every part of the failure comes from that day of this tablet's, its cause included.
