@@ -22,13 +22,14 @@ pub data Failure {
   cause: Cause,
 }
 
-pub fn Failure.lesson(self) -> Lesson {
+// Returns none if the tablet was already flat at the first bell.
+pub fn Failure.lesson(self) -> Lesson? {
   // A lesson is named just when the tablet went into it with some charge, and ran out during it.
   claim if @run.first_died_at(@died_at) {
     every lesson: Lesson { (result == lesson) == ran_out_in(@run, lesson) }
   }
 
-  @run.lessons[period_of(@died_at)]
+  if @died_at == 0 { none } else { @run.lessons[period_of(@died_at)] }
 }
 
 pub fn of_tablet(tablet: Tablet, health: Percent?, faulty_slots: [Slot]) -> List<Failure> {

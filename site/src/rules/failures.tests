@@ -45,7 +45,7 @@ test "a failure is counted once, though the tablet reads zero for hours" {
   tablet = finch([school_day(100), school_day(20, lessons: three_labs), school_day(0)])
   found =
     of_tablet(tablet, 100, []).map(failure => (failure.day, failure.died_at, failure.lesson()))
-  expect found == [(1, 3, :science), (2, 0, :writing)]
+  expect found == [(1, 3, some(Lesson.science)), (2, 0, none)]
 }
 
 test "a tablet that's revived and dies again is one failure" {

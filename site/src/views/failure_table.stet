@@ -26,7 +26,7 @@ fn Row.new(failure: Failure) -> Row {
     night: failure.slot.map(slot => words.slot_name(slot)) else "Left out",
     start: failure.run.recorded[0],
     died_at: failure.died_at,
-    lesson: failure.lesson().label,
+    lesson: failure.lesson()?.label else "Before school",
     cause: failure.cause,
   }
 }

@@ -26,6 +26,7 @@ pub view Overview() {
           title="Lesson it died in"
           choices={Lesson.all.map(lesson => Pick.lesson(lesson))}
         />
+        <small class="muted">"A tablet that was flat before school is under no lesson."</small>
       </section>
       <SlotEvidence/>
     </div>

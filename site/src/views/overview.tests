@@ -76,10 +76,12 @@ test "a list's bars are split by cause, and scaled to its longest" {
   tab = open_tab("/")
   tab.click("Alder Grove cart 2, slot 14: Doesn't charge, 20 failures")
   lessons = "[aria-label='Lesson it died in']"
-  expect tab.texts(css("{lessons} b")) == ["4", "2", "6", "3", "5", "0", "0", "0"]
 
-  // Coding's five are one for the slot and four for the lessons, and the longest bar is six.
+  // The other six were flat before school.
+  expect tab.texts(css("{lessons} b")) == ["1", "1", "5", "3", "4", "0", "0", "0"]
+
+  // Coding's four are one for the slot and three for the lessons, and the longest bar is five.
   coding = "{lessons} button:nth-of-type(5)"
-  expect tab.attribute(css("{coding} .bad_slot"), "style") == "width: 16.7%;"
-  expect tab.attribute(css("{coding} .heavy_lessons"), "style") == "width: 66.7%;"
+  expect tab.attribute(css("{coding} .bad_slot"), "style") == "width: 20%;"
+  expect tab.attribute(css("{coding} .heavy_lessons"), "style") == "width: 60%;"
 }

@@ -16,8 +16,14 @@ pub fn of_day(day: Day, run: Run, failure: Failure?) -> Text {
   death = failure else return "{morning} It lasted, with {run.recorded[last_tick]}% to spare."
 
   blame = if death.cause == :bad_slot { " That slot doesn't charge." } else { "" }
+  when = if death.lesson() is some(lesson) {
+    "by {words.time(death.died_at)}, in {lesson.label}"
+  } else {
+    "before school"
+  }
+
   guess = if run.health is none { ", if its battery is as good as new" } else { "" }
-  "{morning}{blame} It was flat by {words.time(death.died_at)}, in {death.lesson().label}. {remedy(run)}{guess}."
+  "{morning}{blame} It was flat {when}. {remedy(run)}{guess}."
 }
 
 fn remedy(run: Run) -> Text {
