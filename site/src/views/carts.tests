@@ -38,6 +38,14 @@ test "the slot where one tablet keeps failing isn't blamed" {
     == inspection.nights.map(night => "{night.tablet} {night.evening}→{night.morning}%")
 }
 
+test "a slot's nights show their dates without a pointer" {
+  tab = open_tab("/")
+  tab.click("Alder Grove cart 2, slot 14: Doesn't charge, 20 failures")
+  dates = tab.texts(css(".evidence li small"))
+  expect dates.size == 20
+  expect [0, 4, 5, 19].map(at => dates[at]) == ["Oct 5", "Oct 9", "Oct 12", "Oct 30"]
+}
+
 // Each of these tablets fails for one night in a slot, which also charges a fourth on some nights.
 fn advice(tablets: [Str], charge_elsewhere: Bool = true, good_nights: Size = 0) -> Text {
   (slot, other) = (cast.slots[0], cast.slots[1])

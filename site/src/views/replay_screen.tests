@@ -1,4 +1,4 @@
-import test_tabs { BrowserTab, css, open_tab, wait }
+import test_tabs { BrowserTab, css, open_tab, role, wait }
 import ../expected { findings_of }
 import ../rules/failures { Failure }
 
@@ -103,6 +103,13 @@ test "a battery on the wall opens its tablet on the replay's day" {
   tab = open_replay()
   tab.click("AG-217: 0%")
   expect tab.texts(css("dialog h2, dialog h3")) == ["AG-217", "Mon, Oct 12"]
+}
+
+test "the keyboard can find out which tablet a battery on the wall is, and its level" {
+  tab = open_replay()
+  tab.focus("AG-217: 0%")
+  wait(1s)
+  expect tab.texts(role(:tooltip)) == ["AG-217: 0%"]
 }
 
 test "the replay opens on the day with the most failures" {
