@@ -21,6 +21,21 @@ test "another district replaces every figure, and drops the filters" {
   expect tab.has_text(css(".answer-key"), "found 15 of 15 worn")
 }
 
+// The charts' dots have titles of SVG's own, but the table under each chart says the same. A
+// table's header has one from extra/data_table, which repeats what it shows.
+test "no screen keeps anything in a title, which only a pointer can show" {
+  tab = open_tab("/")
+  tab.click(css("button.unproven"))
+  for item in Screen.all {
+    tab.click(css("[role=tab]", text: item.label))
+    expect tab.count(css("[title]")) == tab.count(css("thead [title]"))
+  }
+
+  tab.click("Batteries")
+  tab.click("CH-217")
+  expect tab.count(css("dialog")) == 1 and tab.count(css("[title], dialog title")) == 0
+}
+
 test "every screen fits a phone" {
   set_time_limit(120s)
   tab = open_tab("/")
