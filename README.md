@@ -62,4 +62,4 @@ What the screens show is only tested, and so is their passing the right values t
 
 In site/src, rules/ has the analysis and its claims, with no vars or views. made_up/ plants the faults and makes the readings, and the rules see only the readings. dashboard.stet and player.stet hold the shared state, and views/ draws it.
 
-The page uses Stet's look, icons, tabs, dialog and extra/data_table. It leaves widgets/tooltips, since its hints are on hundreds of chart marks, most of which can't take the focus, and the browser's own titles do for those. Stet has no part for charts, so they're drawn in SVG.
+The page uses Stet's look, icons, tabs, dialog, tooltips and extra/data_table. The charts' dots have the browser's own titles, since they can't take the focus, and the table under each chart says the same. Stet has no part for charts, so they're drawn in SVG.

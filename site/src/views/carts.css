@@ -54,6 +54,7 @@ h3 { margin-bottom: 0.3rem; font-size: 0.85rem; font-weight: 500 }
 
 .nights { display: grid; grid-template-columns: repeat(auto-fill, minmax(3.9rem, 1fr)); gap: 3px; padding: 0; list-style: none }
 .nights li { display: grid; margin: 0; padding: 0.25rem 0; font-size: 0.68rem; line-height: 1.3; text-align: center; background: var(--track); border-radius: 4px }
+.nights small { font-size: inherit; color: inherit }
 .nights .failed { color: var(--card); background: var(--violet) }
 
 @media (width < 56rem) {

@@ -85,11 +85,13 @@ view Nights(inspection: Inspection) {
       <NightTile night={night}/>
     }
   </ol>
+  <small class="muted">"Each night has the date of the morning after."</small>
 }
 
 view NightTile(night: Night) {
-  <li class.failed={night.has_failed()} title="The night before {words.date(night.day)}">
-    <b>{night.tablet}</b>" {night.evening}→{night.morning}%"
+  <li class.failed={night.has_failed()}>
+    <small>"Oct {words.day_of_month(night.day)}"</small>" "<b>{night.tablet}</b>
+    " {night.evening}→{night.morning}%"
   </li>
 }
 

@@ -34,8 +34,9 @@ test "the slot where one tablet keeps failing isn't blamed" {
   tab.click("{words.slot_name(inspection.slot)}: Not enough evidence, {count} failures")
   expect tab.has_text(css(".evidence p"), "but always with {inspection.nights[0].tablet}")
   expect tab.texts(css(".causes .bad_slot b")) == ["0"]
-  expect tab.texts(css(".evidence li"))
-    == inspection.nights.map(night => "{night.tablet} {night.evening}→{night.morning}%")
+  expect tab.texts(css(".evidence li")) == inspection.nights.map(
+    night => "Oct {words.day_of_month(night.day)} {night.tablet} {night.evening}→{night.morning}%"
+  )
 }
 
 test "a slot's nights show their dates without a pointer" {

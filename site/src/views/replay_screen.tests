@@ -107,9 +107,21 @@ test "a battery on the wall opens its tablet on the replay's day" {
 
 test "the keyboard can find out which tablet a battery on the wall is, and its level" {
   tab = open_replay()
-  tab.focus("AG-217: 0%")
+  tab.press_in("AG-217: 0%", "tab")
+  tab.press("shift+tab")
   wait(1s)
-  expect tab.texts(role(:tooltip)) == ["AG-217: 0%"]
+  expect tab.texts(role(:tooltip)) == ["AG-217: 0% at 3:00 pm"]
+}
+
+test "a battery's tooltip doesn't get in the way of the one below" {
+  tab = open_replay()
+  tab.resize(1280, 900)
+  tab.hover(css("[aria-label^='AG-117:']"))
+  wait(1s)
+  expect tab.bounding_box(role(:tooltip)).y < tab.bounding_box("AG-217: 0%").y + 10.0
+  tab.point_at("AG-217: 0%", 15.0, 10.0)
+  tab.click("AG-217: 0%")
+  expect tab.texts(css("dialog h2")) == ["AG-217"]
 }
 
 test "the replay opens on the day with the most failures" {

@@ -13,6 +13,9 @@ h3 .heavy { font-weight: 600; color: var(--teal) }
 .cells :global(.gauge), .cells :global(svg) { position: absolute; top: 52%; left: 50%; translate: -50% -50%; rotate: -90deg }
 .cells :global(svg) { width: 0.9rem; height: 0.9rem; color: var(--card); stroke-width: 4 }
 
+/* A tooltip lies over the next row's batteries, which still have to take a click. */
+:global(.wall-tip) { pointer-events: none }
+
 .running { --tone: color-mix(in srgb, var(--green) 45%, var(--card)); --casing: light-dark(#cfc9bf, #55514b) }
 .rescued { --tone: var(--green); --casing: var(--green) }
 .rescued :global(.gauge) { box-shadow: 0 0 0 3px color-mix(in srgb, var(--green) 25%, transparent) }

@@ -1,5 +1,6 @@
 // Every tablet's battery at the replay's time, a cart to a row.
 import icons { Icon }
+import widgets/tooltips
 import ../dashboard
 import ../made_up/cast
 import ../player { Replayed }
@@ -12,6 +13,7 @@ pub view Wall() {
   <div class="wall">
     for cart in cast.carts key words.cart_name(cart) { <Shelf cart={cart}/> }
   </div>
+  <tooltips.Tooltips popup_class="wall-tip"/>
   <ul class="legend">
     <li><i class="running"></i>"Still going"</li>
     <li><i class="rescued"></i>"Alive thanks to a fix"</li>
@@ -44,10 +46,11 @@ view Cell(tablet: Replayed) {
   level = tablet.levels[player.tick]
   is_rescued = tablet.run.recorded[player.tick] == 0
 
+  // A tooltip keeps its first text while the day plays on, so this one says when it was true.
   <button
     class="plain"
     aria-label="{tablet.name}: {level}%"
-    title="{tablet.name}: {level}%"
+    data-tip="{tablet.name}: {level}% at {words.time(player.tick)}"
     on.click={dashboard.open(tablet.name, player.day)}
   >
     if level == 0 {
