@@ -1,4 +1,4 @@
-import test_tabs { css, open_tab }
+import test_tabs { BrowserTab, css, open_tab }
 import ../expected { by_cause, findings_of }
 import ../rules/failures { Cause }
 
@@ -84,4 +84,21 @@ test "a list's bars are split by cause, and scaled to its longest" {
   coding = "{lessons} button:nth-of-type(5)"
   expect tab.attribute(css("{coding} .bad_slot"), "style") == "width: 20%;"
   expect tab.attribute(css("{coding} .heavy_lessons"), "style") == "width: 60%;"
+}
+
+fn is_under_filter_bar(tab: BrowserTab) -> Bool {
+  (focused, bar) = (tab.bounding_box(css(":focus")), tab.bounding_box(css(".filter-bar")))
+  focused.y + focused.height / 2.0 < bar.y + bar.height
+}
+
+test "going back a row with the keyboard doesn't hide it under the filter bar" {
+  tab = open_tab("/")
+  tab.resize(1280, 600)
+  tab.focus("Next page")
+  for _ in 0..30 {
+    if tab.is_focused("DR-107 on Fri, Oct 30") { break }
+    tab.press("shift+tab")
+  }
+
+  expect tab.is_focused("DR-107 on Fri, Oct 30") and not is_under_filter_bar(tab)
 }
