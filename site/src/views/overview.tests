@@ -102,3 +102,28 @@ test "going back a row with the keyboard doesn't hide it under the filter bar" {
 
   expect tab.is_focused("DR-107 on Fri, Oct 30") and not is_under_filter_bar(tab)
 }
+
+// On a phone, the bar wraps and grows with each filter.
+test "no control is under the filter bar while it has the focus" {
+  set_time_limit(120s)
+  (width, filters) = each((1280, 0), (360, 4))
+  tab = open_tab("/")
+  tab.resize(width, 600)
+  clicks = [
+    "Alder Grove cart 2, slot 14: Doesn't charge, 20 failures",
+    css("button.bad_slot"),
+    css(".pick-list span", text: "Alder Grove"),
+    css(".pick-list span", text: "Osprey 11"),
+  ]
+  for target in clicks[..filters] { tab.click(target) }
+
+  tab.focus("Next page")
+  var controls = 0
+  while not tab.is_focused(css("button.missed_charge")) {
+    tab.press("shift+tab")
+    expect not is_under_filter_bar(tab)
+    controls += 1
+  }
+
+  expect controls > 144
+}
