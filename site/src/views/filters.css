@@ -28,6 +28,10 @@
   background: var(--paper);
   outline: none;
 }
+
+/* What gets the focus is scrolled clear of the bar, which wraps to several lines on a phone. */
+.filter-bar ~ :global(*) :global(*) { scroll-margin-top: 11rem }
+
 .filter-bar p { margin: 0; min-width: 8.5rem; font-weight: 600 }
 .filter-bar button { border-radius: 2rem }
 .share { flex: 1 1 9rem }

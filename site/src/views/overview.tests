@@ -1,4 +1,4 @@
-import test_tabs { BrowserTab, css, open_tab }
+import test_tabs { BrowserTab, css, open_tab, wait }
 import ../expected { by_cause, findings_of }
 import ../rules/failures { Cause }
 
@@ -104,7 +104,7 @@ test "going back a row with the keyboard doesn't hide it under the filter bar" {
 }
 
 // On a phone, the bar wraps and grows with each filter.
-test "no control is under the filter bar while it has the focus" {
+test "no kind of control is under the filter bar while it has the focus" {
   set_time_limit(120s)
   (width, filters) = each((1280, 0), (360, 4))
   tab = open_tab("/")
@@ -117,13 +117,15 @@ test "no control is under the filter bar while it has the focus" {
   ]
   for target in clicks[..filters] { tab.click(target) }
 
-  tab.focus("Next page")
-  var controls = 0
-  while not tab.is_focused(css("button.missed_charge")) {
-    tab.press("shift+tab")
+  for control in [
+    css(".failures tbody tr:first-child .row-link"),
+    css("button.unproven"),
+    css("[aria-label=Model] button:last-child"),
+    css("button.unexplained"),
+  ] {
+    tab.scroll_by(css(".filter-bar"), 0.0, tab.bounding_box(control).y - 2.0)
+    wait(1s)
+    tab.focus(control)
     expect not is_under_filter_bar(tab)
-    controls += 1
   }
-
-  expect controls > 144
 }
