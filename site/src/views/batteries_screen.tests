@@ -63,6 +63,14 @@ test "the table calls just the worn batteries worn, however often the others die
   expect tab.attribute(css(".worn-zone"), "width") == "57.1%"
 }
 
+test "a search for the bad slots' cause finds the tablets that show it" {
+  tab = open_tab("/")
+  tab.click("Batteries")
+  tab.type("Search", "Bad cart slot")
+  causes = tab.texts(css("tbody td:nth-child(5)"))
+  expect not causes.is_empty() and causes.all(cause => cause == "Bad cart slot")
+}
+
 test "the weakest sound battery is called sound on its own sheet" {
   tab = open_tab("/")
   tab.click("Batteries")
