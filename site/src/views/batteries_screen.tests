@@ -71,6 +71,16 @@ test "a search for the bad slots' cause finds the tablets that show it" {
   expect not causes.is_empty() and causes.all(cause => cause == "Bad cart slot")
 }
 
+test "a row is found by all the words that it shows, whatever its cause" {
+  tab = open_tab("/")
+  tab.click("Batteries")
+  tab.type("Rows per page", "100")
+  with_cause = css("tbody tr:has(.cause-icon.{each(Cause.all).name}) td")
+  cells = tab.texts(with_cause)[..7]
+  tab.type("Search", cells.join(" "))
+  expect tab.texts(css("tbody td")) == cells
+}
+
 test "the weakest sound battery is called sound on its own sheet" {
   tab = open_tab("/")
   tab.click("Batteries")
