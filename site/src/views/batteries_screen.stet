@@ -23,6 +23,10 @@ data Row {
   deaths: Int,
   main_cause: Cause?,
   day_to_open: Int,
+
+  // The search reads these, since the two cells don't show their fields' own text.
+  health_text: Text,
+  cause_text: Text,
 }
 
 Row is fields.Fields
@@ -31,6 +35,7 @@ fn Row.new(battery: Battery, failures: [Failure]) -> Row {
   tablet = battery.tablet
   own = failures.filter(failure => failure.tablet == tablet.name)
   counts = Tally(own)
+  main_cause = if own.is_empty() { none } else { Cause.all.max_by(cause => counts.of(cause)) }
   Row {
     name: tablet.name,
     school: tablet.cart.school.label,
@@ -38,8 +43,10 @@ fn Row.new(battery: Battery, failures: [Failure]) -> Row {
     health: battery.health,
     verdict: battery.condition().label,
     deaths: own.size,
-    main_cause: if own.is_empty() { none } else { Cause.all.max_by(cause => counts.of(cause)) },
+    main_cause,
     day_to_open: own.last()?.day else 0,
+    health_text: battery.health.map(percent => "{percent}%") else "",
+    cause_text: main_cause?.label else "",
   }
 }
 
@@ -130,9 +137,9 @@ view BatteryTable(rows: List<Row>) {
     column("school", "School", filter: true),
     column("model", "Model", filter: true),
     column("verdict", "Battery", filter: true),
-    column("main_cause", "Most common cause"),
+    column("main_cause", "Most common cause", also_shows: ["cause_text"]),
     column("deaths", "Days it died"),
-    column("health", "Health", cell_class: "card-top"),
+    column("health", "Health", cell_class: "card-top", also_shows: ["health_text"]),
   ]
   live table = data_table.table(rows, row => row.name, @columns, default_sort: "health")
 
