@@ -42,7 +42,8 @@ pub fn called_for(failures: [Failure]) -> List<Repair> {
     if failures.any(failure => prevents(job, failure)) { result.any(repair => repair.job == job) }
   }
 
-  // No failure is credited twice.
+  // No job is called for twice, and no failure is credited twice.
+  claim every job: Job { result.count(repair => repair.job == job) <= 1 }
   claim result.sum(repair => repair.saves) <= failures.size
 
   var saves = Map<Job, Int>()
@@ -114,6 +115,9 @@ pub fn Plan.new(repairs: [Repair], budget: Size) -> Plan {
     }
   }
 
+  // No job is paid for or credited twice.
+  claim repeats_nothing(result.free + result.bought + result.waiting, repairs)
+
   bought = best_buys(repairs, budget)
   Plan {
     free: repairs.filter(repair => repair.price() == 0 and repair.saves >= worth_the_trouble),
@@ -127,14 +131,27 @@ pub fn Plan.new(repairs: [Repair], budget: Size) -> Plan {
 fn best_buys(repairs: [Repair], budget: Size) -> List<Repair> {
   claim result.sum(repair => repair.price()) <= budget
   claim every repair in result { repairs.has(repair) and repair.price() > 0 }
+  claim repeats_nothing(result, repairs)
 
   ranked = repairs.sorted_by(repair => -repair.saves)
   slots = ranked.filter(repair => repair.job is :mend_slot(_))
   batteries = ranked.filter(repair => repair.job is :replace_battery(_))
+  prove repeats_nothing(slots + batteries, repairs)
   var best = List<Repair>()
   for slot_count in 0..=slots.size {
+    invariant best.sum(repair => repair.price()) <= budget
+    invariant every repair in best { repairs.has(repair) and repair.price() > 0 }
+    invariant repeats_nothing(best, repairs)
+
     for battery_count in 0..=batteries.size {
+      invariant best.sum(repair => repair.price()) <= budget
+      invariant every repair in best { repairs.has(repair) and repair.price() > 0 }
+      invariant repeats_nothing(best, repairs)
+
       plan = slots[..slot_count] + batteries[..battery_count]
+      prove repeats_nothing(slots[..slot_count], slots)
+      prove repeats_nothing(batteries[..battery_count], batteries)
+      prove repeats_nothing(plan, repairs)
       if cost(plan) <= budget and (saved(plan), -cost(plan)) > (saved(best), -cost(best)) {
         best = plan
       }
@@ -142,4 +159,10 @@ fn best_buys(repairs: [Repair], budget: Size) -> List<Repair> {
   }
 
   best
+}
+
+spec fn repeats_nothing(chosen: [Repair], offered: [Repair]) -> Bool {
+  every repair: Repair {
+    chosen.count(other => other == repair) <= offered.count(other => other == repair)
+  }
 }
