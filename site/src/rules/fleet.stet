@@ -29,7 +29,17 @@ pub data Slot { cart: Cart, number: Int }
 pub data Reading { minute: Minute, level: Percent, app: App }
 
 // A night and the school day after it. `slot` is none if the tablet was left out of its cart.
-pub data Day { slot: Slot?, lessons: Timetable, readings: List<Reading> } where readings.size > 0
+pub data Day { slot: Slot?, lessons: Timetable, readings: List<Reading> }
+  where readings.size > 0 and is_in_time_order(readings)
+
+// Read backwards, a night's charge would pass for a fall that took less than no work.
+fn is_in_time_order(readings: [Reading]) -> Bool {
+  for at in 1..readings.size {
+    if readings[at].minute < readings[at - 1].minute { return false }
+  }
+
+  true
+}
 
 pub data Tablet { name: Text, cart: Cart, model: Model, days: List<Day> }
 

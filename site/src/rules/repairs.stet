@@ -70,7 +70,7 @@ fn job_for(failure: Failure) -> Job? {
       Job.replace_battery(failure.tablet)
     :heavy_lessons if failure.run.lasts(Fixes { lighter_lessons: true }) =>
       Job.lighten(failure.cart, failure.day % 5)
-    :bad_slot => Job.mend_slot(try failure.slot)
+    :bad_slot => Job.mend_slot(failure.slot else panic("a slot was blamed"))
     :missed_charge if failure.slot is none => Job.put_away(failure.cart)
     :missed_charge => Job.check_port(failure.tablet)
     else => none
