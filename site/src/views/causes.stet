@@ -8,7 +8,7 @@ table meaning(cause: Cause) -> Str {
   :missed_charge => "Started low, and would have lasted from full."
   :bad_slot      => "Put away properly, in a slot that doesn't charge."
   :worn_battery  => "Dies even from full. A new battery would last."
-  :heavy_lessons => "Dies even from full, until the lessons are lighter."
+  :heavy_lessons => "Dies even from full, and needs lighter lessons."
   :unexplained   => "The readings don't account for it."
 }
 

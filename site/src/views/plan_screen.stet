@@ -23,7 +23,8 @@ pub view PlanScreen() {
       <em>"and prevent {saved(@plan.free) + saved(@plan.bought)} of {failures.size} failures."</em>
     </h1>
     <p>
-      "That's going by these four weeks. Replacing all {tablets} tablets that died would cost {dollars(tablets * tablet_price)}."
+      "That's going by these four weeks, and counts only what each job would prevent by itself. "
+      "Replacing all {tablets} tablets that died would cost {dollars(tablets * tablet_price)}."
     </p>
   </hgroup>
   <section class="panel"><Budget/><Progress total={failures.size}/></section>
@@ -33,7 +34,7 @@ pub view PlanScreen() {
     <JobList
       title="When there's more money"
       jobs={@plan.waiting}
-      empty="The budget covers every repair that would help."
+      empty="The budget covers every repair that would help by itself."
     />
   </div>
 }

@@ -51,7 +51,7 @@ test "however much there is, only worn batteries are bought" {
   expect tab.texts(css("[aria-label='Buy now'] .worn_battery + span")).sorted()
     == worn.map(battery => "Replace the battery in {battery.tablet.name}")
   expect tab.has_text(css("h1"), "Spend $845,")
-  expect tab.is_visible("The budget covers every repair that would help.")
+  expect tab.is_visible("The budget covers every repair that would help by itself.")
 }
 
 data OrderLine { job: Text, price: Int, saves: Int }
