@@ -8,6 +8,16 @@ It's written in Stet, whose pages are experimental. It has been tried only in Ch
     stet test           # runs the tests
     stet prove          # proves the claims
 
+## Open questions for the owner
+
+The brief doesn't settle these, and under each the page can mislead. The figures are from its first 1,000 districts, unless they name another source.
+
+1. **Should a battery right at the line ever be called worn?** In test districts where all are at exactly 70%, about 1 in 150 is. With tablets left out on a fifth of nights, 1 in 240 was called worn that wasn't when always charged, which goes against the brief's "never". None at 71% was, and the page's own districts have no battery from 65% to 83%. The alternative is never to call a close call worn, which would leave batteries that read from about 67% to 69% unjudged.
+2. **Should a narrow replay count as an answer?** It uses an estimated health and the lessons' listed power. About 1 in 200 tablets that "would have lasted from full" wouldn't have, with their true battery and apps. And 4 of 619,047 failures were put down to a battery that really was worn, but would just have lasted from full. The alternative is to call a replay that ends within a few points of empty unexplained.
+3. **Should a battery that can't be judged be replayed as new?** It is, and its sheet says so. Of 16 such batteries, 2 were really worn, and a full charge wouldn't have saved them. The alternative is to call those failures unexplained, which would hide that the tablet never charges.
+4. **Should the plan credit a failure that takes two jobs?** It doesn't. So with $2,000 it claims 514 of the first district's 584 failures, though its jobs together would prevent 545, and 15 worn batteries that would help along with another job are never offered. The alternative is to choose jobs together, and then their figures wouldn't add up.
+5. **Is a tablet that's flat before school a "midday failure"?** It's counted as one, and that's a tenth of them. The alternative is to count only those that ran out in school hours, which would hide the worst missed charges.
+
 ## Using it
 
 - **Failures** has a dot for each time that a tablet died. Click a cause, school, model, lesson or cart slot to filter them, and again to undo that. A slot also shows who failed to charge in it.
@@ -19,7 +29,7 @@ Click any tablet to see its charging and draining spells, and the story of each 
 
 ## The rules that it keeps
 
-The proofs run from the readings to the findings that the page draws. They hold for any readings, in calls that return.
+The proofs run from the readings to the findings that the page draws. They hold for any readings that are in time order, in calls that return.
 
 **A tablet is never called worn merely because it started the day low.** Health compares the points that a battery lost with the energy that its apps took. Under 70% is worn, and a battery isn't judged until it has lost 150 points. A close call, which apps drawing 5% over their listed power would explain, waits for 1,000 points, since a tablet that starts low shows too few days for that to even out.
 
@@ -39,22 +49,23 @@ The proofs run from the readings to the findings that the page draws. They hold 
 
 - Proved: there's exactly one failure for each tablet and day with a level of 0% at some quarter hour from 8 am to 3 pm, and no others. Its cart, slot, levels, time and battery health are that tablet's own for that day, and its cause is the one that the next section gives, with its 15% line.
 - Proved: for any list of failures, the five causes' counts add up to its size. Filters never repeat a failure, and one that passes them is on its own cause's card and no other.
-- Only tested: which failures a school, model, lesson or slot matches, the lesson that a tablet died in, and which filter replaces which.
+- Proved: a failure has a lesson just when the tablet went into that lesson with some charge, and ran out during it.
+- Only tested: which failures a school, model, lesson or slot matches, and which filter replaces which.
 
 **The spells, the replay and the plan.**
 
-- Proved: the spells cover a day's readings with no gap or overlap. A replay's levels are what the lessons' listed power would leave, and never less than the tablet really had. It keeps to the record if the fixes change nothing, or if the tablet should still have had over 15% when it died.
-- Proved: the plan stays within its budget, credits each job with just the failures that are its own, and credits none twice. It lists a free job exactly when that prevents 5 failures or more, and every other job is either bought or left waiting.
-- Only tested: the prices, that no job is bought twice, and that the plan is the best one, against every other choice from six repairs.
+- Proved: the spells cover a day's readings with no gap or overlap. A replay keeps to the record until a fix changes something, and all day if the tablet should still have had over 15% when it died. After that its levels are what the lessons' listed power would leave, but never less than the tablet really had, and they rise only where the record does.
+- Proved: the plan stays within its budget, credits each job with just the failures that are its own, and lists no job twice. It lists a free job exactly when that prevents 5 failures or more, and every other job is either bought or left waiting.
+- Only tested: the prices, and that the plan is the best one, against every other choice from six repairs.
 
-What the screens show is only tested, and so is their passing the right values to the rules. Where it isn't proved that a number is in range, such as a made-up level or the day to replay, that's checked as the page runs.
+What the screens show is only tested, and so is their passing the right values to the rules. Where it isn't proved that a number is in range, such as a made-up level or the day to replay, that's checked as the page runs, and so is the readings' order.
 
 ## Where the brief was silent
 
-- A "midday failure" is any from the first bell to the last. The first screen says how many came by the end of lunch. A failure's lesson is the one that it died in.
+- A "midday failure" is any from the first bell to the last. The first screen says how many came by the end of lunch. A failure's lesson is the one that it died in, so a tablet that was flat before school has none.
 - Its cause is the first fix that would have saved it: a full charge, then that and a new battery in place of a worn one, then lighter lessons. So a worn tablet that also started low counts under wear, if it would have died from full. One that needs both a battery and lighter lessons counts under lessons.
 - A failure is unexplained if no fix saves it, or if the tablet should still have had over 15% when it died.
-- A battery with too few readings has no health, and is replayed as if it were new. It's never blamed or replaced.
+- A battery with too few readings has no health, and is replayed as if it were new. Its sheet and its stories say so, and it's never blamed or replaced.
 - A lighter timetable teaches coding, film and science from the browser. The apps' power and the prices are made up, and a weekend is treated as one night.
 - The plan credits a job only with the failures that it would have prevented alone, and each failure to one job at most. It leaves out a free job that would prevent fewer than 5 failures, and so does the work order.
 
