@@ -1,5 +1,6 @@
 import ./fleet { Day }
-import ./samples { cart, cut_short, finch, school_day }
+import ./repairs
+import ./samples { cart, cut_short, finch, school_day, steady_day }
 
 type Sound = Int where 70 <= it <= 100
 type Low = Int where 0 <= it <= 40
@@ -29,6 +30,32 @@ test "a battery that starts every day under 30% is judged like any other" {
   (percent, verdict) = each((50, Condition.worn), (90, Condition.sound))
   days = List.filled(20, without_night(school_day(29, percent)))
   expect Findings([finch(days)], []).batteries[0].condition() == verdict
+}
+
+fn after_reading_days(count: Size, end: Percent) -> Text {
+  battery = Findings([finch(List.filled(count, steady_day(:reading, end)))], []).batteries[0]
+  label = battery.condition().label
+  if battery.health is some(percent) { "{percent}%, {label}" } else { label }
+}
+
+// A day that ends at 12% is that of a battery at 70%, whose reader draws 4% over its listed power.
+test after_reading_days {
+  20, 12 => "68%, Too close to call"
+  2, 12  => "68%, Too close to call"
+  1, 12  => "Too few readings"
+  20, 9  => "65%, Worn"
+  20, 10 => "66%, Too close to call"
+  20, 14 => "69%, Too close to call"
+  20, 15 => "70%, Sound"
+}
+
+test "a close call isn't blamed or replaced, though a new battery would have lasted" {
+  days = List.filled(19, steady_day(:reading, 12)) + [steady_day(:history, 1, last_tick: 21)]
+  found = Findings([finch(days)], [])
+  expect found.batteries[0].health == 68
+  expect found.failures.map(failure => (failure.day, failure.died_at, failure.cause))
+    == [(19, 22, failures.Cause.unexplained)]
+  expect found.worn_tablets().is_empty() and repairs.called_for(found.failures).is_empty()
 }
 
 test "a slot gets the blame for a tablet's failure only once two others have failed there too" {

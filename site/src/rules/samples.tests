@@ -1,6 +1,6 @@
 // Small, hand-made records for the tests of the rules.
 import ./fleet { Cart, Day, Percent, Reading, Slot, Tablet }
-import ./timetable { App, Timetable }
+import ./timetable { App, Lesson, Timetable }
 
 pub const cart = Cart { school: :alder, number: 1 }
 
@@ -42,6 +42,20 @@ pub fn school_day(
   }
 
   Day { slot, lessons, readings }
+}
+
+// Seven of one lesson. The level falls steadily from full to `end` at `last_tick`, and is 0 after.
+pub fn steady_day(lesson: Lesson, end: Percent, last_tick: Int = 28) -> Day {
+  var readings: List<Reading> = [Reading { minute: -540, level: 30, app: :asleep }]
+  for tick in 0..=28 {
+    readings.push(Reading {
+      minute: 480 + 15 * tick,
+      level: if tick > last_tick { 0 } else { 100 - (100 - end) * tick / last_tick },
+      app: if tick == 0 { :asleep } else { lesson.app },
+    })
+  }
+
+  Day { slot: none, lessons: List.filled(7, lesson), readings }
 }
 
 // The tablet goes dark at ten o'clock, whatever it had left.
