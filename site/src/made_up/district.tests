@@ -82,7 +82,11 @@ test "near the 70% line, a battery that's mostly charged reads from 1 point unde
   }
 }
 
-// Before close calls had to wait, this found 63 of the 1,440 at 70% worn, and 6 of those at 71%.
+// A made-up day's apps draw up to 5% over their listed power.
+test "no battery at exactly 70% is called worn, however often it's left out" {
+  expect all_at(70, each(1..=3), each(0.0, 0.2, 0.5)).worn_tablets().is_empty()
+}
+
 test "a battery that's barely sound isn't called worn for being left out on most nights" {
   batteries = all_at(each(70, 71), each(1..=10), 0.9).batteries
   expect batteries.all(battery => battery.condition() != :worn)

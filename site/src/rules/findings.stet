@@ -8,8 +8,10 @@ import ./slots { Inspection, Night, deserves_blame, has_three_witnesses, is_nigh
 pub type Battery { pub readonly tablet: Tablet, pub readonly health: Percent? }
   claim @health == health.estimate(@tablet)
 
-  // However low its days began, a battery that never drained too fast isn't called worn.
-  claim if never_drains_fast(@tablet, 100) { @condition() != :worn }
+  // However low or seldom its days began, a battery that holds 70% isn't called worn, even if its
+  // apps draw 5% extra.
+  claim if never_drains_fast(@tablet, 105) { @condition() != :worn }
+  claim if never_drains_fast(@tablet, 100) { @condition() is :sound | :unmeasured }
 
 pub fn Battery.condition(self) -> Condition {
   claim (result == :worn) == (@health is some(percent) and percent < 70)

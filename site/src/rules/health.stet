@@ -24,13 +24,10 @@ pub data Drain { points: Int, energy: Int }
 
 // Health is the share of a new battery's energy that this one holds.
 pub fn estimate(tablet: Tablet) -> Percent? {
-  // However low its days began, a battery that never drained too fast isn't called worn.
-  claim if never_drains_fast(tablet, 100) { condition(result) != :worn }
-
-  // Nor is one whose apps may have been drawing 5% extra, until it has lost 1,000 points.
-  claim if never_drains_fast(tablet, 105) and condition(result) == :worn {
-    tablet.days.flat_map(day => drains(day)).sum(drain => points_in(drain)) >= 1000
-  }
+  // However low or seldom its days began, a battery that holds 70% isn't called worn, even if its
+  // apps draw 5% extra. If they draw no extra, it doesn't even read under 70%.
+  claim if never_drains_fast(tablet, 105) { condition(result) != :worn }
+  claim if never_drains_fast(tablet, 100) { condition(result) is :sound | :unmeasured }
 
   from_drains(tablet.days.flat_map(day => drains(day)), tablet.model)
 }
