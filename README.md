@@ -12,11 +12,10 @@ It's written in Stet, whose pages are experimental. It has been tried only in Ch
 
 The brief doesn't settle these, and under each the page can mislead. The figures are from its first 1,000 districts, unless they name another source.
 
-1. **Should a battery right at the line ever be called worn?** In test districts where all are at exactly 70%, about 1 in 150 is. With tablets left out on a fifth of nights, 1 in 240 was called worn that wasn't when always charged, which goes against the brief's "never". None at 71% was, and the page's own districts have no battery from 65% to 83%. The alternative is never to call a close call worn, which would leave batteries that read from about 67% to 69% unjudged.
-2. **Should a narrow replay count as an answer?** It uses an estimated health and the lessons' listed power. About 1 in 200 tablets that "would have lasted from full" wouldn't have, with their true battery and apps. And 4 of 619,047 failures were put down to a battery that really was worn, but would just have lasted from full. The alternative is to call a replay that ends within a few points of empty unexplained.
-3. **Should a battery that can't be judged be replayed as new?** It is, and its sheet says so. Of 16 such batteries, 2 were really worn, and a full charge wouldn't have saved them. The alternative is to call those failures unexplained, which would hide that the tablet never charges.
-4. **Should the plan credit a failure that takes two jobs?** It doesn't. So with $2,000 it claims 514 of the first district's 584 failures, though its jobs together would prevent 545, and 15 worn batteries that would help along with another job are never offered. The alternative is to choose jobs together, and then their figures wouldn't add up. The cut-off for small free jobs leaves out 21 more of the 584.
-5. **Is a tablet that's flat before school a "midday failure"?** It's counted as one, and that's a tenth of them. The alternative is to count only those that ran out in school hours, which would hide the worst missed charges.
+1. **Should a narrow replay count as an answer?** It uses an estimated health and the lessons' listed power. About 1 in 200 tablets that "would have lasted from full" wouldn't have, with their true battery and apps. And 4 of 619,047 failures were put down to a battery that really was worn, but would just have lasted from full. The alternative is to call a replay that ends within a few points of empty unexplained.
+2. **Should a battery that can't be judged be replayed as new?** It is, and its sheet says so. Of 16 such batteries, 2 were really worn, and a full charge wouldn't have saved them. The alternative is to call those failures unexplained, which would hide that the tablet never charges.
+3. **Should the plan credit a failure that takes two jobs?** It doesn't. So with $2,000 it claims 514 of the first district's 584 failures, though its jobs together would prevent 545, and 15 worn batteries that would help along with another job are never offered. The alternative is to choose jobs together, and then their figures wouldn't add up. The cut-off for small free jobs leaves out 21 more of the 584.
+4. **Is a tablet that's flat before school a "midday failure"?** It's counted as one, and that's a tenth of them. The alternative is to count only those that ran out in school hours, which would hide the worst missed charges.
 
 ## Using it
 
@@ -31,13 +30,13 @@ Click any tablet to see its charging and draining spells, and the story of each 
 
 The proofs run from the readings to the findings that the page draws. They hold for any readings that are in time order, in calls that return.
 
-**A tablet is never called worn merely because it started the day low.** Health compares the points that a battery lost with the energy that its apps took. Under 70% is worn, and a battery isn't judged until it has lost 150 points. A close call, which apps drawing 5% over their listed power would explain, waits for 1,000 points, since a tablet that starts low shows too few days for that to even out.
+**A tablet is never called worn merely because it started the day low.** Health compares the points that a battery lost with the energy that its apps took. A battery isn't judged until it has lost 150 points. Then it's worn at 65% or under, and sound at 70% or over. From 66% to 69% it's "Too close to call", since a sound one reads that low if its apps draw 5% extra. A close call counts as neither, is replayed at the health that it reads, and is never blamed or replaced.
 
-- Proved: if a battery never fell faster than one at 70% would while it stayed on, give or take a point of rounding, it isn't called worn. That's so however low it started, and even if it went dark with charge left. If it takes the extra 5% to explain its falls, it isn't called worn before it has lost 1,000 points.
+- Proved: if a battery never fell faster than one at 70% would while it stayed on, with its apps drawing 5% over their listed power and give or take a point of rounding, it isn't called worn. That's so however low or seldom it started, and even if it went dark with charge left. If its falls need no extra power, it isn't a close call either.
 - Proved: two tablets whose readings differ only in height get the same health, if they're flat or full at the same times.
 - Proved: a failure is put down to wear only if that tablet's battery was judged worn, and it ran out from a full charge or would have.
-- Only tested: that every draining spell is counted, the percentage itself, and that worn batteries are found. All 132 sound batteries of the first district meet the first proof's condition.
-- Only tested: near the line, a battery that's mostly charged reads from 1 point under to 3 over. So one at 68% or 69% may pass as sound, and now and then one at exactly 70% is called worn. None at 70% or 71% was called worn when left out on nine nights in ten.
+- Only tested: that every draining spell is counted, the percentage itself, and that worn batteries are found. All 132 sound batteries of the first district meet the first proof's condition, and so do 36 made up at exactly 70%.
+- Only tested: near the line, a battery that's mostly charged reads from 1 point under to 3 over. So one at 68% or 69% may pass as sound, and one at 70% may be a close call.
 
 **A slot is blamed only after several different tablets failed to charge there.** A night fails if it adds under 10 points and leaves the tablet under 90%.
 

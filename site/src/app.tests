@@ -21,6 +21,14 @@ test "another district replaces every figure, and drops the filters" {
   expect tab.has_text(css(".answer-key"), "found 15 of 15 worn")
 }
 
+test "the small print says when a battery is worn" {
+  expect open_tab("/").has_text(
+    css(".small-print"),
+    "It's worn at 65% of a new one or under, and sound at 70% or over. "
+      + "In between, it's too close to call.",
+  )
+}
+
 // The charts' dots have titles of SVG's own, but the table under each chart says the same. A
 // table's header has one from extra/data_table, which repeats what it shows.
 test "no screen keeps anything in a title, which only a pointer can show" {

@@ -1,13 +1,13 @@
 // Marks the findings against what was really planted in the district.
 import ../rules/findings { Findings }
-import ../rules/health { worn_below }
+import ../rules/health { sound_from }
 import ./cast { Cast }
 
 pub data Score { planted: Int, found: Int, false_alarms: Int }
 
 pub fn for_batteries(truth: Cast, findings: Findings) -> Score {
   worn =
-    truth.classrooms.flat_map(room => room.devices).filter(device => device.health < worn_below)
+    truth.classrooms.flat_map(room => room.devices).filter(device => device.health < sound_from)
   score(worn.map(device => device.name), findings.worn_tablets())
 }
 

@@ -41,6 +41,13 @@ test "the claim about a low start covers every sound battery, even those that we
   }
 }
 
+test "the claim about extra power covers batteries at exactly 70%" {
+  set_max_claim_steps(400_000_000)
+  set_time_limit(120s)
+  batteries = all_at(70, 1, 0.2).batteries[..36]
+  claim every battery in batteries { never_drains_fast(battery.tablet, 105) }
+}
+
 // In this district, CH-104 has the loose port and always gets a dead slot.
 test "a tablet that never charges, and so dies every day, isn't judged or counted as worn" {
   findings = Findings(District(186).tablets, cast.slots)
@@ -75,9 +82,8 @@ fn all_at(percent: Percent, seed: Int, chance_left_out: F64) -> Findings {
 test "near the 70% line, a battery that's mostly charged reads from 1 point under to 3 over" {
   percent = each(65..=75)
   for battery in all_at(percent, percent, 0.01).batteries {
-    expect percent - 1 <= (battery.health else percent) <= percent + 3
-    expect battery.health is not none or percent < 70
-    expect battery.condition() != :worn or percent <= 70
+    expect percent - 1 <= (battery.health else 0) <= percent + 3
+    expect battery.condition() != :worn or percent <= 66
     expect battery.condition() != :sound or percent >= 68
   }
 }

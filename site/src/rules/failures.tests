@@ -21,10 +21,18 @@ test "a faulty slot isn't blamed for a night on which it did charge" {
   expect causes(school_day(39, slot: bad_slot)) == [:bad_slot]
 }
 
-// Without its one lab the day takes 60 points of a new battery, and with it 82.
+// The day takes 83 points of a new battery, and 63 if its one lab is made lighter.
+const one_lab: Timetable = [:science, :writing, :writing, :writing, :lunch, :writing, :writing]
+
 test "if either a new battery or lighter lessons would do, the worn battery is blamed" {
-  one_lab: Timetable = [:science, :writing, :writing, :writing, :lunch, :writing, :writing]
-  expect causes(school_day(100, 68, one_lab), health: 68) == [:worn_battery]
+  expect causes(school_day(100, 65, one_lab), health: 65) == [:worn_battery]
+}
+
+test "a close call's failures get the causes that a sound battery's would" {
+  health = each(66..=70)
+  expect causes(school_day(100, health, one_lab), health) == [:heavy_lessons]
+  expect causes(school_day(28, health), health) == [:missed_charge]
+  expect causes(school_day(28, health, slot: bad_slot), health) == [:bad_slot]
 }
 
 test "wear isn't blamed if a full charge would have saved the day" {

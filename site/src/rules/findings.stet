@@ -14,7 +14,8 @@ pub type Battery { pub readonly tablet: Tablet, pub readonly health: Percent? }
   claim if never_drains_fast(@tablet, 100) { @condition() is :sound | :unmeasured }
 
 pub fn Battery.condition(self) -> Condition {
-  claim (result == :worn) == (@health is some(percent) and percent < 70)
+  claim (result == :worn) == (@health is some(percent) and percent <= 65)
+  claim (result == :sound) == (@health is some(percent) and percent >= 70)
 
   health.condition(@health)
 }
@@ -67,11 +68,11 @@ pub fn Findings.new(tablets: [Tablet], all_slots: [Slot]) -> Findings {
   }
 }
 
-// A battery that's too little used to judge isn't among these.
+// A close call isn't among these, and nor is a battery that's too little used to judge.
 pub fn Findings.worn_tablets(self) -> List<Text> {
   claim result
     == @batteries
-      .filter(battery => battery.health is some(percent) and percent < 70)
+      .filter(battery => battery.health is some(percent) and percent <= 65)
       .map(battery => battery.tablet.name)
 
   @batteries.filter(battery => battery.condition() == :worn).map(battery => battery.tablet.name)

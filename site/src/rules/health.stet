@@ -3,18 +3,17 @@
 import ./fleet { Day, Model, Percent, Reading, Tablet }
 import ./spells { Spell }
 
-pub const worn_below = 70
+// A battery that holds 70% reads as low as 66% if its apps draw 5% over their listed power. The
+// readings can't tell that from wear, so anything between these two is too close to call.
+pub const worn_up_to = 65
+pub const sound_from = 70
 
 // A battery isn't judged until it has been seen to lose this many points, all told.
 pub const least_points = 150
 
-// On any one day, the apps may draw this percentage of their listed power. That evens out over many
-// days, but a tablet that starts low shows too few, so a close call has to wait for more points.
-const most_power = 105
-const points_for_close_call = 1000
-
 pub table Condition | label: Str {
   worn              | "Worn"
+  close_call        | "Too close to call"
   sound             | "Sound"
   unmeasured        | "Too few readings"
 }
@@ -34,10 +33,12 @@ pub fn estimate(tablet: Tablet) -> Percent? {
 
 pub fn condition(health: Percent?) -> Condition {
   claim (result == :unmeasured) == (health is none)
-  claim (result == :worn) == (health is some(percent) and percent < 70)
+  claim (result == :worn) == (health is some(percent) and percent <= 65)
+  claim (result == :close_call) == (health is some(percent) and 66 <= percent <= 69)
 
   percent = health else return :unmeasured
-  if percent < worn_below { :worn } else { :sound }
+  if percent <= worn_up_to { return :worn }
+  if percent < sound_from { :close_call } else { :sound }
 }
 
 fn drains(day: Day) -> List<Drain> {
@@ -77,12 +78,18 @@ fn energy_used(readings: [Reading], first: Int, last: Int) -> Int {
 fn from_drains(drains: [Drain], model: Model) -> Percent? {
   spec points_seen = drains.sum(drain => points_in(drain))
   spec energy_seen = drains.sum(drain => if points_in(drain) > 0 { drain.energy } else { 0 })
-  spec looks_worn = is_fast(points_seen, energy_seen, model, 100)
-  spec is_surely_worn = is_fast(points_seen, energy_seen, model, 105)
 
-  claim (result is none)
-    == (points_seen < 150 or (points_seen < 1000 and looks_worn and not is_surely_worn))
-  claim if result is not none { (condition(result) == :worn) == looks_worn }
+  claim (result is none) == (points_seen < 150)
+  claim if result is not none {
+    (condition(result) == :sound) == not is_fast(points_seen, energy_seen, model, 100)
+  }
+
+  // It's worn just when it held under 66% of a new battery's energy, which 5% more can't explain.
+  claim if result is not none {
+    (condition(result) == :worn) == (energy_seen * 100 < 66 * points_seen * model.watt_hours * 600)
+  }
+
+  claim if condition(result) == :worn { is_fast(points_seen, energy_seen, model, 105) }
   claim every power in [100, 105] {
     if (every drain in drains { not is_fast(drain.points - 1, drain.energy, model, power) }) {
       not is_fast(points_seen, energy_seen, model, power)
@@ -102,10 +109,7 @@ fn from_drains(drains: [Drain], model: Model) -> Percent? {
 
   if points < least_points { return none }
   energy_if_new = points * model.energy_per_point()
-  percent = energy * 100 / energy_if_new
-  is_close_call = percent < worn_below and energy * most_power >= energy_if_new * worn_below
-  if is_close_call and points < points_for_close_call { return none }
-  percent.clamp(0, 100)
+  (energy * 100 / energy_if_new).clamp(0, 100)
 }
 
 spec fn points_in(drain: Drain) -> Int { max(drain.points - 1, 0) }

@@ -40,18 +40,16 @@ test "a battery isn't judged on too few readings" {
   expect health_after(200, [2, 1, 0], app: :asleep) is none
 }
 
-// A battery at 71% falls like this when its screen is turned up, and so does a worn one at 67%.
-test "a close call waits until a battery has lost 1,000 points" {
-  expect health_after(3, [100, 85, 70, 55, 40]) is none
-  expect health_after(17, [100, 85, 70, 55, 40]) == 67
-  expect health_after(19, [100, 83, 66, 49], app: :quiz) is none
-  expect health_after(20, [100, 83, 66, 49], app: :quiz) == 69
+// A battery at 71% falls like this when its screen is turned up, and so does one at 67%.
+test "a close call reads the same before and after it has lost 1,000 points" {
+  expect health_after(each(3, 17), [100, 85, 70, 55, 40]) == 67
+  expect health_after(each(19, 20), [100, 83, 66, 49], app: :quiz) == 69
 }
 
-test "a call is close only if 5% more power would account for it" {
+test "a battery near the line has a health as soon as any other" {
   expect health_after(3, [100, 85, 70, 55, 42]) == 70
-  expect health_after(3, [100, 85, 70, 55, 41]) is none
-  expect health_after(3, [100, 85, 70, 55, 39]) is none
+  expect health_after(3, [100, 85, 70, 55, 41]) == 68
+  expect health_after(3, [100, 85, 70, 55, 39]) == 66
   expect health_after(3, [100, 85, 70, 55, 38]) == 65
 }
 
@@ -78,9 +76,7 @@ fn plain_health(tablet: Tablet) -> Int? {
   }
 
   if points < 150 { return none }
-  percent = energy * 100 / (points * tablet.model.watt_hours * 600)
-  is_close = percent < 70 and energy * 105 / (points * tablet.model.watt_hours * 600) >= 70
-  if is_close and points < 1000 { none } else { min(percent, 100) }
+  min(energy * 100 / (points * tablet.model.watt_hours * 600), 100)
 }
 
 // Most steps are small falls, so that the spells are long.
@@ -109,4 +105,10 @@ test "a spell that lasts a night and a whole school day counts" {
   expect estimate(finch(List.filled(2, Day { slot: none, lessons: all_writing, readings }))) == 50
 }
 
-expect condition(69) == :worn and condition(70) == :sound and condition(none) == :unmeasured
+test condition {
+  65   => :worn
+  66   => :close_call
+  69   => :close_call
+  70   => :sound
+  none => :unmeasured
+}

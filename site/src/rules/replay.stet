@@ -39,7 +39,7 @@ pub fn Run.new(model: Model, health: Percent?, day: Day) -> Run {
 }
 
 pub fn Run.is_worn(self) -> Bool {
-  claim result == (@health is some(percent) and percent < 70)
+  claim result == (@health is some(percent) and percent <= 65)
 
   health.condition(@health) == :worn
 }
@@ -94,7 +94,7 @@ pub fn Run.need(self) -> Need {
   claim result == :unknown or @lasts(result.fixes)
   claim (result == :unknown) == (Need.all.all(need => not @lasts(need.fixes)))
 
-  // Nobody is told to buy a battery in place of a sound one, or where a charge would have done.
+  // Nobody is told to replace a battery that isn't worn, or where a charge would have done.
   claim if result.fixes.new_battery { @is_worn() and not @lasts(Fixes { full_charge: true }) }
 
   if not @recorded.has(0) { return :nothing }

@@ -41,6 +41,13 @@ test "a sound battery isn't replaced, even if a new one would last" {
   expect run.need() == :lighter_lessons
 }
 
+// Six hours of writing and lunch take 60.3 points of a new battery, and so 88.7 of this one.
+test "a close call is replayed at the health that it reads, and isn't replaced" {
+  run = run_of(30, 68)
+  expect run.levels(Fixes { full_charge: true })[last_tick] == 12
+  expect run.levels(Fixes { full_charge: true, new_battery: true })[last_tick] == 12
+}
+
 // The estimate is a little high, so the tablet seems to have had 4 points left when it died at 11.
 test "a lighter afternoon does nothing for a tablet that died in the morning" {
   late_lab: Timetable = [:writing, :writing, :writing, :writing, :lunch, :science, :writing]

@@ -6,7 +6,7 @@ import ../made_up/district { day_count }
 import ../rules/failures { Cause, Failure }
 import ../rules/findings { Battery }
 import ../rules/fleet { Percent }
-import ../rules/health { worn_below }
+import ../rules/health { sound_from, worn_up_to }
 import ../rules/tally { Tally }
 import ./causes { CauseTag }
 import ./gauge { Gauge }
@@ -73,34 +73,43 @@ pub view BatteriesScreen() {
 const axis_start = 30
 
 // This is a percentage of the chart's width, so that it fits any screen without shrinking its text.
-fn x_of(percent: Int) -> F64 {
-  (F64(percent - axis_start) * 100.0 / F64(100 - axis_start)).round_to(1)
+fn x_of(percent: F64) -> F64 {
+  ((percent - F64(axis_start)) * 100.0 / F64(100 - axis_start)).round_to(1)
 }
 
 fn y_of(deaths: Int) -> Int { 270 - deaths * 12 }
 
 view HealthChart(rows: List<Row>) {
-  border = x_of(worn_below)
+  // A zone ends halfway between two percentages, so that no dot is on its edge.
+  worn_edge = x_of(F64(worn_up_to) + 0.5)
+  sound_edge = x_of(F64(sound_from) - 0.5)
   left_off = rows.filter(row => row.health is none).map(row => row.name)
 
   <section class="panel">
     <hgroup>
       <h2>"Days it died, against battery health"</h2>
       <p>
-        "Each dot is a tablet, in the color of its most common cause."
+        "Each dot is a tablet, in the color of its most common cause. "
+        "The band from {worn_up_to + 1}% to {sound_from - 1}% is too close to call."
         if not left_off.is_empty() { " Left off for too few readings: {left_off.join(", ")}." }
       </p>
     </hgroup>
     <svg class="healths" height="300" role="img" aria-label="Failures against health">
-      <rect class="worn-zone" width="{border}%" height={y_of(0)}/>
-      <text class="axis" x="{border / 2.0}%" y="17">"Worn"</text>
-      <text class="axis" x="{(border + 100.0) / 2.0}%" y="17">"Sound"</text>
+      <rect class="worn-zone" width="{worn_edge}%" height={y_of(0)}/>
+      <rect
+        class="band"
+        x="{worn_edge}%"
+        width="{(sound_edge - worn_edge).round_to(1)}%"
+        height={y_of(0)}
+      />
+      <text class="axis" x="{worn_edge / 2.0}%" y="17">"Worn"</text>
+      <text class="axis" x="{(sound_edge + 100.0) / 2.0}%" y="17">"Sound"</text>
       for deaths in 0..=day_count by 5 {
         <line class="grid" x1="0" x2="100%" y1={y_of(deaths)} y2={y_of(deaths)}/>
         <text class="axis" x="-16" y={y_of(deaths) + 4}>"{deaths}"</text>
       }
       for percent in axis_start..=100 by 10 {
-        <text class="axis" x="{x_of(percent)}%" y="294">"{percent}%"</text>
+        <text class="axis" x="{x_of(F64(percent))}%" y="294">"{percent}%"</text>
       }
       for at, row in rows {
         ties = rows[..at].count(other => other.health == row.health and other.deaths == row.deaths)
@@ -120,7 +129,7 @@ view Dot(row: Row, ties: Int) {
 
   <circle
     class="{row.main_cause?.name else "sound"}"
-    cx="{x_of(percent)}%"
+    cx="{x_of(F64(percent))}%"
     cy={y_of(row.deaths)}
     style.translate="{3 * ties}px"
     r="5.5"

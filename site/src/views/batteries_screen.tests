@@ -59,8 +59,11 @@ test "the table calls just the worn batteries worn, however often the others die
   expect verdicts == List.filled(12, Text("Worn")) + List.filled(132, Text("Sound"))
   expect worn_gauges == 12
 
-  // On an axis from 30 to 100, the line at 70 is four sevenths of the way along.
-  expect tab.attribute(css(".worn-zone"), "width") == "57.1%"
+  // On an axis from 30 to 100, the zones end at 65.5 and 69.5.
+  expect tab.attribute(css(".worn-zone"), "width") == "50.7%"
+  expect tab.attribute(css(".healths .band"), "x") == "50.7%"
+  expect tab.attribute(css(".healths .band"), "width") == "5.7%"
+  expect tab.has_text(css(".panel hgroup"), "The band from 66% to 69% is too close to call.")
 }
 
 test "a search for the bad slots' cause finds the tablets that show it" {
@@ -107,4 +110,48 @@ test "a battery that can't be judged is said to be so, on the chart and on its s
   tab.click("BR-102")
   expect tab.texts(css(".health b")) == ["Too few readings to judge this battery."]
   expect tab.has_text(css(".story"), "if its battery is as good as new.")
+}
+
+// In district 203, DR-202 reads 66%. Of its 13 failures, 12 have no known fix.
+test "a close call is shown as one, and is neither counted, blamed nor replaced" {
+  set_time_limit(120s)
+  tab = open_tab("/")
+  tab.click("Repair plan")
+  for _ in first_seed..203 { tab.click("Another district") }
+  expect tab.has_text(css(".jobs"), "Replace the battery in")
+  expect not tab.has_text(css(".jobs"), "Replace the battery in DR-202")
+
+  found = findings_of(203)
+  worn = found.batteries.count(battery => (battery.health else 100) < 66)
+  tab.click("Failures")
+  expect tab.texts(css("h1 em")) == ["Only {worn} batteries are worn."]
+  expect tab.has_text(css(".answer-key"), "found {worn} of {worn + 1} worn batteries")
+
+  tab.click("Batteries")
+  sound = found.batteries.count(
+    battery => (battery.health else 0) > 69
+      and found.failures.count(failure => failure.tablet == battery.tablet.name) > 4
+  )
+  expect tab.texts(css("h1 em")) == ["In {sound}, the battery is sound."]
+
+  // Its dot is just past the worn zone, which ends at 50.7%.
+  expect tab.count(css(".healths circle")) == 144
+  tab.click(css("circle[cx='51.4%']"))
+  expect tab.texts(css("dialog h2")) == ["DR-202"]
+  tab.click("Close")
+
+  tab.click("Filter by Battery")
+  tab.click("Too close to call")
+  tab.press("escape")
+  expect tab.texts(css("tbody td"))
+    == ["DR-202", "Dune Road", "Finch 8", "Too close to call", "Unexplained", "13", "66%"]
+
+  tab.click("DR-202")
+  expect tab.texts(css(".health b, .health small")) == [
+    "Too close to call: it reads 66% of what a new battery holds.",
+    "That's judged by how fast it drains for the apps in use. "
+      + "65% or under is worn, and 70% or over is sound.",
+  ]
+  expect tab.count(css(".calendar .cause-icon")) == 13
+  expect tab.count(css(".calendar .worn_battery")) == 0
 }

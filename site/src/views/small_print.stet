@@ -1,7 +1,7 @@
 // The rules that the page keeps, and how well they did on this district.
 import ../dashboard
 import ../made_up/answer_key
-import ../rules/health { worn_below }
+import ../rules/health { sound_from, worn_up_to }
 import ../rules/slots { least_witnesses }
 
 pub view SmallPrint() {
@@ -14,7 +14,8 @@ pub view SmallPrint() {
     <p>
       <b>"A low start isn't wear"</b>
       "Health compares how far a battery fell with the work that its apps did. "
-      "It's worn if it holds under {worn_below}% of what a new one does."
+      "It's worn at {worn_up_to}% of a new one or under, and sound at {sound_from}% or over. "
+      "In between, it's too close to call."
     </p>
     <p>
       <b>"One tablet can't convict a slot"</b>

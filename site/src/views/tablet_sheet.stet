@@ -5,7 +5,7 @@ import ../dashboard
 import ../rules/failures { Failure }
 import ../rules/findings { Battery }
 import ../rules/fleet { Day, Tablet }
-import ../rules/health { worn_below }
+import ../rules/health { sound_from, worn_up_to }
 import ../rules/spells
 import ./causes { CauseIcon, CauseTag }
 import ./day_chart { DayChart, DayThumbnail }
@@ -56,9 +56,14 @@ view Health(battery: Battery) {
     if battery.health is some(percent) {
       <Gauge percent={percent}/>
       <p>
-        <b>"{condition.label} battery: it holds {percent}% of what a new one does."</b>
+        if condition == :close_call {
+          <b>"{condition.label}: it reads {percent}% of what a new battery holds."</b>
+        } else {
+          <b>"{condition.label} battery: it holds {percent}% of what a new one does."</b>
+        }
         <small class="muted">
-          "That's judged by how fast it drains for the apps in use. Under {worn_below}% is worn."
+          "That's judged by how fast it drains for the apps in use. "
+          "{worn_up_to}% or under is worn, and {sound_from}% or over is sound."
         </small>
       </p>
     } else {
