@@ -54,7 +54,7 @@ The proofs run from the readings to the findings that the page draws. They hold 
 **The spells, the replay and the plan.**
 
 - Proved: the spells cover a day's readings with no gap or overlap. A replay keeps to the record until a fix changes something, and all day if the tablet should still have had over 15% when it died. After that its levels are what the lessons' listed power would leave, but never less than the tablet really had, and they rise only where the record does.
-- Proved: the plan stays within its budget, credits each job with just the failures that are its own, and lists no job twice. It lists a free job exactly when that prevents 5 failures or more, and every other job is either bought or left waiting.
+- Proved: the plan stays within its budget, credits each job with just the failures that are its own, and lists no job twice. No job is credited with a failure that, going by the replay, would still have happened after it. It lists a free job exactly when that prevents 5 failures or more, and every other job is either bought or left waiting.
 - Only tested: the prices, and that the plan is the best one, against every other choice from six repairs.
 
 What the screens show is only tested, and so is their passing the right values to the rules. Where it isn't proved that a number is in range, such as a made-up level or the day to replay, that's checked as the page runs, and so is the readings' order.

@@ -65,11 +65,15 @@ pub fn called_for(failures: [Failure]) -> List<Repair> {
 fn job_for(failure: Failure) -> Job? {
   claim every job: Job { (result == job) == prevents(job, failure) }
 
+  // Whatever its cause, no job is credited with a failure that would still have happened after it.
+  claim if result is some(job) { failure.run.would_last(put_right_by(job)) }
+
   match failure.cause {
     :worn_battery if failure.run.lasts(Fixes { new_battery: true }) =>
       Job.replace_battery(failure.tablet)
     :heavy_lessons if failure.run.lasts(Fixes { lighter_lessons: true }) =>
       Job.lighten(failure.cart, failure.day % 5)
+    :bad_slot | :missed_charge if not failure.run.lasts(Fixes { full_charge: true }) => none
     :bad_slot => Job.mend_slot(failure.slot else panic("a slot was blamed"))
     :missed_charge if failure.slot is none => Job.put_away(failure.cart)
     :missed_charge => Job.check_port(failure.tablet)
@@ -77,16 +81,29 @@ fn job_for(failure: Failure) -> Job? {
   }
 }
 
+spec fn put_right_by(job: Job) -> Fixes {
+  match job {
+    :replace_battery(_) => Fixes { new_battery: true }
+    :mend_slot(_) | :check_port(_) | :put_away(_) => Fixes { full_charge: true }
+    :lighten(_, _) => Fixes { lighter_lessons: true }
+  }
+}
+
 spec fn prevents(job: Job, failure: Failure) -> Bool {
+  needs_only_charge = failure.run.would_last(Fixes { full_charge: true })
   match job {
     :replace_battery(tablet) => failure.cause == :worn_battery
       and failure.tablet == tablet
       and failure.run.would_last(Fixes { new_battery: true })
-    :mend_slot(slot) => failure.cause == :bad_slot and failure.slot == slot
-    :check_port(tablet) =>
-      failure.cause == :missed_charge and failure.tablet == tablet and failure.slot is not none
-    :put_away(cart) =>
-      failure.cause == :missed_charge and failure.cart == cart and failure.slot is none
+    :mend_slot(slot) => failure.cause == :bad_slot and failure.slot == slot and needs_only_charge
+    :check_port(tablet) => failure.cause == :missed_charge
+      and failure.tablet == tablet
+      and failure.slot is not none
+      and needs_only_charge
+    :put_away(cart) => failure.cause == :missed_charge
+      and failure.cart == cart
+      and failure.slot is none
+      and needs_only_charge
     :lighten(cart, weekday) => failure.cause == :heavy_lessons
       and failure.cart == cart
       and failure.day % 5 == weekday

@@ -1,5 +1,5 @@
 import ./failures
-import ./samples { cart, cut_short, finch, school_day, three_labs }
+import ./samples { all_writing, cart, cut_short, finch, school_day, three_labs }
 
 const bad_slot = Slot { cart, number: 1 }
 
@@ -25,6 +25,24 @@ test "a new battery gets no credit for a day on which it wouldn't have been char
   worn = finch([school_day(100, health: 50), school_day(28, health: 50)])
   expect called_for(failures.of_tablet(worn, 50, []))
     == [Repair { job: :replace_battery("AG-101"), saves: 1 }]
+}
+
+test "no job gets credit for a flat morning, if a full charge wouldn't have been enough" {
+  slot = each(none, some(bad_slot), some(Slot { cart, number: 2 }))
+  (health, lessons) = each((50, all_writing), (100, three_labs), (50, three_labs), (66, three_labs))
+  tablet = finch([school_day(0, health, lessons, slot)])
+  found = failures.of_tablet(tablet, health, [bad_slot])
+  expect found.size == 1 and called_for(found).is_empty()
+}
+
+test "a flat morning that needed only a charge is credited to its night's job" {
+  days =
+    [none, some(bad_slot), some(Slot { cart, number: 2 })].map(slot => school_day(0, slot: slot))
+  expect called_for(failures.of_tablet(finch(days), 100, [bad_slot])) == [
+    Repair { job: :put_away(cart), saves: 1 },
+    Repair { job: :mend_slot(bad_slot), saves: 1 },
+    Repair { job: :check_port("AG-101"), saves: 1 },
+  ]
 }
 
 test "a free job is left out if it prevents fewer than five failures, but a paid one never is" {

@@ -54,6 +54,15 @@ test "however much there is, only worn batteries are bought" {
   expect tab.is_visible("The budget covers every repair that would help by itself.")
 }
 
+test "the first district's plan counts only the failures that its jobs would prevent" {
+  (amount, prevented) = each((400, 410), (2000, 514))
+  tab = open_plan(amount)
+  expect tab.texts(css("h1 em")) == ["and prevent {prevented} of 584 failures."]
+  jobs = tab.texts(css(".job-list .cause-icon + span"))
+  at = jobs.find("Mend Cedar Hill cart 2, slot 5") else panic("it's a dead slot")
+  expect tab.texts(css(".job-list b"))[at] == "16"
+}
+
 data OrderLine { job: Text, price: Int, saves: Int }
 
 OrderLine is csv.Csv {
