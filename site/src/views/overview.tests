@@ -12,6 +12,14 @@ test "each failure is on one card, and is one dot of that cause's color" {
   expect tab.count(css(".deaths circle")) == failures.size
 }
 
+test "the first district's cards count each flat morning under its night" {
+  tab = open_tab("/")
+  expect tab.texts(css(".causes b")) == ["151", "93", "185", "145", "10"]
+  expect tab.is_visible("All 584 failures")
+  tab.click("Cedar Hill cart 2, slot 5: Doesn't charge, 20 failures")
+  expect tab.texts(css(".causes b")) == ["0", "19", "1", "0", "0"]
+}
+
 test "the headline counts tablets, worn batteries and failures" {
   tab = open_tab("/")
   found = findings_of()

@@ -66,3 +66,35 @@ test "a day's thumbnail is its chart in small, and only the heavy lesson is shad
     == ["Coding", "Math", "Writing", "Math", "Lunch", "History", "Math"]
   expect tab.attribute(css(".day-chart .heavy"), "x") == "176"
 }
+
+// All three have worn batteries, and slot 13 isn't a faulty one.
+test "a tablet that was flat before school is put down to its night, whatever else it needed" {
+  (name, day, night, remedy) = each(
+    (
+      "AG-113",
+      "Fri, Oct 30: Missed charge",
+      "It was left out of its cart, and began the day at 0%.",
+      "a new battery and a lighter timetable",
+    ),
+    (
+      "CH-213",
+      "Fri, Oct 9: Bad cart slot",
+      "It spent the night in slot 5, and began the day at 0%. That slot doesn't charge.",
+      "a new battery",
+    ),
+    (
+      "DR-118",
+      "Wed, Oct 14: Missed charge",
+      "It spent the night in slot 13, and began the day at 0%.",
+      "a new battery",
+    ),
+  )
+  tab = open_tab("/")
+  tab.click("Batteries")
+  tab.click(name)
+  tab.click(day)
+  expect tab.has_text(
+    css(".story"),
+    "{night} It was flat before school. A full charge isn't enough, but with {remedy} too,",
+  )
+}
