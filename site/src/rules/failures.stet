@@ -145,6 +145,13 @@ spec fn first_fix(run: Run, is_slot_at_fault: Bool) -> Cause {
 pub spec fn is_fair(failure: Failure, faulty_slots: [Slot]) -> Bool {
   run = failure.run
   full = Fixes { full_charge: true }
+
+  // Neither its battery nor its lessons can have emptied a tablet that came to school with nothing.
+  if run.recorded[0] == 0 {
+    was_in_faulty_slot = failure.slot is some(slot) and faulty_slots.has(slot)
+    return failure.cause == if was_in_faulty_slot { :bad_slot } else { :missed_charge }
+  }
+
   if run.went_dark_early() { return failure.cause == :unexplained }
   match failure.cause {
     :worn_battery => run.is_worn()

@@ -1,6 +1,6 @@
 import ./fleet { Day }
 import ./samples { cart, cut_short, finch, school_day, three_labs }
-import ./timetable { Timetable }
+import ./timetable { Lesson, Timetable }
 
 const bad_slot = Slot { cart, number: 1 }
 const good_slot = Slot { cart, number: 2 }
@@ -47,6 +47,20 @@ test "lessons are blamed if even a new battery wouldn't last them" {
 
 test "a tablet that goes dark with plenty left is unexplained" {
   expect causes(cut_short(school_day(100))) == [:unexplained]
+}
+
+type Health = Int where 1 <= it <= 100
+
+test "a tablet that's flat at the first bell is counted once, under its night" (
+  health: Health,
+  lessons: [Lesson; 7],
+  evening: Percent,
+) {
+  (slot, cause) =
+    each<(Slot?, Cause)>((bad_slot, :bad_slot), (good_slot, :missed_charge), (none, :missed_charge))
+  var day = school_day(0, health, lessons[..], slot)
+  day.readings[0].level = evening
+  expect causes(day, health) == [cause]
 }
 
 test "a failure is counted once, though the tablet reads zero for hours" {
