@@ -15,7 +15,6 @@ The brief doesn't settle these, and under each the page can mislead. The figures
 1. **Should a narrow replay count as an answer?** It uses an estimated health and the lessons' listed power. About 1 in 200 tablets that "would have lasted from full" wouldn't have, with their true battery and apps. And 4 of 619,047 failures were put down to a battery that really was worn, but would just have lasted from full. The alternative is to call a replay that ends within a few points of empty unexplained.
 2. **Should a battery that can't be judged be replayed as new?** It is, and its sheet says so. Of 16 such batteries, 2 were really worn, and a full charge wouldn't have saved them. The alternative is to call those failures unexplained, which would hide that the tablet never charges.
 3. **Should the plan credit a failure that takes two jobs?** It doesn't. So with $2,000 it claims 514 of the first district's 584 failures, though its jobs together would prevent 545, and 15 worn batteries that would help along with another job are never offered. The alternative is to choose jobs together, and then their figures wouldn't add up. The cut-off for small free jobs leaves out 21 more of the 584.
-4. **Is a tablet that's flat before school a "midday failure"?** It's counted as one, and that's a tenth of them. The alternative is to count only those that ran out in school hours, which would hide the worst missed charges.
 
 ## Using it
 
@@ -47,6 +46,7 @@ The proofs run from the readings to the findings that the page draws. They hold 
 **Every failure is counted once, under one cause or as unexplained.**
 
 - Proved: there's exactly one failure for each tablet and day with a level of 0% at some quarter hour from 8 am to 3 pm, and no others. Its cart, slot, levels, time and battery health are that tablet's own for that day, and its cause is the one that the next section gives, with its 15% line.
+- Proved: a tablet that's at 0% at the first bell is under "Bad cart slot" if it spent the night in a faulty one, and otherwise under "Missed charge". It's never under wear, lessons or unexplained.
 - Proved: for any list of failures, the five causes' counts add up to its size. Filters never repeat a failure, and one that passes them is on its own cause's card and no other.
 - Proved: a failure has a lesson just when the tablet went into that lesson with some charge, and ran out during it.
 - Only tested: which failures a school, model, lesson or slot matches, and which filter replaces which.
@@ -62,8 +62,9 @@ What the screens show is only tested, and so is their passing the right values t
 ## Where the brief was silent
 
 - A "midday failure" is any from the first bell to the last. The first screen says how many came by the end of lunch. A failure's lesson is the one that it died in, so a tablet that was flat before school has none.
-- Its cause is the first fix that would have saved it: a full charge, then that and a new battery in place of a worn one, then lighter lessons. So a worn tablet that also started low counts under wear, if it would have died from full. One that needs both a battery and lighter lessons counts under lessons.
-- A failure is unexplained if no fix saves it, or if the tablet should still have had over 15% when it died.
+- A tablet that was flat before school is put down to its night. Its story and the replay still say all that it needed, and if that was more than a charge, no job is credited with it.
+- Any other failure's cause is the first fix that would have saved it: a full charge, then that and a new battery in place of a worn one, then lighter lessons. So a worn tablet that also started low counts under wear, if it would have died from full. One that needs both a battery and lighter lessons counts under lessons.
+- Such a failure is unexplained if no fix saves it, or if the tablet should still have had over 15% when it died.
 - A battery with too few readings has no health, and is replayed as if it were new. Its sheet and its stories say so, and it's never blamed or replaced.
 - A lighter timetable teaches coding, film and science from the browser. The apps' power and the prices are made up, and a weekend is treated as one night.
 - The plan credits a job only with the failures that it would have prevented alone, and each failure to one job at most. It leaves out a free job that would prevent fewer than 5 failures, and so does the work order.

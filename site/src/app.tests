@@ -21,8 +21,15 @@ test "another district replaces every figure, and drops the filters" {
   expect tab.has_text(css(".answer-key"), "found 15 of 15 worn")
 }
 
-test "the small print says when a battery is worn" {
-  expect open_tab("/").has_text(
+test "the page says when a battery is worn, and what a flat morning is put down to" {
+  tab = open_tab("/")
+  expect tab.texts(css(".causes .missed_charge small"))
+    == ["Flat before school, or started low and would have lasted from full."]
+  expect tab.has_text(
+    css(".small-print"),
+    "A tablet that was flat before school is put down to its night. Any other's cause is",
+  )
+  expect tab.has_text(
     css(".small-print"),
     "It's worn at 65% of a new one or under, and sound at 70% or over. "
       + "In between, it's too close to call.",

@@ -80,13 +80,16 @@ fn on_day(tablet: Tablet, day: Int, health: Percent?, faulty_slots: [Slot]) -> F
   }
 }
 
-// If a day needs both, a new battery alone would be money wasted, so the lessons get the blame.
+// A tablet that was flat at the first bell is put down to its night, whatever else it needed.
 fn cause_of(run: Run, is_slot_at_fault: Bool) -> Cause {
-  claim result == first_fix(run, is_slot_at_fault)
+  claim result == right_cause(run, is_slot_at_fault)
 
+  night: Cause = if is_slot_at_fault { :bad_slot } else { :missed_charge }
+  if run.recorded[0] == 0 { return night }
   match run.need() {
-    :full_charge => if is_slot_at_fault { :bad_slot } else { :missed_charge }
+    :full_charge => night
     :new_battery => :worn_battery
+    // If a day needs both, a new battery alone would be money wasted, so the lessons get the blame.
     :lighter_lessons | :both => :heavy_lessons
     :unknown => :unexplained
     :nothing => panic("only a tablet that died has a cause")
@@ -123,11 +126,11 @@ pub spec fn is_true_of(
     and failure.slot == day.slot
     and failure.run.is_of(tablet.model, health, day)
     and failure.run.first_died_at(failure.died_at)
-    and failure.cause == first_fix(failure.run, is_slot_at_fault)
+    and failure.cause == right_cause(failure.run, is_slot_at_fault)
 }
 
-spec fn first_fix(run: Run, is_slot_at_fault: Bool) -> Cause {
-  if run.would_last(Fixes { full_charge: true }) {
+spec fn right_cause(run: Run, is_slot_at_fault: Bool) -> Cause {
+  if run.first_died_at(0) or run.would_last(Fixes { full_charge: true }) {
     return if is_slot_at_fault { :bad_slot } else { :missed_charge }
   }
 

@@ -5,7 +5,7 @@ import ../rules/failures { Cause }
 import ../rules/tally { Tally }
 
 table meaning(cause: Cause) -> Str {
-  :missed_charge => "Started low, and would have lasted from full."
+  :missed_charge => "Flat before school, or started low and would have lasted from full."
   :bad_slot      => "Put away properly, in a slot that doesn't charge."
   :worn_battery  => "Dies even from full. A new battery would last."
   :heavy_lessons => "Dies even from full, and needs lighter lessons."

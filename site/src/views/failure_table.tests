@@ -18,6 +18,11 @@ test "a filter takes the table back to its first page, with the latest failure o
   ]
 }
 
+test "the first row was flat before school, and so is a missed charge" {
+  expect open_tab("/").texts(css(".failures tbody tr:first-child td"))
+    == ["AG-113", "Fri, Oct 30", "Left out", "0%", "8:00 am", "Before school", "Missed charge"]
+}
+
 test "each cause's table starts with its own latest failures" {
   tab = open_tab("/")
   for cause in Cause.all {

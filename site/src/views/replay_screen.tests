@@ -63,6 +63,14 @@ test "every fix together leaves only the unexplained, and taking them off undoes
   expect tab.count(css(".wall .flat")) == failures.size
 }
 
+test "a tablet that was flat before school is listed under all that it needed" {
+  tab = open_replay()
+  tab.type("Day", "Fri, Oct 30")
+  expect tab.texts(css(".need.both button")).has("AG-113")
+  tab.click("Full charge")
+  expect tab.is_visible("AG-113: 0%")
+}
+
 test "a lighter timetable has saved nobody before the day's first heavy lesson" {
   tab = open_replay()
   tab.type("Day", "Wed, Oct 21")

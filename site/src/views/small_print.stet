@@ -24,8 +24,9 @@ pub view SmallPrint() {
     </p>
     <p>
       <b>"Every failure counts once"</b>
-      "Its cause is the first fix that would have saved it: a full charge, then a new battery, "
-      "then lighter lessons. Otherwise it's unexplained."
+      "A tablet that was flat before school is put down to its night. "
+      "Any other's cause is the first fix that would have saved it: a full charge, "
+      "then a new battery, then lighter lessons. Otherwise it's unexplained."
     </p>
     <p class="answer-key">
       <b>"The readings are made up"</b>

@@ -30,6 +30,8 @@ fn remedy(run: Run) -> Text {
   need = run.need()
   ending = "it would have ended the day at {run.levels(need.fixes)[last_tick]}%"
   match need {
+    :unknown if run.recorded[0] == 0 =>
+      "A full charge isn't enough, and no known fix would have got it through the day"
     :nothing | :unknown => "Its charge, its battery and its lessons don't account for that"
     :full_charge => "From full, {ending}"
     else => "A full charge isn't enough, but with {need.label.lower_ascii()} too, {ending}"

@@ -25,6 +25,15 @@ test "a story names no lesson for a tablet that was flat before the first bell" 
       + "It was flat before school. From full, it would have ended the day at 40%."
 }
 
+// Seven hours in the browser take 89 points of a new battery, and none of them can be made lighter.
+test "a story doesn't call a flat morning unaccounted for, even if nothing would save the day" {
+  health = each(68, 70)
+  expect told(school_day(0, health, List.filled(7, Lesson.history)), health).ends_with(
+    "It was flat before school. "
+      + "A full charge isn't enough, and no known fix would have got it through the day."
+  )
+}
+
 test "a story asks for a new battery only where a worn one wouldn't last from full" {
   expect told(school_day(28, 65), 65).ends_with("From full, it would have ended the day at 8%.")
   expect told(school_day(28, 50), 50)
