@@ -113,6 +113,16 @@ test "a battery on the wall opens its tablet on the replay's day" {
   expect tab.texts(css("dialog h2, dialog h3")) == ["AG-217", "Mon, Oct 12"]
 }
 
+test "a name under what each one needed opens its tablet on the replay's day" {
+  tab = open_replay()
+  for day in ["Fri, Oct 30", "Mon, Oct 12"] {
+    tab.type("Day", day)
+    tab.click(css(".needs button", text: "AG-113"))
+    expect tab.texts(css("dialog h2, dialog h3")) == ["AG-113", day]
+    tab.click("Close")
+  }
+}
+
 test "the keyboard can find out which tablet a battery on the wall is, and its level" {
   tab = open_replay()
   tab.press_in("AG-217: 0%", "tab")
