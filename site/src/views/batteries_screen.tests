@@ -30,6 +30,14 @@ test "the worst battery heads the table, is plotted where it belongs, and opens"
   expect tab.is_visible("Worn battery: it holds {percent}% of what a new one does.")
 }
 
+// CH-217 is the only battery at 40%, and died on every day.
+test "a battery's row and its dot open its latest failure" {
+  tab = open_tab("/")
+  tab.click("Batteries")
+  tab.click(each(css(".row-link", text: "CH-217"), css("circle[cx='14.3%']")))
+  expect tab.texts(css("dialog h2, dialog h3")) == ["CH-217", "Fri, Oct 30"]
+}
+
 test "the headline counts the sound batteries among the tablets that often die" {
   tab = open_tab("/")
   tab.click("Batteries")

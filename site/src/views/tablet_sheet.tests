@@ -52,9 +52,13 @@ test "another day can be chosen, and closing the sheet keeps the filters" {
 
 test "a dot opens its own failure" {
   tab = open_tab("/")
-  first = findings_of().failures[0]
-  tab.click(css(".deaths circle:first-of-type"))
-  expect tab.texts(css("dialog h2, dialog h3")) == [first.tablet, words.date(first.day)]
+  failures = findings_of().failures
+
+  // The first is on the first day, which a slip could open too.
+  at = each(0, failures.find_where(failure => failure.day > 0) else panic("there are later days"))
+  tab.click(css(".deaths circle:nth-of-type({at + 1})"))
+  expect tab.texts(css("dialog h2, dialog h3"))
+    == [failures[at].tablet, words.date(failures[at].day)]
 }
 
 test "a day's thumbnail is its chart in small, and only the heavy lesson is shaded" {
