@@ -8,13 +8,12 @@ It's written in Stet, whose pages are experimental. It has been tried only in Ch
     stet test           # runs the tests
     stet prove          # proves the claims
 
-## Open questions for the owner
+## Limits
 
-The brief doesn't settle these, and under each the page can mislead. The figures are from its first 1,000 districts, unless they name another source.
-
-1. **Should a narrow replay count as an answer?** It uses an estimated health and the lessons' listed power. About 1 in 200 tablets that "would have lasted from full" wouldn't have, with their true battery and apps. And 4 of 619,047 failures were put down to a battery that really was worn, but would just have lasted from full. The alternative is to call a replay that ends within a few points of empty unexplained.
-2. **Should a battery that can't be judged be replayed as new?** It is, and its sheet says so. Of 16 such batteries, 2 were really worn, and a full charge wouldn't have saved them. The alternative is to call those failures unexplained, which would hide that the tablet never charges.
-3. **Should the plan credit a failure that takes two jobs?** It doesn't. So with $2,000 it claims 514 of the first district's 584 failures, though its jobs together would prevent 545, and 15 worn batteries that would help along with another job are never offered. The alternative is to choose jobs together, and then their figures wouldn't add up. The cut-off for small free jobs leaves out 21 more of the 584.
+- **A battery that's truly a little under 70% may never be called worn,** since it can read as too close to call, or as sound. In 18 of the first 1,000 districts, one worn battery is a close call.
+- **A narrow replay counts as an answer.** It uses an estimated health and the lessons' listed power, so about 1 in 200 tablets that "would have lasted from full" wouldn't have.
+- **A battery with too few readings is replayed as new,** though it may be worn. Its sheet and its stories say so.
+- **The plan credits only what one job would prevent.** With $2,000 it claims 514 of the first district's 584 failures, though its jobs together would prevent 545. A battery that would help only along with another job is never offered.
 
 ## Using it
 
@@ -33,7 +32,7 @@ The proofs run from the readings to the findings that the page draws. They hold 
 
 - Proved: if a battery never fell faster than one at 70% would while it stayed on, with its apps drawing 5% over their listed power and give or take a point of rounding, it isn't called worn. That's so however low or seldom it started, and even if it went dark with charge left. If its falls need no extra power, it isn't a close call either.
 - Proved: two tablets whose readings differ only in height get the same health, if they're flat or full at the same times.
-- Proved: a failure is put down to wear only if that tablet's battery was judged worn, and it ran out from a full charge or would have.
+- Proved: a failure is put down to wear only if that tablet's battery reads 65% or under, and it ran out from a full charge or would have. No other battery is replaced.
 - Only tested: that every draining spell is counted, the percentage itself, and that worn batteries are found. All 132 sound batteries of the first district meet the first proof's condition, and so do 36 made up at exactly 70%.
 - Only tested: near the line, a battery that's mostly charged reads from 1 point under to 3 over. So one at 68% or 69% may pass as sound, and one at 70% may be a close call.
 
@@ -65,7 +64,7 @@ What the screens show is only tested, and so is their passing the right values t
 - A tablet that was flat before school is put down to its night. Its story and the replay still say all that it needed, and if that was more than a charge, no job is credited with it.
 - Any other failure's cause is the first fix that would have saved it: a full charge, then that and a new battery in place of a worn one, then lighter lessons. So a worn tablet that also started low counts under wear, if it would have died from full. One that needs both a battery and lighter lessons counts under lessons.
 - Such a failure is unexplained if no fix saves it, or if the tablet should still have had over 15% when it died.
-- A battery with too few readings has no health, and is replayed as if it were new. Its sheet and its stories say so, and it's never blamed or replaced.
+- A battery with too few readings has no health, and is never blamed or replaced.
 - A lighter timetable teaches coding, film and science from the browser. The apps' power and the prices are made up, and a weekend is treated as one night.
 - The plan credits a job only with the failures that it would have prevented alone, and each failure to one job at most. It leaves out a free job that would prevent fewer than 5 failures, and so does the work order.
 
