@@ -1,6 +1,6 @@
 # Tablets That Die by Lunch
 
-Teachers report dead tablets, and the district can't afford to replace them all. This page reads four weeks of made-up battery readings from 144 tablets, and sorts the worn batteries from missed charges, dead cart slots and heavy lessons. It runs in the browser with no server, and saves nothing.
+Teachers report dead tablets, and the district can't afford to replace them all. This page reads the tablets' battery readings, and sorts the worn batteries from missed charges, dead cart slots and heavy lessons. It starts with four weeks of made-up readings from 144 tablets, and can open a district's own. It runs in the browser with no server, and sends and saves nothing.
 
 It's written in Stet, whose pages are experimental. It has been tried only in Chromium.
 
@@ -10,6 +10,8 @@ It's written in Stet, whose pages are experimental. It has been tried only in Ch
 
 ## Limits
 
+- **The bells and the apps' power are fixed.** School is seven lessons of an hour, from 8 am to 3 pm, and the files can't change that or what an app draws.
+- **A tablet that goes silent without reading 0% isn't counted as dead.** After more than an hour of school time, its day has a gap.
 - **A battery that's truly a little under 70% may never be called worn,** since it can read as too close to call, or as sound. In 18 of the first 1,000 districts, one worn battery is a close call.
 - **A narrow replay counts as an answer.** It uses an estimated health and the lessons' listed power, so about 1 in 200 tablets that "would have lasted from full" wouldn't have.
 - **A battery with too few readings is replayed as new,** though it may be worn. Its sheet and its stories say so.
@@ -23,6 +25,26 @@ It's written in Stet, whose pages are experimental. It has been tried only in Ch
 - **Repair plan** spends a budget where it prevents the most failures, and gives you a work order.
 
 Click any tablet to see its charging and draining spells, and the story of each of its days. **Another district** makes up new readings.
+
+## Your own readings
+
+**Open readings** takes three CSV files together, and **Download readings** gives the district on show as those three. They're told apart by their headers. Columns and rows come in any order, extra columns are ignored, and numbers are whole.
+
+| File | Columns | What it holds |
+|-|-|-|
+| Tablets | `tablet,school,cart,model,watt_hours` | 1 to 500 tablets, each named once. A cart is 1 to 99 within its school. A model has one size, 10 to 99 watt-hours. |
+| Timetable | `school,cart,date`, and `lesson1` to `lesson7` | 1 to 30 weekdays, written 2026-10-05. Every cart has exactly one row for each. |
+| Readings | `tablet,time,level,app,slot` | A time such as 2026-10-05 08:15, a level of 0 to 100, the app that ran since the reading before, and a slot of 1 to 40 or a blank. |
+
+The page lists its lessons and apps where you choose the files. A repeated reading counts once. Two different ones for one tablet and time are a mistake, as is an unknown tablet or cart. Any mistake refuses all three files and leaves the district as it was, and the first ten are shown. Opening files clears the filters and the replay's day, and **Another district** goes back to made-up ones, whose year is 2026.
+
+- A tablet's day has its readings from 3 pm the day before to 3 pm, both included. Readings in no day are ignored.
+- Its slot is the last one named up to 8 am. With none, it was left out. A cart shows its slots up to the highest named.
+- A 0% reading in school time always makes the day a failure, flat by that quarter hour or the next.
+- A day has a gap if more than three hours of its night, or more than one hour of school time, pass with no reading. Silence in school time after a 0% reading is no gap.
+- A day with a gap is never said to have lasted, and no fix changes it. It's a failure only if it reads 0% in school time. That's "Unexplained", unless it was already flat at the first bell.
+- A day with a gap never counts toward a battery's health, the evidence about a slot, or a job.
+- Reordering or repeating readings changes no finding, and nor does downloading a district and opening it again.
 
 ## The rules that it keeps
 
