@@ -1,7 +1,7 @@
 // The state that the screens share: the district, its filters, and the tablet that's open.
-import ./made_up/cast
 import ./made_up/district { District, first_seed }
 import ./rules/findings { Battery, Findings }
+import ./rules/roster { Roster }
 import ./rules/tally { Pick, Tally }
 
 pub data Opened { tablet: Text, day: Int }
@@ -11,7 +11,8 @@ pub var picks: List<Pick> = []
 pub var opened: Opened? = none
 
 pub live made_up = District(@seed)
-pub live found = Findings(@made_up.tablets, cast.slots)
+pub live roster = Roster(@made_up.tablets)
+pub live found = Findings(@made_up.tablets, @roster.slots)
 pub live shown = tally.matching(@found.failures, @picks)
 
 pub fn make_up_another() {

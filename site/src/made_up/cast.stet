@@ -1,12 +1,25 @@
 // Decides what's really wrong in a made-up district. The rules never see any of this, only the
 // readings that come of it.
 import random { Rng }
-import ../rules/fleet { Cart, Model, Percent, School, Slot }
+import ../rules/fleet { Cart, Model, Percent, Slot }
 import ../rules/timetable { Lesson, Timetable, lunch_period, period_count }
 
 pub const slots_per_cart = 18
 
 const dead_slot_count = 5
+
+table School | label: Str    | code: Str {
+  alder      | "Alder Grove" | "AG"
+  brook      | "Brookside"   | "BR"
+  cedar      | "Cedar Hill"  | "CH"
+  dune       | "Dune Road"   | "DR"
+}
+
+table Make | model: Model                                | chance_worn: F64 {
+  finch    | Model { name: "Finch 8", watt_hours: 26 }   | 0.2
+  heron    | Model { name: "Heron 10", watt_hours: 29 }  | 0.07
+  osprey   | Model { name: "Osprey 11", watt_hours: 32 } | 0.02
+}
 
 pub data Device { name: Text, model: Model, health: Percent, has_loose_port: Bool = false }
 
@@ -20,8 +33,8 @@ pub data Classroom {
 // `dead_slots` has the day on which each stopped charging.
 pub data Cast { classrooms: List<Classroom>, dead_slots: Map<Slot, Int> }
 
-pub const carts: List<Cart> =
-  School.all.flat_map(school => [Cart { school, number: 1 }, Cart { school, number: 2 }])
+const carts: List<Cart> =
+  School.all.flat_map(school => [1, 2].map(number => Cart { school: school.label, number }))
 
 pub const slots: List<Slot> =
   carts.flat_map(cart => List.filled_by(slots_per_cart, at => Slot { cart, number: at + 1 }))
@@ -44,20 +57,15 @@ pub fn Cast.new(edit rng: Rng) -> Cast {
 
 // Most of a cart's tablets were bought together.
 fn classroom(edit rng: Rng, cart: Cart) -> Classroom {
-  usual_model = one_of(edit rng, Model.all)
+  school = School.all.first_where(it => it.label == cart.school) else panic("it's a made-up cart")
+  usual_make = one_of(edit rng, Make.all)
   devices = List.filled_by(slots_per_cart, at => {
-    model = if rng.chance(0.6) { usual_model } else { one_of(edit rng, Model.all) }
-    health = if rng.chance(chance_worn(model)) { rng.between(36, 64) } else { rng.between(84, 99) }
-    Device { name: "{cart.school.code}-{cart.number}{(at + 1).zero_pad(2)}", model, health }
+    make = if rng.chance(0.6) { usual_make } else { one_of(edit rng, Make.all) }
+    health = if rng.chance(make.chance_worn) { rng.between(36, 64) } else { rng.between(84, 99) }
+    Device { name: "{school.code}-{cart.number}{(at + 1).zero_pad(2)}", model: make.model, health }
   })
 
   Classroom { cart, devices, week: List.filled_by(5, _ => ordinary_day(edit rng)) }
-}
-
-table chance_worn(model: Model) -> F64 {
-  :finch  => 0.2
-  :heron  => 0.07
-  :osprey => 0.02
 }
 
 fn ordinary_day(edit rng: Rng) -> Timetable {

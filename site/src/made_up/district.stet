@@ -49,8 +49,8 @@ fn live_out(edit rng: Rng, classroom: Classroom, dead_slots: Map<Slot, Int>) -> 
       has_power = slot is some(used) and day < (dead_slots.get(used) else day_count)
       is_loose = rng.chance(if device.has_loose_port { 0.55 } else { chance_of_forgotten_cable })
       lessons = classroom.week[day % 5]
-      readings =
-        night(edit cell, has_power and not is_loose) + school_hours(edit rng, edit cell, lessons)
+      readings = night(edit cell, slot, has_power and not is_loose)
+        + school_hours(edit rng, edit cell, lessons)
       days.push(Day { slot, lessons, readings })
     }
 
@@ -77,12 +77,12 @@ fn seating(edit rng: Rng, classroom: Classroom) -> List<Slot?> {
 }
 
 // A sleeping tablet reports once an hour. Charging slows as the battery fills.
-fn night(edit cell: Cell, is_charging: Bool) -> List<Reading> {
+fn night(edit cell: Cell, slot: Slot?, is_charging: Bool) -> List<Reading> {
   var readings: List<Reading> = [cell.reading(last_bell - 24 * 60, :asleep)]
   for minute in (last_bell - 23 * 60)..=first_bell by 60 {
     hour_of_charge = cell.capacity / 10 + (cell.capacity - cell.energy) / 4
     cell.add(if is_charging { hour_of_charge } else { -App.asleep.milliwatts * 60 })
-    readings.push(cell.reading(minute, :asleep))
+    readings.push(Reading { ..cell.reading(minute, :asleep), slot: slot?.number })
   }
 
   readings

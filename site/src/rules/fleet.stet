@@ -6,27 +6,20 @@ pub type Percent = Int where 0 <= it <= 100
 // A reading is from a school day or the day before it.
 pub type Minute = Int where -24 * 60 <= it <= 24 * 60
 
-pub table School | label: Str    | code: Str {
-  alder          | "Alder Grove" | "AG"
-  brook          | "Brookside"   | "BR"
-  cedar          | "Cedar Hill"  | "CH"
-  dune           | "Dune Road"   | "DR"
-}
+pub type WattHours = Int where 10 <= it <= 99
+pub type SlotNumber = Int where 1 <= it <= 40
 
-pub table Model | label: Str  | watt_hours: Int {
-  finch         | "Finch 8"   | 26
-  heron         | "Heron 10"  | 29
-  osprey        | "Osprey 11" | 32
-}
+pub data Model { name: Text, watt_hours: WattHours }
 
 // The energy in one percentage point of a new battery. All energy is in milliwatt-minutes.
 pub fn Model.energy_per_point(self) -> Int { @watt_hours * 600 }
 
-pub data Cart { school: School, number: Int }
+pub data Cart { school: Text, number: Int }
 pub data Slot { cart: Cart, number: Int }
 
-// `app` is what has been on the screen since the reading before.
-pub data Reading { minute: Minute, level: Percent, app: App }
+// `app` is what has been on the screen since the reading before, and `slot` is in the tablet's
+// cart.
+pub data Reading { minute: Minute, level: Percent, app: App, slot: SlotNumber? = none }
 
 // A night and the school day after it. `slot` is none if the tablet was left out of its cart.
 pub data Day { slot: Slot?, lessons: Timetable, readings: List<Reading> }

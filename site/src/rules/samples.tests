@@ -1,8 +1,9 @@
 // Small, hand-made records for the tests of the rules.
-import ./fleet { Cart, Day, Percent, Reading, Slot, Tablet }
+import ./fleet { Cart, Day, Model, Percent, Reading, Slot, Tablet }
 import ./timetable { App, Lesson, Timetable }
 
-pub const cart = Cart { school: :alder, number: 1 }
+pub const cart = Cart { school: "Alder Grove", number: 1 }
+pub const finch_8 = Model { name: "Finch 8", watt_hours: 26 }
 
 // An hour of writing takes exactly ten points from a new Finch.
 pub const all_writing: Timetable = [
@@ -14,7 +15,7 @@ pub fn hourly(levels: [Percent], app: App = :notes) -> List<Reading> {
 }
 
 pub fn finch(days: [Day], name: Str = "AG-101") -> Tablet {
-  Tablet { name, cart, model: :finch, days }
+  Tablet { name, cart, model: finch_8, days }
 }
 
 // A new Finch uses 124 points on this, and 68 on its lighter form.

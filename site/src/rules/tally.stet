@@ -1,10 +1,10 @@
 // Narrows the failures down, and counts them by cause.
 import ./failures { Cause, Failure }
-import ./fleet { Model, School, Slot }
+import ./fleet { Model, Slot }
 import ./timetable { Lesson }
 
 // Something that a person can click to narrow the failures down.
-pub type Pick = school(School) | slot(Slot) | model(Model) | lesson(Lesson) | cause(Cause)
+pub type Pick = school(Text) | slot(Slot) | model(Model) | lesson(Lesson) | cause(Cause)
 
 pub fn Pick.matches(self, failure: Failure) -> Bool {
   match self {

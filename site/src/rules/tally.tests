@@ -1,15 +1,16 @@
 import ./failures
 import ./fleet { Cart, Tablet }
-import ./samples { cart, finch, school_day, three_labs }
+import ./samples { cart, finch, finch_8, school_day, three_labs }
 
 const slot = Slot { cart, number: 1 }
+const heron_10 = Model { name: "Heron 10", watt_hours: 29 }
 
 fn three_failures() -> List<Failure> {
   at_alder = finch([school_day(20, slot: slot), school_day(100, lessons: three_labs)])
   at_brook = Tablet {
     name: "BR-101",
-    cart: Cart { school: :brook, number: 1 },
-    model: :heron,
+    cart: Cart { school: "Brookside", number: 1 },
+    model: heron_10,
     days: [school_day(20, lessons: three_labs)],
   }
 
@@ -22,24 +23,24 @@ fn found(picks: [Pick]) -> List<Text> {
 
 test "a failure has to match every pick" {
   expect found([]) == ["AG-101/0", "AG-101/1", "BR-101/0"]
-  expect found([:school(:brook)]) == ["BR-101/0"]
+  expect found([:school("Brookside")]) == ["BR-101/0"]
   expect found([:slot(slot)]) == ["AG-101/0"]
   expect found([:lesson(:science)]) == ["BR-101/0"]
-  expect found([:model(:finch), :cause(:missed_charge)]) == ["AG-101/0"]
-  expect found([:model(:heron), :school(:alder)]).is_empty()
+  expect found([:model(finch_8), :cause(:missed_charge)]) == ["AG-101/0"]
+  expect found([:model(heron_10), :school("Alder Grove")]).is_empty()
 }
 
 test "a pick replaces one of its kind, and a second click takes it off" {
-  picks: List<Pick> = [:model(:finch), :school(:alder)]
-  expect toggled(picks, :model(:heron)) == [:school(:alder), :model(:heron)]
-  expect toggled(picks, :model(:finch)) == [:school(:alder)]
+  picks: List<Pick> = [:model(finch_8), :school("Alder Grove")]
+  expect toggled(picks, :model(heron_10)) == [:school("Alder Grove"), :model(heron_10)]
+  expect toggled(picks, :model(finch_8)) == [:school("Alder Grove")]
 }
 
 test "no two picks of any kind stand together" {
   pairs: List<(Pick, Pick)> = [
-    (:school(:alder), :school(:brook)),
+    (:school("Alder Grove"), :school("Brookside")),
     (:slot(slot), :slot(Slot { cart, number: 2 })),
-    (:model(:finch), :model(:heron)),
+    (:model(finch_8), :model(heron_10)),
     (:lesson(:math), :lesson(:film)),
     (:cause(:bad_slot), :cause(:unexplained)),
   ]
@@ -47,9 +48,9 @@ test "no two picks of any kind stand together" {
 }
 
 test "a slot and another school are never picked together" {
-  expect toggled([:slot(slot)], :school(:brook)) == [:school(:brook)]
-  expect toggled([:school(:brook)], :slot(slot)) == [:slot(slot)]
-  expect toggled([:school(:alder)], :slot(slot)) == [:school(:alder), :slot(slot)]
+  expect toggled([:slot(slot)], :school("Brookside")) == [:school("Brookside")]
+  expect toggled([:school("Brookside")], :slot(slot)) == [:slot(slot)]
+  expect toggled([:school("Alder Grove")], :slot(slot)) == [:school("Alder Grove"), :slot(slot)]
 }
 
 test "a tally counts each cause" {

@@ -38,8 +38,8 @@ fn Row.new(battery: Battery, failures: [Failure]) -> Row {
   main_cause = if own.is_empty() { none } else { Cause.all.max_by(cause => counts.of(cause)) }
   Row {
     name: tablet.name,
-    school: tablet.cart.school.label,
-    model: tablet.model.label,
+    school: tablet.cart.school,
+    model: tablet.model.name,
     health: battery.health,
     verdict: battery.condition().label,
     deaths: own.size,

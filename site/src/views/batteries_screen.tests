@@ -13,8 +13,8 @@ test "the worst battery heads the table, is plotted where it belongs, and opens"
   deaths = found.failures.count(failure => failure.tablet == tablet.name)
   expect tab.texts(css("tbody tr:first-child td")) == [
     tablet.name,
-    tablet.cart.school.label,
-    tablet.model.label,
+    tablet.cart.school,
+    tablet.model.name,
     "Worn",
     "Worn battery",
     "{deaths}",

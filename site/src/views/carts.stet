@@ -1,7 +1,6 @@
 // Every cart with its slots, and the evidence about the slot that's picked.
 import icons { Icon }
 import ../dashboard
-import ../made_up/cast
 import ../rules/fleet { Cart }
 import ../rules/slots { Inspection, Night, Verdict, least_witnesses }
 import ./words
@@ -18,7 +17,7 @@ pub view Carts() {
       <p>"Under each slot's number are the failures that followed a night in it."</p>
     </hgroup>
     <div class="carts">
-      for cart in cast.carts key words.cart_name(cart) {
+      for cart in dashboard.roster.carts key words.cart_name(cart) {
         <CartSlots cart={cart}/>
       }
     </div>

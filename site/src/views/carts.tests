@@ -1,5 +1,6 @@
 import test_tabs { css, open_tab }
 import ../expected { by_cause, findings_of }
+import ../made_up/cast
 
 with test_tabs
 

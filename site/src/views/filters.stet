@@ -38,7 +38,7 @@ pub view FilterBar() {
       }
     </p>
     <div class="share"><CauseBar counts={Tally(dashboard.shown)} most={dashboard.shown.size}/></div>
-    for pick in dashboard.picks key words.pick_name(pick) {
+    for pick in dashboard.picks key pick {
       name = words.pick_name(pick)
       <button class="small" aria-label="Remove the filter {name}" on.click={dashboard.toggle(pick)}>
         {name}<Icon name={icons.x}/>

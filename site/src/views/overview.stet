@@ -1,6 +1,5 @@
 // The first screen: the failures, and everything that filters them.
 import ../dashboard
-import ../rules/fleet { Model, School }
 import ../rules/tally { Pick }
 import ../rules/timetable { Lesson, lunch_period, period_of }
 import ./carts { Carts, SlotEvidence }
@@ -16,8 +15,11 @@ pub view Overview() {
   <div class="with-aside">
     <DeathsChart/>
     <section class="panel">
-      <PickList title="School" choices={School.all.map(school => Pick.school(school))}/>
-      <PickList title="Model" choices={Model.all.map(model => Pick.model(model))}/>
+      <PickList
+        title="School"
+        choices={dashboard.roster.schools.map(school => Pick.school(school))}
+      />
+      <PickList title="Model" choices={dashboard.roster.models.map(model => Pick.model(model))}/>
     </section>
     <Carts/>
     <div class="column">

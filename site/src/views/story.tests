@@ -1,13 +1,13 @@
 import ../rules/failures
 import ../rules/fleet { Percent, Slot }
-import ../rules/samples { cart, cut_short, finch, school_day, three_labs }
+import ../rules/samples { cart, cut_short, finch, finch_8, school_day, three_labs }
 import ../rules/timetable { Lesson }
 
 const bad_slot = Slot { cart, number: 1 }
 
 fn told(day: Day, health: Percent? = 100) -> Text {
   failure = failures.of_tablet(finch([day]), health, [bad_slot]).first()
-  of_day(day, Run(:finch, health, day), failure)
+  of_day(day, Run(finch_8, health, day), failure)
 }
 
 test "a story blames a slot only if it's a faulty one" {

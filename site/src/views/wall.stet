@@ -2,7 +2,6 @@
 import icons { Icon }
 import widgets/tooltips
 import ../dashboard
-import ../made_up/cast
 import ../player { Replayed }
 import ../rules/fleet { Cart }
 import ../rules/timetable { period_of }
@@ -11,7 +10,7 @@ import ./words
 
 pub view Wall() {
   <div class="wall">
-    for cart in cast.carts key words.cart_name(cart) { <Shelf cart={cart}/> }
+    for cart in dashboard.roster.carts key words.cart_name(cart) { <Shelf cart={cart}/> }
   </div>
   <tooltips.Tooltips popup_class="wall-tip"/>
   <ul class="legend">

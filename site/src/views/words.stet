@@ -25,14 +25,14 @@ fn half_of_day(minute: Int) -> Text {
   if minute.floor_mod(24 * 60) < 12 * 60 { "am" } else { "pm" }
 }
 
-pub fn cart_name(cart: Cart) -> Text { "{cart.school.label} cart {cart.number}" }
+pub fn cart_name(cart: Cart) -> Text { "{cart.school} cart {cart.number}" }
 pub fn slot_name(slot: Slot) -> Text { "{cart_name(slot.cart)}, slot {slot.number}" }
 
 pub fn pick_name(pick: Pick) -> Text {
   match pick {
-    :school(school) => school.label
+    :school(school) => school
     :slot(slot) => slot_name(slot)
-    :model(model) => model.label
+    :model(model) => model.name
     :lesson(lesson) => lesson.label
     :cause(cause) => cause.label
   }

@@ -1,0 +1,26 @@
+// Lists what a district has, going by its tablets' records.
+import ./fleet { Cart, Model, Slot, Tablet }
+
+pub data Roster { schools: List<Text>, models: List<Model>, carts: List<Cart>, slots: List<Slot> }
+
+// A cart has its slots up to the highest that any reading names.
+pub fn Roster.new(tablets: [Tablet]) -> Roster {
+  var highest = Map<Cart, Int>()
+  for tablet in tablets {
+    edit most = highest.get_or_insert(tablet.cart, 0)
+    for day in tablet.days {
+      for reading in day.readings { most = max(most, reading.slot else 0) }
+    }
+  }
+
+  carts = highest.keys().sorted_by(cart => (cart.school[..], cart.number))
+  Roster {
+    schools: Set.of(carts.map(cart => cart.school)).keys(),
+    models: Set.of(tablets.map(tablet => tablet.model)).keys().sorted_by(model => model.name[..]),
+    slots: carts.flat_map(cart => List.filled_by(highest[cart], at => Slot {
+      cart,
+      number: at + 1,
+    })),
+    carts,
+  }
+}

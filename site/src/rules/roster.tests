@@ -1,0 +1,22 @@
+import ./samples { cart, finch, finch_8, school_day }
+
+test "each school, model and cart is listed once and in order, with the slots up to the highest" {
+  var day = school_day(100)
+  day.readings[0].slot = 2
+  day.readings[9].slot = 3
+  day.readings[10].slot = 1
+  (tenth, second) = (Cart { school: "Ash", number: 10 }, Cart { school: "Ash", number: 2 })
+  wren = Model { name: "Wren 7", watt_hours: 20 }
+  tablets = [
+    Tablet { name: "a", cart: tenth, model: wren, days: [] },
+    Tablet { name: "b", cart: second, model: wren, days: [school_day(100)] },
+    finch([day]),
+    finch([school_day(100)]),
+  ]
+  expect Roster(tablets) == Roster {
+    schools: ["Alder Grove", "Ash"],
+    models: [finch_8, wren],
+    carts: [cart, second, tenth],
+    slots: [1, 2, 3].map(number => Slot { cart, number }),
+  }
+}
