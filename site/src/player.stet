@@ -1,6 +1,5 @@
 // The replay's state: which day it is, what's been put right, and where the clock has got to.
 import ./dashboard
-import ./made_up/district { day_count }
 import ./rules/failures { Failure }
 import ./rules/fleet { Cart }
 import ./rules/replay { Fixes, Levels, Need, Run }
@@ -15,7 +14,7 @@ pub var fixes = Fixes {}
 pub var tick: Tick = last_tick
 pub var is_playing = false
 
-pub live day = @chosen_day else worst_day(dashboard.found.failures)
+pub live day = @chosen_day else worst_day(dashboard.found.failures, dashboard.roster.dates.size)
 
 pub live tablets = dashboard.found.batteries.map(battery => {
   run = battery.run(@day)
@@ -54,7 +53,7 @@ task advance {
   pause()
 }
 
-fn worst_day(failures: [Failure]) -> Int {
+fn worst_day(failures: [Failure], day_count: Size) -> Int {
   days = List.filled_by(day_count, number => number)
   days.max_by(number => failures.count(failure => failure.day == number))
     else panic("there are days")

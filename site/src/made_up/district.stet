@@ -1,12 +1,14 @@
 // Makes up four weeks of battery readings, by living out each tablet's nights and days.
 import random { Rng }
+import time { Date }
 import ../rules/fleet { Day, Reading, Slot, Tablet }
 import ../rules/timetable {
   App, Lesson, Timetable, first_bell, last_bell, last_tick, minute_of, period_of, tick_minutes,
 }
 import ./cast { Cast, Classroom, Device, slots_per_cart }
 
-pub const day_count = 20
+const day_count = 20
+const first_monday = Date { year: 2026, month: 10, day: 5 }
 
 // The page opens on this district, in which no one cause swamps the rest.
 pub const first_seed = 9
@@ -51,13 +53,17 @@ fn live_out(edit rng: Rng, classroom: Classroom, dead_slots: Map<Slot, Int>) -> 
       lessons = classroom.week[day % 5]
       readings = night(edit cell, slot, has_power and not is_loose)
         + school_hours(edit rng, edit cell, lessons)
-      days.push(Day { slot, lessons, readings })
+      days.push(Day { date: date_of(day), slot, lessons, readings })
     }
 
     tablets.push(Tablet { name: device.name, cart: classroom.cart, model: device.model, days })
   }
 
   tablets
+}
+
+fn date_of(day: Int) -> Date {
+  first_monday.plus_days(day / 5 * 7 + day % 5) else panic("it's in the same month")
 }
 
 // Pupils use whichever slot is free. The tablet with the loose port always gets the same one, which

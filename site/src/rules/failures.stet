@@ -1,4 +1,5 @@
 // Finds each day on which a tablet died in school hours, and gives it one cause.
+import time { Date }
 import ./fleet { Cart, Percent, Slot, Tablet }
 import ./replay { Fixes, Run }
 import ./slots { got_no_charge }
@@ -15,6 +16,7 @@ pub table Cause | label: Str {
 pub data Failure {
   tablet: Text,
   day: Int,
+  date: Date,
   cart: Cart,
   slot: Slot?,
   run: Run,
@@ -72,6 +74,7 @@ fn on_day(tablet: Tablet, day: Int, health: Percent?, faulty_slots: [Slot]) -> F
   Failure {
     tablet: tablet.name,
     day,
+    date: tablet.days[day].date,
     cart: tablet.cart,
     slot: tablet.days[day].slot,
     run,
@@ -122,6 +125,7 @@ pub spec fn is_true_of(
     and faulty_slots.has(slot)
     and got_no_charge(day.readings[0].level, day.level_at(8 * 60))
   failure.tablet == tablet.name
+    and failure.date == day.date
     and failure.cart == tablet.cart
     and failure.slot == day.slot
     and failure.run.is_of(tablet.model, health, day)

@@ -1,4 +1,5 @@
 // What the district knows about its tablets. Everything else is worked out from these records.
+import time { Date }
 import ./timetable { App, Timetable }
 
 pub type Percent = Int where 0 <= it <= 100
@@ -22,7 +23,7 @@ pub data Slot { cart: Cart, number: Int }
 pub data Reading { minute: Minute, level: Percent, app: App, slot: SlotNumber? = none }
 
 // A night and the school day after it. `slot` is none if the tablet was left out of its cart.
-pub data Day { slot: Slot?, lessons: Timetable, readings: List<Reading> }
+pub data Day { date: Date, slot: Slot?, lessons: Timetable, readings: List<Reading> }
   where readings.size > 0 and is_in_time_order(readings)
 
 // Read backwards, a night's charge would pass for a fall that took less than no work.

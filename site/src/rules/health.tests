@@ -1,8 +1,8 @@
-import ./samples { all_writing, finch, hourly }
+import ./samples { all_writing, finch, hourly, monday }
 import ./timetable { App }
 
 fn health_after(days: Size, levels: [Percent], app: App = :notes) -> Percent? {
-  day = Day { slot: none, lessons: all_writing, readings: hourly(levels, app) }
+  day = Day { date: monday, slot: none, lessons: all_writing, readings: hourly(levels, app) }
   estimate(finch(List.filled(days, day)))
 }
 
@@ -95,14 +95,19 @@ test "the estimate matches a plain version" (
     readings.push(Reading { minute: (at + 1) * 10, level, app })
   }
 
-  day = Day { slot: none, lessons: all_writing, readings }
+  day = Day { date: monday, slot: none, lessons: all_writing, readings }
   tablet = Tablet { ..finch(List.filled(copies, day)), model }
   expect estimate(tablet).map(percent => Int(percent)) == plain_health(tablet)
 }
 
 test "a spell that lasts a night and a whole school day counts" {
   readings = List.filled_by(46, at => Reading { minute: at * 6, level: 99 - 2 * at, app: :notes })
-  expect estimate(finch(List.filled(2, Day { slot: none, lessons: all_writing, readings }))) == 50
+  expect estimate(finch(List.filled(2, Day {
+    date: monday,
+    slot: none,
+    lessons: all_writing,
+    readings,
+  }))) == 50
 }
 
 test condition {

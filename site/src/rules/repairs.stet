@@ -11,6 +11,7 @@ pub const tablet_price = 240
 // A free job that would save fewer failures than this isn't worth anyone's time.
 const worth_the_trouble = 5
 
+// Monday is weekday 1.
 pub type Job =
   | replace_battery(tablet: Text)
   | mend_slot(Slot)
@@ -72,7 +73,7 @@ fn job_for(failure: Failure) -> Job? {
     :worn_battery if failure.run.lasts(Fixes { new_battery: true }) =>
       Job.replace_battery(failure.tablet)
     :heavy_lessons if failure.run.lasts(Fixes { lighter_lessons: true }) =>
-      Job.lighten(failure.cart, failure.day % 5)
+      Job.lighten(failure.cart, failure.date.weekday())
     :bad_slot | :missed_charge if not failure.run.lasts(Fixes { full_charge: true }) => none
     :bad_slot => Job.mend_slot(failure.slot else panic("a slot was blamed"))
     :missed_charge if failure.slot is none => Job.put_away(failure.cart)
@@ -106,7 +107,7 @@ spec fn prevents(job: Job, failure: Failure) -> Bool {
       and needs_only_charge
     :lighten(cart, weekday) => failure.cause == :heavy_lessons
       and failure.cart == cart
-      and failure.day % 5 == weekday
+      and failure.date.weekday() == weekday
       and failure.run.would_last(Fixes { lighter_lessons: true })
   }
 }

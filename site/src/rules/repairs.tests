@@ -1,6 +1,9 @@
+import time { Date }
 import ./failures
+import ./fleet { Day }
 import ./samples { all_writing, cart, cut_short, finch, school_day, three_labs }
 
+const thursday = Date { year: 2027, month: 1, day: 7 }
 const bad_slot = Slot { cart, number: 1 }
 
 test "each failure is credited to the one job that would have prevented it" {
@@ -11,13 +14,13 @@ test "each failure is credited to the one job that would have prevented it" {
     school_day(28, slot: Slot { cart, number: 2 }),
     cut_short(school_day(100)),
     school_day(28, lessons: three_labs),
-    school_day(100, lessons: three_labs),
+    Day { ..school_day(100, lessons: three_labs), date: thursday },
   ])
   expect called_for(failures.of_tablet(sound, 100, [bad_slot])) == [
     Repair { job: :put_away(cart), saves: 2 },
     Repair { job: :mend_slot(bad_slot), saves: 1 },
     Repair { job: :check_port("AG-101"), saves: 1 },
-    Repair { job: :lighten(cart, 1), saves: 1 },
+    Repair { job: :lighten(cart, 4), saves: 1 },
   ]
 }
 
@@ -47,7 +50,7 @@ test "a flat morning that needed only a charge is credited to its night's job" {
 
 test "a free job is left out if it prevents fewer than five failures, but a paid one never is" {
   (four, five) =
-    (Repair { job: :put_away(cart), saves: 4 }, Repair { job: :lighten(cart, 0), saves: 5 })
+    (Repair { job: :put_away(cart), saves: 4 }, Repair { job: :lighten(cart, 1), saves: 5 })
   slot = Repair { job: :mend_slot(bad_slot), saves: 1 }
   battery = Repair { job: :replace_battery("AG-101"), saves: 1 }
   expect Plan([five, four, slot, battery], 84)

@@ -1,9 +1,16 @@
 // Lists what a district has, going by its tablets' records.
+import time { Date }
 import ./fleet { Cart, Model, Slot, Tablet }
 
-pub data Roster { schools: List<Text>, models: List<Model>, carts: List<Cart>, slots: List<Slot> }
+pub data Roster {
+  dates: List<Date>,
+  schools: List<Text>,
+  models: List<Model>,
+  carts: List<Cart>,
+  slots: List<Slot>,
+}
 
-// A cart has its slots up to the highest that any reading names.
+// Every tablet has the same days. A cart has its slots up to the highest that any reading names.
 pub fn Roster.new(tablets: [Tablet]) -> Roster {
   var highest = Map<Cart, Int>()
   for tablet in tablets {
@@ -15,6 +22,7 @@ pub fn Roster.new(tablets: [Tablet]) -> Roster {
 
   carts = highest.keys().sorted_by(cart => (cart.school[..], cart.number))
   Roster {
+    dates: tablets.first().map(tablet => tablet.days.map(day => day.date)) else [],
     schools: Set.of(carts.map(cart => cart.school)).keys(),
     models: Set.of(tablets.map(tablet => tablet.model)).keys().sorted_by(model => model.name[..]),
     slots: carts.flat_map(cart => List.filled_by(highest[cart], at => Slot {

@@ -1,4 +1,4 @@
-import ./samples { cart, finch, finch_8, school_day }
+import ./samples { cart, finch, finch_8, monday, school_day }
 
 test "each school, model and cart is listed once and in order, with the slots up to the highest" {
   var day = school_day(100)
@@ -8,12 +8,13 @@ test "each school, model and cart is listed once and in order, with the slots up
   (tenth, second) = (Cart { school: "Ash", number: 10 }, Cart { school: "Ash", number: 2 })
   wren = Model { name: "Wren 7", watt_hours: 20 }
   tablets = [
-    Tablet { name: "a", cart: tenth, model: wren, days: [] },
+    Tablet { name: "a", cart: tenth, model: wren, days: [school_day(50)] },
     Tablet { name: "b", cart: second, model: wren, days: [school_day(100)] },
     finch([day]),
     finch([school_day(100)]),
   ]
   expect Roster(tablets) == Roster {
+    dates: [monday],
     schools: ["Alder Grove", "Ash"],
     models: [finch_8, wren],
     carts: [cart, second, tenth],

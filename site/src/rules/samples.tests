@@ -1,7 +1,9 @@
 // Small, hand-made records for the tests of the rules.
+import time { Date }
 import ./fleet { Cart, Day, Model, Percent, Reading, Slot, Tablet }
 import ./timetable { App, Lesson, Timetable }
 
+pub const monday = Date { year: 2026, month: 10, day: 5 }
 pub const cart = Cart { school: "Alder Grove", number: 1 }
 pub const finch_8 = Model { name: "Finch 8", watt_hours: 26 }
 
@@ -42,7 +44,7 @@ pub fn school_day(
     }
   }
 
-  Day { slot, lessons, readings }
+  Day { date: monday, slot, lessons, readings }
 }
 
 // Seven of one lesson. The level falls steadily from full to `end` at `last_tick`, and is 0 after.
@@ -56,7 +58,7 @@ pub fn steady_day(lesson: Lesson, end: Percent, last_tick: Int = 28) -> Day {
     })
   }
 
-  Day { slot: none, lessons: List.filled(7, lesson), readings }
+  Day { date: monday, slot: none, lessons: List.filled(7, lesson), readings }
 }
 
 // The tablet goes dark at ten o'clock, whatever it had left.

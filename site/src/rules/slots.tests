@@ -1,5 +1,5 @@
 import ./fleet { Reading }
-import ./samples { all_writing, cart, finch }
+import ./samples { all_writing, cart, finch, monday }
 
 const slot = Slot { cart, number: 1 }
 const other_slot = Slot { cart, number: 2 }
@@ -53,7 +53,7 @@ test "a night runs from the day's first reading to the first bell" {
     app: :asleep,
   })
 
-  in_cart = Day { slot, lessons: all_writing, readings }
+  in_cart = Day { date: monday, slot, lessons: all_writing, readings }
   tablet = finch([Day { ..in_cart, slot: none }, in_cart])
   expect night_before(tablet, 0) is none
   expect night_before(tablet, 1)

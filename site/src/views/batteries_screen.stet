@@ -2,7 +2,6 @@
 import fields
 import extra/data_table { DataTable, column }
 import ../dashboard
-import ../made_up/district { day_count }
 import ../rules/failures { Cause, Failure }
 import ../rules/findings { Battery }
 import ../rules/fleet { Percent }
@@ -104,7 +103,7 @@ view HealthChart(rows: List<Row>) {
       />
       <text class="axis" x="{worn_edge / 2.0}%" y="17">"Worn"</text>
       <text class="axis" x="{(sound_edge + 100.0) / 2.0}%" y="17">"Sound"</text>
-      for deaths in 0..=day_count by 5 {
+      for deaths in 0..=dashboard.roster.dates.size by 5 {
         <line class="grid" x1="0" x2="100%" y1={y_of(deaths)} y2={y_of(deaths)}/>
         <text class="axis" x="-16" y={y_of(deaths) + 4}>"{deaths}"</text>
       }

@@ -89,7 +89,7 @@ view Nights(inspection: Inspection) {
 
 view NightTile(night: Night) {
   <li class.failed={night.has_failed()}>
-    <small>"Oct {words.day_of_month(night.day)}"</small>" "<b>{night.tablet}</b>
+    <small>{words.short_date(dashboard.roster.dates[night.day])}</small>" "<b>{night.tablet}</b>
     " {night.evening}→{night.morning}%"
   </li>
 }

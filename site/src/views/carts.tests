@@ -36,7 +36,7 @@ test "the slot where one tablet keeps failing isn't blamed" {
   expect tab.has_text(css(".evidence p"), "but always with {inspection.nights[0].tablet}")
   expect tab.texts(css(".causes .bad_slot b")) == ["0"]
   expect tab.texts(css(".evidence li")) == inspection.nights.map(
-    night => "Oct {words.day_of_month(night.day)} {night.tablet} {night.evening}→{night.morning}%"
+    night => "Oct {5 + night.day / 5 * 7 + night.day % 5} {night.tablet} {night.evening}→{night.morning}%"
   )
 }
 

@@ -69,7 +69,7 @@ pub view DeathsChart() {
           role="presentation"
           on.click={dashboard.open(failure.tablet, failure.day)}
         >
-          <title>"{failure.tablet}, {words.date(failure.day)}: {failure.cause.label}"</title>
+          <title>"{failure.tablet}, {words.date(failure.date)}: {failure.cause.label}"</title>
         </circle>
       }
     </svg>

@@ -10,6 +10,7 @@ import ./words
 data Row {
   tablet: Text,
   day: Int,
+  date: Text,
   night: Text,
   start: Int,
   died_at: Tick,
@@ -23,6 +24,7 @@ fn Row.new(failure: Failure) -> Row {
   Row {
     tablet: failure.tablet,
     day: failure.day,
+    date: words.date(failure.date),
     night: failure.slot.map(slot => words.slot_name(slot)) else "Left out",
     start: failure.run.recorded[0],
     died_at: failure.died_at,
@@ -63,12 +65,12 @@ pub view FailureTable() {
         match field {
           "tablet" => <button
             class="link row-link"
-            aria-label="{row.tablet} on {words.date(row.day)}"
+            aria-label="{row.tablet} on {row.date}"
             on.click={dashboard.open(row.tablet, row.day)}
           >
             {row.tablet}
           </button>
-          "day" => "{words.date(row.day)}"
+          "day" => "{row.date}"
           "start" => "{row.start}%"
           "died_at" => "{words.time(row.died_at)}"
           "cause" => <CauseTag cause={row.cause}/>

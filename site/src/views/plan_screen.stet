@@ -94,7 +94,7 @@ fn describe(job: Job) -> Text {
     :mend_slot(slot) => "Mend {words.slot_name(slot)}"
     :check_port(tablet) => "Check {tablet}'s port, and try it in another slot"
     :put_away(cart) => "See that tablets go back in {words.cart_name(cart)}"
-    :lighten(cart, weekday) => "Lighten {words.weekdays[weekday]}s for {words.cart_name(cart)}"
+    :lighten(cart, weekday) => "Lighten {words.weekday(weekday)}s for {words.cart_name(cart)}"
   }
 }
 

@@ -1,7 +1,6 @@
 // Plays a school day again, and lists what each tablet that died would have needed.
 import icons { Icon }
 import ../dashboard
-import ../made_up/district { day_count }
 import ../player { Replayed }
 import ../rules/replay { Fixes, Need }
 import ../rules/timetable { last_tick }
@@ -14,7 +13,8 @@ pub view ReplayScreen() {
 
   <hgroup class="headline">
     <h1>
-      "{died} died on {words.date(player.day)}. "<em>"A full charge would have saved {saved}."</em>
+      "{died} died on {words.date(dashboard.roster.dates[player.day])}. "
+      <em>"A full charge would have saved {saved}."</em>
     </h1>
     <p>
       "Put something right, play the day again, and see which tablets make it to the last bell."
@@ -36,7 +36,9 @@ pub view ReplayScreen() {
 view Choices() {
   <div class="choices">
     <select aria-label="Day" value={player.day} on.change={player.choose_day(value)}>
-      for day in 0..day_count { <option value="{day}">{words.date(day)}</option> }
+      for day, date in dashboard.roster.dates key day {
+        <option value="{day}">{words.date(date)}</option>
+      }
     </select>
     <Switch
       is_on={player.fixes.full_charge}

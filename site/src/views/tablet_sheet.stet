@@ -1,4 +1,4 @@
-// One tablet's battery, its four weeks, and the story of one of its days.
+// One tablet's battery, its school days, and the story of one of its days.
 import icons { Icon }
 import widgets/dialog
 import ../dashboard
@@ -39,7 +39,7 @@ pub view TabletSheet(name: Text, day: Int) {
       <Health battery={@battery}/>
       <Calendar tablet={tablet} failures={@failures} chosen={day}/>
       <header>
-        <h3>{words.date(day)}</h3>
+        <h3>{words.date(tablet.days[day].date)}</h3>
         if @failure is some(failure) { <CauseTag cause={failure.cause}/> }
       </header>
       <p class="story" role="status">{story.of_day(tablet.days[day], @run, @failure)}</p>
@@ -81,12 +81,15 @@ view Calendar(tablet: Tablet, failures: List<Failure>, chosen: Int) {
       cause = failures.first_where(failure => failure.day == day)?.cause
       <button
         class="plain"
-        aria-label="{words.date(day)}: {cause?.label else "Lasted"}"
+        style.grid-column="{record.date.weekday()}"
+        aria-label="{words.date(record.date)}: {cause?.label else "Lasted"}"
         aria-pressed={day == chosen}
         on.click={dashboard.open(tablet.name, day)}
       >
         <small>
-          <span><span class="wide-only">"Oct "</span>"{words.day_of_month(day)}"</span>
+          <span>
+            <span class="wide-only">"{words.month(record.date)} "</span>"{record.date.day}"
+          </span>
           if cause is some(found) {
             <CauseIcon cause={found}/>
           }

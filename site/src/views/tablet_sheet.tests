@@ -58,7 +58,7 @@ test "a dot opens its own failure" {
   at = each(0, failures.find_where(failure => failure.day > 0) else panic("there are later days"))
   tab.click(css(".deaths circle:nth-of-type({at + 1})"))
   expect tab.texts(css("dialog h2, dialog h3"))
-    == [failures[at].tablet, words.date(failures[at].day)]
+    == [failures[at].tablet, words.date(failures[at].date)]
 }
 
 test "a day's thumbnail is its chart in small, and only the heavy lesson is shaded" {

@@ -1,16 +1,19 @@
 // How times, days and places are written on the page.
+import time { Date }
 import ../rules/fleet { Cart, Slot }
 import ../rules/tally { Pick }
 import ../rules/timetable { Tick, minute_of }
 
-pub const weekdays: List<Text> = ["Monday", "Tuesday", "Wednesday", "Thursday", "Friday"]
+const weekdays: List<Text> = ["Monday", "Tuesday", "Wednesday", "Thursday", "Friday"]
 
-// The first school day is Monday, October 5.
-pub fn day_of_month(day: Int) -> Int { 5 + day / 5 * 7 + day % 5 }
+const months: List<Text> = [
+  "Jan", "Feb", "Mar", "Apr", "May", "Jun", "Jul", "Aug", "Sep", "Oct", "Nov", "Dec",
+]
 
-pub fn date(day: Int) -> Text {
-  "{weekdays[day % 5].first_bytes(3)}, Oct {day_of_month(day)}"
-}
+pub fn weekday(number: Int) -> Text { weekdays[number - 1] }
+pub fn month(day: Date) -> Text { months[day.month - 1] }
+pub fn short_date(day: Date) -> Text { "{month(day)} {day.day}" }
+pub fn date(day: Date) -> Text { "{weekday(day.weekday()).first_bytes(3)}, {short_date(day)}" }
 
 pub fn clock(minute: Int) -> Text {
   "{hour_on_clock(minute)}:{minute.floor_mod(60).zero_pad(2)} {half_of_day(minute)}"
@@ -38,7 +41,10 @@ pub fn pick_name(pick: Pick) -> Text {
   }
 }
 
-expect [0, 4, 5, 19].map(date) == ["Mon, Oct 5", "Fri, Oct 9", "Mon, Oct 12", "Fri, Oct 30"]
+expect ["2026-10-05", "2026-10-30", "2026-12-31", "2027-01-06"]
+    .filter_map(text => Date.parse(text))
+    .map(date)
+  == ["Mon, Oct 5", "Fri, Oct 30", "Thu, Dec 31", "Wed, Jan 6"]
 
 expect [-540, 0, 495, 720, 795].map(clock)
   == ["3:00 pm", "12:00 am", "8:15 am", "12:00 pm", "1:15 pm"]
