@@ -3,7 +3,7 @@ import random { Rng }
 import time { Date }
 import ../rules/fleet { Day, Reading, Slot, Tablet }
 import ../rules/timetable {
-  App, Lesson, Timetable, first_bell, last_bell, last_tick, minute_of, period_of, tick_minutes,
+  App, Lesson, Timetable, day_start, first_bell, last_tick, minute_of, period_of, tick_minutes,
 }
 import ./cast { Cast, Classroom, Device, slots_per_cart }
 
@@ -84,8 +84,8 @@ fn seating(edit rng: Rng, classroom: Classroom) -> List<Slot?> {
 
 // A sleeping tablet reports once an hour. Charging slows as the battery fills.
 fn night(edit cell: Cell, slot: Slot?, is_charging: Bool) -> List<Reading> {
-  var readings: List<Reading> = [cell.reading(last_bell - 24 * 60, :asleep)]
-  for minute in (last_bell - 23 * 60)..=first_bell by 60 {
+  var readings: List<Reading> = [cell.reading(day_start, :asleep)]
+  for minute in (day_start + 60)..=first_bell by 60 {
     hour_of_charge = cell.capacity / 10 + (cell.capacity - cell.energy) / 4
     cell.add(if is_charging { hour_of_charge } else { -App.asleep.milliwatts * 60 })
     readings.push(Reading { ..cell.reading(minute, :asleep), slot: slot?.number })

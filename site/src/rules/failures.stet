@@ -100,8 +100,7 @@ fn cause_of(run: Run, is_slot_at_fault: Bool) -> Cause {
 }
 
 pub spec fn died_on(tablet: Tablet, day: Int) -> Bool {
-  0 <= day < tablet.days.size
-    and any tick in 0..=28 { tablet.days[day].level_at(8 * 60 + 15 * tick) == 0 }
+  0 <= day < tablet.days.size and any tick in 0..=28 { tablet.days[day].level_by(tick) == 0 }
 }
 
 spec fn ran_out_in(run: Run, lesson: Lesson) -> Bool {

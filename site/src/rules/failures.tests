@@ -1,4 +1,4 @@
-import ./fleet { Day }
+import ./fleet { Day, Reading }
 import ./samples { cart, cut_short, finch, school_day, three_labs }
 import ./timetable { Lesson, Timetable }
 
@@ -80,4 +80,19 @@ test "being flat the evening before is no failure" {
   var day = school_day(100)
   day.readings[0].level = 0
   expect causes(day).is_empty()
+}
+
+test "a 0% reading in school time is a failure by the next quarter hour, though it's charging by then" {
+  (minute, ticks) = each<(Int, List<Tick>)>(
+    (479, []),
+    (481, [1]),
+    (770, [20]),
+    (779, [20]),
+    (781, [21]),
+    (899, [28]),
+  )
+  var day = school_day(100)
+  at = day.readings.partition_point(reading => reading.minute < minute)
+  day.readings.insert(at, Reading { minute, level: 0, app: :notes })
+  expect of_tablet(finch([day]), 100, []).map(failure => failure.died_at) == ticks
 }

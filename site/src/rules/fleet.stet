@@ -1,11 +1,11 @@
 // What the district knows about its tablets. Everything else is worked out from these records.
 import time { Date }
-import ./timetable { App, Timetable }
+import ./timetable { App, Timetable, day_start, first_bell, last_bell }
 
 pub type Percent = Int where 0 <= it <= 100
 
-// A reading is from a school day or the day before it.
-pub type Minute = Int where -24 * 60 <= it <= 24 * 60
+// A day runs from the last bell of the day before to its own.
+pub type Minute = Int where day_start <= it <= last_bell
 
 pub type WattHours = Int where 10 <= it <= 99
 pub type SlotNumber = Int where 1 <= it <= 40
@@ -21,6 +21,8 @@ pub data Slot { cart: Cart, number: Int }
 // `app` is what has been on the screen since the reading before, and `slot` is in the tablet's
 // cart.
 pub data Reading { minute: Minute, level: Percent, app: App, slot: SlotNumber? = none }
+
+pub fn Reading.is_flat_in_school(self) -> Bool { @level == 0 and @minute >= first_bell }
 
 // A night and the school day after it. `slot` is none if the tablet was left out of its cart.
 pub data Day { date: Date, slot: Slot?, lessons: Timetable, readings: List<Reading> }
@@ -48,4 +50,18 @@ pub fn Day.level_at(self, minute: Int) -> Percent {
   claim if (every reading in @readings { reading.minute > minute }) { result == @readings[0].level }
 
   @readings[@readings.find_last_where(reading => reading.minute <= minute) else 0].level
+}
+
+// A tablet that read 0% in school time was flat by that quarter hour or the next, even if it's
+// charging by then.
+pub spec fn Day.reads_flat_by(self, tick: Int) -> Bool {
+  any reading in @readings {
+    reading.level == 0
+      and reading.minute >= 8 * 60
+      and 8 * 60 + 15 * tick - 15 < reading.minute <= 8 * 60 + 15 * tick
+  }
+}
+
+pub spec fn Day.level_by(self, tick: Int) -> Percent {
+  if @reads_flat_by(tick) { 0 } else { @level_at(8 * 60 + 15 * tick) }
 }

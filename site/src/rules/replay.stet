@@ -2,7 +2,7 @@
 import ./fleet { Day, Model, Percent }
 import ./health
 import ./timetable {
-  App, Tick, Timetable, last_tick, minute_of, period_of, tick_minutes, ticks_per_period,
+  App, Tick, Timetable, last_tick, minute_of, period_of, tick_by, tick_minutes, ticks_per_period,
 }
 
 pub data Fixes {
@@ -34,7 +34,11 @@ pub data Run { model: Model, health: Percent?, lessons: Timetable, recorded: Lev
 pub fn Run.new(model: Model, health: Percent?, day: Day) -> Run {
   claim result.is_of(model, health, day)
 
-  recorded = List.filled_by(last_tick + 1, tick => day.level_at(minute_of(tick)))
+  var recorded = List.filled_by(last_tick + 1, tick => day.level_at(minute_of(tick)))
+  for reading in day.readings {
+    if reading.is_flat_in_school() { recorded[tick_by(reading.minute)] = 0 }
+  }
+
   Run { model, health, lessons: day.lessons, recorded }
 }
 
@@ -165,7 +169,7 @@ pub spec fn Run.is_of(self, model: Model, health: Percent?, day: Day) -> Bool {
   @model == model
     and @health == health
     and @lessons == day.lessons
-    and every tick in 0..=28 { @recorded[tick] == day.level_at(8 * 60 + 15 * tick) }
+    and every tick in 0..=28 { @recorded[tick] == day.level_by(tick) }
 }
 
 // The energy that the lessons take in their first so many quarter hours.

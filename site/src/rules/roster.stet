@@ -22,7 +22,7 @@ pub fn Roster.new(tablets: [Tablet]) -> Roster {
 
   carts = highest.keys().sorted_by(cart => (cart.school[..], cart.number))
   Roster {
-    dates: tablets.first().map(tablet => tablet.days.map(day => day.date)) else [],
+    dates: tablets.first_items(1).flat_map(tablet => tablet.days.map(day => day.date)),
     schools: Set.of(carts.map(cart => cart.school)).keys(),
     models: Set.of(tablets.map(tablet => tablet.model)).keys().sorted_by(model => model.name[..]),
     slots: carts.flat_map(cart => List.filled_by(highest[cart], at => Slot {

@@ -3,6 +3,7 @@
 
 pub const first_bell = 8 * 60
 pub const last_bell = 15 * 60
+pub const day_start = last_bell - 24 * 60
 pub const period_minutes = 60
 pub const period_count = 7
 pub const lunch_period = 4
@@ -49,6 +50,14 @@ pub fn Lesson.lighter_app(self) -> App {
 }
 
 pub fn minute_of(tick: Tick) -> Int { first_bell + tick * tick_minutes }
+
+// Returns the tick at this minute, or else the next one.
+pub fn tick_by(minute: Int) -> Tick {
+  require first_bell <= minute <= last_bell
+  claim minute <= minute_of(result) < minute + 15
+
+  (minute - first_bell).ceil_div(tick_minutes)
+}
 
 // A reading tells of the quarter hour before it, so one that's on the hour belongs to the period
 // that has just ended.
