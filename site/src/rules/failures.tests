@@ -72,7 +72,7 @@ test "a failure is counted once, though the tablet reads zero for hours" {
 
 test "a tablet that's revived and dies again is one failure" {
   var day = school_day(10)
-  day.readings[12].level = 20
+  day.readings[28].level = 20
   expect of_tablet(finch([day]), 100, []).map(failure => failure.died_at) == [4]
 }
 

@@ -7,7 +7,10 @@ type Low = Int where 0 <= it <= 40
 
 // The sample's night doesn't drain as a real one would, and would flatter the battery.
 fn without_night(take day: Day) -> Day {
-  day.readings.remove(0)
+  for edit reading in day.readings {
+    if reading.minute < 480 { reading.level = 0 }
+  }
+
   day
 }
 

@@ -26,12 +26,12 @@ pub fn Reading.is_flat_in_school(self) -> Bool { @level == 0 and @minute >= firs
 
 // A night and the school day after it. `slot` is none if the tablet was left out of its cart.
 pub data Day { date: Date, slot: Slot?, lessons: Timetable, readings: List<Reading> }
-  where readings.size > 0 and is_in_time_order(readings)
+  where is_in_time_order(readings)
 
 // Read backwards, a night's charge would pass for a fall that took less than no work.
 fn is_in_time_order(readings: [Reading]) -> Bool {
   for at in 1..readings.size {
-    if readings[at].minute < readings[at - 1].minute { return false }
+    if readings[at].minute <= readings[at - 1].minute { return false }
   }
 
   true
@@ -41,6 +41,7 @@ pub data Tablet { name: Text, cart: Cart, model: Model, days: List<Day> }
 
 // Returns the latest level that had been reported by then, or else the first of all.
 pub fn Day.level_at(self, minute: Int) -> Percent {
+  require @readings.size > 0
   claim every at, reading in @readings {
     if reading.minute <= minute and (every later in @readings[at + 1..] { later.minute > minute }) {
       result == reading.level
@@ -63,5 +64,7 @@ pub spec fn Day.reads_flat_by(self, tick: Int) -> Bool {
 }
 
 pub spec fn Day.level_by(self, tick: Int) -> Percent {
+  require @readings.size > 0
+
   if @reads_flat_by(tick) { 0 } else { @level_at(8 * 60 + 15 * tick) }
 }

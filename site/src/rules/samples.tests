@@ -23,6 +23,10 @@ pub fn finch(days: [Day], name: Str = "AG-101") -> Tablet {
 // A new Finch uses 124 points on this, and 68 on its lighter form.
 pub const three_labs: Timetable = [:science, :science, :film, :writing, :lunch, :writing, :writing]
 
+fn night_at_30() -> List<Reading> {
+  List.filled_by(17, hour => Reading { minute: -540 + hour * 60, level: 30, app: :asleep })
+}
+
 // A Finch's day, worked out minute by minute. It had 30 points the evening before.
 pub fn school_day(
   start: Percent,
@@ -30,7 +34,7 @@ pub fn school_day(
   lessons: Timetable = all_writing,
   slot: Slot? = none,
 ) -> Day {
-  var readings: List<Reading> = [Reading { minute: -540, level: 30, app: :asleep }]
+  var readings = night_at_30()
   var left = start * health * 156
   var app = App.asleep
   for minute in 480..=900 {
@@ -49,7 +53,7 @@ pub fn school_day(
 
 // Seven of one lesson. The level falls steadily from full to `end` at `last_tick`, and is 0 after.
 pub fn steady_day(lesson: Lesson, end: Percent, last_tick: Int = 28) -> Day {
-  var readings: List<Reading> = [Reading { minute: -540, level: 30, app: :asleep }]
+  var readings = night_at_30()
   for tick in 0..=28 {
     readings.push(Reading {
       minute: 480 + 15 * tick,
@@ -67,5 +71,11 @@ pub fn cut_short(take day: Day) -> Day {
     if reading.minute >= 600 { reading.level = 0 }
   }
 
+  day
+}
+
+// The readings from one minute to another, both included, have gone missing.
+pub fn without(take day: Day, from: Int, to: Int) -> Day {
+  day.readings.retain(reading => not (from <= reading.minute <= to))
   day
 }
