@@ -1,6 +1,7 @@
 // Estimates a battery's health from how far its level fell for the work that it did. How high the
 // level was plays no part.
 import ./fleet { Day, Model, Percent, Reading, Tablet }
+import ./gaps { has_gap }
 import ./spells { Spell }
 
 // A battery that holds 70% reads as low as 66% if its apps draw 5% over their listed power. The
@@ -42,6 +43,7 @@ pub fn condition(health: Percent?) -> Condition {
 }
 
 fn drains(day: Day) -> List<Drain> {
+  claim if has_gap(day) { result.is_empty() }
   claim every model: Model {
     every power in [100, 105] {
       if falls_gently(day.readings, model, power) {
@@ -50,6 +52,7 @@ fn drains(day: Day) -> List<Drain> {
     }
   }
 
+  if has_gap(day) { return [] }
   draining = spells.cut(day.readings).filter(spell => spell.trend == :draining)
   draining.map(spell => measure(day.readings, spell))
 }
@@ -127,7 +130,9 @@ spec fn work_done(readings: [Reading], first: Int, last: Int) -> Int {
 }
 
 pub spec fn never_drains_fast(tablet: Tablet, power: Int) -> Bool {
-  every day in tablet.days { falls_gently(day.readings, tablet.model, power) }
+  every day in tablet.days {
+    has_gap(day) or falls_gently(day.readings, tablet.model, power)
+  }
 }
 
 // This is only about the stretches for which a tablet stayed on, so it may go dark at any level.
@@ -144,6 +149,22 @@ spec fn falls_gently(readings: [Reading], model: Model, power: Int) -> Bool {
       }
     }
   }
+}
+
+// A day with a gap never counts toward a battery's health, whatever its readings say.
+pub proof fn gaps_are_ignored(a: Tablet, b: Tablet) {
+  require a.model == b.model and a.days.size == b.days.size
+  require every at, day in a.days {
+    identical(day, b.days[at]) or (has_gap(day) and has_gap(b.days[at]))
+  }
+
+  // This only rules out a day with so many readings that its energy overflows.
+  require every day in a.days { drains(day) returns _ }
+  require every day in b.days { drains(day) returns _ }
+
+  claim estimate(a) == estimate(b)
+
+  flat_map_same(a.days, day => drains(day), b.days, day => drains(day))
 }
 
 // Two tablets whose readings rise and fall alike get the same health, however much lower one of

@@ -1,9 +1,16 @@
-import ./samples { all_writing, finch, hourly, monday }
+import ./samples { all_writing, finch, hourly, monday, school_day, without }
 import ./timetable { App }
 
+// The tablet is flat before and after these readings, so the day has no gap and no other drain.
+fn day_with(readings: [Reading]) -> Day {
+  flat = List.filled_by(25, hour => Reading { minute: hour * 60 - 540, level: 0, app: :asleep })
+  before = flat.filter(reading => reading.minute < readings[0].minute)
+  after = flat.filter(reading => reading.minute > readings[readings.size - 1].minute)
+  Day { date: monday, slot: none, lessons: all_writing, readings: before + readings + after }
+}
+
 fn health_after(days: Size, levels: [Percent], app: App = :notes) -> Percent? {
-  day = Day { date: monday, slot: none, lessons: all_writing, readings: hourly(levels, app) }
-  estimate(finch(List.filled(days, day)))
+  estimate(finch(List.filled(days, day_with(hourly(levels, app)))))
 }
 
 test "a battery that drains twice as fast as a new one has half its health" {
@@ -95,19 +102,21 @@ test "the estimate matches a plain version" (
     readings.push(Reading { minute: (at + 1) * 10, level, app })
   }
 
-  day = Day { date: monday, slot: none, lessons: all_writing, readings }
-  tablet = Tablet { ..finch(List.filled(copies, day)), model }
+  tablet = Tablet { ..finch(List.filled(copies, day_with(readings))), model }
   expect estimate(tablet).map(percent => Int(percent)) == plain_health(tablet)
 }
 
 test "a spell that lasts a night and a whole school day counts" {
   readings = List.filled_by(46, at => Reading { minute: at * 6, level: 99 - 2 * at, app: :notes })
-  expect estimate(finch(List.filled(2, Day {
-    date: monday,
-    slot: none,
-    lessons: all_writing,
-    readings,
-  }))) == 50
+  expect estimate(finch(List.filled(2, day_with(readings)))) == 50
+}
+
+test "a day with a gap counts neither toward a verdict nor against one" {
+  (sound, worn) = (school_day(100), school_day(100, health: 50))
+  expect condition(estimate(finch(List.filled(9, worn)))) == :worn
+  gaps = List.filled(9, without(worn, 60, 180))
+  expect estimate(finch(gaps)) is none
+  expect estimate(finch(gaps + List.filled(3, sound))) == 100
 }
 
 test condition {

@@ -1,5 +1,6 @@
 // Finds the cart slots that fail to charge.
 import ./fleet { Day, Percent, Slot, Tablet }
+import ./gaps { has_gap }
 import ./timetable { first_bell }
 
 // A night has failed if it added less than `least_gain`, and left the tablet below `ready_level`.
@@ -28,12 +29,14 @@ pub type Inspection {
 pub fn Night.has_charged(self) -> Bool { @morning - @evening >= least_gain }
 pub fn Night.has_failed(self) -> Bool { not @has_charged() and @morning < ready_level }
 
+// A day with a gap is no evidence, for a slot or against it.
 pub fn night_before(tablet: Tablet, day: Int) -> Night? {
   claim every night: Night {
     (result == night) == (night.day == day and is_night_of(night, tablet))
   }
 
   record = tablet.days[day]
+  if has_gap(record) { return none }
   Night {
     slot: try record.slot,
     tablet: tablet.name,
@@ -120,7 +123,8 @@ proof fn three_will_do(slot: Slot, nights: [Night], names: [Text]) {
 pub spec fn is_night_of(night: Night, tablet: Tablet) -> Bool {
   if not (0 <= night.day < tablet.days.size) { return false }
   day = tablet.days[night.day]
-  night.tablet == tablet.name
+  not has_gap(day)
+    and night.tablet == tablet.name
     and day.slot == night.slot
     and night.evening == day.readings[0].level
     and night.morning == day.level_at(8 * 60)

@@ -1,5 +1,4 @@
-import ./fleet { Reading }
-import ./samples { all_writing, cart, finch, monday }
+import ./samples { cart, finch, school_day, without }
 
 const slot = Slot { cart, number: 1 }
 const other_slot = Slot { cart, number: 2 }
@@ -47,15 +46,15 @@ test "a night fails only if the tablet needed a charge and got next to none" {
 }
 
 test "a night runs from the day's first reading to the first bell" {
-  readings = [(-540, 35), (480, 31), (900, 0)].map(((minute, level)) => Reading {
-    minute,
-    level,
-    app: :asleep,
-  })
-
-  in_cart = Day { date: monday, slot, lessons: all_writing, readings }
+  var in_cart = school_day(31, slot: slot)
+  in_cart.readings[0].level = 35
   tablet = finch([Day { ..in_cart, slot: none }, in_cart])
   expect night_before(tablet, 0) is none
   expect night_before(tablet, 1)
     == Night { slot, tablet: "AG-101", day: 1, evening: 35, morning: 31 }
+}
+
+test "a day with a gap has no night, even if the gap is in school time" {
+  (from, to) = each((60, 180), (555, 600), (-540, 900))
+  expect night_before(finch([without(school_day(each(31, 100), slot: slot), from, to)]), 0) is none
 }
