@@ -28,7 +28,7 @@
 .bad_slot { --tone: var(--violet) }
 .worn_battery, .worn, .new_battery { --tone: var(--red) }
 .heavy_lessons, .lighter_lessons, .both { --tone: var(--teal) }
-.unexplained, .unknown, .unmeasured, .close_call { --tone: var(--gray) }
+.unexplained, .unknown, .unmeasured, .close_call, .gap { --tone: var(--gray) }
 .sound, .charging { --tone: var(--green) }
 .draining { --tone: var(--foreground) }
 .dead { --tone: light-dark(#b9b3a9, #6b665f) }

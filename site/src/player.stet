@@ -1,13 +1,21 @@
 // The replay's state: which day it is, what's been put right, and where the clock has got to.
 import ./dashboard
 import ./rules/failures { Failure }
-import ./rules/fleet { Cart }
-import ./rules/replay { Fixes, Levels, Need, Run }
-import ./rules/timetable { Tick, last_tick }
+import ./rules/fleet { Cart, Percent }
+import ./rules/replay { Fixes, Need }
+import ./rules/timetable { Tick, Timetable, last_tick }
 
 const time_per_tick = 300ms
 
-pub data Replayed { key name: Text, cart: Cart, run: Run, need: Need, levels: Levels }
+// A day with a gap has no `need`, and a level only where it's known to have been flat.
+pub data Replayed {
+  key name: Text,
+  cart: Cart,
+  lessons: Timetable,
+  need: Need?,
+  recorded: List<Percent?>,
+  levels: List<Percent?>,
+}
 
 var chosen_day: Int? = none
 pub var fixes = Fixes {}
@@ -16,15 +24,13 @@ pub var is_playing = false
 
 pub live day = @chosen_day else worst_day(dashboard.found.failures, dashboard.roster.dates.size)
 
-pub live tablets = dashboard.found.batteries.map(battery => {
-  run = battery.run(@day)
-  Replayed {
-    name: battery.tablet.name,
-    cart: battery.tablet.cart,
-    need: run.need(),
-    levels: run.levels(@fixes),
-    run,
-  }
+pub live tablets = dashboard.found.batteries.map(battery => Replayed {
+  name: battery.tablet.name,
+  cart: battery.tablet.cart,
+  lessons: battery.tablet.days[@day].lessons,
+  need: battery.run(@day)?.need(),
+  recorded: battery.levels(@day, Fixes {}),
+  levels: battery.levels(@day, @fixes),
 })
 
 pub fn choose_day(chosen: Int) { @chosen_day = chosen }

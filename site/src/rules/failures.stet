@@ -1,9 +1,10 @@
 // Finds each day on which a tablet died in school hours, and gives it one cause.
 import time { Date }
-import ./fleet { Cart, Percent, Slot, Tablet }
+import ./fleet { Cart, Day, Model, Percent, Slot, Tablet }
+import ./gaps { has_gap, morning_level }
 import ./replay { Fixes, Run }
 import ./slots { got_no_charge }
-import ./timetable { Lesson, Tick, period_of }
+import ./timetable { Lesson, Tick, Timetable, period_of, tick_by }
 
 pub table Cause | label: Str {
   missed_charge | "Missed charge"
@@ -13,13 +14,17 @@ pub table Cause | label: Str {
   unexplained   | "Unexplained"
 }
 
+// If the day has a gap, there's no `run`, and its level at the first bell may be unknown too.
 pub data Failure {
   tablet: Text,
   day: Int,
   date: Date,
   cart: Cart,
   slot: Slot?,
-  run: Run,
+  model: Model,
+  lessons: Timetable,
+  start: Percent?,
+  run: Run?,
   died_at: Tick,
   cause: Cause,
 }
@@ -27,11 +32,11 @@ pub data Failure {
 // Returns none if the tablet was already flat at the first bell.
 pub fn Failure.lesson(self) -> Lesson? {
   // A lesson is named just when the tablet went into it with some charge, and ran out during it.
-  claim if @run.first_died_at(@died_at) {
-    every lesson: Lesson { (result == lesson) == ran_out_in(@run, lesson) }
+  claim if @run is some(run) and run.lessons == @lessons and run.first_died_at(@died_at) {
+    every lesson: Lesson { (result == lesson) == ran_out_in(run, lesson) }
   }
 
-  if @died_at == 0 { none } else { @run.lessons[period_of(@died_at)] }
+  if @died_at == 0 { none } else { @lessons[period_of(@died_at)] }
 }
 
 pub fn of_tablet(tablet: Tablet, health: Percent?, faulty_slots: [Slot]) -> List<Failure> {
@@ -65,31 +70,46 @@ fn on_day(tablet: Tablet, day: Int, health: Percent?, faulty_slots: [Slot]) -> F
       and is_fair(failure, faulty_slots)
   }
 
-  run = Run(tablet.model, health, tablet.days[day])
-  died_at = try run.died_at()
-  is_slot_at_fault = slots.night_before(tablet, day) is some(night)
-    and night.has_failed()
-    and faulty_slots.has(night.slot)
-  cause = cause_of(run, is_slot_at_fault)
+  record = tablet.days[day]
+  run = Run.of(tablet.model, health, record)
+  died_at = try if run is some(whole) { whole.died_at() } else { seen_flat_at(record) }
+
+  // A night that ends at 0% has failed, whatever gaps it has.
+  has_night_failed =
+    died_at == 0 or (slots.night_before(tablet, day) is some(night) and night.has_failed())
+  is_slot_at_fault = has_night_failed and record.slot is some(slot) and faulty_slots.has(slot)
   Failure {
     tablet: tablet.name,
     day,
-    date: tablet.days[day].date,
+    date: record.date,
     cart: tablet.cart,
-    slot: tablet.days[day].slot,
+    slot: record.slot,
+    model: tablet.model,
+    lessons: record.lessons,
+    start: morning_level(record),
+    cause: cause_of(run, died_at, is_slot_at_fault),
     run,
     died_at,
-    cause,
   }
 }
 
+// A day with a gap is a failure only if it reads 0% in school time.
+pub fn seen_flat_at(day: Day) -> Tick? {
+  claim (result is not none) == reads_flat_in_school(day)
+  claim if result is some(tick) { is_first_seen_flat(day, tick) }
+
+  first = try day.readings.first_where(reading => reading.is_flat_in_school())
+  if morning_level(day) == 0 { 0 } else { tick_by(first.minute) }
+}
+
 // A tablet that was flat at the first bell is put down to its night, whatever else it needed.
-fn cause_of(run: Run, is_slot_at_fault: Bool) -> Cause {
-  claim result == right_cause(run, is_slot_at_fault)
+fn cause_of(run: Run?, died_at: Tick, is_slot_at_fault: Bool) -> Cause {
+  claim result == right_cause(run, died_at, is_slot_at_fault)
 
   night: Cause = if is_slot_at_fault { :bad_slot } else { :missed_charge }
-  if run.recorded[0] == 0 { return night }
-  match run.need() {
+  if died_at == 0 { return night }
+  whole = run else return :unexplained
+  match whole.need() {
     :full_charge => night
     :new_battery => :worn_battery
     // If a day needs both, a new battery alone would be money wasted, so the lessons get the blame.
@@ -99,8 +119,22 @@ fn cause_of(run: Run, is_slot_at_fault: Bool) -> Cause {
   }
 }
 
+// With no gap, a tablet also died if it last read 0% before the first bell.
 pub spec fn died_on(tablet: Tablet, day: Int) -> Bool {
-  0 <= day < tablet.days.size and any tick in 0..=28 { tablet.days[day].level_by(tick) == 0 }
+  if not (0 <= day < tablet.days.size) { return false }
+  record = tablet.days[day]
+  reads_flat_in_school(record) or (not has_gap(record) and record.level_at(8 * 60) == 0)
+}
+
+spec fn reads_flat_in_school(day: Day) -> Bool {
+  any reading in day.readings { reading.level == 0 and 8 * 60 <= reading.minute <= 15 * 60 }
+}
+
+spec fn is_first_seen_flat(day: Day, tick: Tick) -> Bool {
+  if morning_level(day) == 0 { return tick == 0 }
+  tick > 0
+    and day.reads_flat_by(tick)
+    and every earlier in 0..tick { not day.reads_flat_by(earlier) }
 }
 
 spec fn ran_out_in(run: Run, lesson: Lesson) -> Bool {
@@ -122,21 +156,31 @@ pub spec fn is_true_of(
   day = tablet.days[failure.day]
   is_slot_at_fault = day.slot is some(slot)
     and faulty_slots.has(slot)
-    and got_no_charge(day.readings[0].level, day.level_at(8 * 60))
+    and (failure.died_at == 0
+      or (not has_gap(day) and got_no_charge(day.readings[0].level, day.level_at(8 * 60))))
+  is_timed_right = if failure.run is some(run) {
+    run.is_of(tablet.model, health, day) and run.first_died_at(failure.died_at)
+  } else {
+    is_first_seen_flat(day, failure.died_at)
+  }
+
   failure.tablet == tablet.name
     and failure.date == day.date
     and failure.cart == tablet.cart
     and failure.slot == day.slot
-    and failure.run.is_of(tablet.model, health, day)
-    and failure.run.first_died_at(failure.died_at)
-    and failure.cause == right_cause(failure.run, is_slot_at_fault)
+    and failure.model == tablet.model
+    and failure.lessons == day.lessons
+    and failure.start == morning_level(day)
+    and (failure.run is none) == has_gap(day)
+    and is_timed_right
+    and failure.cause == right_cause(failure.run, failure.died_at, is_slot_at_fault)
 }
 
-spec fn right_cause(run: Run, is_slot_at_fault: Bool) -> Cause {
-  if run.first_died_at(0) or run.would_last(Fixes { full_charge: true }) {
-    return if is_slot_at_fault { :bad_slot } else { :missed_charge }
-  }
-
+spec fn right_cause(replayed: Run?, died_at: Tick, is_slot_at_fault: Bool) -> Cause {
+  night: Cause = if is_slot_at_fault { :bad_slot } else { :missed_charge }
+  if died_at == 0 { return night }
+  run = replayed else return :unexplained
+  if run.would_last(Fixes { full_charge: true }) { return night }
   if run.would_last(Fixes { full_charge: true, new_battery: true }) { return :worn_battery }
   if run.would_last(Fixes { full_charge: true, lighter_lessons: true }) { return :heavy_lessons }
   if run.would_last(Fixes { full_charge: true, new_battery: true, lighter_lessons: true }) {
@@ -149,15 +193,16 @@ spec fn right_cause(run: Run, is_slot_at_fault: Bool) -> Cause {
 // Whatever order the fixes are tried in, nothing is blamed that wasn't wrong. Above all, wear isn't
 // blamed for a low start: the battery did run out from full, or it would have.
 pub spec fn is_fair(failure: Failure, faulty_slots: [Slot]) -> Bool {
-  run = failure.run
   full = Fixes { full_charge: true }
 
   // Neither its battery nor its lessons can have emptied a tablet that came to school with nothing.
-  if run.recorded[0] == 0 {
+  if failure.start == 0 {
     was_in_faulty_slot = failure.slot is some(slot) and faulty_slots.has(slot)
     return failure.cause == if was_in_faulty_slot { :bad_slot } else { :missed_charge }
   }
 
+  // Nothing is blamed on a guess about what happened in a gap.
+  run = failure.run else return failure.cause == :unexplained
   if run.went_dark_early() { return failure.cause == :unexplained }
   match failure.cause {
     :worn_battery => run.is_worn()

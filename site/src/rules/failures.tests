@@ -1,5 +1,5 @@
 import ./fleet { Day, Reading }
-import ./samples { cart, cut_short, finch, school_day, three_labs }
+import ./samples { cart, cut_short, finch, school_day, three_labs, without }
 import ./timetable { Lesson, Timetable }
 
 const bad_slot = Slot { cart, number: 1 }
@@ -95,4 +95,29 @@ test "a 0% reading in school time is a failure by the next quarter hour, though 
   at = day.readings.partition_point(reading => reading.minute < minute)
   day.readings.insert(at, Reading { minute, level: 0, app: :notes })
   expect of_tablet(finch([day]), 100, []).map(failure => failure.died_at) == ticks
+}
+
+test "a failure on a day with a gap is unexplained, unless it was flat at the first bell" {
+  expect causes(without(school_day(28, slot: bad_slot), 60, 180)) == [:unexplained]
+  expect causes(without(school_day(100, 50), 555, 600), 50) == [:unexplained]
+  expect causes(without(school_day(0, slot: bad_slot), 60, 180)) == [:bad_slot]
+  expect causes(without(school_day(0, slot: good_slot), 60, 180)) == [:missed_charge]
+}
+
+test "a day with a gap is no failure unless it reads 0% in school time" {
+  var day = school_day(each(0, 28))
+  day.readings[0].level = 0
+  expect causes(without(day, each(-540, -480), 900)).is_empty()
+}
+
+test "a tablet whose first reading is a 0% in class isn't said to have been flat before school" {
+  found = of_tablet(finch([without(school_day(28), -540, 700)]), 100, [])
+  expect found.map(failure => (failure.died_at, failure.cause)) == [(15, Cause.unexplained)]
+  expect found[0].start is none
+}
+
+test "a tablet that's flat before the first bell and silent after it is a missed charge" {
+  var day = without(school_day(0), 480, 900)
+  day.readings[16].level = 0
+  expect causes(day) == [:missed_charge]
 }

@@ -1,8 +1,10 @@
 // Runs every rule over a whole district.
 import ./failures { Failure, died_on, is_fair, is_true_of }
 import ./fleet { Percent, Slot, Tablet }
+import ./gaps { has_gap }
 import ./health { Condition, never_drains_fast }
-import ./replay { Run }
+import ./replay { Fixes, Run }
+import ./timetable { last_tick }
 import ./slots { Inspection, Night, deserves_blame, has_three_witnesses, is_night_of }
 
 pub type Battery { pub readonly tablet: Tablet, pub readonly health: Percent? }
@@ -20,11 +22,33 @@ pub fn Battery.condition(self) -> Condition {
   health.condition(@health)
 }
 
-pub fn Battery.run(self, day: Int) -> Run {
+pub fn Battery.run(self, day: Int) -> Run? {
   require 0 <= day < @tablet.days.size
-  claim result.is_of(@tablet.model, @health, @tablet.days[day])
+  claim (result is none) == has_gap(@tablet.days[day])
+  claim if result is some(run) { run.is_of(@tablet.model, @health, @tablet.days[day]) }
 
-  Run(@tablet.model, @health, @tablet.days[day])
+  Run.of(@tablet.model, @health, @tablet.days[day])
+}
+
+// Returns the level that the replay shows at each tick. On a day with a gap, all that's known is
+// when a tablet that failed was flat.
+pub fn Battery.levels(self, day: Int, fixes: Fixes) -> List<Percent?> {
+  require 0 <= day < @tablet.days.size
+
+  // A day with a gap is never shown as still going, and as dead only if it's a failure.
+  claim if has_gap(@tablet.days[day]) {
+    every level in result { level is none or (level == 0 and died_on(@tablet, day)) }
+  }
+
+  if @run(day) is some(run) { return run.levels(fixes).map(level => some(level)) }
+  record = @tablet.days[day]
+  died_at = failures.seen_flat_at(record) else return List.filled(last_tick + 1, none)
+  seen = replay.levels_of(record)
+  List.filled_by(last_tick + 1, tick => if tick >= died_at and seen[tick] == 0 {
+    some(0)
+  } else {
+    none
+  })
 }
 
 pub type Findings {

@@ -1,6 +1,6 @@
 import ./fleet { Day }
 import ./repairs
-import ./samples { cart, cut_short, finch, school_day, steady_day }
+import ./samples { cart, cut_short, finch, school_day, steady_day, without }
 
 type Sound = Int where 70 <= it <= 100
 type Low = Int where 0 <= it <= 40
@@ -74,4 +74,14 @@ test "a district with no tablets, or no days, has nothing to blame" {
   found = Findings(List.filled(each(0, 1), finch([])), [Slot { cart, number: 1 }])
   expect found.failures.is_empty() and found.faulty_slots.is_empty()
   expect found.batteries.all(battery => battery.condition() == :unmeasured)
+}
+
+test "no fix changes a day with a gap, which shows only when it was flat" (fixes: Fixes) {
+  days = [30, 100].map(start => without(school_day(start), 60, 180))
+  battery = Findings([finch(days)], []).batteries[0]
+  for tick, level in battery.levels(0, fixes) {
+    expect if tick < 12 { level is none } else { level == 0 }
+  }
+
+  expect battery.levels(1, fixes).all(level => level is none)
 }

@@ -67,14 +67,17 @@ fn job_for(failure: Failure) -> Job? {
   claim every job: Job { (result == job) == prevents(job, failure) }
 
   // Whatever its cause, no job is credited with a failure that would still have happened after it.
-  claim if result is some(job) { failure.run.would_last(put_right_by(job)) }
+  // So a day with a gap, which has no run, never counts toward one.
+  claim if result is some(job) {
+    failure.run is some(run) and run.would_last(put_right_by(job))
+  }
 
+  run = try failure.run
   match failure.cause {
-    :worn_battery if failure.run.lasts(Fixes { new_battery: true }) =>
-      Job.replace_battery(failure.tablet)
-    :heavy_lessons if failure.run.lasts(Fixes { lighter_lessons: true }) =>
+    :worn_battery if run.lasts(Fixes { new_battery: true }) => Job.replace_battery(failure.tablet)
+    :heavy_lessons if run.lasts(Fixes { lighter_lessons: true }) =>
       Job.lighten(failure.cart, failure.date.weekday())
-    :bad_slot | :missed_charge if not failure.run.lasts(Fixes { full_charge: true }) => none
+    :bad_slot | :missed_charge if not run.lasts(Fixes { full_charge: true }) => none
     :bad_slot => Job.mend_slot(failure.slot else panic("a slot was blamed"))
     :missed_charge if failure.slot is none => Job.put_away(failure.cart)
     :missed_charge => Job.check_port(failure.tablet)
@@ -91,11 +94,12 @@ spec fn put_right_by(job: Job) -> Fixes {
 }
 
 spec fn prevents(job: Job, failure: Failure) -> Bool {
-  needs_only_charge = failure.run.would_last(Fixes { full_charge: true })
+  run = failure.run else return false
+  needs_only_charge = run.would_last(Fixes { full_charge: true })
   match job {
     :replace_battery(tablet) => failure.cause == :worn_battery
       and failure.tablet == tablet
-      and failure.run.would_last(Fixes { new_battery: true })
+      and run.would_last(Fixes { new_battery: true })
     :mend_slot(slot) => failure.cause == :bad_slot and failure.slot == slot and needs_only_charge
     :check_port(tablet) => failure.cause == :missed_charge
       and failure.tablet == tablet
@@ -108,7 +112,7 @@ spec fn prevents(job: Job, failure: Failure) -> Bool {
     :lighten(cart, weekday) => failure.cause == :heavy_lessons
       and failure.cart == cart
       and failure.date.weekday() == weekday
-      and failure.run.would_last(Fixes { lighter_lessons: true })
+      and run.would_last(Fixes { lighter_lessons: true })
   }
 }
 

@@ -1,7 +1,7 @@
 import time { Date }
 import ./failures
 import ./fleet { Day }
-import ./samples { all_writing, cart, cut_short, finch, school_day, three_labs }
+import ./samples { all_writing, cart, cut_short, finch, school_day, three_labs, without }
 
 const thursday = Date { year: 2027, month: 1, day: 7 }
 const bad_slot = Slot { cart, number: 1 }
@@ -46,6 +46,12 @@ test "a flat morning that needed only a charge is credited to its night's job" {
     Repair { job: :mend_slot(bad_slot), saves: 1 },
     Repair { job: :check_port("AG-101"), saves: 1 },
   ]
+}
+
+test "no job gets credit for a day with a gap" {
+  day = school_day(each(0, 28, 100), 50, slot: each(none, some(bad_slot)))
+  found = failures.of_tablet(finch([without(day, 60, 180)]), each(50, 100), [bad_slot])
+  expect found.size == 1 and called_for(found).is_empty()
 }
 
 test "a free job is left out if it prevents fewer than five failures, but a paid one never is" {

@@ -1,5 +1,6 @@
 // Plays one tablet's school day again, with some things put right, to see if it would have lasted.
 import ./fleet { Day, Model, Percent }
+import ./gaps { has_gap }
 import ./health
 import ./timetable {
   App, Tick, Timetable, last_tick, minute_of, period_of, tick_by, tick_minutes, ticks_per_period,
@@ -31,15 +32,25 @@ pub type Levels = List<Percent> where it.size == last_tick + 1
 
 pub data Run { model: Model, health: Percent?, lessons: Timetable, recorded: Levels }
 
-pub fn Run.new(model: Model, health: Percent?, day: Day) -> Run {
-  claim result.is_of(model, health, day)
+// A day with a gap can't be played again, so it has no run.
+pub fn Run.of(model: Model, health: Percent?, day: Day) -> Run? {
+  claim (result is none) == has_gap(day)
+  claim if result is some(run) { run.is_of(model, health, day) }
 
-  var recorded = List.filled_by(last_tick + 1, tick => day.level_at(minute_of(tick)))
+  if has_gap(day) { return none }
+  Run { model, health, lessons: day.lessons, recorded: levels_of(day) }
+}
+
+pub fn levels_of(day: Day) -> Levels {
+  require day.readings.size > 0
+  claim every tick in 0..=28 { result[tick] == day.level_by(tick) }
+
+  var levels = List.filled_by(last_tick + 1, tick => day.level_at(minute_of(tick)))
   for reading in day.readings {
-    if reading.is_flat_in_school() { recorded[tick_by(reading.minute)] = 0 }
+    if reading.is_flat_in_school() { levels[tick_by(reading.minute)] = 0 }
   }
 
-  Run { model, health, lessons: day.lessons, recorded }
+  levels
 }
 
 pub fn Run.is_worn(self) -> Bool {
@@ -166,7 +177,8 @@ proof fn rounds_up(start: Int, used: Int, per_point: Int) {
 
 // The run has the day's lessons, and its level at each quarter hour from 8 am to 3 pm.
 pub spec fn Run.is_of(self, model: Model, health: Percent?, day: Day) -> Bool {
-  @model == model
+  day.readings.size > 0
+    and @model == model
     and @health == health
     and @lessons == day.lessons
     and every tick in 0..=28 { @recorded[tick] == day.level_by(tick) }

@@ -3,8 +3,12 @@ import ./timetable { Lesson }
 
 type Health = Int where 1 <= it <= 100
 
+fn whole(percent: Percent?, day: Day) -> Run {
+  Run.of(finch_8, percent, day) else panic("the samples have no gaps")
+}
+
 fn run_of(start: Percent, percent: Percent, lessons: Timetable = all_writing) -> Run {
-  Run(finch_8, percent, school_day(start, percent, lessons))
+  whole(percent, school_day(start, percent, lessons))
 }
 
 test "a tablet that started low needs only a charge" {
@@ -51,21 +55,21 @@ test "a close call is replayed at the health that it reads, and isn't replaced" 
 // The estimate is a little high, so the tablet seems to have had 4 points left when it died at 11.
 test "a lighter afternoon does nothing for a tablet that died in the morning" {
   late_lab: Timetable = [:writing, :writing, :writing, :writing, :lunch, :science, :writing]
-  run = Run(finch_8, 100, school_day(34, 88, late_lab))
+  run = whole(100, school_day(34, 88, late_lab))
   expect run.died_at() == 12
   expect run.levels(Fixes { lighter_lessons: true }) == run.recorded
 }
 
 test "no fix is promised for a tablet that went dark with plenty left" {
-  run = Run(finch_8, each(some(100), some(50), none), cut_short(school_day(each(90, 100))))
+  run = whole(each(some(100), some(50), none), cut_short(school_day(each(90, 100))))
   expect run.need() == :unknown
   expect run.levels(every_fix) == run.recorded
 }
 
 // Two hours of writing take exactly 20 points, and the tablet goes dark at the end of them.
 test "a death is a mystery if over 15% should have been left, and not at exactly 15%" {
-  expect Run(finch_8, 100, cut_short(school_day(35))).need() == :full_charge
-  expect Run(finch_8, 100, cut_short(school_day(36))).need() == :unknown
+  expect whole(100, cut_short(school_day(35))).need() == :full_charge
+  expect whole(100, cut_short(school_day(36))).need() == :unknown
 }
 
 test "the prediction matches a minute-by-minute model" (

@@ -10,7 +10,7 @@ pub fn Pick.matches(self, failure: Failure) -> Bool {
   match self {
     :school(school) => failure.cart.school == school
     :slot(slot) => failure.slot == slot
-    :model(model) => failure.run.model == model
+    :model(model) => failure.model == model
     :lesson(lesson) => failure.lesson() == lesson
     :cause(cause) => failure.cause == cause
   }

@@ -1,5 +1,6 @@
 // One night and day of a tablet's readings, drawn as spells.
 import ../rules/fleet { Day, Percent }
+import ../rules/gaps
 import ../rules/replay { Levels, Need, Run }
 import ../rules/spells
 import ../rules/timetable { first_bell, last_bell, minute_of, period_minutes }
@@ -33,7 +34,8 @@ fn replays(run: Run) -> List<Need> {
   )
 }
 
-pub view DayChart(day: Day, run: Run) {
+// There's no run if the day has a gap.
+pub view DayChart(day: Day, run: Run?) {
   <svg
     class="day-chart"
     viewBox="0 0 {last_bell_x + 20} {empty_y + 24}"
@@ -57,15 +59,21 @@ pub view DayChart(day: Day, run: Run) {
       <line class="grid" x1={evening_x} x2={last_bell_x} y1={y_of(level)} y2={y_of(level)}/>
       <text class="axis" x="18" y={y_of(level) + 4}>"{level}%"</text>
     }
-    for tried in replays(run) {
-      <polyline class="replayed {tried.name}" points={points_of(run.levels(tried.fixes))}/>
+    if run is some(whole) {
+      for tried in replays(whole) {
+        <polyline class="replayed {tried.name}" points={points_of(whole.levels(tried.fixes))}/>
+      }
     }
     <SpellLines day={day}/>
   </svg>
   <ul class="legend">
     for trend in spells.Trend.all { <li><i class="line {trend.name}"></i>{trend.label}</li> }
-    for tried in replays(run) {
-      <li><i class="line replayed {tried.name}"></i>"With {tried.label.lower_ascii()}"</li>
+    if run is some(whole) {
+      for tried in replays(whole) {
+        <li><i class="line replayed {tried.name}"></i>"With {tried.label.lower_ascii()}"</li>
+      }
+    } else {
+      <li><i class="gap"></i>{words.gap}</li>
     }
     if day.lessons.any(lesson => lesson.is_heavy()) { <li><i class="heavy"></i>"Heavy lesson"</li> }
   </ul>
@@ -88,6 +96,17 @@ view SpellLines(day: Day) {
     <polyline
       class="{spell.trend.name}"
       points={readings.map(reading => "{x_of(reading.minute)},{y_of(reading.level)}").join(" ")}
+    />
+  }
+
+  // Nothing is known of the level in a gap, so this covers the line across it.
+  for gap in gaps.in_day(day) key gap.from {
+    <rect
+      class="gap"
+      x={x_of(gap.from)}
+      y={full_y - 5}
+      width={x_of(gap.to) - x_of(gap.from)}
+      height={empty_y - full_y + 10}
     />
   }
 }

@@ -3,6 +3,7 @@ import fields
 import extra/data_table { Query, column }
 import ../dashboard
 import ../rules/failures { Cause, Failure }
+import ../rules/fleet { Percent }
 import ../rules/timetable { Tick }
 import ./causes { CauseTag }
 import ./words
@@ -12,7 +13,7 @@ data Row {
   day: Int,
   date: Text,
   night: Text,
-  start: Int,
+  start: Percent?,
   died_at: Tick,
   lesson: Text,
   cause: Cause,
@@ -26,7 +27,7 @@ fn Row.new(failure: Failure) -> Row {
     day: failure.day,
     date: words.date(failure.date),
     night: failure.slot.map(slot => words.slot_name(slot)) else "Left out",
-    start: failure.run.recorded[0],
+    start: failure.start,
     died_at: failure.died_at,
     lesson: failure.lesson()?.label else "Before school",
     cause: failure.cause,
@@ -71,7 +72,7 @@ pub view FailureTable() {
             {row.tablet}
           </button>
           "day" => "{row.date}"
-          "start" => "{row.start}%"
+          "start" => if row.start is some(level) { "{level}%" } else { "Unknown" }
           "died_at" => "{words.time(row.died_at)}"
           "cause" => <CauseTag cause={row.cause}/>
           else => "{@table.cell_text(row, field)}"

@@ -44,8 +44,7 @@ test "a school, a model and a lesson each narrow the causes down" {
 
   tab.click(css(".pick-list span", text: "Finch 8"))
   tab.click(css(".pick-list span", text: "Math"))
-  left =
-    at_school.filter(failure => failure.run.model.name == "Finch 8" and failure.lesson() == :math)
+  left = at_school.filter(failure => failure.model.name == "Finch 8" and failure.lesson() == :math)
   expect not left.is_empty()
   expect tab.texts(css(".causes b")) == by_cause(left)
   expect tab.is_visible("{left.size} of {all.size} failures")

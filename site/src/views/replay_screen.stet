@@ -8,7 +8,7 @@ import ./wall { Wall }
 import ./words
 
 pub view ReplayScreen() {
-  died = player.tablets.count(tablet => tablet.need != :nothing)
+  died = player.tablets.count(tablet => tablet.recorded.has(some(0)))
   saved = player.tablets.count(tablet => tablet.need == :full_charge)
 
   <hgroup class="headline">
@@ -28,6 +28,9 @@ pub view ReplayScreen() {
       </hgroup>
       for need in Need.all if need != :nothing {
         <NeedGroup need={need} tablets={player.tablets.filter(tablet => tablet.need == need)}/>
+      }
+      if player.tablets.any(tablet => tablet.need is none) {
+        <NeedGroup need={none} tablets={player.tablets.filter(tablet => tablet.need is none)}/>
       }
     </section>
   </div>
@@ -69,7 +72,7 @@ view Transport() {
     List.filled_by(last_tick + 1, tick => player.tablets.count(tablet => tablet.levels[tick] == 0))
   live really_dead = List.filled_by(
     last_tick + 1,
-    tick => player.tablets.count(tablet => tablet.run.recorded[tick] == 0),
+    tick => player.tablets.count(tablet => tablet.recorded[tick] == 0),
   )
   live most = max(@really_dead.max() else 0, 1)
 
@@ -117,9 +120,12 @@ view Transport() {
   </div>
 }
 
-view NeedGroup(need: Need, tablets: List<Replayed>) {
-  <div class="need {need.name}" role="group" aria-label={need.label}>
-    <h3>{need.label}<b>"{tablets.size}"</b></h3>
+// Nobody knows what a day with a gap needed.
+view NeedGroup(need: Need?, tablets: List<Replayed>) {
+  label = need?.label else words.gap
+
+  <div class="need {need?.name else "gap"}" role="group" aria-label={label}>
+    <h3>{label}<b>"{tablets.size}"</b></h3>
     for tablet in tablets {
       <button class="plain" on.click={dashboard.open(tablet.name, player.day)}>
         {tablet.name}

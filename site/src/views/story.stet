@@ -1,29 +1,47 @@
 // Tells what happened to a tablet, in sentences.
 import ../rules/failures { Failure }
 import ../rules/fleet { Day }
+import ../rules/gaps
 import ../rules/replay { Run }
 import ../rules/timetable { last_tick }
 import ./words
 
-pub fn of_day(day: Day, run: Run, failure: Failure?) -> Text {
+// There's no run if the day has a gap.
+pub fn of_day(day: Day, run: Run?, failure: Failure?) -> Text {
   night = if day.slot is some(slot) {
     "spent the night in slot {slot.number}"
   } else {
     "was left out of its cart"
   }
 
-  morning = "It {night}, and began the day at {run.recorded[0]}%."
-  death = failure else return "{morning} It lasted, with {run.recorded[last_tick]}% to spare."
+  whole = run else return with_gap(day, night, failure)
+  morning = "It {night}, and began the day at {whole.recorded[0]}%."
+  death = failure else return "{morning} It lasted, with {whole.recorded[last_tick]}% to spare."
 
-  blame = if death.cause == :bad_slot { " That slot doesn't charge." } else { "" }
+  guess = if whole.health is none { ", if its battery is as good as new" } else { "" }
+  "{morning} {of_death(death)} {remedy(whole)}{guess}."
+}
+
+fn with_gap(day: Day, night: Str, failure: Failure?) -> Text {
+  spans = gaps.in_day(day).map(gap => "from {moment(gap.from)} to {moment(gap.to)}")
+  silence = "It sent no reading {spans.join(", or ")}."
+  death = failure else return "{silence} So there's no telling how its day went."
+  "{silence} It {night}. {of_death(death)} With a gap, there's no telling what it needed."
+}
+
+fn moment(minute: Int) -> Text {
+  if minute < 0 { "{words.clock(minute)} the day before" } else { words.clock(minute) }
+}
+
+fn of_death(death: Failure) -> Text {
+  blame = if death.cause == :bad_slot { "That slot doesn't charge. " } else { "" }
   when = if death.lesson() is some(lesson) {
     "by {words.time(death.died_at)}, in {lesson.label}"
   } else {
     "before school"
   }
 
-  guess = if run.health is none { ", if its battery is as good as new" } else { "" }
-  "{morning}{blame} It was flat {when}. {remedy(run)}{guess}."
+  "{blame}It was flat {when}."
 }
 
 fn remedy(run: Run) -> Text {

@@ -1,13 +1,13 @@
 import ../rules/failures
 import ../rules/fleet { Percent, Slot }
-import ../rules/samples { cart, cut_short, finch, finch_8, school_day, three_labs }
+import ../rules/samples { cart, cut_short, finch, finch_8, school_day, three_labs, without }
 import ../rules/timetable { Lesson }
 
 const bad_slot = Slot { cart, number: 1 }
 
 fn told(day: Day, health: Percent? = 100) -> Text {
   failure = failures.of_tablet(finch([day]), health, [bad_slot]).first()
-  of_day(day, Run(finch_8, health, day), failure)
+  of_day(day, Run.of(finch_8, health, day), failure)
 }
 
 test "a story blames a slot only if it's a faulty one" {
@@ -69,4 +69,13 @@ test "the story of any failure says whether it rests on a guess about the batter
   has_died = day.level_at(900) == 0
   story = told(day, if is_judged { some(percent) } else { none })
   expect story.ends_with(", if its battery is as good as new.") == (has_died and not is_judged)
+}
+
+test "the story of a day with a gap says when that was, and promises nothing" {
+  expect told(without(without(school_day(100), -480, 0), 555, 600))
+    == "It sent no reading from 3:00 pm the day before to 1:00 am, or from 9:00 am to 10:15 am. "
+      + "So there's no telling how its day went."
+  expect told(without(school_day(28, slot: bad_slot), 60, 180))
+    == "It sent no reading from 12:00 am to 4:00 am. It spent the night in slot 1. "
+      + "It was flat by 11:00 am, in Writing. With a gap, there's no telling what it needed."
 }

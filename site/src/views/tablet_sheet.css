@@ -2,6 +2,7 @@
 .tablet .column { gap: 0.9rem }
 
 header { display: flex; align-items: start; justify-content: space-between; gap: 1rem }
+header .badge { margin-right: auto }
 h2 { font: 700 1.7rem / 1.1 var(--serif) }
 
 .health { display: flex; align-items: center; gap: 1rem; font-size: 2rem }

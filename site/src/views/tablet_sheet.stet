@@ -2,9 +2,10 @@
 import icons { Icon }
 import widgets/dialog
 import ../dashboard
-import ../rules/failures { Failure }
+import ../rules/failures { Cause, Failure }
 import ../rules/findings { Battery }
 import ../rules/fleet { Day, Tablet }
+import ../rules/gaps { has_gap }
 import ../rules/health { sound_from, worn_up_to }
 import ../rules/spells
 import ./causes { CauseIcon, CauseTag }
@@ -40,6 +41,7 @@ pub view TabletSheet(name: Text, day: Int) {
       <Calendar tablet={tablet} failures={@failures} chosen={day}/>
       <header>
         <h3>{words.date(tablet.days[day].date)}</h3>
+        if @run is none { <span class="badge">{words.gap}</span> }
         if @failure is some(failure) { <CauseTag cause={failure.cause}/> }
       </header>
       <p class="story" role="status">{story.of_day(tablet.days[day], @run, @failure)}</p>
@@ -82,7 +84,7 @@ view Calendar(tablet: Tablet, failures: List<Failure>, chosen: Int) {
       <button
         class="plain"
         style.grid-column="{record.date.weekday()}"
-        aria-label="{words.date(record.date)}: {cause?.label else "Lasted"}"
+        aria-label="{words.date(record.date)}: {outcome(record, cause)}"
         aria-pressed={day == chosen}
         on.click={dashboard.open(tablet.name, day)}
       >
@@ -90,6 +92,7 @@ view Calendar(tablet: Tablet, failures: List<Failure>, chosen: Int) {
           <span>
             <span class="wide-only">"{words.month(record.date)} "</span>"{record.date.day}"
           </span>
+          if has_gap(record) { <span class="muted wide-only">"Gap"</span> }
           if cause is some(found) {
             <CauseIcon cause={found}/>
           }
@@ -98,6 +101,11 @@ view Calendar(tablet: Tablet, failures: List<Failure>, chosen: Int) {
       </button>
     }
   </div>
+}
+
+fn outcome(day: Day, cause: Cause?) -> Text {
+  if not has_gap(day) { return cause?.label else "Lasted" }
+  if cause is some(found) { "{found.label}, {words.gap}" } else { words.gap }
 }
 
 view SpellList(day: Day) {

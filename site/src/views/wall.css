@@ -21,6 +21,8 @@ h3 .heavy { font-weight: 600; color: var(--teal) }
 .rescued :global(.gauge) { box-shadow: 0 0 0 3px color-mix(in srgb, var(--green) 25%, transparent) }
 .flat { --casing: var(--tone) }
 .flat :global(.gauge) { background: var(--tone) }
+.gap :global(.gauge) { border-style: dashed }
+.legend .gap { background: none; border: 1.5px dashed var(--input) }
 .any-need { --tone: linear-gradient(90deg, var(--amber) 33%, var(--red) 0 67%, var(--teal) 0) }
 
 @media (width < 40rem) {

@@ -17,13 +17,14 @@ pub view Wall() {
     <li><i class="running"></i>"Still going"</li>
     <li><i class="rescued"></i>"Alive thanks to a fix"</li>
     <li><i class="any-need"></i>"Dead, in the color of what it needed"</li>
+    if player.tablets.any(tablet => tablet.need is none) { <li><i class="gap"></i>{words.gap}</li> }
   </ul>
 }
 
 view Shelf(cart: Cart) {
   live tablets = player.tablets.filter(tablet => tablet.cart == cart)
 
-  lesson = @tablets[0].run.lessons[period_of(player.tick)]
+  lesson = @tablets[0].lessons[period_of(player.tick)]
 
   <div class="shelf">
     <h3>
@@ -43,20 +44,27 @@ view Shelf(cart: Cart) {
 
 view Cell(tablet: Replayed) {
   level = tablet.levels[player.tick]
-  is_rescued = tablet.run.recorded[player.tick] == 0
+  is_rescued = tablet.recorded[player.tick] == 0
+  state = match level {
+    none => words.gap
+    some(percent) if tablet.need is none => "{words.gap}, {percent}%"
+    some(percent) => "{percent}%"
+  }
 
   // A tooltip keeps its first text while the day plays on, so this one says when it was true.
   <button
     class="plain"
-    aria-label="{tablet.name}: {level}%"
-    data-tip="{tablet.name}: {level}% at {words.time(player.tick)}"
+    aria-label="{tablet.name}: {state}"
+    data-tip="{tablet.name}: {state}{if level is none { "" } else { " at {words.time(player.tick)}" }}"
     on.click={dashboard.open(tablet.name, player.day)}
   >
-    if level == 0 {
-      <span class="flat {tablet.need.name}"><Gauge percent={0}/><Icon name={icons.x}/></span>
-    } else {
-      <span class={if is_rescued { "rescued" } else { "running" }}>
-        <Gauge percent={level}/>
+    match level {
+      none => <span class="gap"><Gauge percent={0}/></span>
+      some(0) => <span class="flat {tablet.need?.name else "gap"}">
+        <Gauge percent={0}/><Icon name={icons.x}/>
+      </span>
+      some(percent) => <span class={if is_rescued { "rescued" } else { "running" }}>
+        <Gauge percent={percent}/>
       </span>
     }
   </button>

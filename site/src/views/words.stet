@@ -4,6 +4,8 @@ import ../rules/fleet { Cart, Slot }
 import ../rules/tally { Pick }
 import ../rules/timetable { Tick, minute_of }
 
+pub const gap = "Gap in readings"
+
 const weekdays: List<Text> = ["Monday", "Tuesday", "Wednesday", "Thursday", "Friday"]
 
 const months: List<Text> = [
