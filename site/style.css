@@ -56,7 +56,7 @@ html, body { background: var(--paper) }
 .masthead [role="tab"] { min-height: 3.2rem }
 .masthead .title { display: flex; align-items: center; gap: 0.5rem; font-weight: 700 }
 .masthead .title svg { width: 1.6rem; height: 1.6rem; color: var(--red) }
-.masthead > button { margin-left: auto }
+.masthead .sources { display: flex; margin-left: auto }
 
 @media (width < 48rem) {
   .masthead { column-gap: 0; padding-top: 0.6rem }

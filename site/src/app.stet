@@ -1,6 +1,9 @@
+import browser
 import icons { Icon }
 import widgets/tabs
 import ./dashboard
+import ./files/forms { Form }
+import ./files/writing
 import ./player
 import ./views/batteries_screen { BatteriesScreen }
 import ./views/overview { Overview }
@@ -23,6 +26,12 @@ fn show(chosen: Screen) {
   @screen = chosen
 }
 
+fn download_readings() {
+  for form in Form.all {
+    Files.download(File([writing.text_of(form, dashboard.tablets)], "{form.name}.csv"))
+  }
+}
+
 view Page() {
   <div class="page">
     <header class="masthead">
@@ -36,13 +45,18 @@ view Page() {
       >
         view label(item) { {item.label} }
       </tabs.Tabs>
-      <button
-        class="ghost small"
-        aria-label="Another district"
-        on.click={dashboard.make_up_another()}
-      >
-        <Icon name={icons.dices}/><span class="wide-only">"Another district"</span>
-      </button>
+      <div class="sources">
+        <button class="ghost small" aria-label="Download readings" on.click={download_readings()}>
+          <Icon name={icons.download}/><span class="wide-only">"Download readings"</span>
+        </button>
+        <button
+          class="ghost small"
+          aria-label="Another district"
+          on.click={dashboard.make_up_another()}
+        >
+          <Icon name={icons.dices}/><span class="wide-only">"Another district"</span>
+        </button>
+      </div>
     </header>
     <main>
       <tabs.Panel id="screens" class="screen">

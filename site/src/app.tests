@@ -21,6 +21,27 @@ test "another district replaces every figure, and drops the filters" {
   expect tab.has_text(css(".answer-key"), "found 15 of 15 worn")
 }
 
+test "the district on show is downloaded as three files" {
+  set_time_limit(120s)
+  tab = open_tab("/")
+  tab.click("Download readings")
+  files = tab.downloads()
+  expect files.map(file => file.name) == ["tablets.csv", "timetable.csv", "readings.csv"]
+  texts = files.map(file => file.text())
+  (tablets, timetable, readings) = (texts[0].lines(), texts[1].lines(), texts[2].lines())
+
+  // A day has 46 readings, but shares its first with the day before, unless it's a Monday.
+  expect [tablets.size, timetable.size, readings.size]
+    == [1 + 144, 1 + 160, 1 + 144 * (20 * 45 + 4)]
+  expect tablets[..2] == ["tablet,school,cart,model,watt_hours", "AG-101,Alder Grove,1,Finch 8,26"]
+
+  // This is the day whose story the sheet's tests read.
+  expect timetable.has("Alder Grove,2,2026-10-29,Coding,Math,Writing,Math,Lunch,History,Math")
+  expect readings[0] == "tablet,time,level,app,slot"
+  expect readings.has("AG-217,2026-10-29 08:00,23,Asleep,14")
+  expect readings.has("AG-217,2026-10-29 12:15,0,Asleep,")
+}
+
 test "the page says when a battery is worn, and what a flat morning is put down to" {
   tab = open_tab("/")
   expect tab.texts(css(".causes .missed_charge small"))

@@ -11,8 +11,9 @@ pub var picks: List<Pick> = []
 pub var opened: Opened? = none
 
 pub live made_up = District(@seed)
-pub live roster = Roster(@made_up.tablets)
-pub live found = Findings(@made_up.tablets, @roster.slots)
+pub live tablets = @made_up.tablets
+pub live roster = Roster(@tablets)
+pub live found = Findings(@tablets, @roster.slots)
 pub live shown = tally.matching(@found.failures, @picks)
 
 pub fn make_up_another() {
