@@ -18,6 +18,8 @@ pub fn Model.energy_per_point(self) -> Int { @watt_hours * 600 }
 pub data Cart { school: Text, number: Int }
 pub data Slot { cart: Cart, number: Int }
 
+pub fn Cart.name(self) -> Text { "{@school} cart {@number}" }
+
 // `app` is what has been on the screen since the reading before, and `slot` is in the tablet's
 // cart.
 pub data Reading { minute: Minute, level: Percent, app: App, slot: SlotNumber? = none }

@@ -17,7 +17,7 @@ pub view Carts() {
       <p>"Under each slot's number are the failures that followed a night in it."</p>
     </hgroup>
     <div class="carts">
-      for cart in dashboard.roster.carts key words.cart_name(cart) {
+      for cart in dashboard.roster.carts key cart.name() {
         <CartSlots cart={cart}/>
       }
     </div>
@@ -29,7 +29,7 @@ pub view Carts() {
 
 view CartSlots(cart: Cart) {
   <div>
-    <h3>{words.cart_name(cart)}</h3>
+    <h3>{cart.name()}</h3>
     <div class="cart">
       for found in dashboard.found.inspections.filter(it => it.slot.cart == cart)
           key found.slot.number {

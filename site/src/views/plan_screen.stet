@@ -93,8 +93,8 @@ fn describe(job: Job) -> Text {
     :replace_battery(tablet) => "Replace the battery in {tablet}"
     :mend_slot(slot) => "Mend {words.slot_name(slot)}"
     :check_port(tablet) => "Check {tablet}'s port, and try it in another slot"
-    :put_away(cart) => "See that tablets go back in {words.cart_name(cart)}"
-    :lighten(cart, weekday) => "Lighten {words.weekday(weekday)}s for {words.cart_name(cart)}"
+    :put_away(cart) => "See that tablets go back in {cart.name()}"
+    :lighten(cart, weekday) => "Lighten {words.weekday(weekday)}s for {cart.name()}"
   }
 }
 

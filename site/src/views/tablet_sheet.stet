@@ -31,7 +31,7 @@ pub view TabletSheet(name: Text, day: Int) {
     <div class="column">
       <header>
         <hgroup>
-          <h2>{name}</h2><p>"{tablet.model.name}, {words.cart_name(tablet.cart)}"</p>
+          <h2>{name}</h2><p>"{tablet.model.name}, {tablet.cart.name()}"</p>
         </hgroup>
         <button class="icon ghost" aria-label="Close" on.click={dashboard.close()}>
           <Icon name={icons.x}/>

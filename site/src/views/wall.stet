@@ -10,7 +10,7 @@ import ./words
 
 pub view Wall() {
   <div class="wall">
-    for cart in dashboard.roster.carts key words.cart_name(cart) { <Shelf cart={cart}/> }
+    for cart in dashboard.roster.carts key cart.name() { <Shelf cart={cart}/> }
   </div>
   <tooltips.Tooltips popup_class="wall-tip"/>
   <ul class="legend">
@@ -28,7 +28,7 @@ view Shelf(cart: Cart) {
 
   <div class="shelf">
     <h3>
-      {words.cart_name(cart)}
+      {cart.name()}
       <small class.heavy={lesson.is_heavy()}>
         {lesson.label}
         if lesson.is_heavy() {

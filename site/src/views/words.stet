@@ -1,6 +1,6 @@
 // How times, days and places are written on the page.
 import time { Date }
-import ../rules/fleet { Cart, Slot }
+import ../rules/fleet { Slot }
 import ../rules/tally { Pick }
 import ../rules/timetable { Tick, minute_of }
 
@@ -30,8 +30,7 @@ fn half_of_day(minute: Int) -> Text {
   if minute.floor_mod(24 * 60) < 12 * 60 { "am" } else { "pm" }
 }
 
-pub fn cart_name(cart: Cart) -> Text { "{cart.school} cart {cart.number}" }
-pub fn slot_name(slot: Slot) -> Text { "{cart_name(slot.cart)}, slot {slot.number}" }
+pub fn slot_name(slot: Slot) -> Text { "{slot.cart.name()}, slot {slot.number}" }
 
 pub fn pick_name(pick: Pick) -> Text {
   match pick {
