@@ -64,6 +64,8 @@ html, body { background: var(--paper) }
   .masthead [role="tab"] { flex: auto; min-height: 2.6rem }
 }
 
+.open-files { margin: 0.6rem 0 -0.6rem; font-size: 0.85rem; color: var(--muted-foreground); overflow-wrap: anywhere }
+
 .headline { margin-block: 1.4rem 0.4rem }
 .headline h1 { font: 700 clamp(1.7rem, 3.2vw, 2.4rem) / 1.15 var(--serif); letter-spacing: -0.01em }
 .headline em { font-style: normal; color: var(--red) }

@@ -1,24 +1,36 @@
 // The state that the screens share: the district, its filters, and the tablet that's open.
 import ./made_up/district { District, first_seed }
 import ./rules/findings { Battery, Findings }
+import ./rules/fleet { Tablet }
 import ./rules/roster { Roster }
 import ./rules/tally { Pick, Tally }
 
 pub data Opened { tablet: Text, day: Int }
 
+// A district's own readings. `number` tells one opening of files from the next.
+pub data Own { number: Int, file_names: List<Text>, tablets: List<Tablet> }
+
 var seed = first_seed
+pub var own: Own? = none
 pub var picks: List<Pick> = []
 pub var opened: Opened? = none
 
 pub live made_up = District(@seed)
-pub live tablets = @made_up.tablets
+pub live tablets = if @own is some(own) { own.tablets } else { @made_up.tablets }
 pub live roster = Roster(@tablets)
 pub live found = Findings(@tablets, @roster.slots)
 pub live shown = tally.matching(@found.failures, @picks)
 
 pub fn make_up_another() {
   @seed += 1
+  @own = none
   clear_picks()
+}
+
+pub fn show_own(take file_names: List<Text>, take listed: List<Tablet>) {
+  @own = Own { number: (@own?.number else 0) + 1, file_names, tablets: listed }
+  clear_picks()
+  close()
 }
 
 pub fn toggle(pick: Pick) { @picks = tally.toggled(@picks, pick) }

@@ -34,6 +34,7 @@ pub live tablets = dashboard.found.batteries.map(battery => Replayed {
 })
 
 pub fn choose_day(chosen: Int) { @chosen_day = chosen }
+pub fn forget_day() { @chosen_day = none }
 pub fn set_fixes(chosen: Fixes) { @fixes = chosen }
 
 pub fn play() {

@@ -6,8 +6,8 @@ import ../rules/timetable { App, Lesson, Timetable, period_count }
 import ./forms { Form }
 import ./sheet { Mistake, Sheet }
 
-const most_tablets = 500
-const most_dates = 30
+pub const most_tablets = 500
+pub const most_dates = 30
 
 // `text` is none if the file couldn't be read as text.
 pub data Chosen { name: Text, text: Text? }

@@ -1,4 +1,5 @@
 // The files of a district with one tablet, whose worn battery is flat by 1 pm on both its days.
+import test_tabs { BrowserTab, css, open_tab }
 import ./opening { Chosen }
 
 // Each file is a list of its lines, so line 1 is at 0.
@@ -37,4 +38,19 @@ pub fn Lines.files(self) -> List<Chosen> {
     Chosen { name: "a.csv", text: @tablets.join("\n") },
     Chosen { name: "t.csv", text: @timetable.join("\n") },
   ]
+}
+
+pub fn choose(tab: BrowserTab, files: [Chosen]) {
+  if tab.count(css(".drop-zone")) == 0 { tab.click("Open readings") }
+  for file in files {
+    tab.add_file(file.name, "text/csv", (file.text else "").bytes)
+  }
+
+  tab.drop_files(css(".drop-zone small"), files.map(file => file.name[..]))
+}
+
+pub fn open_with(lines: Lines) -> BrowserTab {
+  tab = open_tab("/")
+  choose(tab, lines.files())
+  tab
 }

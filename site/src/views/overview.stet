@@ -43,14 +43,19 @@ view Headline() {
   tablets = Set.of(failures.map(failure => failure.tablet)).size
   by_lunch = failures.count(failure => period_of(failure.died_at) <= lunch_period)
   worn = dashboard.found.worn_tablets().size
+  span = if dashboard.own is none {
+    "four weeks"
+  } else {
+    dashboard.roster.dates.size.with_noun("school day", "school days")
+  }
 
   <hgroup class="headline">
     <h1>
-      "{tablets} of {dashboard.found.batteries.size} tablets died in class. "
+      "{tablets} of {dashboard.found.batteries.size.with_noun("tablet", "tablets")} died in class. "
       <em>"Only {worn.with_noun("battery is worn", "batteries are worn")}."</em>
     </h1>
     <p>
-      "They ran flat {failures.size} times in four weeks, {by_lunch} of them by the end of lunch. "
+      "They ran flat {failures.size.with_noun("time", "times")} in {span}, {by_lunch} of them by the end of lunch. "
       "Click a cause, school, model, lesson or cart slot to see why."
     </p>
   </hgroup>

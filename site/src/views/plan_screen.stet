@@ -16,6 +16,7 @@ live plan = Plan(@called_for, @budget)
 pub view PlanScreen() {
   failures = dashboard.found.failures
   tablets = Set.of(failures.map(failure => failure.tablet)).size
+  span = if dashboard.own is none { "these four weeks" } else { "these readings" }
 
   <hgroup class="headline">
     <h1>
@@ -23,8 +24,8 @@ pub view PlanScreen() {
       <em>"and prevent {saved(@plan.free) + saved(@plan.bought)} of {failures.size} failures."</em>
     </h1>
     <p>
-      "That's going by these four weeks, and counts only what each job would prevent by itself. "
-      "Replacing all {tablets} tablets that died would cost {dollars(tablets * tablet_price)}."
+      "That's going by {span}, and counts only what each job would prevent by itself. "
+      "Replacing {if tablets == 1 { "the tablet" } else { "all {tablets} tablets" }} that died would cost {dollars(tablets * tablet_price)}."
     </p>
   </hgroup>
   <section class="panel"><Budget/><Progress total={failures.size}/></section>

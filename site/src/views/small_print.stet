@@ -1,15 +1,10 @@
-// The rules that the page keeps, and how well they did on this district.
+// The rules that the page keeps, and how well they did on a made-up district.
 import ../dashboard
 import ../made_up/answer_key
 import ../rules/health { sound_from, worn_up_to }
 import ../rules/slots { least_witnesses }
 
 pub view SmallPrint() {
-  live batteries = answer_key.for_batteries(dashboard.made_up.cast, dashboard.found)
-  live dead_slots = answer_key.for_slots(dashboard.made_up.cast, dashboard.found)
-
-  false_alarms = @batteries.false_alarms + @dead_slots.false_alarms
-
   <footer class="small-print">
     <p>
       <b>"A low start isn't wear"</b>
@@ -28,11 +23,20 @@ pub view SmallPrint() {
       "Any other's cause is the first fix that would have saved it: a full charge, "
       "then a new battery, then lighter lessons. Otherwise it's unexplained."
     </p>
-    <p class="answer-key">
-      <b>"The readings are made up"</b>
-      "So the page can mark its own work. It found {@batteries.found} of {@batteries.planted} worn batteries "
-      "and {@dead_slots.found} of {@dead_slots.planted} dead slots, "
-      "with {false_alarms.with_noun("false alarm", "false alarms")}."
-    </p>
+    if dashboard.own is none { <AnswerKey/> }
   </footer>
+}
+
+view AnswerKey() {
+  live batteries = answer_key.for_batteries(dashboard.made_up.cast, dashboard.found)
+  live dead_slots = answer_key.for_slots(dashboard.made_up.cast, dashboard.found)
+
+  false_alarms = @batteries.false_alarms + @dead_slots.false_alarms
+
+  <p class="answer-key">
+    <b>"The readings are made up"</b>
+    "So the page can mark its own work. It found {@batteries.found} of {@batteries.planted} worn batteries "
+    "and {@dead_slots.found} of {@dead_slots.planted} dead slots, "
+    "with {false_alarms.with_noun("false alarm", "false alarms")}."
+  </p>
 }
