@@ -30,6 +30,8 @@ pub fn Battery.run(self, day: Int) -> Run? {
   Run.of(@tablet.model, @health, @tablet.days[day])
 }
 
+pub fn Battery.days_with_gaps(self) -> Int { @tablet.days.count(day => has_gap(day)) }
+
 // Returns the level that the replay shows at each tick. On a day with a gap, all that's known is
 // when a tablet that failed was flat.
 pub fn Battery.levels(self, day: Int, fixes: Fixes) -> List<Percent?> {

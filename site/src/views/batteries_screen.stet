@@ -20,6 +20,7 @@ data Row {
   health: Percent?,
   verdict: Text,
   deaths: Int,
+  gaps: Int,
   main_cause: Cause?,
   day_to_open: Int,
 
@@ -42,6 +43,7 @@ fn Row.new(battery: Battery, failures: [Failure]) -> Row {
     health: battery.health,
     verdict: battery.condition().label,
     deaths: own.size,
+    gaps: battery.days_with_gaps(),
     main_cause,
     day_to_open: own.last()?.day else 0,
     health_text: battery.health.map(percent => "{percent}%") else "",
@@ -117,7 +119,10 @@ view HealthChart(rows: List<Row>) {
     </svg>
     <ul class="legend">
       for cause in Cause.all { <li><i class="{cause.name}"></i>{cause.label}</li> }
-      <li><i class="sound"></i>"Never died"</li>
+      <li>
+        <i class="sound"></i>
+        if rows.any(row => row.gaps > 0) { "Never seen to die" } else { "Never died" }
+      </li>
     </ul>
   </section>
 }
@@ -147,6 +152,7 @@ view BatteryTable(rows: List<Row>) {
     column("verdict", "Battery", filter: true),
     column("main_cause", "Most common cause", also_shows: ["cause_text"]),
     column("deaths", "Days it died"),
+    column("gaps", "Days with gaps"),
     column("health", "Health", cell_class: "card-top", also_shows: ["health_text"]),
   ]
   live table = data_table.table(rows, row => row.name, @columns, default_sort: "health")

@@ -18,6 +18,7 @@ test "the worst battery heads the table, is plotted where it belongs, and opens"
     "Worn",
     "Worn battery",
     "{deaths}",
+    "0",
     "{percent}%",
   ]
   expect tab.count(css(".healths circle")) == 144
@@ -87,7 +88,7 @@ test "a row is found by all the words that it shows, whatever its cause" {
   tab.click("Batteries")
   tab.type("Rows per page", "100")
   with_cause = css("tbody tr:has(.cause-icon.{each(Cause.all).name}) td")
-  cells = tab.texts(with_cause)[..7]
+  cells = tab.texts(with_cause)[..8]
   tab.type("Search", cells.join(" "))
   expect tab.texts(css("tbody td")) == cells
 }
@@ -152,7 +153,7 @@ test "a close call is shown as one, and is neither counted, blamed nor replaced"
   tab.click("Too close to call")
   tab.press("escape")
   expect tab.texts(css("tbody td"))
-    == ["DR-202", "Dune Road", "Finch 8", "Too close to call", "Unexplained", "13", "66%"]
+    == ["DR-202", "Dune Road", "Finch 8", "Too close to call", "Unexplained", "13", "0", "66%"]
 
   tab.click("DR-202")
   expect tab.texts(css(".health b, .health small")) == [

@@ -36,6 +36,7 @@ h3 { margin-bottom: 0.3rem; font-size: 0.85rem; font-weight: 500 }
   line-height: 1.15;
   border-radius: 4px;
 }
+.cart p { grid-column: 1 / -1; padding: 0.5rem; font-size: 0.8rem }
 .cart small { font-size: 0.62rem; color: inherit; opacity: 0.75 }
 .cart .fine b { font-weight: 500 }
 .cart button:hover { box-shadow: 0 0 0 2px var(--input) }

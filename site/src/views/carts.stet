@@ -2,6 +2,7 @@
 import icons { Icon }
 import ../dashboard
 import ../rules/fleet { Cart }
+import ../rules/gaps { has_gap }
 import ../rules/slots { Inspection, Night, Verdict, least_witnesses }
 import ./words
 
@@ -35,6 +36,7 @@ view CartSlots(cart: Cart) {
           key found.slot.number {
         <SlotButton inspection={found}/>
       }
+      if not dashboard.roster.slots.any(slot => slot.cart == cart) { <p class="muted">"No reading names a slot."</p> }
     </div>
     // A narrow screen has no room beside the carts, so the evidence goes here instead.
     if @picked is some(inspection) and inspection.slot.cart == cart {
@@ -78,13 +80,18 @@ pub view SlotEvidence() {
 }
 
 view Nights(inspection: Inspection) {
+  live left_out = dashboard.tablets.sum(tablet => tablet.days.count(day => day.slot == inspection.slot and has_gap(day)))
+
   <hgroup><h2>{words.slot_name(inspection.slot)}</h2><p>{explain(inspection)}</p></hgroup>
   <ol class="nights" aria-label="Nights in this slot">
     for at, night in inspection.nights.sorted_by(night => night.day) key at {
       <NightTile night={night}/>
     }
   </ol>
-  <small class="muted">"Each night has the date of the morning after."</small>
+  <small class="muted">
+    "Each night has the date of the morning after."
+    if @left_out > 0 { " Not counted, for gaps in the readings: {@left_out.with_noun("night", "nights")}." }
+  </small>
 }
 
 view NightTile(night: Night) {

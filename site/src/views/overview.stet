@@ -39,6 +39,9 @@ pub view Overview() {
 }
 
 view Headline() {
+  live gaps = dashboard.found.batteries.sum(battery => battery.days_with_gaps())
+
+  all_days = dashboard.found.batteries.size * dashboard.roster.dates.size
   failures = dashboard.found.failures
   tablets = Set.of(failures.map(failure => failure.tablet)).size
   by_lunch = failures.count(failure => period_of(failure.died_at) <= lunch_period)
@@ -57,6 +60,12 @@ view Headline() {
     <p>
       "They ran flat {failures.size.with_noun("time", "times")} in {span}, {by_lunch} of them by the end of lunch. "
       "Click a cause, school, model, lesson or cart slot to see why."
+    </p>
+    <p class="gap-count">
+      if @gaps == 0 { "No days have gaps in their readings." } else {
+        "{@gaps.with_noun("day has a gap in its", "days have gaps in their")} readings, of the tablets' {all_days}. "
+        "A day with a gap never counts toward a battery's health, a slot's evidence or a job."
+      }
     </p>
   </hgroup>
 }

@@ -1,0 +1,208 @@
+// What the screens show of a district's own files. These start from Zed's, or from the first
+// district's as they're downloaded.
+import test_tabs { BrowserTab, css, open_tab }
+import ./files/zed { Lines, choose, open_with, zed }
+
+with test_tabs
+
+fn zed_without(times: [Str]) -> Lines {
+  var lines = zed()
+  lines.readings.retain(row => not times.any(time => row.contains("2027-01-07 {time}")))
+  lines
+}
+
+fn failures_in(tab: BrowserTab) -> List<Text> {
+  tab.texts(css(".failures tbody td"))
+    .chunks(7)
+    .list()
+    .map(cells => "{cells[1]}, {cells[4]}: {cells[6]}")
+}
+
+const no_gaps = "No days have gaps in their readings."
+
+fn expect_worn(tab: BrowserTab) {
+  expect tab.texts(css("h1")) == ["1 of 1 tablet died in class. Only 1 battery is worn."]
+  expect tab.texts(css(".gap-count")) == [no_gaps]
+  expect failures_in(tab)
+    == ["Thu, Jan 7, 1:00 pm: Worn battery", "Wed, Jan 6, 1:00 pm: Worn battery"]
+  expect tab.texts(css(".carts h3, .cart small")) == ["Elm Street cart 3", "1", "2", "3", "4"]
+  expect tab.texts(css("[aria-label=School] span:first-child, [aria-label=Model] span:first-child"))
+    == ["Elm Street", "Wren 7"]
+  tab.click("Batteries")
+  expect tab.texts(css("tbody td"))
+    == ["Zed", "Elm Street", "Wren 7", "Worn", "Worn battery", "2", "0", "55%"]
+  tab.click("Repair plan")
+  expect tab.texts(css(".job-list .cause-icon + span, .job-list b"))
+    == ["Replace the battery in Zed", "2"]
+}
+
+test "Zed is worn, and so it is with three hours of a night missing" {
+  expect_worn(open_with(if each(true, false) { zed() } else { zed_without(["01:00", "02:00"]) }))
+}
+
+test "a 0% reading is a failure though the tablet is charging by the quarter hour" {
+  var lines = zed_without(["13:00"])
+  for reading in ["12:50,0", "12:55,4", "13:55,30", "14:55,50"] {
+    lines.readings.push("Zed,2027-01-07 {reading},E-reader,")
+  }
+
+  expect_worn(open_with(lines))
+}
+
+test "with a gap on Thursday, Zed has too few readings, and nothing is blamed" {
+  tab = open_with(
+    if each(true, false) {
+      zed_without(["01:00", "02:00", "03:00"])
+    } else {
+      zed_without(["10:00"])
+    }
+  )
+  expect tab.has_text(css(".gap-count"), "1 day has a gap in its readings, of the tablets' 2.")
+  expect failures_in(tab)
+    == ["Thu, Jan 7, 1:00 pm: Unexplained", "Wed, Jan 6, 1:00 pm: Unexplained"]
+  tab.click("Repair plan")
+  expect tab.count(css(".job-list li")) == 0
+  tab.click("Batteries")
+  expect tab.texts(css("tbody td"))[3..] == ["Too few readings", "Unexplained", "2", "1", ""]
+  tab.click("Zed")
+  expect tab.is_visible("Thu, Jan 7: Unexplained, Gap in readings")
+
+  tab.click("Close")
+  tab.click("Replay")
+  tab.type("Day", "Thu, Jan 7")
+  expect tab.has_text(css("h1"), "1 died on Thu, Jan 7.")
+  for fix in ["Full charge", "Replace worn batteries", "Lighter timetable"] { tab.click(fix) }
+  expect tab.is_visible("Zed: Gap in readings, 0%") and tab.is_visible("1 dead")
+  tab.type("Time", "19")
+  expect tab.is_visible("Zed: Gap in readings") and tab.is_visible("0 dead")
+}
+
+test "a tablet that goes silent with some charge is neither dead nor said to have lasted" {
+  tab = open_with(zed_without(["12:00", "13:00"]))
+  expect tab.has_text(css(".gap-count"), "1 day has a gap")
+  expect failures_in(tab) == ["Wed, Jan 6, 1:00 pm: Unexplained"]
+  tab.click("Replay")
+  tab.type("Day", "Thu, Jan 7")
+  expect tab.texts(css("[aria-label='Gap in readings'] button")) == ["Zed"]
+  tab.click("Zed: Gap in readings")
+  expect tab.is_visible("Thu, Jan 7: Gap in readings")
+  expect tab.texts(css("dialog .badge, .story")) == [
+    "Gap in readings",
+    "It sent no reading from 11:00 am to 3:00 pm. So there's no telling how its day went.",
+  ]
+
+  // The bells are at x = 176 and 596.
+  expect ["x", "width"].map(name => tab.attribute(css(".day-chart .gap"), name) else "")
+    == ["356", "240"]
+}
+
+test "files with no readings at all show on every screen" {
+  tab = open_with(Lines { ..zed(), readings: ["tablet,time,level,app,slot"] })
+  expect tab.has_text(css(".gap-count"), "2 days have gaps")
+    and tab.is_visible("No reading names a slot.")
+  tab.click("Repair plan")
+  expect tab.has_text(css("h1"), "prevent 0 of 0 failures")
+  tab.click("Replay")
+  expect tab.is_visible("Zed: Gap in readings")
+  tab.click("Batteries")
+  tab.click("Zed")
+  expect tab.has_text(css(".story"), "It sent no reading from 3:00 pm the day before to 3:00 pm.")
+}
+
+test "a school may have a model's name or a lesson's" {
+  var lines = zed()
+  for edit row in lines.tablets {
+    row = row.replace("Elm Street", "Reading").replace("Wren 7", "Reading")
+  }
+
+  for edit row in lines.timetable { row = row.replace("Elm Street", "Reading") }
+  tab = open_with(lines)
+  for list in ["School", "Model", "Lesson it died in"] {
+    tab.click(css("[aria-label='{list}'] button:first-of-type"))
+  }
+
+  expect tab.count("Remove the filter Reading") == 3 and tab.is_visible("2 of 2 failures")
+}
+
+fn download(tab: BrowserTab) -> Lines {
+  tab.click("Download readings")
+  [tablets, timetable, readings] = tab.downloads()
+      .map(file => file.text().lines().map(line => Text(line)))
+    else panic("there are three")
+  Lines { tablets, timetable, readings }
+}
+
+test "the first district is the same when it's opened, even with each reading twice and in reverse" {
+  set_time_limit(120s)
+  tab = open_tab("/")
+  var lines = download(tab)
+  if each(false, true) {
+    rows = lines.readings[1..].reversed()
+    lines.readings = lines.readings[..1] + rows + rows
+  }
+
+  choose(tab, lines.files())
+  expect tab.texts(css(".causes b")) == ["151", "93", "185", "145", "10"]
+  expect tab.texts(css("h1")) == ["118 of 144 tablets died in class. Only 12 batteries are worn."]
+  expect tab.is_visible("5 cart slots don't charge") and tab.is_visible(no_gaps)
+  expect tab.count(css(".answer-key")) == 0
+  tab.click("Repair plan")
+  expect tab.value("Budget") == "400" and tab.is_visible("and prevent 410 of 584 failures.")
+}
+
+test "without its first Monday, the first district's weekdays are still right" {
+  set_time_limit(120s)
+  tab = open_tab("/")
+  var lines = download(tab)
+  lines.timetable.retain(row => not row.contains("2026-10-05"))
+  choose(tab, lines.files())
+  expect tab.texts(css(".causes b")) == ["142", "91", "174", "127", "10"]
+  tab.click("Replay")
+  days = tab.texts(css("[aria-label=Day] option"))
+  expect days.size == 19 and days[0] == "Tue, Oct 6"
+  tab.click("Repair plan")
+  jobs = tab.texts(css(".job-list .cause-icon + span, .job-list b")).join(" ")
+  expect jobs.contains("Lighten Mondays for Alder Grove cart 2 47 ")
+  expect jobs.contains("Lighten Fridays for Alder Grove cart 1 55 ")
+}
+
+test "with no readings after Thursday, no tablet is dead or still going on Friday" {
+  set_time_limit(120s)
+  tab = open_tab("/")
+  var lines = download(tab)
+  lines.readings.retain(row => row.starts_with("tablet") or row[7..23] <= "2026-10-29 15:00")
+  choose(tab, lines.files())
+  expect tab.has_text(
+    css(".gap-count"),
+    "144 days have gaps in their readings, of the tablets' 2880.",
+  )
+  expect tab.texts(css(".causes b")) == ["142", "89", "179", "128", "10"]
+  tab.click("Replay")
+  tab.type("Day", "Fri, Oct 30")
+  expect tab.has_text(css("h1"), "0 died on Fri, Oct 30.")
+  for fix in ["Full charge", "Replace worn batteries", "Lighter timetable", "Full charge"] {
+    expect tab.count(css(".wall .flat, .wall .running, .wall .rescued")) == 0
+    expect tab.count(css(".wall .gap")) == 144 and tab.is_visible("0 dead")
+    tab.click(fix)
+  }
+}
+
+test "a dead slot whose nights all have gaps is neither blamed nor in the plan" {
+  set_time_limit(120s)
+  tab = open_tab("/")
+  var lines = download(tab)
+  lines.readings.retain(
+    row => not (row.starts_with("CH-2")
+      and row.ends_with(",5")
+      and "01:00" <= row[18..23] <= "03:00")
+  )
+  choose(tab, lines.files())
+  expect tab.has_text(css(".gap-count"), "20 days have gaps")
+  expect tab.texts(css(".causes b")) == ["155", "74", "184", "145", "26"]
+  expect tab.is_visible("All 584 failures") and tab.is_visible("4 cart slots don't charge")
+  tab.click(css("[aria-label^='Cedar Hill cart 2, slot 5:']:not(.faulty)"))
+  expect tab.has_text(css(".evidence"), "Not counted, for gaps in the readings: 20 nights.")
+  tab.click("Repair plan")
+  expect tab.has_text(css(".jobs"), "Mend Cedar Hill cart 2, slot 8")
+  expect not tab.has_text(css(".jobs"), "Cedar Hill cart 2, slot 5")
+}
