@@ -1,7 +1,8 @@
 // What the screens show of a district's own files. These start from Zed's, or from the first
 // district's as they're downloaded.
 import test_tabs { BrowserTab, css, open_tab }
-import ./files/zed { Lines, choose, open_with, zed }
+import time { Date }
+import ./files/zed { Lines, all_reading, choose, open_with, zed }
 
 with test_tabs
 
@@ -122,6 +123,80 @@ test "a school may have a model's name or a lesson's" {
   }
 
   expect tab.count("Remove the filter Reading") == 3 and tab.is_visible("2 of 2 failures")
+}
+
+fn are_dots_inside(tab: BrowserTab, chart: Str) -> Bool {
+  box = tab.bounding_box(css(chart))
+  dots = tab.bounding_boxes(css("{chart} circle"))
+  not dots.is_empty() and dots.all(dot => {
+    (x, y) = (dot.x + dot.width / 2.0 - box.x, dot.y + dot.height / 2.0 - box.y)
+    -0.5 <= x <= box.width + 0.5 and 0.0 <= y <= box.height
+  })
+}
+
+test "at 99 watt-hours Zed reads 11%, and its dot is inside the chart" {
+  var lines = zed()
+  lines.tablets[1] = "Zed,Elm Street,3,Wren 7,99"
+  tab = open_with(lines)
+  tab.click("Batteries")
+  expect tab.texts(css("tbody td:last-child")) == ["11%"] and are_dots_inside(tab, ".healths")
+
+  // The axis runs from 10% to 100%, and up to five days.
+  expect tab.count(css("circle[cx='1.1%'][cy='174']")) == 1
+}
+
+// Each battery is as good as new, and goes dark at 10 am on each of 30 Thursdays.
+test "the charts fit a thousand failures at one time, and many tablets that tie" {
+  set_time_limit(120s)
+  var lines = Lines {
+    tablets: zed().tablets[..1],
+    timetable: zed().timetable[..1],
+    readings: zed().readings[..1],
+  }
+
+  for number in 0..40 { lines.tablets.push("T{number},Elm Street,3,Wren 7,10") }
+  for week in 0..30 {
+    (eve, date) = (Date.from_day_number(week * 7 + 6), Date.from_day_number(week * 7 + 7))
+    lines.timetable.push("Elm Street,3,{date},{all_reading}")
+    for number in 0..40 {
+      for time in [
+        "{eve} 18:00",
+        "{eve} 21:00",
+        "{date} 00:00",
+        "{date} 03:00",
+        "{date} 06:00",
+        "{date} 08:00",
+      ] {
+        lines.readings.push("T{number},{time},100,Asleep,1")
+      }
+
+      lines.readings.push("T{number},{date} 09:00,80,E-reader,")
+      lines.readings.push("T{number},{date} 10:00,0,E-reader,")
+    }
+  }
+
+  tab = open_with(lines)
+  expect tab.count(css(".deaths circle")) == 1200 and are_dots_inside(tab, ".deaths")
+  expect tab.bounding_box(css(".deaths")).height < 500.0
+  tab.click("Batteries")
+  expect tab.count(css("circle[cx='100%'][cy='30']")) == 40 and are_dots_inside(tab, ".healths")
+}
+
+test "lunch is where the timetable has it, if anywhere" {
+  tab = open_with(zed())
+  expect tab.has_text(css(".headline"), "flat 2 times in 2 school days, 2 of them by 1 pm.")
+  expect tab.count(css(".deaths .band")) == 0
+
+  var lines = zed()
+  for edit row in lines.timetable {
+    row = row.replace(all_reading, "Math,Math,Math,Lunch,Math,Math,Math")
+  }
+
+  choose(tab, lines.files())
+  expect tab.has_text(css(".headline"), "0 of them by the end of lunch.")
+
+  // A quarter hour is 27 wide, and 11 am is at x = 345.
+  expect tab.attribute(css(".deaths .band"), "x") == "358"
 }
 
 fn download(tab: BrowserTab) -> Lines {

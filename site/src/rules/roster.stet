@@ -1,6 +1,7 @@
 // Lists what a district has, going by its tablets' records.
 import time { Date }
 import ./fleet { Cart, Model, Slot, Tablet }
+import ./timetable { period_count }
 
 pub data Roster {
   dates: List<Date>,
@@ -8,6 +9,9 @@ pub data Roster {
   models: List<Model>,
   carts: List<Cart>,
   slots: List<Slot>,
+
+  // This is none unless every cart has lunch in the same period, every day.
+  lunch_period: Int?,
 }
 
 // Every tablet has the same days. A cart has its slots up to the highest that any reading names.
@@ -30,5 +34,10 @@ pub fn Roster.new(tablets: [Tablet]) -> Roster {
       number: at + 1,
     })),
     carts,
+    lunch_period: List
+      .filled_by(period_count, period => period)
+      .find_last_where(
+        period => tablets.all(tablet => tablet.days.all(day => day.lessons[period] == :lunch))
+      ),
   }
 }

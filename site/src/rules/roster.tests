@@ -19,5 +19,13 @@ test "each school, model and cart is listed once and in order, with the slots up
     models: [finch_8, wren],
     carts: [cart, second, tenth],
     slots: [1, 2, 3].map(number => Slot { cart, number }),
+    lunch_period: 4,
   }
+}
+
+test "a district has a lunch hour only if every day has it" {
+  var early = school_day(100)
+  early.lessons.swap(3, 4)
+  expect Roster([finch([early, early])]).lunch_period == 3
+  expect Roster([finch([early]), finch([school_day(100)])]).lunch_period is none
 }

@@ -6,6 +6,8 @@ pub const last_bell = 15 * 60
 pub const day_start = last_bell - 24 * 60
 pub const period_minutes = 60
 pub const period_count = 7
+
+// This is the usual one. A district's own timetable may have lunch at any time, or none.
 pub const lunch_period = 4
 
 // In school hours, a tablet reports its battery once in each tick.

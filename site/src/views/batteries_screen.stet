@@ -70,20 +70,40 @@ pub view BatteriesScreen() {
   <BatteryTable rows={@rows}/>
 }
 
-// No made-up battery is this bad.
-const axis_start = 30
+// The chart's health axis starts at `least_health`, and its other ends at `most_deaths`.
+data Scale { least_health: Int, most_deaths: Int }
 
-// This is a percentage of the chart's width, so that it fits any screen without shrinking its text.
-fn x_of(percent: F64) -> F64 {
-  ((percent - F64(axis_start)) * 100.0 / F64(100 - axis_start)).round_to(1)
+fn Scale.new(rows: [Row], day_count: Int) -> Scale {
+  lowest = rows.filter_map(row => row.health).min() else 100
+  Scale { least_health: min(lowest / 10 * 10, 30), most_deaths: day_count.ceil_div(5) * 5 }
 }
 
-fn y_of(deaths: Int) -> Int { 270 - deaths * 12 }
+// This is a percentage of the chart's width, so that it fits any screen without shrinking its text.
+fn Scale.x_of(self, percent: F64) -> F64 {
+  ((percent - F64(@least_health)) * 100.0 / F64(100 - @least_health)).round_to(1)
+}
+
+fn Scale.y_of(self, deaths: Int) -> Int { 270 - deaths * 240 / @most_deaths }
+
+// Tablets that tie are fanned out, so that none is hidden. However many they are, the fan is no
+// wider than this, and near the right edge it opens to the left.
+const widest_fan = 24
+
+fn fan_offset(rows: [Row], at: Int) -> Int {
+  row = rows[at]
+  before = rows[..at].count(other => other.ties_with(row))
+  offset = min(3 * before, before * widest_fan / rows.count(other => other.ties_with(row)))
+  if (row.health else 0) > 95 { -offset } else { offset }
+}
+
+fn Row.ties_with(self, other: Row) -> Bool { @health == other.health and @deaths == other.deaths }
 
 view HealthChart(rows: List<Row>) {
+  scale = Scale(rows, dashboard.roster.dates.size)
+
   // A zone ends halfway between two percentages, so that no dot is on its edge.
-  worn_edge = x_of(F64(worn_up_to) + 0.5)
-  sound_edge = x_of(F64(sound_from) - 0.5)
+  worn_edge = scale.x_of(F64(worn_up_to) + 0.5)
+  sound_edge = scale.x_of(F64(sound_from) - 0.5)
   left_off = rows.filter(row => row.health is none).map(row => row.name)
 
   <section class="panel">
@@ -96,25 +116,24 @@ view HealthChart(rows: List<Row>) {
       </p>
     </hgroup>
     <svg class="healths" height="300" role="img" aria-label="Failures against health">
-      <rect class="worn-zone" width="{worn_edge}%" height={y_of(0)}/>
+      <rect class="worn-zone" width="{worn_edge}%" height={scale.y_of(0)}/>
       <rect
         class="band"
         x="{worn_edge}%"
         width="{(sound_edge - worn_edge).round_to(1)}%"
-        height={y_of(0)}
+        height={scale.y_of(0)}
       />
       <text class="axis" x="{worn_edge / 2.0}%" y="17">"Worn"</text>
       <text class="axis" x="{(sound_edge + 100.0) / 2.0}%" y="17">"Sound"</text>
-      for deaths in 0..=dashboard.roster.dates.size by 5 {
-        <line class="grid" x1="0" x2="100%" y1={y_of(deaths)} y2={y_of(deaths)}/>
-        <text class="axis" x="-16" y={y_of(deaths) + 4}>"{deaths}"</text>
+      for deaths in 0..=scale.most_deaths by 5 {
+        <line class="grid" x1="0" x2="100%" y1={scale.y_of(deaths)} y2={scale.y_of(deaths)}/>
+        <text class="axis" x="-16" y={scale.y_of(deaths) + 4}>"{deaths}"</text>
       }
-      for percent in axis_start..=100 by 10 {
-        <text class="axis" x="{x_of(F64(percent))}%" y="294">"{percent}%"</text>
+      for percent in scale.least_health..=100 by 10 {
+        <text class="axis" x="{scale.x_of(F64(percent))}%" y="294">"{percent}%"</text>
       }
       for at, row in rows {
-        ties = rows[..at].count(other => other.health == row.health and other.deaths == row.deaths)
-        <Dot row={row} ties={ties}/>
+        <Dot row={row} scale={scale} offset={fan_offset(rows, at)}/>
       }
     </svg>
     <ul class="legend">
@@ -127,15 +146,15 @@ view HealthChart(rows: List<Row>) {
   </section>
 }
 
-// Tablets that tie are fanned out, so that none is hidden. The keyboard reaches them by the table.
-view Dot(row: Row, ties: Int) {
+// The keyboard reaches the same tablets by the table.
+view Dot(row: Row, scale: Scale, offset: Int) {
   percent = row.health else return
 
   <circle
     class="{row.main_cause?.name else "sound"}"
-    cx="{x_of(F64(percent))}%"
-    cy={y_of(row.deaths)}
-    style.translate="{3 * ties}px"
+    cx="{scale.x_of(F64(percent))}%"
+    cy={scale.y_of(row.deaths)}
+    style.translate="{offset}px"
     r="5.5"
     role="presentation"
     on.click={dashboard.open(row.name, row.day_to_open)}

@@ -2,20 +2,31 @@
 import ../dashboard
 import ../rules/failures { Failure }
 import ../rules/tally { Pick }
-import ../rules/timetable { last_tick, lunch_period, minute_of, ticks_per_period }
+import ../rules/timetable { last_tick, minute_of, ticks_per_period }
 import ./words
 
-const dots_across = 3
-const dot_pitch = 8
 const pile_width = 27
+const dots_width = 24.0
+const tallest_pile = 400.0
 const margin = 8
 const chart_width = (last_tick + 1) * pile_width + 2 * margin
 
 // The baseline is at y = 0, so the piles rise through negative numbers.
-data Dot { failure: Failure, x: Int = 0, y: Int = 0, is_shown: Bool }
+data Dot { failure: Failure, x: F64 = 0.0, y: F64 = 0.0, is_shown: Bool }
+
+// A pile is three dots across, unless it takes more and smaller ones to fit the tallest.
+fn dots_across(failures: [Failure]) -> Int {
+  var heights = List.filled(last_tick + 1, 0)
+  for failure in failures { heights[failure.died_at] += 1 }
+  most = heights.max() else 0
+  var across = 3
+  while F64(most.ceil_div(across)) * dots_width / F64(across) > tallest_pile { across += 1 }
+  across
+}
 
 // The dots keep the failures' order, so each one glides to its new place when a filter changes.
-fn pile_up(failures: [Failure], picks: [Pick]) -> List<Dot> {
+fn pile_up(failures: [Failure], picks: [Pick], across: Int) -> List<Dot> {
+  pitch = dots_width / F64(across)
   var dots =
     failures.map(failure => Dot { failure, is_shown: picks.all(pick => pick.matches(failure)) })
   var heights = List.filled(last_tick + 1, 0)
@@ -24,8 +35,8 @@ fn pile_up(failures: [Failure], picks: [Pick]) -> List<Dot> {
     .sorted_by(at => (not dots[at].is_shown, Int(failures[at].cause)))
   for at in from_bottom {
     tick = failures[at].died_at
-    dots[at].x = x_of(tick) + (heights[tick] % dots_across - 1) * dot_pitch
-    dots[at].y = -(heights[tick] / dots_across * dot_pitch + 6)
+    dots[at].x = (F64(x_of(tick)) + (F64(heights[tick] % across) + 0.5) * pitch - dots_width / 2.0).round_to(2)
+    dots[at].y = (-2.0 - (F64(heights[tick] / across) + 0.5) * pitch).round_to(2)
     heights[tick] += 1
   }
 
@@ -35,10 +46,11 @@ fn pile_up(failures: [Failure], picks: [Pick]) -> List<Dot> {
 fn x_of(tick: Int) -> Int { margin + tick * pile_width + pile_width / 2 }
 
 pub view DeathsChart() {
-  live dots = pile_up(dashboard.found.failures, dashboard.picks)
-  live top = (@dots.map(dot => dot.y).min() else 0) - 28
+  live across = dots_across(dashboard.found.failures)
+  live dots = pile_up(dashboard.found.failures, dashboard.picks, @across)
+  live top = (@dots.map(dot => dot.y).min() else 0.0) - 28.0
 
-  lunch_x = x_of(lunch_period * ticks_per_period) + pile_width / 2
+  radius = (10.5 / F64(@across)).round_to(2)
   lunch_width = ticks_per_period * pile_width
 
   <section class="panel">
@@ -47,12 +59,15 @@ pub view DeathsChart() {
     </hgroup>
     <svg
       class="deaths"
-      viewBox="0 {@top} {chart_width} {24 - @top}"
+      viewBox="0 {@top} {chart_width} {24.0 - @top}"
       role="img"
       aria-label="Failures by time of day"
     >
-      <rect class="band" x={lunch_x} y={@top} width={lunch_width} height={-@top} rx="4"/>
-      <text class="axis" x={lunch_x + lunch_width / 2} y={@top + 16}>"Lunch"</text>
+      if dashboard.roster.lunch_period is some(period) {
+        lunch_x = x_of(period * ticks_per_period) + pile_width / 2
+        <rect class="band" x={lunch_x} y={@top} width={lunch_width} height={-@top} rx="4"/>
+        <text class="axis" x={lunch_x + lunch_width / 2} y={@top + 16.0}>"Lunch"</text>
+      }
       <line class="grid" x1="0" x2={chart_width} y1="0" y2="0"/>
       for tick in 0..=last_tick by ticks_per_period {
         <text class="axis" x={x_of(tick)} y="18">{words.hour(minute_of(tick))}</text>
@@ -65,7 +80,7 @@ pub view DeathsChart() {
           class.filtered-out={not dot.is_shown}
           cx={dot.x}
           cy={dot.y}
-          r="3.5"
+          r={radius}
           role="presentation"
           on.click={dashboard.open(failure.tablet, failure.day)}
         >

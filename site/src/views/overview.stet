@@ -1,12 +1,13 @@
 // The first screen: the failures, and everything that filters them.
 import ../dashboard
 import ../rules/tally { Pick }
-import ../rules/timetable { Lesson, lunch_period, period_of }
+import ../rules/timetable { Lesson, first_bell, lunch_period, period_minutes, period_of }
 import ./carts { Carts, SlotEvidence }
 import ./causes { CauseCards }
 import ./deaths_chart { DeathsChart }
 import ./failure_table { FailureTable }
 import ./filters { FilterBar, PickList }
+import ./words
 
 pub view Overview() {
   <Headline/>
@@ -44,7 +45,14 @@ view Headline() {
   all_days = dashboard.found.batteries.size * dashboard.roster.dates.size
   failures = dashboard.found.failures
   tablets = Set.of(failures.map(failure => failure.tablet)).size
-  by_lunch = failures.count(failure => period_of(failure.died_at) <= lunch_period)
+  lunch = dashboard.roster.lunch_period
+  by_lunch = failures.count(failure => period_of(failure.died_at) <= (lunch else lunch_period))
+  midday = if lunch is none {
+    words.hour(first_bell + (lunch_period + 1) * period_minutes)
+  } else {
+    "the end of lunch"
+  }
+
   worn = dashboard.found.worn_tablets().size
   span = if dashboard.own is none {
     "four weeks"
@@ -58,11 +66,13 @@ view Headline() {
       <em>"Only {worn.with_noun("battery is worn", "batteries are worn")}."</em>
     </h1>
     <p>
-      "They ran flat {failures.size.with_noun("time", "times")} in {span}, {by_lunch} of them by the end of lunch. "
+      "They ran flat {failures.size.with_noun("time", "times")} in {span}, {by_lunch} of them by {midday}. "
       "Click a cause, school, model, lesson or cart slot to see why."
     </p>
     <p class="gap-count">
-      if @gaps == 0 { "No days have gaps in their readings." } else {
+      if @gaps == 0 {
+        "No days have gaps in their readings."
+      } else {
         "{@gaps.with_noun("day has a gap in its", "days have gaps in their")} readings, of the tablets' {all_days}. "
         "A day with a gap never counts toward a battery's health, a slot's evidence or a job."
       }
