@@ -174,9 +174,8 @@ fn best_buys(repairs: [Repair], budget: Size) -> List<Repair> {
       prove repeats_nothing(slots[..slot_count], slots)
       prove repeats_nothing(batteries[..battery_count], batteries)
       prove repeats_nothing(plan, repairs)
-      if cost(plan) <= budget and (saved(plan), -cost(plan)) > (saved(best), -cost(best)) {
-        best = plan
-      }
+      if cost(plan) > budget { break }
+      if (saved(plan), -cost(plan)) > (saved(best), -cost(best)) { best = plan }
     }
   }
 

@@ -48,6 +48,18 @@ pub fn matching(failures: [Failure], picks: [Pick]) -> List<Failure> {
   failures.filter(failure => picks.all(pick => pick.matches(failure)))
 }
 
+// Counts the failures that would show if each slot were picked. There may be thousands of slots, so
+// this does them all at once.
+pub fn by_slot(failures: [Failure], picks: [Pick]) -> Map<Slot, Int> {
+  kept = picks.filter(pick => pick is not :school(_) | :slot(_))
+  var counts = Map<Slot, Int>()
+  for failure in matching(failures, kept) {
+    if failure.slot is some(slot) { counts.increment(slot) }
+  }
+
+  counts
+}
+
 // A cause's card counts what would show if it were picked. Whatever else is picked, a failure that
 // passes the other filters is on its own cause's card, and no failure is on any other.
 pub proof fn is_on_one_card(failure: Failure, picks: [Pick], card: Cause) {

@@ -57,3 +57,11 @@ test "a tally counts each cause" {
   tally = Tally(three_failures())
   expect Cause.all.map(cause => tally.of(cause)) == [1, 0, 0, 2, 0]
 }
+
+test "a slot's count is what picking it would show, whatever else is picked" {
+  place =
+    each(Pick.school("Alder Grove"), Pick.school("Brookside"), Pick.slot(Slot { cart, number: 2 }))
+  picks = [place, each(Pick.model(finch_8), Pick.model(heron_10), Pick.cause(:heavy_lessons))]
+  expect (by_slot(three_failures(), picks).get(slot) else 0)
+    == found(adding(picks, :slot(slot))).size
+}

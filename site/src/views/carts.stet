@@ -4,10 +4,13 @@ import ../dashboard
 import ../rules/fleet { Cart }
 import ../rules/gaps { has_gap }
 import ../rules/slots { Inspection, Night, Verdict, least_witnesses }
+import ../rules/tally
 import ./words
 
 live picked =
   dashboard.found.inspections.first_where(found => dashboard.picks.has(:slot(found.slot)))
+
+live counts = tally.by_slot(dashboard.found.failures, dashboard.picks)
 
 pub view Carts() {
   <section class="panel">
@@ -29,14 +32,15 @@ pub view Carts() {
 }
 
 view CartSlots(cart: Cart) {
+  live inspections = dashboard.found.inspections.filter(it => it.slot.cart == cart)
+
   <div>
     <h3>{cart.name()}</h3>
     <div class="cart">
-      for found in dashboard.found.inspections.filter(it => it.slot.cart == cart)
-          key found.slot.number {
+      for found in @inspections key found.slot.number {
         <SlotButton inspection={found}/>
       }
-      if not dashboard.roster.slots.any(slot => slot.cart == cart) { <p class="muted">"No reading names a slot."</p> }
+      if @inspections.is_empty() { <p class="muted">"No reading names a slot."</p> }
     </div>
     // A narrow screen has no room beside the carts, so the evidence goes here instead.
     if @picked is some(inspection) and inspection.slot.cart == cart {
@@ -46,7 +50,7 @@ view CartSlots(cart: Cart) {
 }
 
 view SlotButton(inspection: Inspection) {
-  live count = dashboard.tally_with(:slot(inspection.slot)).total()
+  live count = @counts.get(inspection.slot) else 0
 
   slot = inspection.slot
 
@@ -80,7 +84,9 @@ pub view SlotEvidence() {
 }
 
 view Nights(inspection: Inspection) {
-  live left_out = dashboard.tablets.sum(tablet => tablet.days.count(day => day.slot == inspection.slot and has_gap(day)))
+  live left_out = dashboard.tablets.sum(
+    tablet => tablet.days.count(day => day.slot == inspection.slot and has_gap(day))
+  )
 
   <hgroup><h2>{words.slot_name(inspection.slot)}</h2><p>{explain(inspection)}</p></hgroup>
   <ol class="nights" aria-label="Nights in this slot">
@@ -90,7 +96,9 @@ view Nights(inspection: Inspection) {
   </ol>
   <small class="muted">
     "Each night has the date of the morning after."
-    if @left_out > 0 { " Not counted, for gaps in the readings: {@left_out.with_noun("night", "nights")}." }
+    if @left_out > 0 {
+      " Not counted, for gaps in the readings: {@left_out.with_noun("night", "nights")}."
+    }
   </small>
 }
 

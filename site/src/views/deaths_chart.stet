@@ -59,6 +59,7 @@ pub view DeathsChart() {
     </hgroup>
     <svg
       class="deaths"
+      class.crowded={@dots.size > 2000}
       viewBox="0 {@top} {chart_width} {24.0 - @top}"
       role="img"
       aria-label="Failures by time of day"
