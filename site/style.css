@@ -41,6 +41,9 @@ html, body { background: var(--paper) }
 :where(.screen, .column, .panel) :where(h2, h3, p, ul, ol, dl, hgroup, label) { margin-block: 0 }
 .with-aside { display: grid; gap: 0.75rem }
 
+/* A name from a district's files may be of any length, with no space to break at. */
+:is(h2, h3, hgroup p, .pick-list span, .filter-bar button, .nights b, .need button, .job-list span) { overflow-wrap: anywhere }
+
 @media (width >= 56rem) {
   .with-aside { grid-template-columns: minmax(0, 9fr) minmax(0, 4fr) }
 }
@@ -58,7 +61,7 @@ html, body { background: var(--paper) }
 .masthead .title svg { width: 1.6rem; height: 1.6rem; color: var(--red) }
 .masthead .sources { display: flex; margin-left: auto }
 
-@media (width < 48rem) {
+@media (width < 66rem) {
   .masthead { column-gap: 0; padding-top: 0.6rem }
   .masthead [role="tablist"] { order: 1; width: 100% }
   .masthead [role="tab"] { flex: auto; min-height: 2.6rem }

@@ -58,7 +58,8 @@ test "with a gap on Thursday, Zed has too few readings, and nothing is blamed" {
       zed_without(["10:00"])
     }
   )
-  expect tab.has_text(css(".gap-count"), "1 day has a gap in its readings, of the tablets' 2.")
+  expect tab.has_text(css(".gap-count"), "1 day has a gap in its readings, out of 2 tablet-days.")
+  expect tab.is_visible("No battery is known to be worn.")
   expect failures_in(tab)
     == ["Thu, Jan 7, 1:00 pm: Unexplained", "Wed, Jan 6, 1:00 pm: Unexplained"]
   tab.click("Repair plan")
@@ -123,6 +124,31 @@ test "a school may have a model's name or a lesson's" {
   }
 
   expect tab.count("Remove the filter Reading") == 3 and tab.is_visible("2 of 2 failures")
+}
+
+test "long names fit a phone, and so does the list of the files' forms" {
+  set_time_limit(120s)
+  long = "Abcdefghij".repeat(6)
+  var lines = zed()
+  for edit row in lines.tablets {
+    row = row.replace("Zed", long).replace("Elm Street", long).replace("Wren 7", long)
+  }
+
+  for edit row in lines.timetable { row = row.replace("Elm Street", long) }
+  for edit row in lines.readings { row = row.replace("Zed", long) }
+  tab = open_with(lines)
+  tab.resize(360, 740)
+  tab.click(css(".cart button:nth-child(4)"))
+  for screen in ["Failures", "Replay", "Repair plan", "Batteries"] {
+    tab.click(css("[role=tab]", text: screen))
+    expect not tab.overflows_horizontally(css("html"))
+  }
+
+  for opener in [long, "Open readings"] {
+    tab.click(opener)
+    expect not tab.overflows_horizontally(css("dialog"))
+    tab.click("Close")
+  }
 }
 
 fn are_dots_inside(tab: BrowserTab, chart: Str) -> Bool {
@@ -249,7 +275,7 @@ test "with no readings after Thursday, no tablet is dead or still going on Frida
   choose(tab, lines.files())
   expect tab.has_text(
     css(".gap-count"),
-    "144 days have gaps in their readings, of the tablets' 2880.",
+    "144 days have gaps in their readings, out of 2,880 tablet-days.",
   )
   expect tab.texts(css(".causes b")) == ["142", "89", "179", "128", "10"]
   tab.click("Replay")

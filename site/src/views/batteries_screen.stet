@@ -85,18 +85,15 @@ fn Scale.x_of(self, percent: F64) -> F64 {
 
 fn Scale.y_of(self, deaths: Int) -> Int { 270 - deaths * 240 / @most_deaths }
 
-// Tablets that tie are fanned out, so that none is hidden. However many they are, the fan is no
-// wider than this, and near the right edge it opens to the left.
-const widest_fan = 24
+// Tablets that tie are fanned out, so that none is hidden. A full fan starts over, and one near the
+// right edge opens to the left, so that it stays inside the chart.
+const fan_size = 9
 
 fn fan_offset(rows: [Row], at: Int) -> Int {
   row = rows[at]
-  before = rows[..at].count(other => other.ties_with(row))
-  offset = min(3 * before, before * widest_fan / rows.count(other => other.ties_with(row)))
-  if (row.health else 0) > 95 { -offset } else { offset }
+  ties = rows[..at].count(other => other.health == row.health and other.deaths == row.deaths)
+  ties % fan_size * if (row.health else 0) > 90 { -3 } else { 3 }
 }
-
-fn Row.ties_with(self, other: Row) -> Bool { @health == other.health and @deaths == other.deaths }
 
 view HealthChart(rows: List<Row>) {
   scale = Scale(rows, dashboard.roster.dates.size)

@@ -2,7 +2,7 @@
 .pick-list h2 { margin-bottom: 0.3rem }
 .pick-list button {
   display: grid;
-  grid-template-columns: 6.2rem 1fr 2rem;
+  grid-template-columns: 6.2rem 1fr 2.6rem;
   align-items: center;
   gap: 0.5rem;
   margin-inline: -0.5rem;
@@ -33,5 +33,5 @@
 .filter-bar ~ :global(*) :global(*) { scroll-margin-top: 11rem }
 
 .filter-bar p { margin: 0; min-width: 8.5rem; font-weight: 600 }
-.filter-bar button { border-radius: 2rem }
+.filter-bar button { max-width: 100%; height: auto; white-space: normal; border-radius: 2rem }
 .share { flex: 1 1 9rem }

@@ -63,17 +63,17 @@ view Headline() {
   <hgroup class="headline">
     <h1>
       "{tablets} of {dashboard.found.batteries.size.with_noun("tablet", "tablets")} died in class. "
-      <em>"Only {worn.with_noun("battery is worn", "batteries are worn")}."</em>
+      <em>if worn == 0 { "No battery is known to be worn." } else { "Only {worn.with_noun("battery is worn", "batteries are worn")}." }</em>
     </h1>
     <p>
-      "They ran flat {failures.size.with_noun("time", "times")} in {span}, {by_lunch} of them by {midday}. "
+      "They ran flat {failures.size.with_noun("time", "times")} in {span}, {by_lunch.with_commas()} of them by {midday}. "
       "Click a cause, school, model, lesson or cart slot to see why."
     </p>
     <p class="gap-count">
       if @gaps == 0 {
         "No days have gaps in their readings."
       } else {
-        "{@gaps.with_noun("day has a gap in its", "days have gaps in their")} readings, of the tablets' {all_days}. "
+        "{@gaps.with_noun("day has a gap in its", "days have gaps in their")} readings, out of {all_days.with_noun("tablet-day", "tablet-days")}. "
         "A day with a gap never counts toward a battery's health, a slot's evidence or a job."
       }
     </p>

@@ -15,11 +15,13 @@
 .score { display: grid; text-align: end; line-height: 1.25; font-variant-numeric: tabular-nums }
 .score b { font-size: 1.7rem }
 
-.need { display: grid; grid-template-columns: repeat(auto-fill, minmax(3.7rem, 1fr)); gap: 4px; padding-top: 0.4rem; border-top: 3px solid var(--tone) }
-.need h3 { display: flex; grid-column: 1 / -1; justify-content: space-between; gap: 0.5rem; font-size: 0.9rem }
+.need { display: flex; flex-wrap: wrap; gap: 4px; padding-top: 0.4rem; border-top: 3px solid var(--tone) }
+.need h3 { display: flex; width: 100%; justify-content: space-between; gap: 0.5rem; font-size: 0.9rem }
 .need button {
   justify-content: center;
-  padding: 0.2rem 0;
+  min-width: 3.9rem;
+  max-width: 100%;
+  padding: 0.2rem;
   font-size: 0.75rem;
   text-align: center;
   background: color-mix(in srgb, var(--tone) 14%, var(--card));
