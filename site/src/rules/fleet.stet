@@ -32,6 +32,10 @@ pub data Day { date: Date, slot: Slot?, lessons: Timetable, readings: List<Readi
 
 // Read backwards, a night's charge would pass for a fall that took less than no work.
 fn is_in_time_order(readings: [Reading]) -> Bool {
+  claim result == every later in 0..readings.size {
+    every earlier in 0..later { readings[earlier].minute < readings[later].minute }
+  }
+
   for at in 1..readings.size {
     if readings[at].minute <= readings[at - 1].minute { return false }
   }
@@ -57,12 +61,12 @@ pub fn Day.level_at(self, minute: Int) -> Percent {
 
 // A tablet that read 0% in school time was flat by that quarter hour or the next, even if it's
 // charging by then.
+pub spec fn Reading.is_flat_by(self, tick: Int) -> Bool {
+  @level == 0 and @minute >= 8 * 60 and 8 * 60 + 15 * tick - 15 < @minute <= 8 * 60 + 15 * tick
+}
+
 pub spec fn Day.reads_flat_by(self, tick: Int) -> Bool {
-  any reading in @readings {
-    reading.level == 0
-      and reading.minute >= 8 * 60
-      and 8 * 60 + 15 * tick - 15 < reading.minute <= 8 * 60 + 15 * tick
-  }
+  any reading in @readings { reading.is_flat_by(tick) }
 }
 
 pub spec fn Day.level_by(self, tick: Int) -> Percent {

@@ -10,30 +10,38 @@ const school_silence = 60
 pub data Gap { from: Int, to: Int }
 
 pub fn in_day(day: Day) -> List<Gap> {
-  claim result.is_empty() == not falls_silent(day)
-
-  var found = List<Gap>(), from = day_start, is_flat = false
-  for reading in day.readings {
-    if is_too_long(from, reading.minute, is_flat) { found.push(Gap { from, to: reading.minute }) }
-    from = reading.minute
-    is_flat = reading.level == 0
-  }
-
-  if is_too_long(from, last_bell, is_flat) { found.push(Gap { from, to: last_bell }) }
-  found
+  List.filled_by(day.readings.size + 1, at => gap_before(day, at)).filter_map(gap => gap)
 }
 
 pub fn has_gap(day: Day) -> Bool {
   claim result == falls_silent(day)
   claim result or not day.readings.is_empty()
 
-  not in_day(day).is_empty()
+  for at in 0..=day.readings.size {
+    invariant every done in 0..at { gap_before(day, done) is none }
+
+    if gap_before(day, at) is not none {
+      proof gap_is_silence(day, at)
+      return true
+    }
+  }
+
+  proof no_gap_no_silence(day)
+  false
 }
 
-// A flat tablet doesn't report, so its silence in school time is no gap.
-fn is_too_long(from: Int, to: Int, is_flat: Bool) -> Bool {
-  min(to, first_bell) - from > night_silence
+// `at` is a reading's position, or one past the last for the end of the day.
+fn gap_before(day: Day, at: Int) -> Gap? {
+  require 0 <= at <= day.readings.size
+
+  from = if at == 0 { day_start } else { day.readings[at - 1].minute }
+  to = if at == day.readings.size { last_bell } else { day.readings[at].minute }
+
+  // A flat tablet doesn't report, so its silence in school time is no gap.
+  is_flat = at > 0 and day.readings[at - 1].level == 0
+  is_too_long = min(to, first_bell) - from > night_silence
     or (not is_flat and to - max(from, first_bell) > school_silence)
+  if is_too_long { Gap { from, to } } else { none }
 }
 
 // Returns the level at the first bell, if the readings give it. One from before a gap in the night
@@ -64,5 +72,41 @@ spec fn is_silent(day: Day, from: Int, to: Int) -> Bool {
 spec fn last_read_flat(day: Day, minute: Int) -> Bool {
   any reading in day.readings {
     reading.level == 0 and reading.minute <= minute and is_silent(day, reading.minute, minute + 1)
+  }
+}
+
+proof fn gap_is_silence(day: Day, at: Int) {
+  require 0 <= at <= day.readings.size and gap_before(day, at) is not none
+
+  claim falls_silent(day)
+
+  if gap_before(day, at) is some(gap) {
+    prove is_silent(day, gap.from, gap.to)
+    if min(gap.to, 480) - gap.from > 180 {
+      prove is_silent(day, gap.from, gap.from + 181)
+    } else {
+      spec from = max(gap.from, 480)
+      prove is_silent(day, from, from + 61) and not last_read_flat(day, from)
+    }
+  }
+}
+
+// Any silence lies before the first reading that follows its start.
+proof fn no_gap_no_silence(day: Day) {
+  require every at in 0..=day.readings.size { gap_before(day, at) is none }
+
+  claim not falls_silent(day)
+
+  prove every from in -540..=299 { not is_silent(day, from, from + 181) } by {
+    spec at = day.readings.find_where(reading => reading.minute > from) else day.readings.size
+    prove gap_before(day, at) is none
+  }
+
+  prove every from in 480..=839 {
+    not is_silent(day, from, from + 61) or last_read_flat(day, from)
+  } by {
+    spec at = day.readings.find_where(reading => reading.minute > from) else day.readings.size
+    prove gap_before(day, at) is none
+    prove at == 0 or is_silent(day, day.readings[at - 1].minute, from + 1)
   }
 }

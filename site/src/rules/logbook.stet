@@ -18,6 +18,14 @@ pub fn clashes(entries: [Entry]) -> List<(Int, Int)> {
 
   var first_at = Map<Int, Int>(), found = List<(Int, Int)>()
   for at, entry in entries {
+    invariant every moment, place in first_at { 0 <= place < at and entries[place].time == moment }
+    invariant every seen in entries[..at] { first_at.has(seen.time) }
+    invariant if found.is_empty() {
+      every seen in entries[..at] { entries[first_at[seen.time]] == seen }
+    } else {
+      not all_agree(entries)
+    }
+
     first = first_at.get_or_insert(entry.time, at)
     if entries[first] != entry { found.push((first, at)) }
   }
@@ -27,17 +35,25 @@ pub fn clashes(entries: [Entry]) -> List<(Int, Int)> {
 
 // The entries may be in any order, and repeated, but none may clash.
 pub fn days_of(entries: [Entry], cart: Cart, school_days: [SchoolDay]) -> List<Day> {
+  claim result.size == school_days.size
+  claim every at, day in result { is_cut_from(day, entries, cart, school_days[at]) }
+
   log = in_time_order(entries)
   school_days.map(school_day => day_of(log, cart, school_day))
 }
 
 fn in_time_order(entries: [Entry]) -> List<Entry> {
+  claim have_same_entries(result, entries)
+  claim if all_agree(entries) { result.strictly_sorted((a, b) => a.time < b.time) }
+
   var log = entries.sorted_by(entry => entry.time)
   log.dedup()
   log
 }
 
 fn day_of(log: [Entry], cart: Cart, school_day: SchoolDay) -> Day {
+  claim is_cut_from(result, log, cart, school_day)
+
   start = midnight(school_day.date)
   readings = log
     .filter(entry => start + day_start <= entry.time <= start + last_bell)
@@ -76,6 +92,55 @@ pub fn entries_of(days: [Day]) -> List<Entry> {
 
   log.dedup_by(entry => entry.time)
   log
+}
+
+// Reordering or repeating a tablet's readings changes none of its days, and so no finding.
+pub proof fn order_is_ignored(a: [Entry], b: [Entry], cart: Cart, school_days: [SchoolDay]) {
+  require all_agree(a) and have_same_entries(a, b)
+
+  claim all_agree(b)
+  claim if days_of(a, cart, school_days) returns x and days_of(b, cart, school_days) returns y {
+    x == y
+  }
+
+  same_members_sorted(in_time_order(a), in_time_order(b), (x, y) => x.time < y.time)
+}
+
+// The day has just the readings from 3 pm to 3 pm, and the last slot that they name up to 8 am.
+spec fn is_cut_from(day: Day, entries: [Entry], cart: Cart, school_day: SchoolDay) -> Bool {
+  start = Int(school_day.date.day_number()) * 24 * 60
+  day.date == school_day.date
+    and day.lessons == school_day.lessons
+    and (every reading in day.readings {
+      any entry in entries { is_same(reading, entry, start) }
+    })
+    and (every entry in entries {
+      if start - 9 * 60 <= entry.time <= start + 15 * 60 {
+        any reading in day.readings { is_same(reading, entry, start) }
+      }
+    })
+    and has_last_slot(day, cart)
+}
+
+spec fn is_same(reading: Reading, entry: Entry, start: Int) -> Bool {
+  start + reading.minute == entry.time
+    and reading.level == entry.level
+    and reading.app == entry.app
+    and reading.slot == entry.slot
+}
+
+spec fn has_last_slot(day: Day, cart: Cart) -> Bool {
+  slot = day.slot
+    else return every reading in day.readings { reading.minute > 8 * 60 or reading.slot is none }
+  slot.cart == cart and any at, named in day.readings {
+    named.minute <= 8 * 60
+      and named.slot == slot.number
+      and every later in day.readings[at + 1..] { later.minute > 8 * 60 or later.slot is none }
+  }
+}
+
+spec fn have_same_entries(a: [Entry], b: [Entry]) -> Bool {
+  (every entry in a { b.has(entry) }) and every entry in b { a.has(entry) }
 }
 
 spec fn all_agree(entries: [Entry]) -> Bool {

@@ -46,7 +46,17 @@ pub fn levels_of(day: Day) -> Levels {
   claim every tick in 0..=28 { result[tick] == day.level_by(tick) }
 
   var levels = List.filled_by(last_tick + 1, tick => day.level_at(minute_of(tick)))
-  for reading in day.readings {
+  for at, reading in day.readings {
+    invariant levels.size == 29
+    invariant every tick in 0..=28 {
+      levels[tick]
+        == if (any seen in day.readings[..at] { seen.is_flat_by(tick) }) {
+          0
+        } else {
+          day.level_at(8 * 60 + 15 * tick)
+        }
+    }
+
     if reading.is_flat_in_school() { levels[tick_by(reading.minute)] = 0 }
   }
 

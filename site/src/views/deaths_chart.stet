@@ -35,7 +35,8 @@ fn pile_up(failures: [Failure], picks: [Pick], across: Int) -> List<Dot> {
     .sorted_by(at => (not dots[at].is_shown, Int(failures[at].cause)))
   for at in from_bottom {
     tick = failures[at].died_at
-    dots[at].x = (F64(x_of(tick)) + (F64(heights[tick] % across) + 0.5) * pitch - dots_width / 2.0).round_to(2)
+    dots[at].x =
+      (F64(x_of(tick)) + (F64(heights[tick] % across) + 0.5) * pitch - dots_width / 2.0).round_to(2)
     dots[at].y = (-2.0 - (F64(heights[tick] / across) + 0.5) * pitch).round_to(2)
     heights[tick] += 1
   }

@@ -63,7 +63,13 @@ view Headline() {
   <hgroup class="headline">
     <h1>
       "{tablets} of {dashboard.found.batteries.size.with_noun("tablet", "tablets")} died in class. "
-      <em>if worn == 0 { "No battery is known to be worn." } else { "Only {worn.with_noun("battery is worn", "batteries are worn")}." }</em>
+      <em>
+        if worn == 0 {
+          "No battery is known to be worn."
+        } else {
+          "Only {worn.with_noun("battery is worn", "batteries are worn")}."
+        }
+      </em>
     </h1>
     <p>
       "They ran flat {failures.size.with_noun("time", "times")} in {span}, {by_lunch.with_commas()} of them by {midday}. "
