@@ -74,6 +74,9 @@ fn on_day(tablet: Tablet, day: Int, health: Percent?, faulty_slots: [Slot]) -> F
   run = Run.of(tablet.model, health, record)
   died_at = try if run is some(whole) { whole.died_at() } else { seen_flat_at(record) }
 
+  prove (died_at == 0) == (morning_level(record) == 0)
+  prove if run is some(whole) { whole.recorded[0] == record.level_at(8 * 60) }
+
   // A night that ends at 0% has failed, whatever gaps it has.
   has_night_failed =
     died_at == 0 or (slots.night_before(tablet, day) is some(night) and night.has_failed())

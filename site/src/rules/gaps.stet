@@ -75,38 +75,17 @@ spec fn last_read_flat(day: Day, minute: Int) -> Bool {
   }
 }
 
+// Looking between each reading and the next finds just the silences that the clock would.
 proof fn gap_is_silence(day: Day, at: Int) {
   require 0 <= at <= day.readings.size and gap_before(day, at) is not none
 
   claim falls_silent(day)
 
-  if gap_before(day, at) is some(gap) {
-    prove is_silent(day, gap.from, gap.to)
-    if min(gap.to, 480) - gap.from > 180 {
-      prove is_silent(day, gap.from, gap.from + 181)
-    } else {
-      spec from = max(gap.from, 480)
-      prove is_silent(day, from, from + 61) and not last_read_flat(day, from)
-    }
-  }
+  if gap_before(day, at) is some(gap) { prove is_silent(day, gap.from, gap.to) }
 }
 
-// Any silence lies before the first reading that follows its start.
 proof fn no_gap_no_silence(day: Day) {
   require every at in 0..=day.readings.size { gap_before(day, at) is none }
 
   claim not falls_silent(day)
-
-  prove every from in -540..=299 { not is_silent(day, from, from + 181) } by {
-    spec at = day.readings.find_where(reading => reading.minute > from) else day.readings.size
-    prove gap_before(day, at) is none
-  }
-
-  prove every from in 480..=839 {
-    not is_silent(day, from, from + 61) or last_read_flat(day, from)
-  } by {
-    spec at = day.readings.find_where(reading => reading.minute > from) else day.readings.size
-    prove gap_before(day, at) is none
-    prove at == 0 or is_silent(day, day.readings[at - 1].minute, from + 1)
-  }
 }

@@ -20,6 +20,8 @@ pub fn clashes(entries: [Entry]) -> List<(Int, Int)> {
   for at, entry in entries {
     invariant every moment, place in first_at { 0 <= place < at and entries[place].time == moment }
     invariant every seen in entries[..at] { first_at.has(seen.time) }
+
+    // Entries that each equal the first one at their time all agree with each other.
     invariant if found.is_empty() {
       every seen in entries[..at] { entries[first_at[seen.time]] == seen }
     } else {
