@@ -8,6 +8,11 @@ It's written in Stet, whose pages are experimental. It has been tried only in Ch
     stet test           # runs the tests
     stet prove          # proves the claims
 
+## Open questions
+
+- **Should two different readings for one time refuse the files, even if they're in no day?** They do now, as does any other mistake in such a row. So an export that repeats an hour when the clocks go back is refused, until those rows are taken out.
+- **Should a slot with no usable night still read "Charges"?** It does, as one that was never used always has. Clicking it says how many nights weren't counted for their gaps.
+
 ## Limits
 
 - **The bells and the apps' power are fixed.** School is seven lessons of an hour, from 8 am to 3 pm, and the files can't change that or what an app draws.
@@ -46,13 +51,15 @@ The page lists its lessons and apps where you choose the files. A repeated readi
 - A day with a gap never counts toward a battery's health, the evidence about a slot, or a job.
 - Reordering or repeating readings changes no finding, and nor does downloading a district and opening it again.
 
+Files of 500 tablets for 30 days, with 660,000 readings, opened in under 2 seconds where this was written. With 500 carts of 40 slots and a failure on every day, it took 9.
+
 ## The rules that it keeps
 
-The proofs run from the readings to the findings that the page draws. They hold for any readings that are in time order, in calls that return.
+The proofs run from the readings to the findings that the page draws. They hold for any tablets and days, made up or opened, in calls that return.
 
 **A tablet is never called worn merely because it started the day low.** Health compares the points that a battery lost with the energy that its apps took. A battery isn't judged until it has lost 150 points. Then it's worn at 65% or under, and sound at 70% or over. From 66% to 69% it's "Too close to call", since a sound one reads that low if its apps draw 5% extra. A close call counts as neither, is replayed at the health that it reads, and is never blamed or replaced.
 
-- Proved: if a battery never fell faster than one at 70% would while it stayed on, with its apps drawing 5% over their listed power and give or take a point of rounding, it isn't called worn. That's so however low or seldom it started, and even if it went dark with charge left. If its falls need no extra power, it isn't a close call either.
+- Proved: if a battery never fell faster than one at 70% would while it stayed on, on its days without gaps, with its apps drawing 5% over their listed power and give or take a point of rounding, it isn't called worn. That's so however low or seldom it started, and even if it went dark with charge left. If its falls need no extra power, it isn't a close call either.
 - Proved: two tablets whose readings differ only in height get the same health, if they're flat or full at the same times.
 - Proved: a failure is put down to wear only if that tablet's battery reads 65% or under, and it ran out from a full charge or would have. No other battery is replaced.
 - Only tested: that every draining spell is counted, the percentage itself, and that worn batteries are found. All 132 sound batteries of the first district meet the first proof's condition, and so do 36 made up at exactly 70%.
@@ -60,21 +67,34 @@ The proofs run from the readings to the findings that the page draws. They hold 
 
 **A slot is blamed only after several different tablets failed to charge there.** A night fails if it adds under 10 points and leaves the tablet under 90%.
 
-- Proved: a slot is called faulty exactly when three tablets with different names failed in it, each of which charged in another slot, and it failed on at least a quarter of its nights. The nights are just those in the readings, each once.
-- Proved: a failure is put down to a slot only if the tablet spent the night before in a faulty one, and that night failed.
+- Proved: a slot is called faulty exactly when three tablets with different names failed in it, each of which charged in another slot, and it failed on at least a quarter of its nights. The nights are just those of the days without gaps, each once.
+- Proved: a failure is put down to a slot only if the tablet spent the night before in a faulty one, and that night failed or left it flat at the first bell.
 - Only tested: that the rule finds the dead slots, and when a slot is shown as having not enough evidence.
 
 **Every failure is counted once, under one cause or as unexplained.**
 
-- Proved: there's exactly one failure for each tablet and day with a level of 0% at some quarter hour from 8 am to 3 pm, and no others. Its cart, slot, levels, time and battery health are that tablet's own for that day, and its cause is the one that the next section gives, with its 15% line.
+- Proved: there's exactly one failure for each tablet and day that reads 0% from 8 am to 3 pm, or that has no gap and last read 0% before the first bell. There are no others. Its cart, slot, levels, time and battery health are that tablet's own for that day, and its cause is the one that the next section gives, with its 15% line.
 - Proved: a tablet that's at 0% at the first bell is under "Bad cart slot" if it spent the night in a faulty one, and otherwise under "Missed charge". It's never under wear, lessons or unexplained.
 - Proved: for any list of failures, the five causes' counts add up to its size. Filters never repeat a failure, and one that passes them is on its own cause's card and no other.
-- Proved: a failure has a lesson just when the tablet went into that lesson with some charge, and ran out during it.
+- Proved: on a day with no gap, a failure has a lesson just when the tablet went into that lesson with some charge, and ran out during it.
 - Only tested: which failures a school, model, lesson or slot matches, and which filter replaces which.
+
+**A day with a gap never counts toward a battery's health, the evidence about a slot, or a job.**
+
+- Proved: a day has a gap exactly when its readings leave one of the two silences above.
+- Proved: whatever such a day's readings are, the battery's health is the same. The day gives no slot a night, and no job is credited with its failure.
+- Proved: its failure is unexplained unless it was flat at the first bell. The replay has no level for it but 0%, and that only if it's a failure.
+- Only tested: that no fix changes it, the counts of such days, and which readings show that it was flat at the first bell.
+
+**Reordering or repeating readings changes no finding, and nor does a download.**
+
+- Proved: a day has just its tablet's readings from 3 pm to 3 pm, and the last slot that they name up to 8 am. Two lists of the same readings give the same days, whatever their order and repeats.
+- Proved: a clash is found exactly when a tablet has two different readings for one time.
+- Only tested: reading the files' text, refusing their mistakes, and that a downloaded district opens with the same findings.
 
 **The spells, the replay and the plan.**
 
-- Proved: the spells cover a day's readings with no gap or overlap. A replay keeps to the record until a fix changes something, and all day if the tablet should still have had over 15% when it died. After that its levels are what the lessons' listed power would leave, but never less than the tablet really had, and they rise only where the record does.
+- Proved: the spells cover a day's readings with nothing left out and no overlap. A replay keeps to the record until a fix changes something, and all day if the tablet should still have had over 15% when it died. After that its levels are what the lessons' listed power would leave, but never less than the tablet really had, and they rise only where the record does.
 - Proved: the plan stays within its budget, credits each job with just the failures that are its own, and lists no job twice. No job is credited with a failure that, going by the replay, would still have happened after it. It lists a free job exactly when that prevents 5 failures or more, and every other job is either bought or left waiting.
 - Only tested: the prices, and that the plan is the best one, against every other choice from six repairs.
 
@@ -82,16 +102,20 @@ What the screens show is only tested, and so is their passing the right values t
 
 ## Where the brief was silent
 
-- A "midday failure" is any from the first bell to the last. The first screen says how many came by the end of lunch. A failure's lesson is the one that it died in, so a tablet that was flat before school has none.
+- A "midday failure" is any from the first bell to the last. The first screen says how many came by the end of lunch, or by 1 pm if the carts don't all have lunch at one hour every day. A failure's lesson is the one that it died in, so a tablet that was flat before school has none.
 - A tablet that was flat before school is put down to its night. Its story and the replay still say all that it needed, and if that was more than a charge, no job is credited with it.
 - Any other failure's cause is the first fix that would have saved it: a full charge, then that and a new battery in place of a worn one, then lighter lessons. So a worn tablet that also started low counts under wear, if it would have died from full. One that needs both a battery and lighter lessons counts under lessons.
 - Such a failure is unexplained if no fix saves it, or if the tablet should still have had over 15% when it died.
+- On a day with a gap, the level at the first bell is the last reading up to 8 am, if that's from 5 am or later. An older one counts only if it's 0% and the next reading is 0% too. Otherwise the level is "Unknown".
+- In the replay, a failure on a day with a gap counts as dead while it reads 0%, and is listed under "Gap in readings".
+- Headers, lessons and apps are spelled as the page lists them, in UTF-8. Spaces around a cell and rows of blank cells are ignored. A blank name is a mistake, and so is a row with more or fewer cells than its header.
+- A downloaded name that a spreadsheet would run as a formula gets a ' before it, which opening takes off.
 - A battery with too few readings has no health, and is never blamed or replaced.
 - A lighter timetable teaches coding, film and science from the browser. The apps' power and the prices are made up, and a weekend is treated as one night.
 - The plan credits a job only with the failures that it would have prevented alone, and each failure to one job at most. It leaves out a free job that would prevent fewer than 5 failures, and so does the work order.
 
 ## The code
 
-In site/src, rules/ has the analysis and its claims, with no vars or views. made_up/ plants the faults and makes the readings, and the rules see only the readings. dashboard.stet and player.stet hold the shared state, and views/ draws it.
+In site/src, rules/ has the analysis and its claims, with no vars or views. made_up/ plants the faults and makes the readings, and the rules see only the readings. files/ reads and writes the three files. dashboard.stet and player.stet hold the shared state, and views/ draws it.
 
-The page uses Stet's look, icons, tabs, dialog, tooltips and extra/data_table. The charts' dots have the browser's own titles, since they can't take the focus, and the table under each chart says the same. Stet has no part for charts, so they're drawn in SVG.
+The page uses Stet's look, icons, tabs, dialog, tooltips, extra/data_table, and uploads' button and drop zone. It leaves uploads' queue, since nothing is sent. The charts' dots have the browser's own titles, since they can't take the focus, and the table under each chart says the same. Stet has no part for charts, so they're drawn in SVG.
