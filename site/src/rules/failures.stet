@@ -108,6 +108,9 @@ pub fn seen_flat_at(day: Day) -> Tick? {
 // A tablet that was flat at the first bell is put down to its night, whatever else it needed.
 fn cause_of(run: Run?, died_at: Tick, is_slot_at_fault: Bool) -> Cause {
   claim result == right_cause(run, died_at, is_slot_at_fault)
+  claim if result == :heavy_lessons {
+    run is some(whole) and any lesson in whole.lessons { lesson is :coding | :film | :science }
+  }
 
   night: Cause = if is_slot_at_fault { :bad_slot } else { :missed_charge }
   if died_at == 0 { return night }
