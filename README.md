@@ -8,15 +8,10 @@ It's written in Stet, whose pages are experimental. It has been tried only in Ch
     stet test           # runs the tests
     stet prove          # proves the claims
 
-## Open questions
-
-- **Should two different readings for one time refuse the files, even if they're in no day?** They do now, as does any other mistake in such a row. So an export that repeats an hour when the clocks go back is refused, until those rows are taken out.
-- **Should a slot with no usable night still read "Charges"?** It does, as one that was never used always has. Clicking it says how many nights weren't counted for their gaps.
-
 ## Limits
 
 - **The bells and the apps' power are fixed.** School is seven lessons of an hour, from 8 am to 3 pm, and the files can't change that or what an app draws.
-- **A tablet that goes silent without reading 0% isn't counted as dead.** After more than an hour of school time, its day has a gap.
+- **A tablet that goes silent above 10%, or from 2 pm on, isn't counted as dead.** Nor is one that goes silent before 8 am with some charge. After more than an hour of school time, its day has a gap.
 - **A battery that's truly a little under 70% may never be called worn,** since it can read as too close to call, or as sound. In 18 of the first 1,000 districts, one worn battery is a close call.
 - **A narrow replay counts as an answer.** It uses an estimated health and the lessons' listed power, so about 1 in 200 tablets that "would have lasted from full" wouldn't have.
 - **A battery with too few readings is replayed as new,** though it may be worn. Its sheet and its stories say so.
@@ -41,13 +36,14 @@ Click any tablet to see its charging and draining spells, and the story of each 
 | Timetable | `school,cart,date`, and `lesson1` to `lesson7` | 1 to 30 weekdays, written 2026-10-05. Every cart has exactly one row for each. |
 | Readings | `tablet,time,level,app,slot` | A time such as 2026-10-05 08:15, a level of 0 to 100, the app that ran since the reading before, and a slot of 1 to 40 or a blank. |
 
-The page lists its lessons and apps where you choose the files. A repeated reading counts once. Two different ones for one tablet and time are a mistake, as is an unknown tablet or cart. Any mistake refuses all three files and leaves the district as it was, and the first ten are shown. Opening files clears the filters and the replay's day, and **Another district** goes back to made-up ones, whose year is 2026.
+The page lists its lessons and apps where you choose the files. A repeated reading counts once. Two different ones for one tablet and time are a mistake if that time is in a day, and are otherwise ignored. An unknown tablet or cart is a mistake too. Any mistake refuses all three files and leaves the district as it was, and the first ten are shown. Opening files clears the filters and the replay's day, and **Another district** goes back to made-up ones, whose year is 2026.
 
-- A tablet's day has its readings from 3 pm the day before to 3 pm, both included. Readings in no day are ignored.
-- Its slot is the last one named up to 8 am. With none, it was left out. A cart shows its slots up to the highest named.
+- A tablet's day has its readings from 3 pm the day before to 3 pm, both included. Readings in no day are ignored, though any other mistake in their rows still refuses the files.
+- Its slot is the last one named up to 8 am. With none, it was left out. A cart shows its slots up to the highest named, and one with no night that counts reads "Not enough evidence".
 - A 0% reading in school time always makes the day a failure, flat by that quarter hour or the next.
-- A day has a gap if more than three hours of its night, or more than one hour of school time, pass with no reading. Silence in school time after a 0% reading is no gap.
-- A day with a gap is never said to have lasted, and no fix changes it. It's a failure only if it reads 0% in school time. That's "Unexplained", unless it was already flat at the first bell.
+- A tablet has switched off if its day's last reading is 1% to 10%, and came from 8:00 am to 1:59 pm. It's flat from the first quarter hour after that reading, and the day counts like any other on which it ran flat. Its story says when it went silent, and at what level.
+- A day has a gap if more than three hours of its night, or more than one hour of school time, pass with no reading. Silence in school time after a 0% reading is no gap, and nor is the silence after switching off.
+- A day with a gap is never said to have lasted, and no fix changes it. It's a failure only if it reads 0% in school time or switches off. That's "Unexplained", unless it was already flat at the first bell.
 - A day with a gap never counts toward a battery's health, the evidence about a slot, or a job.
 - Reordering or repeating readings changes no finding, and nor does downloading a district and opening it again.
 
@@ -107,7 +103,8 @@ What the screens show is only tested, and so is their passing the right values t
 - Any other failure's cause is the first fix that would have saved it: a full charge, then that and a new battery in place of a worn one, then lighter lessons. So a worn tablet that also started low counts under wear, if it would have died from full. One that needs both a battery and lighter lessons counts under lessons.
 - Such a failure is unexplained if no fix saves it, or if the tablet should still have had over 15% when it died.
 - On a day with a gap, the level at the first bell is the last reading up to 8 am, if that's from 5 am or later. An older one counts only if it's 0% and the next reading is 0% too. Otherwise the level is "Unknown".
-- In the replay, a failure on a day with a gap counts as dead while it reads 0%, and is listed under "Gap in readings".
+- In the replay, a failure on a day with a gap counts as dead while it reads 0% or has switched off, and is listed under "Gap in readings".
+- A tablet that reads 0%, comes back on and then switches off is one failure, timed by the 0%. Its story tells of both.
 - Headers, lessons and apps are spelled as the page lists them, in UTF-8. Spaces around a cell and rows of blank cells are ignored. A blank name is a mistake, and so is a row with more or fewer cells than its header.
 - A downloaded name that a spreadsheet would run as a formula gets a ' before it, which opening takes off.
 - A battery with too few readings has no health, and is never blamed or replaced.
