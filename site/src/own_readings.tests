@@ -307,3 +307,100 @@ test "a dead slot whose nights all have gaps is neither blamed nor in the plan" 
   expect tab.has_text(css(".jobs"), "Mend Cedar Hill cart 2, slot 8")
   expect not tab.has_text(css(".jobs"), "Cedar Hill cart 2, slot 5")
 }
+
+test "without its 0% readings in class, the first district has 445 failures" {
+  set_time_limit(120s)
+  tab = open_tab("/")
+  var lines = download(tab)
+  lines.readings.retain(row => not (row.contains(",0,") and "08:15" <= row[18..23] <= "15:00"))
+  choose(tab, lines.files())
+  expect tab.texts(css(".causes b")) == ["151", "92", "85", "117", "0"]
+  expect tab.is_visible("All 445 failures") and tab.is_visible("Only 12 batteries are worn.")
+  expect tab.is_visible("5 cart slots don't charge")
+  expect tab.has_text(css(".gap-count"), "16 days have gaps")
+  tab.click("Repair plan")
+  expect tab.value("Budget") == "400" and tab.is_visible("and prevent 352 of 445 failures.")
+}
+
+// These take the place of Thursday's 0% reading. Each is a time and a level.
+fn zed_ending(readings: [Str]) -> Lines {
+  var lines = zed_without(["13:00"])
+  for reading in readings { lines.readings.push("Zed,2027-01-07 {reading},E-reader,") }
+  lines
+}
+
+test "Zed is worn all the same if it switches off at 3%, and is dead from the next quarter hour" {
+  tab = open_with(zed_ending(["12:50,3"]))
+  expect_worn(tab)
+  tab.click("Replay")
+  tab.type("Day", "Thu, Jan 7")
+  expect tab.texts(css("[aria-label='A new battery'] button")) == ["Zed"]
+  tab.type("Time", "19")
+  expect tab.texts(css(".score time, .score b")) == ["12:45 pm", "0 dead"]
+  expect tab.is_visible("Zed: 20%")
+  for tick in 20..=28 {
+    tab.type("Time", "{tick}")
+    expect tab.is_visible("Zed: 0%") and tab.is_visible("1 dead")
+  }
+}
+
+test "at 10% Zed has switched off" {
+  tab = open_with(zed_ending(["12:30,10"]))
+  expect tab.is_visible(no_gaps)
+  expect failures_in(tab)
+    == ["Thu, Jan 7, 12:45 pm: Worn battery", "Wed, Jan 6, 1:00 pm: Worn battery"]
+}
+
+test "at 11% it hasn't, and nor if it reports again" {
+  tab = open_with(zed_ending(each<List<Str>>(["12:30,11"], ["12:50,3", "14:30,60"])))
+  expect tab.has_text(css(".gap-count"), "1 day has a gap")
+  expect failures_in(tab) == ["Wed, Jan 6, 1:00 pm: Unexplained"]
+}
+
+test "at 1:59 pm Zed has switched off, and its last reading counts toward its health" {
+  tab = open_with(zed_ending(["13:00,8", "13:59,4"]))
+  expect failures_in(tab)
+    == ["Thu, Jan 7, 2:00 pm: Worn battery", "Wed, Jan 6, 1:00 pm: Worn battery"]
+  tab.click("Batteries")
+  expect tab.texts(css("tbody td:last-child")) == ["63%"]
+}
+
+test "at 2 pm it has lasted" {
+  tab = open_with(zed_ending(["13:00,8", "14:00,4"]))
+  expect tab.is_visible(no_gaps) and failures_in(tab) == ["Wed, Jan 6, 1:00 pm: Worn battery"]
+  tab.click("Zed on Wed, Jan 6")
+  expect tab.is_visible("Thu, Jan 7: Lasted")
+}
+
+test "a tablet that switches off at the first bell missed its charge, and died in its first lesson" {
+  var lines = zed()
+  lines.readings.retain(row => row.starts_with("tablet") or row[4..20] <= "2027-01-07 08:00")
+  for edit row in lines.readings[1..] {
+    if row[4..20] >= "2027-01-06 16:00" { row = row.replace(",100,", ",6,") }
+  }
+
+  tab = open_with(lines)
+  expect tab.is_visible(no_gaps)
+  expect failures_in(tab)
+    == ["Thu, Jan 7, 8:15 am: Missed charge", "Wed, Jan 6, 1:00 pm: Unexplained"]
+  expect tab.texts(css(".failures tbody td"))[3..6] == ["6%", "8:15 am", "Reading"]
+  tab.click(css(".cart button:nth-child(4)"))
+  expect tab.texts(css(".evidence .failed")) == ["Jan 7 Zed 6→6%"]
+  tab.click("Batteries")
+  expect tab.texts(css("tbody td"))[3] == "Too few readings"
+}
+
+test "in the replay of a day with a gap, a tablet is dead once it has switched off" {
+  var lines = zed_ending(["12:50,3"])
+  lines.readings.retain(row => not row.contains("2027-01-07 10:00"))
+  tab = open_with(lines)
+  expect failures_in(tab)[0] == "Thu, Jan 7, 1:00 pm: Unexplained"
+  tab.click("Replay")
+  tab.type("Day", "Thu, Jan 7")
+  for tick in 19..=28 {
+    tab.type("Time", "{tick}")
+    expect tab.is_visible(
+      if tick < 20 { "Zed: Gap in readings" } else { "Zed: Gap in readings, 0%" }
+    )
+  }
+}

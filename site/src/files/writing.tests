@@ -91,24 +91,27 @@ test "no order of the readings, repeat or download changes an opened district" (
 // whether the day has a gap, and whether it's a failure.
 fn plain_day(log: [(Int, Report)], start: Int) -> (Bool, Bool) {
   var night_silence = 0, school_silence = 0, is_flat = false
-  var is_gap = false, was_flat_at_bell = false, read_flat_in_school = false
+  var is_gap = false, was_flat_at_bell = false, ran_flat_in_school = false
+  last = log.last_where(((at, _)) => start - 540 <= at <= start + 900)
   for minute in -540..=900 {
     if -540 < minute <= 480 { night_silence += 1 }
     if minute > 480 and not is_flat { school_silence += 1 }
     if night_silence > 180 or school_silence > 60 { is_gap = true }
     if log.first_where(((at, _)) => at == start + minute) is some((_, report)) {
       (night_silence, school_silence, is_flat) = (0, 0, report.level == 0)
-      if is_flat and minute >= 480 { read_flat_in_school = true }
+      if is_flat and minute >= 480 { ran_flat_in_school = true }
     }
 
     if minute == 480 { was_flat_at_bell = is_flat }
+    if last is some((at, report)) and at == start + minute and 480 <= minute <= 839 {
+      if 1 <= report.level <= 10 { (is_flat, ran_flat_in_school) = (true, true) }
+    }
   }
 
-  (is_gap, read_flat_in_school or (was_flat_at_bell and not is_gap))
+  (is_gap, ran_flat_in_school or (was_flat_at_bell and not is_gap))
 }
 
-test "an opened day's gap and failure match a plain version" (reports: [Report; 70]) {
-  log = timed(reports)
+fn expect_plain_days(log: [(Int, Report)]) {
   tablets = tablets_in(files_of(log))
   found = Findings(tablets, Roster(tablets).slots)
   for day, record in tablets[0].days {
@@ -118,4 +121,24 @@ test "an opened day's gap and failure match a plain version" (reports: [Report; 
       expect repairs.called_for(own).is_empty() and found.nights.all(night => night.day != day)
     }
   }
+}
+
+test "an opened day's gap and failure match a plain version" (reports: [Report; 70]) {
+  expect_plain_days(timed(reports))
+}
+
+type SchoolTime = Int where 470 <= it <= 900
+type Low = Int where 0 <= it <= 12
+
+// Readings at random almost never stop in school time with a few points left.
+test "so do those of a day whose last reading is a low one" (
+  reports: [Report; 70],
+  end: SchoolTime,
+  level: Low,
+) {
+  least = each(0, 1)
+  var log = timed(reports).filter(((at, _)) => not (end <= at <= 900))
+  for edit entry in log { entry.1.level = max(entry.1.level, least) }
+  log.push((end, Report { ..reports[0], level }))
+  expect_plain_days(log.sorted_by(((at, _)) => at))
 }

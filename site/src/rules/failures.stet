@@ -96,13 +96,14 @@ fn on_day(tablet: Tablet, day: Int, health: Percent?, faulty_slots: [Slot]) -> F
   }
 }
 
-// A day with a gap is a failure only if it reads 0% in school time.
+// A day with a gap is a failure only if it reads 0% in school time, or switches off.
 pub fn seen_flat_at(day: Day) -> Tick? {
-  claim (result is not none) == reads_flat_in_school(day)
+  claim (result is not none) == ran_flat_in_school(day)
   claim if result is some(tick) { is_first_seen_flat(day, tick) }
 
-  first = try day.readings.first_where(reading => reading.is_flat_in_school())
-  if morning_level(day) == 0 { 0 } else { tick_by(first.minute) }
+  zero = day.readings.first_where(reading => reading.is_flat_in_school())
+  tick = if zero is some(first) { tick_by(first.minute) } else { try day.off_from() }
+  if morning_level(day) == 0 { 0 } else { tick }
 }
 
 // A tablet that was flat at the first bell is put down to its night, whatever else it needed.
@@ -129,18 +130,19 @@ fn cause_of(run: Run?, died_at: Tick, is_slot_at_fault: Bool) -> Cause {
 pub spec fn died_on(tablet: Tablet, day: Int) -> Bool {
   if not (0 <= day < tablet.days.size) { return false }
   record = tablet.days[day]
-  reads_flat_in_school(record) or (not has_gap(record) and record.level_at(8 * 60) == 0)
+  ran_flat_in_school(record) or (not has_gap(record) and record.level_at(8 * 60) == 0)
 }
 
-spec fn reads_flat_in_school(day: Day) -> Bool {
-  any reading in day.readings { reading.level == 0 and 8 * 60 <= reading.minute <= 15 * 60 }
+spec fn ran_flat_in_school(day: Day) -> Bool {
+  day.is_off_at(15 * 60)
+    or any reading in day.readings { reading.level == 0 and 8 * 60 <= reading.minute <= 15 * 60 }
 }
 
 spec fn is_first_seen_flat(day: Day, tick: Tick) -> Bool {
   if morning_level(day) == 0 { return tick == 0 }
   tick > 0
-    and day.reads_flat_by(tick)
-    and every earlier in 0..tick { not day.reads_flat_by(earlier) }
+    and day.is_seen_flat_by(tick)
+    and every earlier in 0..tick { not day.is_seen_flat_by(earlier) }
 }
 
 spec fn ran_out_in(run: Run, lesson: Lesson) -> Bool {

@@ -1,5 +1,5 @@
-import ./fleet { Day, Reading }
-import ./samples { cart, cut_short, finch, school_day, three_labs, without }
+import ./fleet { Day, Minute, Reading }
+import ./samples { cart, cut_short, ending_with, finch, school_day, three_labs, without }
 import ./timetable { Lesson, Timetable }
 
 const bad_slot = Slot { cart, number: 1 }
@@ -120,4 +120,47 @@ test "a tablet that's flat before the first bell and silent after it is a missed
   var day = without(school_day(0), 480, 900)
   day.readings[16].level = 0
   expect causes(day) == [:missed_charge]
+}
+
+fn after_last_reading(minute: Minute, level: Percent) -> Text {
+  day = ending_with(school_day(100), minute, level)
+  ticks = of_tablet(finch([day]), 100, []).map(failure => "flat by tick {failure.died_at}")
+  ticks.first() else if has_gap(day) { "gap" } else { "lasted" }
+}
+
+// Minute 750 is 12:30, which is tick 18.
+test after_last_reading {
+  479, 5  => "gap"
+  480, 5  => "flat by tick 1"
+  750, 0  => "flat by tick 18"
+  750, 1  => "flat by tick 19"
+  750, 10 => "flat by tick 19"
+  750, 11 => "gap"
+  764, 5  => "flat by tick 19"
+  770, 5  => "flat by tick 20"
+  839, 10 => "flat by tick 24"
+  839, 11 => "gap"
+  840, 5  => "lasted"
+}
+
+test "a tablet that switches off gets the cause that a 0% reading would give it" {
+  expect causes(ending_with(school_day(28, slot: bad_slot), 630, 3)) == [:bad_slot]
+  expect causes(ending_with(school_day(28, slot: good_slot), 630, 3)) == [:missed_charge]
+  expect causes(ending_with(school_day(100, 40), 705, 7), 40) == [:worn_battery]
+  expect causes(ending_with(school_day(100, 100, three_labs), 660, 7)) == [:heavy_lessons]
+  expect causes(ending_with(school_day(100), 600, 7)) == [:unexplained]
+}
+
+test "a tablet that switches off on a day with a gap is an unexplained failure" {
+  (from, to) = each((60, 180), (555, 615), (-540, 615))
+  day = without(ending_with(school_day(28, slot: bad_slot), 630, 3), from, to)
+  found = of_tablet(finch([day]), 100, [bad_slot])
+  expect found.map(failure => (failure.died_at, failure.cause)) == [(11, Cause.unexplained)]
+}
+
+test "a tablet that reads 0%, is revived and switches off is one failure, timed by the 0%" {
+  (start, tick) = each<(Percent, Tick)>((0, 0), (10, 4))
+  whole = ending_with(school_day(start), 600, 8)
+  day = if each(false, true) { without(whole, 60, 180) } else { whole }
+  expect of_tablet(finch([day]), 100, []).map(failure => failure.died_at) == [tick]
 }

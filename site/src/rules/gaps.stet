@@ -38,7 +38,8 @@ fn gap_before(day: Day, at: Int) -> Gap? {
   to = if at == day.readings.size { last_bell } else { day.readings[at].minute }
 
   // A flat tablet doesn't report, so its silence in school time is no gap.
-  is_flat = at > 0 and day.readings[at - 1].level == 0
+  is_flat = (at > 0 and day.readings[at - 1].level == 0)
+    or (at == day.readings.size and day.switched_off_after() is not none)
   is_too_long = min(to, first_bell) - from > night_silence
     or (not is_flat and to - max(from, first_bell) > school_silence)
   if is_too_long { Gap { from, to } } else { none }
@@ -55,13 +56,15 @@ pub fn morning_level(day: Day) -> Percent? {
   if first_bell - latest.minute <= night_silence or stayed_flat { latest.level } else { none }
 }
 
-// Some 181 minutes of the night have no reading, or some 61 of school that don't follow a 0% one.
-// The specs spell out their numbers, so that a change to one of the code's constants doesn't move
-// them too.
+// Some 181 minutes of the night have no reading, or some 61 of school that follow neither a 0% one
+// nor switching off. The specs spell out their numbers, so that a change to one of the code's
+// constants doesn't move them too.
 pub spec fn falls_silent(day: Day) -> Bool {
   (any from in -9 * 60..=8 * 60 - 181 { is_silent(day, from, from + 181) })
     or any from in 8 * 60..=15 * 60 - 61 {
-      is_silent(day, from, from + 61) and not last_read_flat(day, from)
+      is_silent(day, from, from + 61)
+        and not last_read_flat(day, from)
+        and not day.is_off_at(from + 1)
     }
 }
 

@@ -6,7 +6,7 @@ fn gaps_without(from: Int, to: Int, start: Percent) -> List<(Int, Int)> {
 }
 
 // The sample reports every hour at night, and every quarter hour in school. From 30% it's flat by
-// 11 am, which is minute 660.
+// 11 am, which is minute 660, and down to 10% at minute 600.
 test gaps_without {
   60, 120, 100    => []
   60, 180, 100    => [(0, 240)]
@@ -20,7 +20,10 @@ test gaps_without {
   855, 900, 100   => []
   840, 900, 100   => [(825, 900)]
   675, 900, 30    => []
-  660, 900, 30    => [(645, 900)]
+  660, 900, 30    => []
+  615, 900, 30    => []
+  600, 900, 30    => [(585, 900)]
+  660, 885, 30    => [(645, 900)]
   495, 900, 0     => []
   -540, 900, 0    => [(-540, 900)]
 }
@@ -34,12 +37,13 @@ fn day_of(readings: [(Minute, Percent)]) -> Day {
   }
 }
 
-test "a flat tablet may be silent in school, but not at night or once it has some charge" {
+test "a flat tablet may be silent in school, but not at night or once it has over 10%" {
   night: List<(Minute, Percent)> = [(-360, 0), (-180, 0), (0, 0), (180, 0)]
   expect not has_gap(day_of(night + [(300, 0)]))
   expect has_gap(day_of(night + [(299, 0)]))
   expect not has_gap(day_of(night + [(300, 0), (840, 5)]))
-  expect has_gap(day_of(night + [(300, 0), (839, 5)]))
+  expect not has_gap(day_of(night + [(300, 0), (839, 5)]))
+  expect has_gap(day_of(night + [(300, 0), (839, 11)]))
 }
 
 test "the level at the first bell is never taken from across a gap, unless it's 0% on both sides" {

@@ -60,6 +60,10 @@ pub fn levels_of(day: Day) -> Levels {
     if reading.is_flat_in_school() { levels[tick_by(reading.minute)] = 0 }
   }
 
+  if day.off_from() is some(first) {
+    for tick in first..=last_tick { levels[tick] = 0 }
+  }
+
   levels
 }
 

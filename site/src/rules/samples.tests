@@ -1,6 +1,6 @@
 // Small, hand-made records for the tests of the rules.
 import time { Date }
-import ./fleet { Cart, Day, Model, Percent, Reading, Slot, Tablet }
+import ./fleet { Cart, Day, Minute, Model, Percent, Reading, Slot, Tablet }
 import ./timetable { App, Lesson, Timetable }
 
 pub const monday = Date { year: 2026, month: 10, day: 5 }
@@ -78,4 +78,11 @@ pub fn cut_short(take day: Day) -> Day {
 pub fn without(take day: Day, from: Int, to: Int) -> Day {
   day.readings.retain(reading => not (from <= reading.minute <= to))
   day
+}
+
+// This is the last reading that the tablet sends.
+pub fn ending_with(day: Day, minute: Minute, level: Percent) -> Day {
+  var ended = without(day, minute, 900)
+  ended.readings.push(Reading { minute, level, app: :notes })
+  ended
 }
