@@ -344,6 +344,19 @@ test "Zed is worn all the same if it switches off at 3%, and is dead from the ne
   }
 }
 
+test "Thursday's story says that Zed went silent, and Wednesday's doesn't" {
+  tab = open_with(zed_ending(["12:50,3"]))
+  morning = "It spent the night in slot 4, and began the day at 100%."
+  remedy =
+    "A full charge isn't enough, but with a new battery too, it would have ended the day at 23%."
+  tab.click("Zed on Thu, Jan 7")
+  expect tab.texts(css(".story"))
+    == ["{morning} It went silent at 3% at 12:50 pm, and was flat by 1:00 pm, in Reading. {remedy}"]
+  expect tab.count(css("dialog .gap")) == 0
+  tab.click("Wed, Jan 6: Worn battery")
+  expect tab.texts(css(".story")) == ["{morning} It was flat by 1:00 pm, in Reading. {remedy}"]
+}
+
 test "at 10% Zed has switched off" {
   tab = open_with(zed_ending(["12:30,10"]))
   expect tab.is_visible(no_gaps)

@@ -8,7 +8,9 @@ import ../files/forms { Form }
 import ../files/opening { Chosen, most_dates, most_tablets }
 import ../files/sheet { Mistake }
 import ../player
-import ../rules/timetable { App, Lesson }
+import ../rules/fleet { off_before, off_up_to }
+import ../rules/timetable { App, Lesson, first_bell }
+import ./words
 
 const most_shown = 10
 
@@ -56,6 +58,7 @@ pub view OpenDialog(on.close) {
       </uploads.DropZone>
       if not @mistakes.is_empty() { <Mistakes all={@mistakes}/> }
       <Forms/>
+      <SwitchingOff/>
     </div>
   </dialog.Dialog>
 }
@@ -94,6 +97,15 @@ view Forms() {
     <dt>"Apps"</dt>
     <dd>{App.all.map(app => Text(app.label)).join(", ")}</dd>
   </dl>
+}
+
+view SwitchingOff() {
+  <p class="switching-off">
+    "A tablet has switched off if its day's last reading is 1% to {off_up_to}%, "
+    "and came from {words.clock(first_bell)} to {words.clock(off_before - 1)}. "
+    "It counts as flat from the first quarter hour after that, and the silence is no gap. "
+    "One that goes silent above {off_up_to}%, or from {words.hour(off_before)} on, isn't counted as dead."
+  </p>
 }
 
 fn rules_of(form: Form) -> Text {

@@ -18,6 +18,16 @@ test "the forms, lessons and apps are listed where the files are chosen" {
   ]
 }
 
+test "so is the rule for a tablet that switches off, with its limit" {
+  tab = open_tab("/")
+  tab.click("Open readings")
+  expect tab.texts(css("dialog .switching-off")) == [
+    "A tablet has switched off if its day's last reading is 1% to 10%, and came from 8:00 am to 1:59 pm. "
+      + "It counts as flat from the first quarter hour after that, and the silence is no gap. "
+      + "One that goes silent above 10%, or from 2 pm on, isn't counted as dead.",
+  ]
+}
+
 test "open files are named on every screen, which has no word of made-up readings" {
   tab = open_with(zed())
   expect tab.count(css("dialog")) == 0

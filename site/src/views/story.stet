@@ -19,21 +19,21 @@ pub fn of_day(day: Day, run: Run?, failure: Failure?) -> Text {
   death = failure else return "{morning} It lasted, with {whole.recorded[last_tick]}% to spare."
 
   guess = if whole.health is none { ", if its battery is as good as new" } else { "" }
-  "{morning} {of_death(death)} {remedy(whole)}{guess}."
+  "{morning} {of_death(day, death)} {remedy(whole)}{guess}."
 }
 
 fn with_gap(day: Day, night: Str, failure: Failure?) -> Text {
   spans = gaps.in_day(day).map(gap => "from {moment(gap.from)} to {moment(gap.to)}")
   silence = "It sent no reading {spans.join(", or ")}."
   death = failure else return "{silence} So there's no telling how its day went."
-  "{silence} It {night}. {of_death(death)} With a gap, there's no telling what it needed."
+  "{silence} It {night}. {of_death(day, death)} With a gap, there's no telling what it needed."
 }
 
 fn moment(minute: Int) -> Text {
   if minute < 0 { "{words.clock(minute)} the day before" } else { words.clock(minute) }
 }
 
-fn of_death(death: Failure) -> Text {
+fn of_death(day: Day, death: Failure) -> Text {
   blame = if death.cause == :bad_slot { "That slot doesn't charge. " } else { "" }
   when = if death.lesson() is some(lesson) {
     "by {words.time(death.died_at)}, in {lesson.label}"
@@ -41,7 +41,13 @@ fn of_death(death: Failure) -> Text {
     "before school"
   }
 
-  "{blame}It was flat {when}."
+  last = day.switched_off_after() else return "{blame}It was flat {when}."
+  silent = "went silent at {last.level}% at {words.clock(last.minute)}"
+  if death.died_at == 0 or day.readings.any(reading => reading.is_flat_in_school()) {
+    "{blame}It was flat {when}. It came back on, and {silent}."
+  } else {
+    "{blame}It {silent}, and was flat {when}."
+  }
 }
 
 fn remedy(run: Run) -> Text {

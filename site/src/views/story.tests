@@ -1,6 +1,8 @@
 import ../rules/failures
 import ../rules/fleet { Percent, Slot }
-import ../rules/samples { cart, cut_short, finch, finch_8, school_day, three_labs, without }
+import ../rules/samples {
+  cart, cut_short, ending_with, finch, finch_8, school_day, three_labs, without,
+}
 import ../rules/timetable { Lesson }
 
 const bad_slot = Slot { cart, number: 1 }
@@ -78,4 +80,21 @@ test "the story of a day with a gap says when that was, and promises nothing" {
   expect told(without(school_day(28, slot: bad_slot), 60, 180))
     == "It sent no reading from 12:00 am to 4:00 am. It spent the night in slot 1. "
       + "It was flat by 11:00 am, in Writing. With a gap, there's no telling what it needed."
+}
+
+test "a story says that a tablet went silent, whether or not its day has a gap" {
+  day = ending_with(school_day(28, slot: bad_slot), 635, 3)
+  silent = "It went silent at 3% at 10:35 am, and was flat by 10:45 am, in Writing."
+  expect told(day)
+    == "It spent the night in slot 1, and began the day at 28%. That slot doesn't charge. {silent} "
+      + "From full, it would have ended the day at 40%."
+  expect told(without(day, 60, 180))
+    == "It sent no reading from 12:00 am to 4:00 am. It spent the night in slot 1. {silent} "
+      + "With a gap, there's no telling what it needed."
+}
+
+test "the story of a tablet that read 0% and later switched off tells of both, in order" {
+  (start, when) = each<(Percent, Text)>((0, "before school"), (10, "by 9:00 am, in Writing"))
+  expect told(ending_with(school_day(start), 600, 8))
+    .contains("It was flat {when}. It came back on, and went silent at 8% at 10:00 am.")
 }
