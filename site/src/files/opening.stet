@@ -19,13 +19,13 @@ pub fn tablets_in(files: [Chosen]) -> List<Tablet> {
   var mistakes = List<Mistake>()
   var sheets = sort_out(files, edit mistakes)
 
-  var listing = Listing {}, days = Map<Cart, List<SchoolDay>>(), logs = Map<Text, Log>()
+  var listing = Listing {}, calendar = Calendar {}, logs = Map<Text, Log>()
   for form in Form.all {
     if edit sheets.get(form) is some(found) {
       match form {
         :tablets => listing = read_tablets(edit found)
-        :timetable => days = read_timetable(edit found, listing.carts)
-        :readings => logs = read_readings(edit found, listing.names)
+        :timetable => calendar = read_timetable(edit found, listing.carts)
+        :readings => logs = read_readings(edit found, listing.names, calendar.dates)
       }
 
       mistakes.append(found.mistakes())
@@ -39,7 +39,7 @@ pub fn tablets_in(files: [Chosen]) -> List<Tablet> {
     days: logbook.days_of(
       logs.get_or_insert(tablet.name, Log {}).entries,
       tablet.cart,
-      days[tablet.cart],
+      calendar.days[tablet.cart],
     ),
   })
 }
@@ -165,8 +165,10 @@ fn read_model(edit file: Sheet, edit sizes: Map<Text, Int>) -> Model? {
   model
 }
 
-// Returns each cart's days in order.
-fn read_timetable(edit file: Sheet, carts: Set<Cart>?) -> Map<Cart, List<SchoolDay>> {
+// Each cart's days are in order. A date is listed even if its row's lessons couldn't be read.
+data Calendar { dates: List<Date> = [], days: Map<Cart, List<SchoolDay>> = Map() }
+
+fn read_timetable(edit file: Sheet, carts: Set<Cart>?) -> Calendar {
   var days = Map<Cart, List<SchoolDay>>(), lines = Map<(Cart, Date), Int>(), dates = Set<Date>()
   var is_empty = true
   while file.next() {
@@ -205,7 +207,7 @@ fn read_timetable(edit file: Sheet, carts: Set<Cart>?) -> Map<Cart, List<SchoolD
   }
 
   for _, edit own in days { own.sort_by(day => day.date) }
-  days
+  Calendar { dates: dates.keys(), days }
 }
 
 fn read_lessons(edit file: Sheet) -> Timetable? {
@@ -225,7 +227,7 @@ fn read_lessons(edit file: Sheet) -> Timetable? {
 // One tablet's readings, and the line of each.
 data Log { entries: List<Entry> = [], lines: List<Int> = [] }
 
-fn read_readings(edit file: Sheet, names: Set<Text>?) -> Map<Text, Log> {
+fn read_readings(edit file: Sheet, names: Set<Text>?, dates: [Date]) -> Map<Text, Log> {
   var logs = Map<Text, Log>()
   while file.next() {
     named = file.name("tablet")
@@ -241,7 +243,7 @@ fn read_readings(edit file: Sheet, names: Set<Text>?) -> Map<Text, Log> {
   }
 
   for name, log in logs {
-    for (first, other) in logbook.clashes(log.entries) {
+    for (first, other) in logbook.clashes(log.entries, dates) {
       file.note_at(
         log.lines[other],
         "\"{name}\" has a different reading for this time, on line {log.lines[first]}.",

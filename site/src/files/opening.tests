@@ -60,6 +60,31 @@ test with_row {
   :readings, "Zed,2027-01-06,80,Notes,"                => `r.csv:46 The time is "2027-01-06", which isn't a time such as 2026-10-05 08:15.`
 }
 
+fn with_two_readings(time: Str, level: Int) -> Lines {
+  var lines = zed()
+  lines.readings.append(["Zed,{time},50,E-reader,", "Zed,{time},{level},E-reader,"])
+  lines
+}
+
+test "two different readings for a time that's in no day are ignored" {
+  time = each("2027-01-03 01:00", "2027-01-05 14:59", "2027-01-07 15:01")
+  expect tablets_in(with_two_readings(time, 49).files()) == tablets_in(zed().files())
+}
+
+test "they're refused if one has a mistake of its own, or if their time is in a day" {
+  expect mistakes_in(with_two_readings("2027-01-03 01:00", 101).files())
+    == [`r.csv:47 The level is "101", which isn't a whole number from 0 to 100.`]
+  expect mistakes_in(with_two_readings(each("2027-01-05 15:00", "2027-01-07 15:00"), 49).files())
+    == [`r.csv:47 "Zed" has a different reading for this time, on line 46.`]
+}
+
+test "a slip in a day's lessons doesn't hide a clash in that day" {
+  var lines = with_two_readings("2027-01-05 15:00", 49)
+  lines.timetable[1] += "s"
+  expect mistakes_in(lines.files()).map(mistake => Text(mistake.cut(' ').0))
+    == ["t.csv:2", "r.csv:47"]
+}
+
 test "every cart needs a row for each date" {
   var lines = zed()
   lines.tablets.push("Amy,Oak,3,Wren 7,20")

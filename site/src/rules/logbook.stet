@@ -12,9 +12,10 @@ pub data SchoolDay { date: Date, lessons: Timetable }
 
 pub fn midnight(date: Date) -> Int { Int(date.day_number()) * minutes_a_day }
 
-// For each entry that differs from the first one at its time, returns their two positions.
-pub fn clashes(entries: [Entry]) -> List<(Int, Int)> {
-  claim result.is_empty() == all_agree(entries)
+// For each entry that differs from the first one at its time, returns their two positions. A time
+// that's in no day has no clash, since an export repeats an hour when the clocks go back.
+pub fn clashes(entries: [Entry], dates: [Date]) -> List<(Int, Int)> {
+  claim result.is_empty() == agree_on_days(entries, dates)
 
   var first_at = Map<Int, Int>(), found = List<(Int, Int)>()
   for at, entry in entries {
@@ -23,19 +24,25 @@ pub fn clashes(entries: [Entry]) -> List<(Int, Int)> {
 
     // Entries that each equal the first one at their time all agree with each other.
     invariant if found.is_empty() {
-      every seen in entries[..at] { entries[first_at[seen.time]] == seen }
+      every seen in entries[..at] {
+        entries[first_at[seen.time]] == seen or not is_in_a_day(seen, dates)
+      }
     } else {
-      not all_agree(entries)
+      not agree_on_days(entries, dates)
     }
 
     first = first_at.get_or_insert(entry.time, at)
-    if entries[first] != entry { found.push((first, at)) }
+    if entries[first] != entry and is_in_a_day(entry, dates) { found.push((first, at)) }
   }
 
   found
 }
 
-// The entries may be in any order, and repeated, but none may clash.
+fn is_in_a_day(entry: Entry, dates: [Date]) -> Bool {
+  dates.any(date => day_start <= entry.time - midnight(date) <= last_bell)
+}
+
+// The entries may be in any order, and repeated, but none may clash in one of these days.
 pub fn days_of(entries: [Entry], cart: Cart, school_days: [SchoolDay]) -> List<Day> {
   claim result.size == school_days.size
   claim every at, day in result { is_cut_from(day, entries, cart, school_days[at]) }
@@ -98,14 +105,18 @@ pub fn entries_of(days: [Day]) -> List<Entry> {
 
 // Reordering or repeating a tablet's readings changes none of its days, and so no finding.
 pub proof fn order_is_ignored(a: [Entry], b: [Entry], cart: Cart, school_days: [SchoolDay]) {
-  require all_agree(a) and have_same_entries(a, b)
+  require have_same_entries(a, b)
 
-  claim all_agree(b)
+  claim every dates: List<Date> { agree_on_days(a, dates) == agree_on_days(b, dates) }
   claim if days_of(a, cart, school_days) returns x and days_of(b, cart, school_days) returns y {
     x == y
   }
 
-  same_members_sorted(in_time_order(a), in_time_order(b), (x, y) => x.time < y.time)
+  if days_of(a, cart, school_days) returns x and days_of(b, cart, school_days) returns y {
+    prove every at in 0..school_days.size { x[at] == y[at] } by {
+      same_members_sorted(x[at].readings, y[at].readings, (p, q) => p.minute < q.minute)
+    }
+  }
 }
 
 // The day has just the readings from 3 pm to 3 pm, and the last slot that they name up to 8 am.
@@ -148,5 +159,17 @@ spec fn have_same_entries(a: [Entry], b: [Entry]) -> Bool {
 spec fn all_agree(entries: [Entry]) -> Bool {
   every a in entries {
     every b in entries { a.time != b.time or a == b }
+  }
+}
+
+// No two entries differ at a time from 3 pm before one of these dates to 3 pm on it.
+spec fn agree_on_days(entries: [Entry], dates: [Date]) -> Bool {
+  every date in dates {
+    start = Int(date.day_number()) * 24 * 60
+    every a in entries {
+      every b in entries {
+        if a.time == b.time and start - 9 * 60 <= a.time <= start + 15 * 60 { a == b }
+      }
+    }
   }
 }

@@ -32,7 +32,25 @@ test "a repeat is no clash, but any difference at one time is" {
   first = entry_at(0, 4)
   other =
     each(Entry { ..first, level: 51 }, Entry { ..first, app: :quiz }, Entry { ..first, slot: none })
-  expect clashes([entry_at(1), first, first, other, first]) == [(1, 3)]
+  expect clashes([entry_at(1), first, first, other, first], [monday]) == [(1, 3)]
+}
+
+test "two entries clash only at a time that's in a day" {
+  (minute, count) = each((-541, 0), (-540, 1), (900, 1), (901, 0))
+  first = entry_at(minute)
+  expect clashes([first, Entry { ..first, level: 49 }], [monday]).size == count
+}
+
+test "entries that differ at a time in no day change no day" (
+  strays: List<(Bool, Percent, SlotNumber?)>,
+) {
+  entries = [-540, 0, 2340].map(minute => entry_at(minute))
+  ignored = strays.map(((is_early, level, slot)) => Entry {
+    ..entry_at(if is_early { -541 } else { 2341 }, slot),
+    level,
+  })
+
+  expect days_of(ignored + entries + ignored, cart, two_days) == days_of(entries, cart, two_days)
 }
 
 type Hour = Int where -10 <= it <= 40
