@@ -301,7 +301,8 @@ test "a dead slot whose nights all have gaps is neither blamed nor in the plan" 
   expect tab.has_text(css(".gap-count"), "20 days have gaps")
   expect tab.texts(css(".causes b")) == ["155", "74", "184", "145", "26"]
   expect tab.is_visible("All 584 failures") and tab.is_visible("4 cart slots don't charge")
-  tab.click(css("[aria-label^='Cedar Hill cart 2, slot 5:']:not(.faulty)"))
+  tab.click(css("[aria-label^='Cedar Hill cart 2, slot 5: Not enough evidence']"))
+  expect tab.has_text(css(".evidence"), "It has no night to go by.")
   expect tab.has_text(css(".evidence"), "Not counted, for gaps in the readings: 20 nights.")
   tab.click("Repair plan")
   expect tab.has_text(css(".jobs"), "Mend Cedar Hill cart 2, slot 8")
@@ -416,4 +417,16 @@ test "in the replay of a day with a gap, a tablet is dead once it has switched o
       if tick < 20 { "Zed: Gap in readings" } else { "Zed: Gap in readings, 0%" }
     )
   }
+}
+
+test "the slots that Zed never used have no night to go by" {
+  tab = open_with(zed())
+  expect tab.is_visible("0 cart slots don't charge")
+  for number in 1..=3 {
+    tab.click("Elm Street cart 3, slot {number}: Not enough evidence, 0 failures")
+    expect tab.texts(css(".evidence p")) == ["Not blamed. It has no night to go by."]
+  }
+
+  tab.click("Elm Street cart 3, slot 4: Charges, 2 failures")
+  expect tab.texts(css(".evidence p")) == ["No tablet has failed to charge here."]
 }

@@ -52,9 +52,10 @@ pub fn inspect(slot: Slot, nights: [Night]) -> Inspection {
   claim if result.verdict == :faulty { has_three_witnesses(slot, nights) }
   claim (result.verdict == :faulty) == deserves_blame(slot, nights)
 
-  // Nobody is sent to mend a slot whose tablets were all ready in the morning.
+  // Nobody is sent to mend a slot whose tablets were all ready in the morning, and none is
+  // said to charge without a night to go by.
   claim if (every night in nights { night.slot != slot or night.morning >= 90 }) {
-    result.verdict == :fine
+    result.verdict == if (any night in nights { night.slot == slot }) { :fine } else { :unproven }
   }
 
   claim result.slot == slot and result.nights == nights.filter(night => night.slot == slot)
@@ -71,7 +72,7 @@ pub fn inspect(slot: Slot, nights: [Night]) -> Inspection {
   is_faulty = witnesses.size >= least_witnesses and failed * 4 >= here.size
   verdict: Verdict = if is_faulty {
     :faulty
-  } else if failed >= least_witnesses {
+  } else if here.is_empty() or failed >= least_witnesses {
     :unproven
   } else {
     :fine

@@ -34,8 +34,10 @@ test "a slot has to fail on a quarter of its nights" {
   expect inspect(slot, nights + List.filled(10, charged("d"))).verdict == :unproven
 }
 
-test "a slot that was never used, or seldom failed, is fine" {
-  expect inspect(slot, []).verdict == :fine
+test "a slot with no night has not enough evidence, and one that seldom failed is fine" {
+  expect inspect(slot, []).verdict == :unproven
+  expect inspect(other_slot, [charged("a")]).verdict == :unproven
+  expect inspect(slot, [charged("a")]).verdict == :fine
   expect inspect(slot, failures_of(["a", "b"])).verdict == :fine
 }
 

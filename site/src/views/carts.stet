@@ -115,6 +115,7 @@ fn explain(inspection: Inspection) -> Text {
   witnesses = inspection.witnesses.size
   match inspection.verdict {
     :faulty => "Mend this slot. {record}, with {witnesses} different tablets that charge elsewhere."
+    :unproven if inspection.nights.is_empty() => "Not blamed. It has no night to go by."
     :unproven if failed.all(night => night.tablet == failed[0].tablet) =>
       "Not blamed. {record}, but always with {failed[0].tablet}. Try another tablet in it."
     :unproven if witnesses < least_witnesses =>

@@ -73,7 +73,8 @@ test "only a faulty slot's evidence says to mend it" {
   expect advice(["a", "b", "c"], good_nights: 10)
     == "Not blamed. It failed on 3 of 13 nights, which could be forgotten cables."
   expect advice(["a"]) == "Not blamed. It failed on 1 of 1 night, which could be forgotten cables."
-  expect advice([]) == "No tablet has failed to charge here."
+  expect advice([], good_nights: 1) == "No tablet has failed to charge here."
+  expect advice([]) == "Not blamed. It has no night to go by."
 }
 
 test "on a phone, a slot's nights show under its own cart" {
