@@ -49,6 +49,8 @@ pub fn of_tablet(tablet: Tablet, health: Percent?, faulty_slots: [Slot]) -> List
     is_true_of(failure, tablet, health, faulty_slots) and is_fair(failure, faulty_slots)
   }
 
+  claim every failure in result { is_not_written_off(failure, tablet.days[failure.day]) }
+
   var failures = List<Failure>()
   for day in 0..tablet.days.size {
     invariant every other: Int {
@@ -68,6 +70,7 @@ fn on_day(tablet: Tablet, day: Int, health: Percent?, faulty_slots: [Slot]) -> F
     failure.day == day
       and is_true_of(failure, tablet, health, faulty_slots)
       and is_fair(failure, faulty_slots)
+      and is_not_written_off(failure, tablet.days[day])
   }
 
   record = tablet.days[day]
@@ -136,6 +139,15 @@ pub spec fn died_on(tablet: Tablet, day: Int) -> Bool {
 spec fn ran_flat_in_school(day: Day) -> Bool {
   day.is_off_at(15 * 60)
     or any reading in day.readings { reading.level == 0 and 8 * 60 <= reading.minute <= 15 * 60 }
+}
+
+// A tablet that never read 0% isn't called dead while it's still reporting, or if it last had over
+// 10%.
+spec fn is_not_written_off(failure: Failure, day: Day) -> Bool {
+  if (any reading in day.readings { reading.level == 0 }) { return true }
+  day.readings.last() is some(last)
+    and last.level <= 10
+    and every reading in day.readings { reading.minute < 8 * 60 + 15 * failure.died_at }
 }
 
 spec fn is_first_seen_flat(day: Day, tick: Tick) -> Bool {

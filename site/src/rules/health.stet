@@ -171,7 +171,7 @@ pub proof fn gaps_are_ignored(a: Tablet, b: Tablet) {
 // them is. That holds of a worn battery too.
 pub proof fn height_is_ignored(high: Tablet, low: Tablet) {
   require high.model == low.model and high.days.size == low.days.size
-  require every at, day in high.days { move_alike(day.readings, low.days[at].readings) }
+  require every at, day in high.days { move_alike(day, low.days[at]) }
 
   // This only rules out a day with so many readings that its energy overflows.
   require every day in high.days { drains(day) returns _ }
@@ -189,10 +189,12 @@ pub proof fn height_is_ignored(high: Tablet, low: Tablet) {
 }
 
 proof fn same_drains(a: Day, b: Day) {
-  require move_alike(a.readings, b.readings)
+  require move_alike(a, b)
   require drains(a) returns _ and drains(b) returns _
 
   claim identical(drains(a), drains(b))
+
+  prove has_gap(a) == has_gap(b)
 
   spells.same_trends_same_spells(a.readings, b.readings)
   prove every spell in spells.cut(a.readings) {
@@ -200,8 +202,11 @@ proof fn same_drains(a: Day, b: Day) {
   }
 }
 
-// The two take the same steps, with the same apps, and are flat or full at the same times.
-spec fn move_alike(a: [Reading], b: [Reading]) -> Bool {
+// The two take the same steps, with the same apps, and are flat or full at the same times. A
+// tablet that has switched off is flat, so both do that or neither does.
+spec fn move_alike(one: Day, other: Day) -> Bool {
+  if one.is_off_at(15 * 60) != other.is_off_at(15 * 60) { return false }
+  (a, b) = (one.readings, other.readings)
   a.size == b.size and every at in 0..a.size {
     a[at].minute == b[at].minute
       and a[at].app == b[at].app

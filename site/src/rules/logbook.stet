@@ -114,9 +114,21 @@ pub proof fn order_is_ignored(a: [Entry], b: [Entry], cart: Cart, school_days: [
 
   if days_of(a, cart, school_days) returns x and days_of(b, cart, school_days) returns y {
     prove every at in 0..school_days.size { x[at] == y[at] } by {
-      same_members_sorted(x[at].readings, y[at].readings, (p, q) => p.minute < q.minute)
+      cut_alike(x[at], y[at], a, b, cart, school_days[at])
     }
   }
+}
+
+proof fn cut_alike(x: Day, y: Day, a: [Entry], b: [Entry], cart: Cart, school_day: SchoolDay) {
+  require have_same_entries(a, b)
+  require is_cut_from(x, a, cart, school_day) and is_cut_from(y, b, cart, school_day)
+
+  claim x == y
+
+  prove every reading in x.readings { y.readings.has(reading) }
+  prove every reading in y.readings { x.readings.has(reading) }
+
+  same_members_sorted(x.readings, y.readings, (p, q) => p.minute < q.minute)
 }
 
 // The day has just the readings from 3 pm to 3 pm, and the last slot that they name up to 8 am.
