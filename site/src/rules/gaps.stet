@@ -18,8 +18,6 @@ pub fn has_gap(day: Day) -> Bool {
   claim result or not day.readings.is_empty()
 
   for at in 0..=day.readings.size {
-    invariant every done in 0..at { gap_before(day, done) is none }
-
     if gap_before(day, at) is not none {
       proof gap_is_silence(day, at)
       return true

@@ -101,6 +101,7 @@ fn from_drains(drains: [Drain], model: Model) -> Percent? {
 
   var points = 0, energy = 0
   for at, drain in drains {
+    // Both totals are over the same spells: those that lost more than a point.
     invariant points == drains[..at].sum(drain => points_in(drain))
     invariant energy
       == drains[..at].sum(drain => if points_in(drain) > 0 { drain.energy } else { 0 })

@@ -20,7 +20,6 @@ pub fn clashes(entries: [Entry], dates: [Date]) -> List<(Int, Int)> {
   var first_at = Map<Int, Int>(), found = List<(Int, Int)>()
   for at, entry in entries {
     invariant every moment, place in first_at { 0 <= place < at and entries[place].time == moment }
-    invariant every seen in entries[..at] { first_at.has(seen.time) }
 
     // Entries that each equal the first one at their time all agree with each other.
     invariant if found.is_empty() {
@@ -124,9 +123,6 @@ proof fn cut_alike(x: Day, y: Day, a: [Entry], b: [Entry], cart: Cart, school_da
   require is_cut_from(x, a, cart, school_day) and is_cut_from(y, b, cart, school_day)
 
   claim x == y
-
-  prove every reading in x.readings { y.readings.has(reading) }
-  prove every reading in y.readings { x.readings.has(reading) }
 
   same_members_sorted(x.readings, y.readings, (p, q) => p.minute < q.minute)
 }

@@ -47,7 +47,6 @@ pub fn levels_of(day: Day) -> Levels {
 
   var levels = List.filled_by(last_tick + 1, tick => day.level_at(minute_of(tick)))
   for at, reading in day.readings {
-    invariant levels.size == 29
     invariant every tick in 0..=28 {
       levels[tick]
         == if (any seen in day.readings[..at] { seen.is_flat_by(tick) }) {
