@@ -425,8 +425,10 @@ test "the slots that Zed never used have no night to go by" {
   for number in 1..=3 {
     tab.click("Elm Street cart 3, slot {number}: Not enough evidence, 0 failures")
     expect tab.texts(css(".evidence p")) == ["Not blamed. It has no night to go by."]
+    expect not tab.has_text(css(".evidence"), "Each night has the date")
   }
 
   tab.click("Elm Street cart 3, slot 4: Charges, 2 failures")
   expect tab.texts(css(".evidence p")) == ["No tablet has failed to charge here."]
+  expect tab.has_text(css(".evidence"), "Each night has the date")
 }

@@ -95,7 +95,7 @@ view Nights(inspection: Inspection) {
     }
   </ol>
   <small class="muted">
-    "Each night has the date of the morning after."
+    if not inspection.nights.is_empty() { "Each night has the date of the morning after." }
     if @left_out > 0 {
       " Not counted, for gaps in the readings: {@left_out.with_noun("night", "nights")}."
     }
