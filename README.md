@@ -14,6 +14,7 @@ It's written in Stet, whose pages are experimental. It has been tried only in Ch
 - **A tablet that goes silent above 10%, or from 2 pm on, isn't counted as dead.** Nor is one that goes silent before 8 am with some charge. After more than an hour of school time, its day has a gap.
 - **A battery that's truly a little under 70% may never be called worn,** since it can read as too close to call, or as sound. In 18 of the first 1,000 districts, one worn battery is a close call.
 - **A narrow replay counts as an answer.** It uses an estimated health and the lessons' listed power, so about 1 in 200 tablets that "would have lasted from full" wouldn't have.
+- **A replay runs down to 0%,** even for a tablet that switches off sooner. So one that "would have ended the day at 2%" may still switch off in its last lesson.
 - **A battery with too few readings is replayed as new,** though it may be worn. Its sheet and its stories say so.
 - **The plan credits only what one job would prevent.** With $2,000 it claims 514 of the first district's 584 failures, though its jobs together would prevent 545. A battery that would help only along with another job is never offered.
 
@@ -56,7 +57,7 @@ The proofs run from the readings to the findings that the page draws. They hold 
 **A tablet is never called worn merely because it started the day low.** Health compares the points that a battery lost with the energy that its apps took. A battery isn't judged until it has lost 150 points. Then it's worn at 65% or under, and sound at 70% or over. From 66% to 69% it's "Too close to call", since a sound one reads that low if its apps draw 5% extra. A close call counts as neither, is replayed at the health that it reads, and is never blamed or replaced.
 
 - Proved: if a battery never fell faster than one at 70% would while it stayed on, on its days without gaps, with its apps drawing 5% over their listed power and give or take a point of rounding, it isn't called worn. That's so however low or seldom it started, and even if it went dark with charge left. If its falls need no extra power, it isn't a close call either.
-- Proved: two tablets whose readings differ only in height get the same health, if they're flat or full at the same times.
+- Proved: two tablets whose readings differ only in height get the same health, if they're flat or full at the same times, and switch off on the same days.
 - Proved: a failure is put down to wear only if that tablet's battery reads 65% or under, and it ran out from a full charge or would have. No other battery is replaced.
 - Only tested: that every draining spell is counted, the percentage itself, and that worn batteries are found. All 132 sound batteries of the first district meet the first proof's condition, and so do 36 made up at exactly 70%.
 - Only tested: near the line, a battery that's mostly charged reads from 1 point under to 3 over. So one at 68% or 69% may pass as sound, and one at 70% may be a close call.
@@ -65,15 +66,22 @@ The proofs run from the readings to the findings that the page draws. They hold 
 
 - Proved: a slot is called faulty exactly when three tablets with different names failed in it, each of which charged in another slot, and it failed on at least a quarter of its nights. The nights are just those of the days without gaps, each once.
 - Proved: a failure is put down to a slot only if the tablet spent the night before in a faulty one, and that night failed or left it flat at the first bell.
-- Only tested: that the rule finds the dead slots, and when a slot is shown as having not enough evidence.
+- Proved: a slot with no night that counts has not enough evidence.
+- Only tested: that the rule finds the dead slots, and when any other slot is shown as having not enough evidence.
 
 **Every failure is counted once, under one cause or as unexplained.**
 
-- Proved: there's exactly one failure for each tablet and day that reads 0% from 8 am to 3 pm, or that has no gap and last read 0% before the first bell. There are no others. Its cart, slot, levels, time and battery health are that tablet's own for that day, and its cause is the one that the next section gives, with its 15% line.
+- Proved: there's exactly one failure for each tablet and day that reads 0% from 8 am to 3 pm, that switches off, or that has no gap and last read 0% before the first bell. There are no others. Its cart, slot, levels, time and battery health are that tablet's own for that day, and its cause is the one that the next section gives, with its 15% line.
 - Proved: a tablet that's at 0% at the first bell is under "Bad cart slot" if it spent the night in a faulty one, and otherwise under "Missed charge". It's never under wear, lessons or unexplained.
 - Proved: for any list of failures, the five causes' counts add up to its size. Filters never repeat a failure, and one that passes them is on its own cause's card and no other.
 - Proved: on a day with no gap, a failure has a lesson just when the tablet went into that lesson with some charge, and ran out during it.
 - Only tested: which failures a school, model, lesson or slot matches, and which filter replaces which.
+
+**A tablet is never taken to have switched off above 10%, or if it reports again later that day.**
+
+- Proved: it has switched off exactly when its day's last reading is 1% to 10%, from 8:00 am to 1:59 pm. Its record for the replay is 0% from the first quarter hour after that, and switching off changes no earlier level.
+- Proved: on a day with no 0% reading, a failure is timed after every reading, and the last of them is 10% or under.
+- Only tested: that failures, health and jobs are as they were where no tablet switches off, and what the story says.
 
 **A day with a gap never counts toward a battery's health, the evidence about a slot, or a job.**
 
@@ -85,8 +93,8 @@ The proofs run from the readings to the findings that the page draws. They hold 
 **Reordering or repeating readings changes no finding, and nor does a download.**
 
 - Proved: a day has just its tablet's readings from 3 pm to 3 pm, and the last slot that they name up to 8 am. Two lists of the same readings give the same days, whatever their order and repeats.
-- Proved: a clash is found exactly when a tablet has two different readings for one time.
-- Only tested: reading the files' text, refusing their mistakes, and that a downloaded district opens with the same findings.
+- Proved: a clash is found exactly when a tablet has two different readings for one time that's in a day.
+- Only tested: reading the files' text, refusing their mistakes, that readings which differ in no day still open, and that a downloaded district opens with the same findings.
 
 **The spells, the replay and the plan.**
 
@@ -104,6 +112,7 @@ What the screens show is only tested, and so is their passing the right values t
 - Such a failure is unexplained if no fix saves it, or if the tablet should still have had over 15% when it died.
 - On a day with a gap, the level at the first bell is the last reading up to 8 am, if that's from 5 am or later. An older one counts only if it's 0% and the next reading is 0% too. Otherwise the level is "Unknown".
 - In the replay, a failure on a day with a gap counts as dead while it reads 0% or has switched off, and is listed under "Gap in readings".
+- "Later that day" means up to 3 pm. A reading after that is in the next day or in none, so a tablet that's back on its charger at 4 pm has still switched off.
 - A tablet that reads 0%, comes back on and then switches off is one failure, timed by the 0%. Its story tells of both.
 - Headers, lessons and apps are spelled as the page lists them, in UTF-8. Spaces around a cell and rows of blank cells are ignored. A blank name is a mistake, and so is a row with more or fewer cells than its header.
 - A downloaded name that a spreadsheet would run as a formula gets a ' before it, which opening takes off.
