@@ -52,26 +52,29 @@ Files of 500 tablets for 30 days, with 660,000 readings, opened in under 2 secon
 
 ## The rules that it keeps
 
-The proofs run from the readings to the findings that the page draws. They hold for any tablets and days, made up or opened, in calls that return.
+The proofs cover the rules that turn readings into findings, for any tablets and days, made up or opened. They don't rule out the page's stopping with an error. Two phrases below mean less than they seem to:
+
+- **"Would have" and "should have" mean going by the replay.** It takes a tablet to run its timetable's apps, whatever apps its readings name, and to stay on down to 0%. So heavy lessons can be blamed on a day when it ran no heavy app.
+- **The level at the first bell is the last reading up to 8 am,** which may be three hours old.
 
 **A tablet is never called worn merely because it started the day low.** Health compares the points that a battery lost with the energy that its apps took. A battery isn't judged until it has lost 150 points. Then it's worn at 65% or under, and sound at 70% or over. From 66% to 69% it's "Too close to call", since a sound one reads that low if its apps draw 5% extra. A close call counts as neither, is replayed at the health that it reads, and is never blamed or replaced.
 
-- Proved: if a battery never fell faster than one at 70% would while it stayed on, on its days without gaps, with its apps drawing 5% over their listed power and give or take a point of rounding, it isn't called worn. That's so however low or seldom it started, and even if it went dark with charge left. If its falls need no extra power, it isn't a close call either.
-- Proved: two tablets whose readings differ only in height get the same health, if they're flat or full at the same times, and switch off on the same days.
+- Proved: a battery isn't called worn if it never fell faster than one at 70% would, with its apps drawing 5% extra. That's so however low it started, and even if it went dark with charge left. If it needs no extra 5%, it isn't a close call either. This looks only at the time that it was on, on days with no gap, and allows a point for rounding.
+- Proved: two tablets of one model that rise and fall alike, on the same apps, get the same health, however much lower one is. They must be at 0% or 100% at the same times, and switch off on the same days.
 - Proved: a failure is put down to wear only if that tablet's battery reads 65% or under, and it ran out from a full charge or would have. No other battery is replaced.
 - Only tested: that every draining spell is counted, the percentage itself, and that worn batteries are found. All 132 sound batteries of the first district meet the first proof's condition, and so do 36 made up at exactly 70%.
-- Only tested: near the line, a battery that's mostly charged reads from 1 point under to 3 over. So one at 68% or 69% may pass as sound, and one at 70% may be a close call.
+- Only tested: near the line, a battery that's charged to 100% on most nights reads from 1 point under to 3 over. So one at 68% or 69% may pass as sound, and one at 70% may be a close call. One that its charger holds under 100% reads higher still, and may pass as sound though it's worn.
 
-**A slot is blamed only after several different tablets failed to charge there.** A night fails if it adds under 10 points and leaves the tablet under 90%.
+**A slot is blamed only after several different tablets failed to charge there.** A night runs from the day's first reading to the first bell. It fails if it adds under 10 points and leaves the tablet under 90%.
 
-- Proved: a slot is called faulty exactly when three tablets with different names failed in it, each of which charged in another slot, and it failed on at least a quarter of its nights. The nights are just those of the days without gaps, each once.
+- Proved: a slot is called faulty exactly when three tablets with different names failed in it, each of which gained 10 points or more on a night in another slot, and it failed on at least a quarter of its nights. Only the nights of days with no gap count, each once.
 - Proved: a failure is put down to a slot only if the tablet spent the night before in a faulty one, and that night failed or left it flat at the first bell.
-- Proved: a slot with no night that counts has not enough evidence.
-- Only tested: that the rule finds the dead slots, and when any other slot is shown as having not enough evidence.
+- Proved: a slot with no night that counts is "Not enough evidence".
+- Only tested: that every slot is listed, and that the rule finds the dead ones. "Charges" is no promise: a slot with only one or two nights reads so even if they all failed.
 
 **Every failure is counted once, under one cause or as unexplained.**
 
-- Proved: there's exactly one failure for each tablet and day that reads 0% from 8 am to 3 pm, that switches off, or that has no gap and last read 0% before the first bell. There are no others. Its cart, slot, levels, time and battery health are that tablet's own for that day, and its cause is the one that the next section gives, with its 15% line.
+- Proved: there's exactly one failure for each tablet and day that reads 0% from 8 am to 3 pm, that switches off, or that has no gap and last read 0% before the first bell. There are no others. Its cart, slot, levels, time and battery health are that tablet's own for that day, and its cause follows the rules under "Where the brief was silent".
 - Proved: a tablet that's at 0% at the first bell is under "Bad cart slot" if it spent the night in a faulty one, and otherwise under "Missed charge". It's never under wear, lessons or unexplained.
 - Proved: for any list of failures, the five causes' counts add up to its size. Filters never repeat a failure, and one that passes them is on its own cause's card and no other.
 - Proved: on a day with no gap, a failure has a lesson just when the tablet went into that lesson with some charge, and ran out during it.
@@ -85,7 +88,7 @@ The proofs run from the readings to the findings that the page draws. They hold 
 
 **A day with a gap never counts toward a battery's health, the evidence about a slot, or a job.**
 
-- Proved: a day has a gap exactly when its readings leave one of the two silences above.
+- Proved: a day has a gap exactly when it has one of the two silences under "Your own readings".
 - Proved: whatever such a day's readings are, the battery's health is the same. The day gives no slot a night, and no job is credited with its failure.
 - Proved: its failure is unexplained unless it was flat at the first bell. The replay has no level for it but 0%, and that only if it's a failure.
 - Only tested: that no fix changes it, the counts of such days, and which readings show that it was flat at the first bell.
@@ -93,13 +96,15 @@ The proofs run from the readings to the findings that the page draws. They hold 
 **Reordering or repeating readings changes no finding, and nor does a download.**
 
 - Proved: a day has just its tablet's readings from 3 pm to 3 pm, and the last slot that they name up to 8 am. Two lists of the same readings give the same days, whatever their order and repeats.
-- Proved: a clash is found exactly when a tablet has two different readings for one time that's in a day.
+- Proved: two different readings for one tablet and time count as a mistake exactly when that time is in a day.
 - Only tested: reading the files' text, refusing their mistakes, that readings which differ in no day still open, and that a downloaded district opens with the same findings.
 
 **The spells, the replay and the plan.**
 
-- Proved: the spells cover a day's readings with nothing left out and no overlap. A replay keeps to the record until a fix changes something, and all day if the tablet should still have had over 15% when it died. After that its levels are what the lessons' listed power would leave, but never less than the tablet really had, and they rise only where the record does.
-- Proved: the plan stays within its budget, credits each job with just the failures that are its own, and lists no job twice. No job is credited with a failure that, going by the replay, would still have happened after it. It lists a free job exactly when that prevents 5 failures or more, and every other job is either bought or left waiting.
+- Proved: the spells cover a day's readings with nothing left out and no overlap.
+- Proved: a replay keeps to the record until a fix changes something, and all day if the tablet should still have had over 15% when it died. Once a fix acts, its levels are what the lessons' listed power would leave, but never less than the tablet really had, and they rise only where the record does.
+- Proved: the plan stays within its budget, and lists no job twice. It lists a free job exactly when that prevents 5 failures or more. Every job with a price is either bought or left waiting.
+- Proved: a job is credited with just the failures whose cause it mends, and that it would have prevented alone. Mending a slot, checking a port and putting tablets away are each taken to give a charge of 100%.
 - Only tested: the prices, and that the plan is the best one, against every other choice from six repairs.
 
 What the screens show is only tested, and so is their passing the right values to the rules. Where it isn't proved that a number is in range, such as a made-up level or the day to replay, that's checked as the page runs, and so is the readings' order.
