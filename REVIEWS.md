@@ -49,3 +49,55 @@ Each of these follows a rule or a limit in README.md, but could hurt.
 5. **Should Monday need readings from Sunday?** The first district without its Sunday readings has a gap on every Monday, and "Unexplained" rises from 10 to 164.
 6. **Should a replay stop where the tablet switches off?** With the first district's tablets switching off at 10%, 6 of 508 failures have a fix that "would have ended the day" at 10% or under. DR-117 went silent at 10% on Oct 19, and is said to last from full with 10%.
 7. **Should a story give an old level as what was left?** In the ticket's case 4, Zed goes silent at 4% at 2 pm. Its story says "It lasted, with 4% to spare", and not that it went silent.
+
+## 2027-01-09, a second review, at 6b83bdc
+
+I drove the built page in Chromium, and looked where the review above didn't: tablets that are plugged in late or in class, things that change partway through the readings, the screens' controls, and mistakes in bulk. The code hasn't changed since, and its bugs and questions aren't repeated here.
+
+These went right:
+
+- 250 random steps among the filters, over five districts. Each button's figure was what it then showed, and the dots and the table agreed.
+- The plan's repairs were the best for the money, against a separate search, at 81 budgets in each of five districts.
+- The replay's counts with a full charge and with every fix, on all 20 days of the first district. Also pausing and winding it, sorting both ways in the failures' table, searching and filtering the batteries, a phone's width and dark mode.
+- 32 odd names, such as `'Iolani`, `''=x`, `__proto__` and one with a line break, came back from a download unchanged.
+- Bad times and numbers, UTF-16, Latin-1 and a file cut mid-row were refused. Line numbers were right after blank lines and cells of several lines.
+- 5.9 million mistakes were counted in 9 seconds. With 500 tablets and 11,250 failures, no filter or change of screen took over a second.
+
+### Bugs, worst first
+
+**1. A slot is blamed though every tablet charged in it, if they were plugged in just before school.**
+
+- Input: Ann, Bo and Cy, each like Zed, on 2027-01-05 to 07. Each is left out on a different night, and reads 23 every hour from 16:00 to 07:00, with no slot. It's then put in slot 1, where it reads 23 at 07:45 and 31 at 08:00. On its other nights it charges from 23 to 100 in another slot. In class it loses 11 points an hour on E-reader.
+- Right: slot 1 isn't blamed, and the three failures are "Missed charge". SPEC.md blames a slot only after tablets "failed to charge there", and each gained 8 points in its quarter hour there. README.md's 10 points a night gives the page's answer, but no ticket asks for it, and it breaks SPEC.md's rule here.
+- The page: "Doesn't charge", three "Bad cart slot" failures, and $25 to mend it. Cy's sheet says "That slot doesn't charge", above the spell "Charging 23→31%, 7:45 am to 8:00 am".
+- Also: let them spend those nights in a dead slot 5, before being moved to slot 1. The good slot is blamed, and the dead one "has no night to go by".
+- Also: in the first district, take each 08:00 reading under 90 that has no slot. Move it to 07:45, add one 6 points higher at 08:00, and give both slot 19. Seven good slots are blamed, and "Missed charge" falls from 151 to 29. "See that tablets go back in Dune Road cart 1" becomes "Mend Dune Road cart 1, slot 19", which is said to prevent 69.
+
+**2. A tablet that's charged during school gets the wrong cause and the wrong fix.**
+
+- Input: Zed's files, with Lunch, Science and Science as Thursday's last three lessons. It's plugged in over lunch, so replace its 13:00 reading with 100, "Asleep". On "3D lab" it then reads 24 at 14:00, 5 at 14:15 and 0 at 14:30.
+- Right: "Worn battery", and a new battery prevents both failures. Two hours of Science take 84 points from a new battery, so it would have gone from 100% at 1 pm to 16%. Lighter lessons alone would have left 40%. README.md doesn't say that a replay leaves out a charge that the tablet really had.
+- The page: "Heavy lessons", needing "a new battery and a lighter timetable". With either switch alone, the replay has it dead at 3 pm. The battery prevents only 1.
+- Also: make those last two lessons Reading. After the 100 at 13:00, let it read 90 at 13:30 and 0 at 13:45, on E-reader. It should still have had about 85%, so README.md makes that "Unexplained". The page says "Worn battery", and credits a new battery with it.
+- Also: with Zed's own timetable, let it read 20 all Thursday night, then 60 at 09:00, 100 at 10:00, 80 at 11:00 and 0 at 11:15. That's a "Missed charge" that "from full" would have lasted, though it was full 75 minutes before it died.
+
+**3. A very large Readings file is refused for a header that's right.**
+
+- Input: a year's export for 500 tablets, with a reading every 15 minutes (17.5 million rows, 667 MB), and a timetable of 30 days.
+- Right: it opens, since readings in no day are ignored and no limit is given. Failing that, the page says that the file is too large.
+- The page: "line 1: Its header is none of the three", and "No file has its header, tablet,time,level,app,slot". That is exactly its first line. The file's first 560 MB are refused in the same way, and its first 520 MB open in 20 seconds.
+
+**4. The plan blames the budget when there's nothing to buy.**
+
+- Input: Zed's files, with only the header left in Readings, or any district that calls for no battery or slot. Open Repair plan, at $400.
+- Right: it says that no repair is called for.
+- The page: "The budget doesn't cover any repair", beside "The budget covers every repair that would help by itself".
+
+### For the owner to decide
+
+Each of these follows a rule or a limit of the page's, but could hurt. In 1 to 3, the tablets are like Zed, and a cart has ten of them, which change slots every night.
+
+1. **Should a slot's latest nights count for more?** One that charged for 23 nights, and then failed the last 7 with 7 different tablets, is "Not blamed", since that "could be forgotten cables". One that failed its first 8, was mended, and charged for 22, is still "Mend this slot". So the export after a repair asks for it again.
+2. **Should a battery's latest days count for more?** One that held 92% for 20 days, and 55% for the last 10, is "Sound", at 80%. It died on all ten, each "Unexplained", and has no job. One at 44% that was replaced after 20 days is still "Worn", at 63%, and its 20 failures are "Unexplained".
+3. **Should the page notice that a whole cart has no power?** A cart that's unplugged for 3 nights of 10 has all ten slots blamed, at $250. One that's dead on all 20 nights has none blamed. The plan then says to check each tablet's port and try another slot, and that this prevents 200 of 200 failures.
+4. **Should the budget go above $2,000?** That's 33 batteries, and a district may have 500 tablets. With 250 batteries to replace, 217 stay under "When there's more money", and can't be put on the work order.
