@@ -1,6 +1,7 @@
 // Finds the cart slots that fail to charge.
 import ./fleet { Day, Percent, Slot, Tablet }
 import ./gaps { has_gap }
+import ./logbook { Entry, SchoolDay, days_of, midnight }
 import ./timetable { first_bell }
 
 // A night has failed if it added less than `least_gain`, and left the tablet below `ready_level`.
@@ -33,6 +34,13 @@ pub fn Night.has_failed(self) -> Bool { not @has_charged() and @morning < ready_
 pub fn night_before(tablet: Tablet, day: Int) -> Night? {
   claim every night: Night {
     (result == night) == (night.day == day and is_night_of(night, tablet))
+  }
+
+  // A slot gets neither the credit nor the blame for what came after its tablet was moved.
+  claim if result is some(night) {
+    any last in tablet.days[day].readings {
+      last.level == night.morning and not was_moved_by(tablet.days[day], last.minute)
+    }
   }
 
   record = tablet.days[day]
@@ -119,6 +127,25 @@ proof fn three_will_do(slot: Slot, nights: [Night], names: [Text]) {
   claim if names.size >= 3 { has_three_witnesses(slot, nights) }
 }
 
+// A tablet that's put in a slot only after 5 am is never evidence against it.
+pub proof fn latecomers_are_no_evidence(
+  tablet: Tablet,
+  entries: [Entry],
+  school_days: [SchoolDay],
+  day: Int,
+) {
+  require days_of(entries, tablet.cart, school_days) returns _
+  require tablet.days == days_of(entries, tablet.cart, school_days)
+  require 0 <= day < school_days.size
+
+  claim if night_before(tablet, day) is some(night) {
+    any entry in entries {
+      entry.slot == night.slot.number
+        and -9 * 60 <= entry.time - midnight(school_days[day].date) <= 5 * 60
+    }
+  }
+}
+
 // The specs spell out their numbers, so that a change to one of the code's constants doesn't move
 // them too.
 pub spec fn is_night_of(night: Night, tablet: Tablet) -> Bool {
@@ -129,6 +156,13 @@ pub spec fn is_night_of(night: Night, tablet: Tablet) -> Bool {
     and day.slot == night.slot
     and night.evening == day.readings[0].level
     and night.morning == day.level_at(8 * 60)
+}
+
+// Some reading after 5 am, and no later than this minute, names a slot that isn't the day's.
+spec fn was_moved_by(day: Day, minute: Int) -> Bool {
+  any reading in day.readings {
+    5 * 60 < reading.minute <= minute and reading.slot is some(named) and day.slot?.number != named
+  }
 }
 
 pub spec fn got_no_charge(evening: Percent, morning: Percent) -> Bool {
