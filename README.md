@@ -40,7 +40,7 @@ Click any tablet to see its charging and draining spells, and the story of each 
 The page lists its lessons and apps where you choose the files. A repeated reading counts once. Two different ones for one tablet and time are a mistake if that time is in a day, and are otherwise ignored. An unknown tablet or cart is a mistake too. Any mistake refuses all three files and leaves the district as it was, and the first ten are shown. Opening files clears the filters and the replay's day, and **Another district** goes back to made-up ones, whose year is 2026.
 
 - A tablet's day has its readings from 3 pm the day before to 3 pm, both included. Readings in no day are ignored, though any other mistake in their rows still refuses the files.
-- Its slot is the last one named up to 8 am. With none, it was left out. A cart shows its slots up to the highest named, and one with no night that counts reads "Not enough evidence".
+- Its slot is the last one named up to 5 am, or up to 8 am on a day with a gap. With none, it was left out. A cart shows its slots up to the highest named, and one with no night that counts reads "Not enough evidence".
 - A 0% reading in school time always makes the day a failure, flat by that quarter hour or the next.
 - A tablet has switched off if its day's last reading is 1% to 10%, and came from 8:00 am to 1:59 pm. It's flat from the first quarter hour after that reading, and the day counts like any other on which it ran flat. Its story says when it went silent, and at what level.
 - A day has a gap if more than three hours of its night, or more than one hour of school time, pass with no reading. Silence in school time after a 0% reading is no gap, and nor is the silence after switching off.
@@ -65,9 +65,10 @@ The proofs cover the rules that turn readings into findings, for any tablets and
 - Only tested: that every draining spell is counted, the percentage itself, and that worn batteries are found. All 132 sound batteries of the first district meet the first proof's condition, and so do 36 made up at exactly 70%.
 - Only tested: near the line, a battery that's charged to 100% on most nights reads from 1 point under to 3 over. So one at 68% or 69% may pass as sound, and one at 70% may be a close call. One that its charger holds under 100% reads higher still, and may pass as sound though it's worn.
 
-**A slot is blamed only after several different tablets failed to charge there.** A night runs from the day's first reading to the first bell. It fails if it adds under 10 points and leaves the tablet under 90%.
+**A slot is blamed only after several different tablets failed to charge there.** A night runs from the day's first reading to the first bell. If a reading after 5 am and up to 8 am names another slot, it ends at the reading before that. It fails if it adds under 10 points and leaves the tablet under 90%.
 
 - Proved: a slot is called faulty exactly when three tablets with different names failed in it, each of which gained 10 points or more on a night in another slot, and it failed on at least a quarter of its nights. Only the nights of days with no gap count, each once.
+- Proved: a tablet that's put in a slot only after 5 am is never evidence against it, and a slot gets neither credit nor blame for the charge after its tablet was moved.
 - Proved: a failure is put down to a slot only if the tablet spent the night before in a faulty one, and that night failed or left it flat at the first bell.
 - Proved: a slot with no night that counts is "Not enough evidence".
 - Only tested: that every slot is listed, and that the rule finds the dead ones. "Charges" is no promise: a slot with only one or two nights reads so even if they all failed.
@@ -95,7 +96,7 @@ The proofs cover the rules that turn readings into findings, for any tablets and
 
 **Reordering or repeating readings changes no finding, and nor does a download.**
 
-- Proved: a day has just its tablet's readings from 3 pm to 3 pm, and the last slot that they name up to 8 am. Two lists of the same readings give the same days, whatever their order and repeats.
+- Proved: a day has just its tablet's readings from 3 pm to 3 pm, and the slot that "Your own readings" gives it. Two lists of the same readings give the same days, whatever their order and repeats.
 - Proved: two different readings for one tablet and time count as a mistake exactly when that time is in a day.
 - Only tested: reading the files' text, refusing their mistakes, that readings which differ in no day still open, and that a downloaded district opens with the same findings.
 

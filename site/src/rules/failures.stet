@@ -3,7 +3,7 @@ import time { Date }
 import ./fleet { Cart, Day, Model, Percent, Slot, Tablet }
 import ./gaps { has_gap, morning_level }
 import ./replay { Fixes, Run }
-import ./slots { got_no_charge }
+import ./slots { got_no_charge, is_morning_of }
 import ./timetable { Lesson, Tick, Timetable, period_of, tick_by }
 
 pub table Cause | label: Str {
@@ -177,7 +177,10 @@ pub spec fn is_true_of(
   is_slot_at_fault = day.slot is some(slot)
     and faulty_slots.has(slot)
     and (failure.died_at == 0
-      or (not has_gap(day) and got_no_charge(day.readings[0].level, day.level_at(8 * 60))))
+      or (not has_gap(day) and any morning in 0..=100 {
+        is_morning_of(morning, day) and got_no_charge(day.readings[0].level, morning)
+      }))
+
   is_timed_right = if failure.run is some(run) {
     run.is_of(tablet.model, health, day) and run.first_died_at(failure.died_at)
   } else {
@@ -228,7 +231,7 @@ pub spec fn is_fair(failure: Failure, faulty_slots: [Slot]) -> Bool {
     :worn_battery => run.is_worn()
       and not run.would_last(full)
       and (run.recorded[0] == 100 or any tick in 0..=28 { run.should_have(full, tick) == 0 })
-    :bad_slot => run.recorded[0] < 90 and failure.slot is some(slot) and faulty_slots.has(slot)
+    :bad_slot => run.recorded[0] < 100 and failure.slot is some(slot) and faulty_slots.has(slot)
     :missed_charge => run.recorded[0] < 100
     :heavy_lessons => any lesson in run.lessons { lesson is :coding | :film | :science }
     :unexplained => true

@@ -21,6 +21,12 @@ test "a faulty slot isn't blamed for a night on which it did charge" {
   expect causes(school_day(39, slot: bad_slot)) == [:bad_slot]
 }
 
+test "a faulty slot is blamed for its own night, though another made up some of the charge" {
+  var day = school_day(each(40, 95), 62, slot: bad_slot)
+  day.readings[17].slot = good_slot.number
+  expect causes(day, 62) == [:bad_slot]
+}
+
 // The day takes 83 points of a new battery, and 63 if its one lab is made lighter.
 const one_lab: Timetable = [:science, :writing, :writing, :writing, :lunch, :writing, :writing]
 

@@ -22,10 +22,17 @@ fn slots_of(entries: [Entry]) -> List<Int?> {
   days_of(entries, cart, two_days).map(day => day.slot?.number)
 }
 
-test "a day's slot is the last one named up to 8 am" {
+test "the slot of a day with a gap is the last one named up to 8 am" {
   expect slots_of([entry_at(480, 2), entry_at(0, 7), entry_at(481, 3)]) == [some(2), none]
   expect slots_of([entry_at(0, 7), entry_at(480), entry_at(900, 3)]) == [some(7), some(3)]
   expect slots_of([entry_at(-541, 7), entry_at(481, 3)]) == [none, none]
+}
+
+test "any other day's slot is the last one named up to 5 am" {
+  (minute, number) = each((299, 2), (301, 7), (479, 7))
+  hourly = List.filled_by(25, hour => entry_at(hour * 60 - 540))
+  expect slots_of(hourly + [entry_at(1, 7), entry_at(minute, 2)])[0] == number
+  expect slots_of(hourly + [entry_at(301, 2)])[0] is none
 }
 
 test "a repeat is no clash, but any difference at one time is" {

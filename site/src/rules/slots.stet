@@ -1,5 +1,5 @@
 // Finds the cart slots that fail to charge.
-import ./fleet { Day, Percent, Slot, Tablet }
+import ./fleet { Day, Percent, Slot, Tablet, in_slot_by }
 import ./gaps { has_gap }
 import ./logbook { Entry, SchoolDay, days_of, midnight }
 import ./timetable { first_bell }
@@ -45,13 +45,24 @@ pub fn night_before(tablet: Tablet, day: Int) -> Night? {
 
   record = tablet.days[day]
   if has_gap(record) { return none }
+  slot = try record.slot
   Night {
-    slot: try record.slot,
+    slot,
     tablet: tablet.name,
     day,
     evening: record.readings[0].level,
-    morning: record.level_at(first_bell),
+    morning: record.level_at(last_minute_in(slot, record)),
   }
+}
+
+// A night ends at the first bell, or just before a reading names another slot.
+fn last_minute_in(slot: Slot, day: Day) -> Int {
+  moved = day.readings.first_where(
+    reading => in_slot_by < reading.minute <= first_bell
+      and reading.slot is some(named)
+      and named != slot.number
+  )
+  if moved is some(reading) { reading.minute - 1 } else { first_bell }
 }
 
 // `nights` are those of every slot, since a tablet's nights elsewhere say if it's to be believed.
@@ -155,7 +166,19 @@ pub spec fn is_night_of(night: Night, tablet: Tablet) -> Bool {
     and night.tablet == tablet.name
     and day.slot == night.slot
     and night.evening == day.readings[0].level
-    and night.morning == day.level_at(8 * 60)
+    and is_morning_of(night.morning, day)
+}
+
+// The level is that of the last reading up to 8 am by which the tablet hadn't been moved.
+pub spec fn is_morning_of(level: Percent, day: Day) -> Bool {
+  any at, last in day.readings {
+    last.level == level
+      and last.minute <= 8 * 60
+      and not was_moved_by(day, last.minute)
+      and every later in day.readings[at + 1..] {
+        later.minute > 8 * 60 or was_moved_by(day, later.minute)
+      }
+  }
 }
 
 // Some reading after 5 am, and no later than this minute, names a slot that isn't the day's.

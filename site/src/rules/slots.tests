@@ -56,6 +56,16 @@ test "a night runs from the day's first reading to the first bell" {
     == Night { slot, tablet: "AG-101", day: 1, evening: 35, morning: 31 }
 }
 
+// The sample reports on the hour, so its reading at 5 am is number 14, and the bell's is 17.
+test "a night ends at the reading before one after 5 am that names another slot" {
+  (moved_at, morning) = each((14, 100), (15, 44), (16, 45), (17, 46), (18, 100))
+  var day = school_day(100, slot: slot)
+  for at in 0..17 { day.readings[at].level = 30 + at }
+  day.readings[moved_at].slot = other_slot.number
+  day.readings[moved_at + 1].slot = slot.number
+  expect night_before(finch([day]), 0)?.morning == morning
+}
+
 test "a day with a gap has no night, even if the gap is in school time" {
   (from, to) = each((60, 180), (555, 600), (-540, 900))
   expect night_before(finch([without(school_day(each(31, 100), slot: slot), from, to)]), 0) is none
