@@ -516,3 +516,38 @@ test "Zed spent the night in a slot that it named at 5 am, but not in one that i
   expect tab.texts(css(".failures tbody td"))[2] == night
   expect_worn(tab)
 }
+
+// These levels take the place of Zed's after 8 am on both days, hourly from 9 am.
+fn zed_draining(levels: [Int]) -> Lines {
+  var lines = zed()
+  lines.readings.retain(row => not row.contains("E-reader"))
+  for day in [6, 7] {
+    for at, level in levels {
+      lines.readings.push("Zed,2027-01-0{day} {(9 + at).zero_pad(2)}:00,{level},E-reader,")
+    }
+  }
+
+  lines
+}
+
+test "a worn battery is found though its charger holds it at 99%, and its night is a charge" {
+  var lines = zed_draining([82, 65, 48, 31, 14, 0])
+  for edit row in lines.readings {
+    row = row
+      .replace("16:00,100", "16:00,40")
+      .replace("17:00,100", "17:00,70")
+      .replace("18:00,100", "18:00,90")
+      .replace(",100,", ",99,")
+  }
+
+  tab = open_with(lines)
+  expect failures_in(tab)
+    == ["Thu, Jan 7, 2:00 pm: Worn battery", "Wed, Jan 6, 2:00 pm: Worn battery"]
+  tab.click("Zed on Thu, Jan 7")
+  expect tab.is_visible("Worn battery: it holds 65% of what a new one does.")
+  expect tab.texts(css(".spells b, .spells small"))
+    == ["Charging 40→99%", "4:00 pm to 8:00 am", "Draining 99→0%", "8:00 am to 2:00 pm"]
+  tab.click("Close")
+  tab.click("Repair plan")
+  expect jobs_in(tab) == ["Replace the battery in Zed", "2"]
+}
