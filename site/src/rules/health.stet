@@ -168,6 +168,26 @@ pub proof fn gaps_are_ignored(a: Tablet, b: Tablet) {
   flat_map_same(a.days, day => drains(day), b.days, day => drains(day))
 }
 
+// Readings before 8 am never change a battery's health, unless they decide whether a day has a gap.
+pub proof fn nights_are_ignored(a: Tablet, b: Tablet) {
+  require a.model == b.model and a.days.size == b.days.size
+  require every at, day in a.days {
+    has_gap(day) == has_gap(b.days[at]) and from_8_am(day) == from_8_am(b.days[at])
+  }
+
+  // This only rules out a day with so many readings that its energy overflows.
+  require every day in a.days { drains(day) returns _ }
+  require every day in b.days { drains(day) returns _ }
+
+  claim estimate(a) == estimate(b)
+
+  flat_map_same(a.days, day => drains(day), b.days, day => drains(day))
+}
+
+spec fn from_8_am(day: Day) -> [Reading] {
+  day.readings.filter(reading => reading.minute >= 8 * 60)
+}
+
 // Two tablets whose readings rise and fall alike get the same health, however much lower one of
 // them is. That holds of a worn battery too.
 pub proof fn height_is_ignored(high: Tablet, low: Tablet) {

@@ -47,6 +47,14 @@ pub fn cut(readings: [Reading]) -> List<Spell> {
     }
   }
 
+  // A level that a charger holds overnight is never called draining, whatever that level is.
+  claim every spell in result {
+    if spell.trend == :draining and spell.first > 0 {
+      readings[spell.first + 1].level < readings[spell.first].level
+        or readings[spell.first + 1].minute > 8 * 60
+    }
+  }
+
   var spells = List<Spell>(), first = 0
   for last in 1..readings.size {
     trend = trend_between(readings[last - 1], readings[last])
