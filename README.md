@@ -57,13 +57,14 @@ The proofs cover the rules that turn readings into findings, for any tablets and
 - **"Would have" and "should have" mean going by the replay.** It takes a tablet to run its timetable's apps, whatever apps its readings name, and to stay on down to 0%. So heavy lessons can be blamed on a day when it ran no heavy app.
 - **The level at the first bell is the last reading up to 8 am,** which may be three hours old.
 
-**A tablet is never called worn merely because it started the day low.** Health compares the points that a battery lost with the energy that its apps took. A battery isn't judged until it has lost 150 points. Then it's worn at 65% or under, and sound at 70% or over. From 66% to 69% it's "Too close to call", since a sound one reads that low if its apps draw 5% extra. A close call counts as neither, is replayed at the health that it reads, and is never blamed or replaced.
+**A tablet is never called worn merely because it started the day low.** Health compares the points that a battery lost with the energy that its apps took, going by its readings from 8 am to 3 pm, both included. A battery isn't judged until it has lost 150 points. Then it's worn at 65% or under, and sound at 70% or over. From 66% to 69% it's "Too close to call", since a sound one reads that low if its apps draw 5% extra. A close call counts as neither, is replayed at the health that it reads, and is never blamed or replaced.
 
-- Proved: a battery isn't called worn if it never fell faster than one at 70% would, with its apps drawing 5% extra. That's so however low it started, and even if it went dark with charge left. If it needs no extra 5%, it isn't a close call either. This looks only at the time that it was on, on days with no gap, and allows a point for rounding.
-- Proved: two tablets of one model that rise and fall alike, on the same apps, get the same health, however much lower one is. They must be at 0% or 100% at the same times, and switch off on the same days.
+- Proved: a battery isn't called worn if it never fell faster than one at 70% would, with its apps drawing 5% extra. That's so however low it started, and even if it went dark with charge left. If it needs no extra 5%, it isn't a close call either. This looks only at the school time that it was on, on days with no gap, and allows a point for rounding.
+- Proved: readings before 8 am never change a battery's health, unless they decide whether a day has a gap.
+- Proved: two tablets of one model that rise and fall alike in school, on the same apps, get the same health, however much lower one is. They must be at 0% or 100% at the same times, and have gaps on the same days.
 - Proved: a failure is put down to wear only if that tablet's battery reads 65% or under, and it ran out from a full charge or would have. No other battery is replaced.
 - Only tested: that every draining spell is counted, the percentage itself, and that worn batteries are found. All 132 sound batteries of the first district meet the first proof's condition, and so do 36 made up at exactly 70%.
-- Only tested: near the line, a battery that's charged to 100% on most nights reads from 1 point under to 3 over. So one at 68% or 69% may pass as sound, and one at 70% may be a close call. One that its charger holds under 100% reads higher still, and may pass as sound though it's worn.
+- Only tested: near the line, a battery that's charged to 100% on most nights reads from 1 point under to 3 over. So one at 68% or 69% may pass as sound, and one at 70% may be a close call.
 
 **A slot is blamed only after several different tablets failed to charge there.** A night runs from the day's first reading to the first bell. If a reading after 5 am and up to 8 am names another slot, it ends at the reading before that. It fails if it adds under 10 points and leaves the tablet under 90%.
 
@@ -102,7 +103,7 @@ The proofs cover the rules that turn readings into findings, for any tablets and
 
 **The spells, the replay and the plan.**
 
-- Proved: the spells cover a day's readings with nothing left out and no overlap.
+- Proved: the spells cover a day's readings with nothing left out and no overlap. A level that holds steady after a rise is still "Charging", up to 8 am.
 - Proved: a replay keeps to the record until a fix changes something, and all day if the tablet should still have had over 15% when it died. Once a fix acts, its levels are what the lessons' listed power would leave, but never less than the tablet really had, and they rise only where the record does.
 - Proved: the plan stays within its budget, and lists no job twice. It lists a free job exactly when that prevents 5 failures or more. Every job with a price is either bought or left waiting.
 - Proved: a job is credited with just the failures whose cause it mends, and that it would have prevented alone. Mending a slot, checking a port and putting tablets away are each taken to give a charge of 100%.

@@ -1,25 +1,15 @@
-import ./fleet { Day }
 import ./repairs
 import ./samples { cart, cut_short, finch, school_day, steady_day, without }
 
 type Sound = Int where 70 <= it <= 100
 type Low = Int where 0 <= it <= 40
 
-// The sample's night doesn't drain as a real one would, and would flatter the battery.
-fn without_night(take day: Day) -> Day {
-  for edit reading in day.readings {
-    if reading.minute < 480 { reading.level = 0 }
-  }
-
-  day
-}
-
 test "a sound battery isn't found worn, however low it starts and however often it goes dark" (
   percent: Sound,
   mornings: [(Low, Bool); 20],
 ) {
   days = mornings.map(((start, goes_dark)) => {
-    day = without_night(school_day(start, percent))
+    day = school_day(start, percent)
     if goes_dark { cut_short(day) } else { day }
   })
 
@@ -31,7 +21,7 @@ test "a sound battery isn't found worn, however low it starts and however often 
 
 test "a battery that starts every day under 30% is judged like any other" {
   (percent, verdict) = each((50, Condition.worn), (90, Condition.sound))
-  days = List.filled(20, without_night(school_day(29, percent)))
+  days = List.filled(20, school_day(29, percent))
   expect Findings([finch(days)], []).batteries[0].condition() == verdict
 }
 

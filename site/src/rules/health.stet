@@ -1,8 +1,9 @@
-// Estimates a battery's health from how far its level fell for the work that it did. How high the
-// level was plays no part.
+// Estimates a battery's health from how far its level fell for the work that it did in school. How
+// high the level was plays no part.
 import ./fleet { Day, Model, Percent, Reading, Tablet }
 import ./gaps { has_gap }
 import ./spells { Spell }
+import ./timetable { first_bell }
 
 // A battery that holds 70% reads as low as 66% if its apps draw 5% over their listed power. The
 // readings can't tell that from wear, so anything between these two is too close to call.
@@ -46,15 +47,18 @@ fn drains(day: Day) -> List<Drain> {
   claim if has_gap(day) { result.is_empty() }
   claim every model: Model {
     every power in [100, 105] {
-      if falls_gently(day.readings, model, power) {
+      if falls_gently(from_8_am(day), model, power) {
         every drain in result { not is_fast(drain.points - 1, drain.energy, model, power) }
       }
     }
   }
 
   if has_gap(day) { return [] }
-  draining = spells.cut(day.readings).filter(spell => spell.trend == :draining)
-  draining.map(spell => measure(day.readings, spell))
+
+  // A night's readings can't tell a battery that holds its charge from a charger that holds it.
+  in_school = day.readings.filter(reading => reading.minute >= first_bell)
+  draining = spells.cut(in_school).filter(spell => spell.trend == :draining)
+  draining.map(spell => measure(in_school, spell))
 }
 
 // A step that ends at zero is left out, since nobody knows how much of it the tablet was on for.
@@ -132,7 +136,7 @@ spec fn work_done(readings: [Reading], first: Int, last: Int) -> Int {
 
 pub spec fn never_drains_fast(tablet: Tablet, power: Int) -> Bool {
   every day in tablet.days {
-    has_gap(day) or falls_gently(day.readings, tablet.model, power)
+    has_gap(day) or falls_gently(from_8_am(day), tablet.model, power)
   }
 }
 
@@ -215,19 +219,20 @@ proof fn same_drains(a: Day, b: Day) {
 
   claim identical(drains(a), drains(b))
 
-  prove has_gap(a) == has_gap(b)
+  spec xs = from_8_am(a)
+  spec ys = from_8_am(b)
 
-  spells.same_trends_same_spells(a.readings, b.readings)
-  prove every spell in spells.cut(a.readings) {
-    if measure(a.readings, spell) returns x and measure(b.readings, spell) returns y { x == y }
+  spells.same_trends_same_spells(xs, ys)
+  prove every spell in spells.cut(xs) {
+    if measure(xs, spell) returns x and measure(ys, spell) returns y { x == y }
   }
 }
 
-// The two take the same steps, with the same apps, and are flat or full at the same times. A
-// tablet that has switched off is flat, so both do that or neither does.
+// In school, the two take the same steps, with the same apps, and are flat or full at the same
+// times. Both have a gap or neither does.
 spec fn move_alike(one: Day, other: Day) -> Bool {
-  if one.is_off_at(15 * 60) != other.is_off_at(15 * 60) { return false }
-  (a, b) = (one.readings, other.readings)
+  if has_gap(one) != has_gap(other) { return false }
+  (a, b) = (from_8_am(one), from_8_am(other))
   a.size == b.size and every at in 0..a.size {
     a[at].minute == b[at].minute
       and a[at].app == b[at].app

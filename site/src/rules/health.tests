@@ -66,6 +66,7 @@ fn plain_health(tablet: Tablet) -> Int? {
   for day in tablet.days {
     var lost = 0, used = 0
     for at, before in day.readings {
+      if before.minute < 480 { continue }
       if day.readings.get(at + 1) is some(after) and 0 < after.level <= min(before.level, 99) {
         lost += before.level - after.level
         used += after.app.milliwatts * (after.minute - before.minute)
@@ -96,19 +97,27 @@ test "the estimate matches a plain version" (
   steps: [(Fall, App); 46],
   copies: Copies,
 ) {
-  var readings: List<Reading> = [Reading { minute: 0, level: start, app: :asleep }]
+  var readings: List<Reading> = [Reading { minute: 440, level: start, app: :asleep }]
   for at, (fall, app) in steps {
     level = if fall < 0 { 100 - at } else { max(readings[at].level - fall, 0) }
-    readings.push(Reading { minute: (at + 1) * 10, level, app })
+    readings.push(Reading { minute: 440 + (at + 1) * 10, level, app })
   }
 
   tablet = Tablet { ..finch(List.filled(copies, day_with(readings))), model }
   expect estimate(tablet).map(percent => Int(percent)) == plain_health(tablet)
 }
 
-test "a spell that lasts a night and a whole school day counts" {
-  readings = List.filled_by(46, at => Reading { minute: at * 6, level: 99 - 2 * at, app: :notes })
+test "a spell of many readings counts" {
+  readings =
+    List.filled_by(46, at => Reading { minute: 480 + at * 6, level: 99 - 2 * at, app: :notes })
   expect estimate(finch(List.filled(2, day_with(readings)))) == 50
+}
+
+// The day's seven hours take 70 points of a new battery, and this one loses 87 besides rounding.
+test "the readings at both bells count, and none before the first" (night: [Percent; 17]) {
+  var day = day_with(hourly([99, 86, 74, 61, 49, 36, 24, 11]))
+  for at, level in night { day.readings[at].level = level }
+  expect estimate(finch([day, day])) == 80
 }
 
 test "a day with a gap counts neither toward a verdict nor against one" {

@@ -12,8 +12,12 @@ pub const all_writing: Timetable = [
   :writing, :writing, :writing, :writing, :lunch, :writing, :writing,
 ]
 
-pub fn hourly(levels: [Percent], app: App = :notes) -> List<Reading> {
-  List.filled_by(levels.size, hour => Reading { minute: hour * 60, level: levels[hour], app })
+pub fn hourly(levels: [Percent], app: App = :notes, from: Minute = 480) -> List<Reading> {
+  List.filled_by(levels.size, hour => Reading {
+    minute: from + hour * 60,
+    level: levels[hour],
+    app,
+  })
 }
 
 pub fn finch(days: [Day], name: Str = "AG-101") -> Tablet {
