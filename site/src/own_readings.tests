@@ -551,3 +551,35 @@ test "a worn battery is found though its charger holds it at 99%, and its night 
   tab.click("Repair plan")
   expect jobs_in(tab) == ["Replace the battery in Zed", "2"]
 }
+
+test "a heavy lesson isn't blamed if Zed ran only its reader in it" {
+  var lines = zed()
+  for edit row in lines.timetable[1..] {
+    row = row.replace(all_reading, "Film,Reading,Reading,Reading,Reading,Reading,Reading")
+  }
+
+  expect_worn(open_with(lines))
+}
+
+// Zed's Thursday has these lessons, and these readings after 8 am. Each is a time, a level and an
+// app.
+fn zed_on_thursday(lessons: Str, readings: [Str]) -> Lines {
+  var lines = zed_without(["09:", "10:", "11:", "12:", "13:"])
+  lines.timetable[2] = "Elm Street,3,2027-01-07,{lessons}"
+  for reading in readings { lines.readings.push("Zed,2027-01-07 {reading},") }
+  lines
+}
+
+test "a tablet that goes dark on its reader is unexplained, though its timetable has Science" {
+  tab = open_with(zed_on_thursday("Science,Science,Science,Reading,Reading,Reading,Reading", [
+    "09:00,89,E-reader", "10:00,78,E-reader", "10:15,75,E-reader", "10:30,0,E-reader",
+  ]))
+  expect failures_in(tab)[0] == "Thu, Jan 7, 10:30 am: Unexplained"
+  tab.click("Replay")
+  tab.type("Day", "Thu, Jan 7")
+  expect tab.texts(css("[aria-label='No known fix'] button")) == ["Zed"]
+  for fix in ["Lighter timetable", "Full charge", "Replace worn batteries"] {
+    tab.click(fix)
+    expect tab.is_visible("Zed: 0%") and tab.is_visible("1 dead")
+  }
+}
