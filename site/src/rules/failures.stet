@@ -129,6 +129,24 @@ fn cause_of(run: Run?, died_at: Tick, is_slot_at_fault: Bool) -> Cause {
   }
 }
 
+// If a tablet got through a lesson with no heavy app, which lesson it was changes no cause.
+pub proof fn lesson_is_ignored(
+  a: Tablet,
+  b: Tablet,
+  day: Int,
+  period: Int,
+  health: Percent?,
+  faulty_slots: [Slot],
+) {
+  require a.model == b.model and 0 <= day < min(a.days.size, b.days.size)
+  require a.days[day].differs_in_lesson_only(b.days[day], period)
+  require a.days[day].got_through_lightly(period)
+
+  claim if on_day(a, day, health, faulty_slots) returns x and on_day(b, day, health, faulty_slots) returns y {
+    x?.cause == y?.cause
+  }
+}
+
 // With no gap, a tablet also died if it last read 0% before the first bell.
 pub spec fn died_on(tablet: Tablet, day: Int) -> Bool {
   if not (0 <= day < tablet.days.size) { return false }

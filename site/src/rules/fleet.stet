@@ -116,3 +116,29 @@ pub spec fn Day.level_by(self, tick: Int) -> Percent {
 
   if @is_seen_flat_by(tick) { 0 } else { @level_at(8 * 60 + 15 * tick) }
 }
+
+// It was neither flat at the first bell, nor has it read 0% since.
+pub spec fn Day.is_on_by(self, minute: Int) -> Bool {
+  @readings.size > 0
+    and @level_at(8 * 60) > 0
+    and every reading in @readings { reading.level > 0 or not (8 * 60 < reading.minute <= minute) }
+}
+
+// A reading shows that it was still on at the end of this period, and none that tells of the period
+// names a heavy app.
+pub spec fn Day.got_through_lightly(self, period: Int) -> Bool {
+  (from, to) = (8 * 60 + 60 * period, 9 * 60 + 60 * period)
+  any last in @readings {
+    last.minute >= to
+      and @is_on_by(last.minute)
+      and every reading in @readings {
+        if from < reading.minute <= last.minute { reading.app is not :game_maker | :video_editor | :virtual_lab }
+      }
+  }
+}
+
+pub spec fn Day.differs_in_lesson_only(self, other: Day, period: Int) -> Bool {
+  @slot == other.slot
+    and @readings == other.readings
+    and every at in 0..7 { at == period or @lessons[at] == other.lessons[at] }
+}

@@ -1,4 +1,4 @@
-import ./samples { all_writing, cut_short, finch_8, school_day, three_labs }
+import ./samples { Step, all_writing, cut_short, drawn_day, finch_8, school_day, three_labs }
 import ./timetable { Lesson }
 
 type Health = Int where 1 <= it <= 100
@@ -80,6 +80,41 @@ test "the prediction matches a minute-by-minute model" (
   run = run_of(start, percent, lessons[..])
   expect run.predict(Fixes {}) == run.recorded
   expect run.predict(Fixes { full_charge: true }) == run_of(100, percent, lessons[..]).recorded
+}
+
+// A plain version of what a Finch should have had, which watches the clock a minute at a time.
+fn plain_prediction(day: Day, percent: Health, fixes: Fixes) -> List<Int> {
+  began_at = day.level_at(480)
+  zero = day.readings.first_where(reading => reading.minute > 480 and reading.level == 0)
+  flat_from = if began_at == 0 { 480 } else { zero?.minute else 901 }
+  while_on = day.readings.filter(reading => reading.minute < flat_from)
+
+  per_point = 156 * if fixes.new_battery { 100 } else { percent }
+  var energy = per_point * if fixes.full_charge { 100 } else { began_at }
+  var levels: List<Int> = [energy / per_point]
+  for minute in 481..=900 {
+    lesson = day.lessons[(minute - 481) / 60]
+    app = while_on.first_where(reading => reading.minute >= minute)?.app else lesson.app
+    is_swapped =
+      fixes.lighter_lessons and lesson is :coding | :film | :science and app.milliwatts >= 7000
+    energy = max(energy - if is_swapped { 3300 } else { app.milliwatts }, 0)
+    if minute % 15 == 0 { levels.push(energy.ceil_div(per_point)) }
+  }
+
+  levels
+}
+
+test "whenever a tablet reports, and whatever it runs, the prediction matches a plain version" (
+  start: Percent,
+  percent: Health,
+  lessons: [Lesson; 7],
+  steps: [Step; 16],
+  fixes: Fixes,
+) {
+  day = drawn_day(start, lessons[..], steps)
+  tried = Fixes { ..fixes, new_battery: fixes.new_battery and percent <= 65 }
+  expect whole(percent, day).predict(tried).map(level => Int(level))
+    == plain_prediction(day, percent, tried)
 }
 
 test "every fix together does at least as well as some" (

@@ -69,6 +69,24 @@ pub fn steady_day(lesson: Lesson, end: Percent, last_tick: Int = 28) -> Day {
   Day { date: monday, slot: none, lessons: List.filled(7, lesson), readings }
 }
 
+// The minutes since the reading before, the points lost in them, and the app that ran.
+pub type Wait = Int where 1 <= it <= 60
+pub type Fall = Int where 1 <= it <= 15
+pub data Step { wait: Wait, fall: Fall, app: App }
+
+// The tablet reports at these odd times, and then hourly if it's still on, so the day has no gap.
+pub fn drawn_day(start: Percent, lessons: Timetable, steps: [Step]) -> Day {
+  var readings = night_at_30() + [Reading { minute: 480, level: start, app: :asleep }]
+  for step in steps + List.filled(7, Step { wait: 60, fall: 1, app: :quiz }) {
+    before = readings[readings.size - 1]
+    if before.minute + step.wait > 900 { break }
+    level = (before.level - step.fall).clamp(0, 100)
+    readings.push(Reading { minute: before.minute + step.wait, level, app: step.app })
+  }
+
+  Day { date: monday, slot: none, lessons, readings }
+}
+
 // The tablet goes dark at ten o'clock, whatever it had left.
 pub fn cut_short(take day: Day) -> Day {
   for edit reading in day.readings {
