@@ -13,7 +13,7 @@ It's written in Stet, whose pages are experimental. It has been tried only in Ch
 - **The bells and the apps' power are fixed.** School is seven lessons of an hour, from 8 am to 3 pm, and the files can't change that or what an app draws.
 - **A tablet that goes silent above 10%, or from 2 pm on, isn't counted as dead.** Nor is one that goes silent before 8 am with some charge. After more than an hour of school time, its day has a gap.
 - **A battery that's truly a little under 70% may never be called worn,** since it can read as too close to call, or as sound. In 18 of the first 1,000 districts, one worn battery is a close call.
-- **A narrow replay counts as an answer.** It uses an estimated health and the lessons' listed power, so about 1 in 200 tablets that "would have lasted from full" wouldn't have.
+- **A narrow replay counts as an answer.** It uses an estimated health and the apps' listed power, so about 1 in 200 tablets that "would have lasted from full" wouldn't have.
 - **A replay runs down to 0%,** even for a tablet that switches off sooner. So one that "would have ended the day at 2%" may still switch off in its last lesson.
 - **A battery with too few readings is replayed as new,** though it may be worn. Its sheet and its stories say so.
 - **The plan credits only what one job would prevent.** With $2,000 it claims 514 of the first district's 584 failures, though its jobs together would prevent 545. A battery that would help only along with another job is never offered.
@@ -54,7 +54,7 @@ Files of 500 tablets for 30 days, with 660,000 readings, opened in under 2 secon
 
 The proofs cover the rules that turn readings into findings, for any tablets and days, made up or opened. They don't rule out the page's stopping with an error. Two phrases below mean less than they seem to:
 
-- **"Would have" and "should have" mean going by the replay.** It takes a tablet to run its timetable's apps, whatever apps its readings name, and to stay on down to 0%. So heavy lessons can be blamed on a day when it ran no heavy app.
+- **"Would have" and "should have" mean going by the replay.** It takes a tablet to run the apps that its readings name, up to its last reading before it ran flat, or its last of all on a day that it lasted. After that it runs its timetable's, and stays on down to 0%.
 - **The level at the first bell is the last reading up to 8 am,** which may be three hours old.
 
 **A tablet is never called worn merely because it started the day low.** Health compares the points that a battery lost with the energy that its apps took, going by its readings from 8 am to 3 pm, both included. A battery isn't judged until it has lost 150 points. Then it's worn at 65% or under, and sound at 70% or over. From 66% to 69% it's "Too close to call", since a sound one reads that low if its apps draw 5% extra. A close call counts as neither, is replayed at the health that it reads, and is never blamed or replaced.
@@ -80,6 +80,7 @@ The proofs cover the rules that turn readings into findings, for any tablets and
 - Proved: a tablet that's at 0% at the first bell is under "Bad cart slot" if it spent the night in a faulty one, and otherwise under "Missed charge". It's never under wear, lessons or unexplained.
 - Proved: for any list of failures, the five causes' counts add up to its size. Filters never repeat a failure, and one that passes them is on its own cause's card and no other.
 - Proved: on a day with no gap, a failure has a lesson just when the tablet went into that lesson with some charge, and ran out during it.
+- Proved: if a tablet got through a lesson with no heavy app, which lesson it was changes no cause. "Got through" means that a reading at the lesson's end or later shows it still on. Lessons are blamed only if a heavy one had a heavy app, or had time left after the tablet's last reading before it ran flat.
 - Only tested: which failures a school, model, lesson or slot matches, and which filter replaces which.
 
 **A tablet is never taken to have switched off above 10%, or if it reports again later that day.**
@@ -104,7 +105,7 @@ The proofs cover the rules that turn readings into findings, for any tablets and
 **The spells, the replay and the plan.**
 
 - Proved: the spells cover a day's readings with nothing left out and no overlap. A level that holds steady after a rise is still "Charging", up to 8 am.
-- Proved: a replay keeps to the record until a fix changes something, and all day if the tablet should still have had over 15% when it died. Once a fix acts, its levels are what the lessons' listed power would leave, but never less than the tablet really had, and they rise only where the record does.
+- Proved: a replay keeps to the record until a fix changes something, and all day if the tablet should still have had over 15% when it died. Once a fix acts, its levels are what the apps' listed power would leave, but never less than the tablet really had, and they rise only where the record does.
 - Proved: the plan stays within its budget, and lists no job twice. It lists a free job exactly when that prevents 5 failures or more. Every job with a price is either bought or left waiting.
 - Proved: a job is credited with just the failures whose cause it mends, and that it would have prevented alone. Mending a slot, checking a port and putting tablets away are each taken to give a charge of 100%.
 - Only tested: the prices, and that the plan is the best one, against every other choice from six repairs.
@@ -124,7 +125,7 @@ What the screens show is only tested, and so is their passing the right values t
 - Headers, lessons and apps are spelled as the page lists them, in UTF-8. Spaces around a cell and rows of blank cells are ignored. A blank name is a mistake, and so is a row with more or fewer cells than its header.
 - A downloaded name that a spreadsheet would run as a formula gets a ' before it, which opening takes off.
 - A battery with too few readings has no health, and is never blamed or replaced.
-- A lighter timetable teaches coding, film and science from the browser. The apps' power and the prices are made up, and a weekend is treated as one night.
+- A lighter timetable swaps only a heavy app in a heavy lesson, for the browser. The heavy lessons are Coding, Film and Science, and their three apps are the heavy ones. The apps' power and the prices are made up, and a weekend is treated as one night.
 - The plan credits a job only with the failures that it would have prevented alone, and each failure to one job at most. It leaves out a free job that would prevent fewer than 5 failures, and so does the work order.
 
 ## The code

@@ -5,6 +5,7 @@ import ./gaps { has_gap, morning_level }
 import ./replay { Fixes, Run }
 import ./slots { got_no_charge, is_morning_of }
 import ./timetable { Lesson, Tick, Timetable, period_of, tick_by }
+import ./usage { is_heavy_at }
 
 pub table Cause | label: Str {
   missed_charge | "Missed charge"
@@ -32,8 +33,8 @@ pub data Failure {
 // Returns none if the tablet was already flat at the first bell.
 pub fn Failure.lesson(self) -> Lesson? {
   // A lesson is named just when the tablet went into it with some charge, and ran out during it.
-  claim if @run is some(run) and run.lessons == @lessons and run.first_died_at(@died_at) {
-    every lesson: Lesson { (result == lesson) == ran_out_in(run, lesson) }
+  claim if @run is some(run) and run.first_died_at(@died_at) {
+    every lesson: Lesson { (result == lesson) == ran_out_in(run, @lessons, lesson) }
   }
 
   if @died_at == 0 { none } else { @lessons[period_of(@died_at)] }
@@ -50,6 +51,7 @@ pub fn of_tablet(tablet: Tablet, health: Percent?, faulty_slots: [Slot]) -> List
   }
 
   claim every failure in result { is_not_written_off(failure, tablet.days[failure.day]) }
+  claim every failure in result { spares_light_days(failure, tablet.days[failure.day]) }
 
   var failures = List<Failure>()
   for day in 0..tablet.days.size {
@@ -71,6 +73,7 @@ fn on_day(tablet: Tablet, day: Int, health: Percent?, faulty_slots: [Slot]) -> F
       and is_true_of(failure, tablet, health, faulty_slots)
       and is_fair(failure, faulty_slots)
       and is_not_written_off(failure, tablet.days[day])
+      and spares_light_days(failure, tablet.days[day])
   }
 
   record = tablet.days[day]
@@ -79,6 +82,7 @@ fn on_day(tablet: Tablet, day: Int, health: Percent?, faulty_slots: [Slot]) -> F
 
   prove (died_at == 0) == (morning_level(record) == 0)
   prove if run is some(whole) { whole.recorded[0] == record.level_at(8 * 60) }
+  proof usage.only_heavy_minutes_are_lightened(record)
 
   // A night that ends at 0% has failed, whatever gaps it has.
   has_night_failed =
@@ -112,9 +116,7 @@ pub fn seen_flat_at(day: Day) -> Tick? {
 // A tablet that was flat at the first bell is put down to its night, whatever else it needed.
 fn cause_of(run: Run?, died_at: Tick, is_slot_at_fault: Bool) -> Cause {
   claim result == right_cause(run, died_at, is_slot_at_fault)
-  claim if result == :heavy_lessons {
-    run is some(whole) and any lesson in whole.lessons { lesson is :coding | :film | :science }
-  }
+  claim if result == :heavy_lessons { run is some(whole) and whole.is_lightened_by(28) }
 
   night: Cause = if is_slot_at_fault { :bad_slot } else { :missed_charge }
   if died_at == 0 { return night }
@@ -142,9 +144,12 @@ pub proof fn lesson_is_ignored(
   require a.days[day].differs_in_lesson_only(b.days[day], period)
   require a.days[day].got_through_lightly(period)
 
-  claim if on_day(a, day, health, faulty_slots) returns x and on_day(b, day, health, faulty_slots) returns y {
+  claim if on_day(a, day, health, faulty_slots) returns x
+      and on_day(b, day, health, faulty_slots) returns y {
     x?.cause == y?.cause
   }
+
+  replay.same_apps_same_run(a.model, health, a.days[day], b.days[day], period)
 }
 
 // With no gap, a tablet also died if it last read 0% before the first bell.
@@ -168,6 +173,11 @@ spec fn is_not_written_off(failure: Failure, day: Day) -> Bool {
     and every reading in day.readings { reading.minute < 8 * 60 + 15 * failure.died_at }
 }
 
+// Lessons are blamed only if a heavy one had a heavy app, or was still to come when it ran flat.
+spec fn spares_light_days(failure: Failure, day: Day) -> Bool {
+  failure.cause != :heavy_lessons or any minute in 481..=900 { is_heavy_at(day, minute) }
+}
+
 spec fn is_first_seen_flat(day: Day, tick: Tick) -> Bool {
   if morning_level(day) == 0 { return tick == 0 }
   tick > 0
@@ -175,8 +185,8 @@ spec fn is_first_seen_flat(day: Day, tick: Tick) -> Bool {
     and every earlier in 0..tick { not day.is_seen_flat_by(earlier) }
 }
 
-spec fn ran_out_in(run: Run, lesson: Lesson) -> Bool {
-  any period, taught in run.lessons {
+spec fn ran_out_in(run: Run, lessons: Timetable, lesson: Lesson) -> Bool {
+  any period, taught in lessons {
     taught == lesson
       and (every tick in 0..=4 * period { run.recorded[tick] > 0 })
       and any tick in 4 * period..=4 * period + 4 { run.recorded[tick] == 0 }
@@ -251,7 +261,7 @@ pub spec fn is_fair(failure: Failure, faulty_slots: [Slot]) -> Bool {
       and (run.recorded[0] == 100 or any tick in 0..=28 { run.should_have(full, tick) == 0 })
     :bad_slot => run.recorded[0] < 100 and failure.slot is some(slot) and faulty_slots.has(slot)
     :missed_charge => run.recorded[0] < 100
-    :heavy_lessons => any lesson in run.lessons { lesson is :coding | :film | :science }
+    :heavy_lessons => any lesson in failure.lessons { lesson is :coding | :film | :science }
     :unexplained => true
   }
 }

@@ -111,7 +111,7 @@ pub spec fn Day.is_seen_flat_by(self, tick: Int) -> Bool {
   @is_off_at(8 * 60 + 15 * tick) or any reading in @readings { reading.is_flat_by(tick) }
 }
 
-pub spec fn Day.level_by(self, tick: Int) -> Percent {
+pub spec fn Day.level_by(self, tick: Int) -> Int {
   require @readings.size > 0
 
   if @is_seen_flat_by(tick) { 0 } else { @level_at(8 * 60 + 15 * tick) }
@@ -129,11 +129,11 @@ pub spec fn Day.is_on_by(self, minute: Int) -> Bool {
 pub spec fn Day.got_through_lightly(self, period: Int) -> Bool {
   (from, to) = (8 * 60 + 60 * period, 9 * 60 + 60 * period)
   any last in @readings {
-    last.minute >= to
-      and @is_on_by(last.minute)
-      and every reading in @readings {
-        if from < reading.minute <= last.minute { reading.app is not :game_maker | :video_editor | :virtual_lab }
+    last.minute >= to and @is_on_by(last.minute) and every reading in @readings {
+      if from < reading.minute <= last.minute {
+        reading.app is not :game_maker | :video_editor | :virtual_lab
       }
+    }
   }
 }
 

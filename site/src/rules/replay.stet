@@ -2,9 +2,8 @@
 import ./fleet { Day, Model, Percent }
 import ./gaps { has_gap }
 import ./health
-import ./timetable {
-  App, Tick, Timetable, last_tick, minute_of, period_of, tick_by, tick_minutes, ticks_per_period,
-}
+import ./timetable { Tick, last_tick, minute_of, tick_by }
+import ./usage { Usage }
 
 pub data Fixes {
   full_charge: Bool = false,
@@ -30,7 +29,8 @@ pub const mystery_margin = 15
 // The battery's level at each tick.
 pub type Levels = List<Percent> where it.size == last_tick + 1
 
-pub data Run { model: Model, health: Percent?, lessons: Timetable, recorded: Levels }
+// `usual` is what the day asked of the battery, and `lighter` is that on a lighter timetable.
+pub data Run { model: Model, health: Percent?, usual: Usage, lighter: Usage, recorded: Levels }
 
 // A day with a gap can't be played again, so it has no run.
 pub fn Run.of(model: Model, health: Percent?, day: Day) -> Run? {
@@ -38,7 +38,13 @@ pub fn Run.of(model: Model, health: Percent?, day: Day) -> Run? {
   claim if result is some(run) { run.is_of(model, health, day) }
 
   if has_gap(day) { return none }
-  Run { model, health, lessons: day.lessons, recorded: levels_of(day) }
+  Run {
+    model,
+    health,
+    usual: Usage(day, false),
+    lighter: Usage(day, true),
+    recorded: levels_of(day),
+  }
 }
 
 pub fn levels_of(day: Day) -> Levels {
@@ -113,8 +119,20 @@ pub fn Run.levels(self, fixes: Fixes) -> Levels {
 
 fn Run.takes_effect_at(self, applied: Fixes) -> Tick {
   if applied.full_charge or applied.new_battery { return 0 }
-  period = @lessons.find_where(lesson => lesson.is_heavy()) else panic("some fix applies")
-  period * ticks_per_period
+  (@first_lightened() else panic("some fix applies")) - 1
+}
+
+// Returns the first tick by which a lighter timetable has swapped an app.
+fn Run.first_lightened(self) -> Tick? {
+  claim every tick in 0..=28 {
+    @is_lightened_by(tick) == (result is some(first) and first <= tick)
+  }
+
+  for tick in 1..=last_tick {
+    if @lighter.used[tick] != @usual.used[tick] { return tick }
+  }
+
+  none
 }
 
 pub fn Run.need(self) -> Need {
@@ -132,12 +150,12 @@ pub fn Run.need(self) -> Need {
   if @is_worn() and @lasts(Need.both.fixes) { :both } else { :unknown }
 }
 
-// Only a worn battery is replaced, and only a heavy lesson is lightened.
+// Only a worn battery is replaced, and only a heavy app in a heavy lesson is swapped.
 pub fn Run.applicable(self, fixes: Fixes) -> Fixes {
   Fixes {
     full_charge: fixes.full_charge and @recorded[0] < 100,
     new_battery: fixes.new_battery and @is_worn(),
-    lighter_lessons: fixes.lighter_lessons and @lessons.any(lesson => lesson.is_heavy()),
+    lighter_lessons: fixes.lighter_lessons and @first_lightened() is not none,
   }
 }
 
@@ -158,61 +176,40 @@ fn Run.predict(self, fixes: Fixes) -> Levels {
   per_point = @model.energy_per_point() * percent / 100
   start: Percent = if fixes.full_charge { 100 } else { @recorded[0] }
 
-  var levels: List<Percent> = [start]
-  var energy = start * per_point
-  for tick in 1..last_tick + 1 {
-    invariant energy == max(start * per_point - @used_by(fixes, tick - 1), 0)
-    invariant levels.size == tick
-    invariant every done in 0..tick { levels[done] == @should_have(fixes, done) }
-
-    lesson = @lessons[period_of(tick)]
-    app = if fixes.lighter_lessons { lesson.lighter_app() } else { lesson.app }
-    energy = max(energy - app.milliwatts * tick_minutes, 0)
-    prove per_point == @model.watt_hours * 6 * percent
-    prove energy == max(start * per_point - @used_by(fixes, tick), 0)
-    proof rounds_up(start, @used_by(fixes, tick), per_point)
-    prove energy.ceil_div(per_point) == @should_have(fixes, tick)
-    levels.push(energy.ceil_div(per_point))
-  }
-
-  levels
+  asked = if fixes.lighter_lessons { @lighter } else { @usual }
+  prove per_point == @model.watt_hours * 6 * percent
+  List.filled_by(last_tick + 1, tick => max(start - asked.used[tick] / per_point, 0))
 }
 
-// Rounding up what's left is the same as rounding down what's gone.
-proof fn rounds_up(start: Int, used: Int, per_point: Int) {
-  require used >= 0 and per_point > 0
+pub proof fn same_apps_same_run(model: Model, health: Percent?, a: Day, b: Day, period: Int) {
+  require a.differs_in_lesson_only(b, period) and a.got_through_lightly(period)
 
-  claim max(start * per_point - used, 0).ceil_div(per_point) == max(start - used / per_point, 0)
+  claim if Run.of(model, health, a) returns x and Run.of(model, health, b) returns y { x == y }
+
+  prove has_gap(a) == has_gap(b)
+  usage.same_apps_same_use(a, b, period, false)
+  usage.same_apps_same_use(a, b, period, true)
 }
 
 // The rest says what the replay should come to. It spells out its numbers, so that a change to one
 // of the code's constants doesn't move it too.
 
-// The run has the day's lessons, and its level at each quarter hour from 8 am to 3 pm.
+// The run has the day's apps, and its level at each quarter hour from 8 am to 3 pm.
 pub spec fn Run.is_of(self, model: Model, health: Percent?, day: Day) -> Bool {
   day.readings.size > 0
     and @model == model
     and @health == health
-    and @lessons == day.lessons
+    and @usual.is_of(day, false)
+    and @lighter.is_of(day, true)
     and every tick in 0..=28 { @recorded[tick] == day.level_by(tick) }
 }
 
-// The energy that the lessons take in their first so many quarter hours.
-pub spec fn Run.used_by(self, fixes: Fixes, quarters: Int) -> Int {
-  require 0 <= quarters <= 28
-  claim result >= 0
-
-  if quarters == 0 { return 0 }
-  listed = @lessons[(quarters - 1) / 4].app.milliwatts
-  milliwatts = if fixes.lighter_lessons { min(listed, App.browser.milliwatts) } else { listed }
-  @used_by(fixes, quarters - 1) + 15 * milliwatts
-}
-
-// The level that the lessons should leave, going by the battery's health alone.
+// The level that the apps should leave, going by the battery's health alone.
 pub spec fn Run.should_have(self, fixes: Fixes, tick: Tick) -> Int {
   start = if fixes.full_charge { 100 } else { @recorded[0] }
   percent = if fixes.new_battery and @is_worn() { 100 } else { max(@health else 100, 1) }
-  max(start - @used_by(fixes, tick) / (@model.watt_hours * 6 * percent), 0)
+  asked = if fixes.lighter_lessons { @lighter } else { @usual }
+  max(start - asked.used[tick] / (@model.watt_hours * 6 * percent), 0)
 }
 
 pub spec fn Run.first_died_at(self, tick: Tick) -> Bool {
@@ -224,19 +221,21 @@ pub spec fn Run.went_dark_early(self) -> Bool {
   any tick in 0..=28 { @first_died_at(tick) and @should_have(Fixes {}, tick) > 15 }
 }
 
+pub spec fn Run.is_lightened_by(self, tick: Tick) -> Bool {
+  any earlier in 0..=tick { @lighter.used[earlier] != @usual.used[earlier] }
+}
+
 spec fn Run.is_changed_by_then(self, fixes: Fixes, tick: Tick) -> Bool {
   (fixes.full_charge and @recorded[0] < 100)
     or (fixes.new_battery and @is_worn())
-    or (fixes.lighter_lessons and any period, lesson in @lessons {
-      4 * period < tick and lesson is :coding | :film | :science
-    })
+    or (fixes.lighter_lessons and @is_lightened_by(tick))
 }
 
 spec fn Run.would_have(self, fixes: Fixes, tick: Tick) -> Int {
   if @went_dark_early() or not @is_changed_by_then(fixes, tick) { return @recorded[tick] }
   if @is_changed_by_then(fixes, 0) { return max(@should_have(fixes, tick), @recorded[tick]) }
-  first_heavy = @lessons.find_where(lesson => lesson is :coding | :film | :science) else 0
-  max(min(@should_have(fixes, tick), @recorded[4 * first_heavy]), @recorded[tick])
+  last_unchanged = (@first_lightened() else 1) - 1
+  max(min(@should_have(fixes, tick), @recorded[last_unchanged]), @recorded[tick])
 }
 
 pub spec fn Run.would_last(self, fixes: Fixes) -> Bool {

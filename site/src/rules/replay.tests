@@ -1,5 +1,5 @@
 import ./samples { Step, all_writing, cut_short, drawn_day, finch_8, school_day, three_labs }
-import ./timetable { Lesson }
+import ./timetable { Lesson, Timetable }
 
 type Health = Int where 1 <= it <= 100
 

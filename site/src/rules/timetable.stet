@@ -42,13 +42,14 @@ pub table Lesson | label: Str | app: App {
 
 pub type Timetable = List<Lesson> where it.size == period_count
 
-pub fn Lesson.is_heavy(self) -> Bool { @app.milliwatts > App.browser.milliwatts }
+fn App.is_heavy(self) -> Bool { @milliwatts > App.browser.milliwatts }
+pub fn Lesson.is_heavy(self) -> Bool { @app.is_heavy() }
 
-// On a lighter timetable, a heavy lesson is taught from the browser.
-pub fn Lesson.lighter_app(self) -> App {
-  claim result.milliwatts <= @app.milliwatts
+// On a lighter timetable, the browser takes the place of a heavy app in a heavy lesson.
+pub fn Lesson.lighten(self, app: App) -> App {
+  claim result.milliwatts <= app.milliwatts
 
-  if @is_heavy() { :browser } else { @app }
+  if @is_heavy() and app.is_heavy() { :browser } else { app }
 }
 
 pub fn minute_of(tick: Tick) -> Int { first_bell + tick * tick_minutes }
