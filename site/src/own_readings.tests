@@ -583,3 +583,56 @@ test "a tablet that goes dark on its reader is unexplained, though its timetable
     expect tab.is_visible("Zed: 0%") and tab.is_visible("1 dead")
   }
 }
+
+test "a charge over lunch is in the replay, so a new battery saves the day" {
+  tab = open_with(zed_on_thursday("Reading,Reading,Reading,Reading,Lunch,Science,Science", [
+    "09:00,80,E-reader", "10:00,60,E-reader", "11:00,40,E-reader", "12:00,20,E-reader",
+    "13:00,100,Asleep", "14:00,24,3D lab", "14:15,5,3D lab", "14:30,0,3D lab",
+  ]))
+  expect failures_in(tab)
+    == ["Thu, Jan 7, 2:30 pm: Worn battery", "Wed, Jan 6, 1:00 pm: Worn battery"]
+  tab.click("Zed on Thu, Jan 7")
+  expect tab.is_visible("Worn battery: it holds 55% of what a new one does.")
+  expect tab.has_text(css(".story"), "with a new battery too, it would have ended the day at 16%.")
+
+  // 1 pm is at x = 476, and a level is at y = 224 - 2 × level.
+  replayed = tab.attribute(css(".day-chart .replayed"), "points") else ""
+  expect replayed.contains(" 476,24 ") and replayed.ends_with(" 596,192")
+  tab.click("Close")
+  tab.click("Repair plan")
+  expect jobs_in(tab) == ["Replace the battery in Zed", "2"]
+
+  tab.click("Replay")
+  tab.type("Day", "Thu, Jan 7")
+  tab.click("Replace worn batteries")
+  for (tick, level) in [(16, 56), (20, 100), (28, 16)] {
+    tab.type("Time", "{tick}")
+    expect tab.is_visible("Zed: {level}%")
+  }
+
+  tab.click("Replace worn batteries")
+  tab.click("Lighter timetable")
+  expect tab.is_visible("Zed: 40%")
+}
+
+// Zed stays at 20% all night, is charged in class on Thursday, and then goes dark.
+fn zed_charged_in_class() -> Lines {
+  var lines = zed_on_thursday(all_reading, [
+    "09:00,60,E-reader", "10:00,100,E-reader", "11:00,80,E-reader", "11:15,0,E-reader",
+  ])
+  for edit row in lines.readings[1..] {
+    if "2027-01-06 16:00" <= row[4..20] <= "2027-01-07 08:00" { row = row.replace(",100,", ",20,") }
+  }
+
+  lines
+}
+
+test "a tablet that goes dark soon after a full charge in class didn't miss a charge" {
+  tab = open_with(zed_charged_in_class())
+  expect failures_in(tab)[0] == "Thu, Jan 7, 11:15 am: Unexplained"
+  tab.click("Zed on Thu, Jan 7")
+  expect tab.has_text(
+    css(".story"),
+    "Its charge, its battery and its lessons don't account for that",
+  )
+}
