@@ -187,6 +187,7 @@ pub proof fn same_apps_same_run(model: Model, health: Percent?, a: Day, b: Day, 
   claim if Run.of(model, health, a) returns x and Run.of(model, health, b) returns y { x == y }
 
   prove has_gap(a) == has_gap(b)
+
   usage.same_apps_same_use(a, b, period, false)
   usage.same_apps_same_use(a, b, period, true)
 }

@@ -98,13 +98,20 @@ fn plain_prediction(day: Day, percent: Health, fixes: Fixes) -> List<Int> {
     is_swapped =
       fixes.lighter_lessons and lesson is :coding | :film | :science and app.milliwatts >= 7000
     energy = max(energy - if is_swapped { 3300 } else { app.milliwatts }, 0)
+    for at, reading in while_on {
+      if reading.minute != minute { continue }
+      if reading.level == 100 or reading.level > while_on[at - 1].level {
+        energy = max(energy, reading.level * per_point)
+      }
+    }
+
     if minute % 15 == 0 { levels.push(energy.ceil_div(per_point)) }
   }
 
   levels
 }
 
-test "whenever a tablet reports, and whatever it runs, the prediction matches a plain version" (
+test "however a tablet reports, runs and is charged, the prediction matches a plain version" (
   start: Percent,
   percent: Health,
   lessons: [Lesson; 7],

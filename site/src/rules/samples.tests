@@ -69,9 +69,10 @@ pub fn steady_day(lesson: Lesson, end: Percent, last_tick: Int = 28) -> Day {
   Day { date: monday, slot: none, lessons: List.filled(7, lesson), readings }
 }
 
-// The minutes since the reading before, the points lost in them, and the app that ran.
+// The minutes since the reading before, the points lost in them, and the app that ran. A fall
+// under 0 is a charge.
 pub type Wait = Int where 1 <= it <= 60
-pub type Fall = Int where 1 <= it <= 15
+pub type Fall = Int where -15 <= it <= 25
 pub data Step { wait: Wait, fall: Fall, app: App }
 
 // The tablet reports at these odd times, and then hourly if it's still on, so the day has no gap.
