@@ -54,7 +54,7 @@ Files of 500 tablets for 30 days, with 660,000 readings, opened in under 2 secon
 
 The proofs cover the rules that turn readings into findings, for any tablets and days, made up or opened. They don't rule out the page's stopping with an error. Two phrases below mean less than they seem to:
 
-- **"Would have" and "should have" mean going by the replay.** It takes a tablet to run the apps that its readings name, up to its last reading before it ran flat, or its last of all on a day that it lasted. After that it runs its timetable's, and stays on down to 0%.
+- **"Would have" and "should have" mean going by the replay.** It takes a tablet to run the apps that its readings name, up to its last reading before it ran flat, or its last of all on a day that it lasted. After that it runs its timetable's, and stays on down to 0%. A reading after 8 am, and before it first ran flat, shows a charge if it's above the one before or at 100%. There the replay rises to that level, if it's lower, and goes on from it.
 - **The level at the first bell is the last reading up to 8 am,** which may be three hours old.
 
 **A tablet is never called worn merely because it started the day low.** Health compares the points that a battery lost with the energy that its apps took, going by its readings from 8 am to 3 pm, both included. A battery isn't judged until it has lost 150 points. Then it's worn at 65% or under, and sound at 70% or over. From 66% to 69% it's "Too close to call", since a sound one reads that low if its apps draw 5% extra. A close call counts as neither, is replayed at the health that it reads, and is never blamed or replaced.
@@ -105,7 +105,7 @@ The proofs cover the rules that turn readings into findings, for any tablets and
 **The spells, the replay and the plan.**
 
 - Proved: the spells cover a day's readings with nothing left out and no overlap. A level that holds steady after a rise is still "Charging", up to 8 am.
-- Proved: a replay keeps to the record until a fix changes something, and all day if the tablet should still have had over 15% when it died. Once a fix acts, its levels are what the apps' listed power would leave, but never less than the tablet really had, and they rise only where the record does.
+- Proved: a replay keeps to the record until a fix changes something, and all day if the tablet should still have had over 15% when it died. Once a fix acts, its levels are what its charges and the apps' listed power would leave, but never less than the tablet really had. They rise only where its readings show a charge, and to no more than that.
 - Proved: the plan stays within its budget, and lists no job twice. It lists a free job exactly when that prevents 5 failures or more. Every job with a price is either bought or left waiting.
 - Proved: a job is credited with just the failures whose cause it mends, and that it would have prevented alone. Mending a slot, checking a port and putting tablets away are each taken to give a charge of 100%.
 - Only tested: the prices, and that the plan is the best one, against every other choice from six repairs.

@@ -100,20 +100,30 @@ pub fn Run.levels(self, fixes: Fixes) -> Levels {
     if not @is_changed_by_then(fixes, tick) { result[tick] == @recorded[tick] }
   }
 
-  claim every tick in 1..=last_tick { result[tick] <= max(result[tick - 1], @recorded[tick]) }
+  claim every tick in 1..=last_tick {
+    result[tick] <= max(result[tick - 1], @recorded[tick])
+      or result[tick] <= @asked(fixes).charged_to(tick - 1, tick)
+  }
 
   applied = @applicable(fixes)
   if applied == (Fixes {}) or @is_mystery() { return @recorded }
 
   // The prediction may be a few points out. So it only takes over when a fix does, and from no
-  // higher than the tablet then was, which leaves a dead one dead.
+  // higher than the tablet then was or was later charged to, which leaves a dead one dead.
   from = @takes_effect_at(applied)
   most: Percent = if applied.full_charge { 100 } else { @recorded[from] }
+  asked = @asked(applied)
   predicted = @predict(applied)
+  prove identical(asked, @asked(fixes))
+  prove every tick in 1..=last_tick {
+    asked.charged_to(from, tick)
+      <= max(asked.charged_to(from, tick - 1), asked.charged_to(tick - 1, tick))
+  }
+
   List.filled_by(last_tick + 1, tick => if tick < from {
     @recorded[tick]
   } else {
-    max(min(predicted[tick], most), @recorded[tick])
+    max(min(predicted[tick], max(most, asked.charged_to(from, tick))), @recorded[tick])
   })
 }
 
@@ -166,19 +176,32 @@ fn Run.is_mystery(self) -> Bool {
   @predict(Fixes {})[tick] > mystery_margin
 }
 
-// A battery that hasn't been measured is taken to be as good as new. Like a tablet's own gauge,
-// this rounds up, so it only says 0 when nothing is left.
+fn Run.asked(self, fixes: Fixes) -> read Usage {
+  if fixes.lighter_lessons and @first_lightened() is not none { @lighter } else { @usual }
+}
+
+// A battery that hasn't been measured is taken to be as good as new.
 fn Run.predict(self, fixes: Fixes) -> Levels {
   proved require @is_worn() or not fixes.new_battery
   claim every tick in 0..=last_tick { result[tick] == @should_have(fixes, tick) }
+  claim every tick in 1..=last_tick {
+    result[tick] <= max(result[tick - 1], @asked(fixes).charged_to(tick - 1, tick))
+  }
 
   percent = if fixes.new_battery { 100 } else { max(@health else 100, 1) }
   per_point = @model.energy_per_point() * percent / 100
   start: Percent = if fixes.full_charge { 100 } else { @recorded[0] }
 
-  asked = if fixes.lighter_lessons { @lighter } else { @usual }
+  asked = @asked(fixes)
   prove per_point == @model.watt_hours * 6 * percent
-  List.filled_by(last_tick + 1, tick => max(start - asked.used[tick] / per_point, 0))
+  prove every tick in 1..=last_tick {
+    asked.level_at(tick, start, per_point)
+      <= max(asked.level_at(tick - 1, start, per_point), asked.charged_to(tick - 1, tick))
+  } by {
+    usage.rises_only_by_a_charge(asked, tick, start, per_point)
+  }
+
+  List.filled_by(last_tick + 1, tick => asked.level_at(tick, start, per_point))
 }
 
 pub proof fn same_apps_same_run(model: Model, health: Percent?, a: Day, b: Day, period: Int) {
@@ -195,7 +218,7 @@ pub proof fn same_apps_same_run(model: Model, health: Percent?, a: Day, b: Day, 
 // The rest says what the replay should come to. It spells out its numbers, so that a change to one
 // of the code's constants doesn't move it too.
 
-// The run has the day's apps, and its level at each quarter hour from 8 am to 3 pm.
+// The run has the day's apps and charges, and its level at each quarter hour from 8 am to 3 pm.
 pub spec fn Run.is_of(self, model: Model, health: Percent?, day: Day) -> Bool {
   day.readings.size > 0
     and @model == model
@@ -205,12 +228,12 @@ pub spec fn Run.is_of(self, model: Model, health: Percent?, day: Day) -> Bool {
     and every tick in 0..=28 { @recorded[tick] == day.level_by(tick) }
 }
 
-// The level that the apps should leave, going by the battery's health alone.
+// The level that the apps and charges should leave, going by the battery's health alone.
 pub spec fn Run.should_have(self, fixes: Fixes, tick: Tick) -> Int {
   start = if fixes.full_charge { 100 } else { @recorded[0] }
   percent = if fixes.new_battery and @is_worn() { 100 } else { max(@health else 100, 1) }
-  asked = if fixes.lighter_lessons { @lighter } else { @usual }
-  max(start - asked.used[tick] / (@model.watt_hours * 6 * percent), 0)
+  asked = if fixes.lighter_lessons and @is_lightened_by(28) { @lighter } else { @usual }
+  asked.level_at(tick, start, @model.watt_hours * 6 * percent)
 }
 
 pub spec fn Run.first_died_at(self, tick: Tick) -> Bool {
@@ -236,7 +259,8 @@ spec fn Run.would_have(self, fixes: Fixes, tick: Tick) -> Int {
   if @went_dark_early() or not @is_changed_by_then(fixes, tick) { return @recorded[tick] }
   if @is_changed_by_then(fixes, 0) { return max(@should_have(fixes, tick), @recorded[tick]) }
   last_unchanged = (@first_lightened() else 1) - 1
-  max(min(@should_have(fixes, tick), @recorded[last_unchanged]), @recorded[tick])
+  most = max(@recorded[last_unchanged], @lighter.charged_to(last_unchanged, tick))
+  max(min(@should_have(fixes, tick), most), @recorded[tick])
 }
 
 pub spec fn Run.would_last(self, fixes: Fixes) -> Bool {

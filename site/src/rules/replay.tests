@@ -1,5 +1,8 @@
-import ./samples { Step, all_writing, cut_short, drawn_day, finch_8, school_day, three_labs }
-import ./timetable { Lesson, Timetable }
+import ./fleet { Reading }
+import ./samples {
+  Step, all_writing, cut_short, drawn_day, finch_8, school_day, three_labs, without,
+}
+import ./timetable { App, Lesson, Timetable }
 
 type Health = Int where 1 <= it <= 100
 
@@ -58,6 +61,36 @@ test "a lighter afternoon does nothing for a tablet that died in the morning" {
   run = whole(100, school_day(34, 88, late_lab))
   expect run.died_at() == 12
   expect run.levels(Fixes { lighter_lessons: true }) == run.recorded
+}
+
+// Levels at 9 am, 10 am and so on, with the app that led to each.
+fn hourly_run(start: Percent, lessons: Timetable, hours: [(Percent, App)]) -> Run {
+  var day = without(school_day(start, lessons: lessons), 481, 900)
+  for at, (level, app) in hours {
+    day.readings.push(Reading { minute: 540 + 60 * at, level, app })
+  }
+
+  whole(50, day)
+}
+
+// An hour takes 20 points of this battery on Notes, 25.4 in the browser and 64.6 in the lab.
+test "a fix that begins low still gets the whole of a later charge" {
+  run = hourly_run(
+    70,
+    [:science, :lunch, :science, :writing, :writing, :lunch, :lunch],
+    [(6, :virtual_lab), (100, :asleep), (36, :virtual_lab), (16, :notes), (0, :notes)],
+  )
+  lighter = run.levels(Fixes { lighter_lessons: true })
+  expect [4, 8, 12, 20].map(tick => lighter[tick]) == [45, 100, 75, 35]
+  expect run.levels(Fixes { new_battery: true })[16] == 58
+}
+
+test "a charge to a lower level takes nothing away, and one after it ran flat adds nothing" {
+  run = hourly_run(30, List.filled(7, Lesson.writing), [
+    (10, :notes), (40, :notes), (20, :notes), (0, :notes), (100, :asleep), (0, :notes),
+  ])
+  expect run.predict(Fixes { full_charge: true })[8] == 60
+  expect run.predict(Fixes {})[20] == 0
 }
 
 test "no fix is promised for a tablet that went dark with plenty left" {

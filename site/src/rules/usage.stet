@@ -1,21 +1,96 @@
 // Works out what a school day asked of a tablet's battery. Its readings say which apps it ran for
 // as long as it was on, and its timetable says what would have come next.
-import ./fleet { Day }
-import ./timetable { App, first_bell, last_bell, last_tick, period_minutes, tick_minutes }
+import ./fleet { Day, Percent, Reading }
+import ./timetable {
+  App, Tick, first_bell, last_bell, last_tick, period_minutes, tick_by, tick_minutes,
+}
+
+// A reading that shows a charge in school. It came in the quarter hour up to `tick`, when the apps
+// had taken `used`.
+pub data Charge { tick: Tick, level: Percent, used: Int }
 
 // `used` is the energy that the apps had taken by each tick.
-pub type Usage { pub readonly used: List<Int> }
+pub type Usage { pub readonly used: List<Int>, pub readonly charges: List<Charge> }
   claim @used.size == 29 and @used[0] == 0
   claim every later in 0..=28 {
     every earlier in 0..=later { @used[earlier] <= @used[later] }
   }
+  claim every charge in @charges { charge.tick > 0 and 0 <= charge.used <= @used[charge.tick] }
 
 pub fn Usage.new(day: Day, is_lighter: Bool) -> Usage {
   require day.readings.size > 0
   claim result.is_of(day, is_lighter)
 
   used = used_by_minute(day, is_lighter)
-  Usage { used: List.filled_by(last_tick + 1, tick => used[tick * tick_minutes]) }
+  Usage {
+    used: List.filled_by(last_tick + 1, tick => used[tick * tick_minutes]),
+    charges: charges_in(day).map(reading => Charge {
+      tick: tick_by(reading.minute),
+      level: reading.level,
+      used: used[reading.minute - first_bell],
+    }),
+  }
+}
+
+// Returns the level that a battery with this much energy in each point would have. A charge only
+// ever raises it, so that's the most that's left of its start or of any charge. Like a tablet's own
+// gauge, this rounds up, so it only says 0 when nothing is left.
+pub fn Usage.level_at(self, tick: Tick, start: Percent, per_point: Int) -> Percent {
+  proved require per_point > 0
+  spec from_start = max(start - @used[tick] / per_point, 0)
+  claim result >= from_start
+  claim every charge in @charges {
+    if charge.tick <= tick {
+      result >= charge.level - (@used[tick] - charge.used) / per_point
+    }
+  }
+
+  claim result == from_start or any charge in @charges {
+    charge.tick <= tick and result == charge.level - (@used[tick] - charge.used) / per_point
+  }
+
+  var level = max(start - @used[tick] / per_point, 0)
+  for charge in @charges {
+    if charge.tick > tick { continue }
+    level = max(level, charge.level - (@used[tick] - charge.used) / per_point)
+  }
+
+  level
+}
+
+// Returns the highest level that it was charged to between these ticks, or 0 if it wasn't charged.
+pub fn Usage.charged_to(self, after: Int, tick: Tick) -> Percent {
+  claim every charge in @charges {
+    if after < charge.tick <= tick { result >= charge.level }
+  }
+
+  claim result == 0
+    or any charge in @charges { after < charge.tick <= tick and result == charge.level }
+
+  var most: Percent = 0
+  for charge in @charges {
+    if after < charge.tick <= tick { most = max(most, charge.level) }
+  }
+
+  most
+}
+
+fn charges_in(day: Day) -> List<Reading> {
+  require day.readings.size > 0
+  claim result == charge_readings(day)
+
+  flat = flat_from(day)
+  var charges = List<Reading>()
+  for at in 1..day.readings.size {
+    invariant charges
+      == range_list(1, at).filter(seen => is_charge(day, seen)).map(seen => day.readings[seen])
+
+    reading = day.readings[at]
+    has_risen = reading.level > day.readings[at - 1].level or reading.level == 100
+    if has_risen and first_bell < reading.minute < flat { charges.push(reading) }
+  }
+
+  charges
 }
 
 // Returns the energy that the apps had taken by each minute, counting from the first bell.
@@ -65,7 +140,27 @@ fn flat_from(day: Day) -> Int {
 // The specs spell out their numbers, so that a change to one of the code's constants doesn't move
 // them too.
 pub spec fn Usage.is_of(self, day: Day, is_lighter: Bool) -> Bool {
-  every tick in 0..=28 { @used[tick] == used_by(day, is_lighter, 8 * 60 + 15 * tick) }
+  readings = charge_readings(day)
+  (every tick in 0..=28 { @used[tick] == used_by(day, is_lighter, 8 * 60 + 15 * tick) })
+    and @charges.size == readings.size
+    and every at, charge in @charges {
+      minute = readings[at].minute
+      8 * 60 < minute <= 8 * 60 + 15 * charge.tick < minute + 15
+        and charge.level == readings[at].level
+        and charge.used == used_by(day, is_lighter, minute)
+    }
+}
+
+// Each reading after 8 am, and before it first ran flat, that's above the one before or at 100%.
+spec fn charge_readings(day: Day) -> [Reading] {
+  range_list(1, day.readings.size).filter(at => is_charge(day, at)).map(at => day.readings[at])
+}
+
+spec fn is_charge(day: Day, at: Int) -> Bool {
+  1 <= at < day.readings.size
+    and day.readings[at].minute > 8 * 60
+    and day.is_on_by(day.readings[at].minute)
+    and (day.readings[at].level > day.readings[at - 1].level or day.readings[at].level == 100)
 }
 
 // The energy that the apps take from 8 am to this minute.
@@ -95,6 +190,13 @@ spec fn app_at(day: Day, minute: Int) -> App {
 spec fn named_app(day: Day, minute: Int) -> App? {
   next = try day.readings.first_where(reading => reading.minute >= minute)
   if day.is_on_by(next.minute) { next.app } else { none }
+}
+
+pub proof fn rises_only_by_a_charge(asked: Usage, tick: Tick, start: Percent, per_point: Int) {
+  require tick > 0 and per_point > 0
+
+  claim asked.level_at(tick, start, per_point)
+    <= max(asked.level_at(tick - 1, start, per_point), asked.charged_to(tick - 1, tick))
 }
 
 pub proof fn only_heavy_minutes_are_lightened(day: Day) {
