@@ -2,7 +2,9 @@
 // district's as they're downloaded.
 import test_tabs { BrowserTab, css, open_tab }
 import time { Date }
+import ./expected { findings_of }
 import ./files/zed { Lines, all_reading, choose, open_with, zed }
+import ./views/words
 
 with test_tabs
 
@@ -635,4 +637,25 @@ test "a tablet that goes dark soon after a full charge in class didn't miss a ch
     css(".story"),
     "Its charge, its battery and its lessons don't account for that",
   )
+}
+
+test "a slot that failed on one of its two nights isn't said to charge" {
+  tab = open_with(zed_charged_in_class())
+  tab.click("Elm Street cart 3, slot 4: Not enough evidence, 2 failures")
+  expect tab.has_text(css(".evidence p"), "Not blamed. It failed on 1 of 2 nights")
+}
+
+test "on the first district's last two days, no dead slot is blamed or said to charge" {
+  set_time_limit(120s)
+  tab = open_tab("/")
+  dead = findings_of().faulty_slots
+  var lines = download(tab)
+  lines.timetable.retain(
+    row => row.starts_with("school") or row.contains("2026-10-29") or row.contains("2026-10-30")
+  )
+  choose(tab, lines.files())
+  expect dead.size == 5 and tab.is_visible("0 cart slots don't charge")
+  for slot in dead {
+    expect tab.count(css("[aria-label^='{words.slot_name(slot)}: Not enough evidence']")) == 1
+  }
 }
