@@ -77,6 +77,11 @@ pub fn inspect(slot: Slot, nights: [Night]) -> Inspection {
     result.verdict == if (any night in nights { night.slot == slot }) { :fine } else { :unproven }
   }
 
+  // A slot is said to charge just when it failed on under half of its nights, and on two at most.
+  spec own = nights.filter(night => night.slot == slot)
+  spec failures = own.count(night => got_no_charge(night.evening, night.morning))
+  claim (result.verdict == :fine) == (2 * failures < own.size and failures <= 2)
+
   claim result.slot == slot and result.nights == nights.filter(night => night.slot == slot)
 
   here = nights.filter(night => night.slot == slot)
