@@ -71,8 +71,8 @@ The proofs cover the rules that turn readings into findings, for any tablets and
 - Proved: a slot is called faulty exactly when three tablets with different names failed in it, each of which gained 10 points or more on a night in another slot, and it failed on at least a quarter of its nights. Only the nights of days with no gap count, each once.
 - Proved: a tablet that's put in a slot only after 5 am is never evidence against it, and a slot gets neither credit nor blame for the charge after its tablet was moved.
 - Proved: a failure is put down to a slot only if the tablet spent the night before in a faulty one, and that night failed or left it flat at the first bell.
-- Proved: a slot with no night that counts is "Not enough evidence".
-- Only tested: that every slot is listed, and that the rule finds the dead ones. "Charges" is no promise: a slot with only one or two nights reads so even if they all failed.
+- Proved: a slot reads "Charges" exactly when it failed on under half of its nights, and on two at most. Any other that isn't blamed reads "Not enough evidence", and so does one with no night that counts.
+- Only tested: that every slot is listed, and that the rule finds the dead ones.
 
 **Every failure is counted once, under one cause or as unexplained.**
 

@@ -96,7 +96,7 @@ pub fn inspect(slot: Slot, nights: [Night]) -> Inspection {
   is_faulty = witnesses.size >= least_witnesses and failed * 4 >= here.size
   verdict: Verdict = if is_faulty {
     :faulty
-  } else if here.is_empty() or failed >= least_witnesses {
+  } else if failed * 2 >= here.size or failed >= least_witnesses {
     :unproven
   } else {
     :fine
@@ -117,6 +117,8 @@ fn witnesses_against(slot: Slot, nights: [Night]) -> List<Text> {
   claim every night in nights {
     if is_evidence(night, slot, nights) { result.has(night.tablet) }
   }
+
+  claim result.size <= nights.count(night => night.slot == slot and night.has_failed())
 
   var names = List<Text>()
   for night in nights {

@@ -38,7 +38,14 @@ test "a slot with no night has not enough evidence, and one that seldom failed i
   expect inspect(slot, []).verdict == :unproven
   expect inspect(other_slot, [charged("a")]).verdict == :unproven
   expect inspect(slot, [charged("a")]).verdict == :fine
-  expect inspect(slot, failures_of(["a", "b"])).verdict == :fine
+  expect inspect(slot, failures_of(["a", "b"]) + List.filled(3, charged("c"))).verdict == :fine
+}
+
+test "a slot that failed on half of its nights or more has not enough evidence" {
+  (names, good_nights) =
+    each<(List<Str>, Size)>((["a"], 0), (["a"], 1), (["a", "b"], 0), (["a", "b"], 2))
+  expect inspect(slot, failures_of(names) + List.filled(good_nights, charged("c"))).verdict
+    == :unproven
 }
 
 test "a night fails only if the tablet needed a charge and got next to none" {

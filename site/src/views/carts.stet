@@ -113,12 +113,13 @@ fn explain(inspection: Inspection) -> Text {
   failed = inspection.nights.filter(night => night.has_failed())
   record = "It failed on {failed.size} of {inspection.nights.size.with_noun("night", "nights")}"
   witnesses = inspection.witnesses.size
+  is_pattern = failed.size >= least_witnesses
   match inspection.verdict {
     :faulty => "Mend this slot. {record}, with {witnesses} different tablets that charge elsewhere."
     :unproven if inspection.nights.is_empty() => "Not blamed. It has no night to go by."
-    :unproven if failed.all(night => night.tablet == failed[0].tablet) =>
+    :unproven if is_pattern and failed.all(night => night.tablet == failed[0].tablet) =>
       "Not blamed. {record}, but always with {failed[0].tablet}. Try another tablet in it."
-    :unproven if witnesses < least_witnesses =>
+    :unproven if is_pattern and witnesses < least_witnesses =>
       "Not blamed. {record}, but with too few tablets that charge elsewhere."
     :fine if failed.is_empty() => "No tablet has failed to charge here."
     :unproven | :fine => "Not blamed. {record}, which could be forgotten cables."
