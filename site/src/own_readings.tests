@@ -659,3 +659,23 @@ test "on the first district's last two days, no dead slot is blamed or said to c
     expect tab.count(css("[aria-label^='{words.slot_name(slot)}: Not enough evidence']")) == 1
   }
 }
+
+test "the story of a close call that drains steadily to 0% says that it was expected to" {
+  tab = open_with(zed_draining([84, 68, 52, 36, 20, 4, 0]))
+  expect failures_in(tab)
+    == ["Thu, Jan 7, 3:00 pm: Unexplained", "Wed, Jan 6, 3:00 pm: Unexplained"]
+  tab.click("Zed on Thu, Jan 7")
+  expect tab.is_visible("Too close to call: it reads 69% of what a new battery holds.")
+  for day in ["Thu, Jan 7", "Wed, Jan 6"] {
+    tab.click("{day}: Unexplained")
+    expect tab.texts(css(".story")) == [
+      "It spent the night in slot 4, and began the day at 100%. It was flat by 3:00 pm, in Reading. "
+        + "It drained about as expected, and no known fix would have saved it. "
+        + "Its battery is too close to call.",
+    ]
+  }
+
+  tab.click("Close")
+  tab.click("Repair plan")
+  expect jobs_in(tab).is_empty()
+}
