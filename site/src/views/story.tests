@@ -73,6 +73,33 @@ test "the story of any failure says whether it rests on a guess about the batter
   expect story.ends_with(", if its battery is as good as new.") == (has_died and not is_judged)
 }
 
+type Ailing = Int where 55 <= it <= 80
+
+// The sample's own level at ten o'clock is what it should have had then.
+test "a death is unaccounted for just when the tablet should still have had over 15%" (
+  drained: Percent,
+  percent: Ailing,
+  lessons: [Lesson; 7],
+  is_all_history: Bool,
+  goes_dark: Bool,
+) {
+  start = 100 - drained
+  whole = school_day(
+    start,
+    percent,
+    if is_all_history { List.filled(7, Lesson.history) } else { lessons[..] },
+  )
+  day = if goes_dark { cut_short(whole) } else { whole }
+  story = told(day, percent)
+  is_mystery = goes_dark and whole.level_at(600) > 15
+  expect story.contains("don't account for that") == is_mystery
+
+  has_no_fix = day.level_at(900) == 0 and not story.contains("would have ended the day")
+  is_expected = has_no_fix and start > 0 and not is_mystery
+  expect story.contains("drained about as expected, and no known fix") == is_expected
+  expect story.contains("too close to call") == (is_expected and 66 <= percent <= 69)
+}
+
 test "the story of a day with a gap says when that was, and promises nothing" {
   expect told(without(without(school_day(100), -480, 0), 555, 600))
     == "It sent no reading from 3:00 pm the day before to 1:00 am, or from 9:00 am to 10:15 am. "
