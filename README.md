@@ -117,7 +117,7 @@ What the screens show is only tested, and so is their passing the right values t
 - A "midday failure" is any from the first bell to the last. The first screen says how many came by the end of lunch, or by 1 pm if the carts don't all have lunch at one hour every day. A failure's lesson is the one that it died in, so a tablet that was flat before school has none.
 - A tablet that was flat before school is put down to its night. Its story and the replay still say all that it needed, and if that was more than a charge, no job is credited with it.
 - Any other failure's cause is the first fix that would have saved it: a full charge, then that and a new battery in place of a worn one, then lighter lessons. So a worn tablet that also started low counts under wear, if it would have died from full. One that needs both a battery and lighter lessons counts under lessons.
-- Such a failure is unexplained if no fix saves it, or if the tablet should still have had over 15% when it died.
+- Such a failure is unexplained if no fix saves it, or if the tablet should still have had over 15% when it died. Its story says which, and in the first case whether its battery is too close to call.
 - On a day with a gap, the level at the first bell is the last reading up to 8 am, if that's from 5 am or later. An older one counts only if it's 0% and the next reading is 0% too. Otherwise the level is "Unknown".
 - In the replay, a failure on a day with a gap counts as dead while it reads 0% or has switched off, and is listed under "Gap in readings".
 - "Later that day" means up to 3 pm. A reading after that is in the next day or in none, so a tablet that's back on its charger at 4 pm has still switched off.

@@ -169,7 +169,7 @@ pub fn Run.applicable(self, fixes: Fixes) -> Fixes {
   }
 }
 
-fn Run.is_mystery(self) -> Bool {
+pub fn Run.is_mystery(self) -> Bool {
   claim result == @went_dark_early()
 
   tick = @died_at() else return false

@@ -9,7 +9,7 @@ table meaning(cause: Cause) -> Str {
   :bad_slot      => "Put away properly, in a slot that doesn't charge."
   :worn_battery  => "Dies even from full. A new battery would last."
   :heavy_lessons => "Dies even from full, and needs lighter lessons."
-  :unexplained   => "The readings don't account for it."
+  :unexplained   => "The readings don't account for it, or no known fix would help."
 }
 
 pub view CauseCards() {

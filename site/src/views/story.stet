@@ -2,6 +2,7 @@
 import ../rules/failures { Failure }
 import ../rules/fleet { Day }
 import ../rules/gaps
+import ../rules/health
 import ../rules/replay { Run }
 import ../rules/timetable { last_tick }
 import ./words
@@ -53,10 +54,14 @@ fn of_death(day: Day, death: Failure) -> Text {
 fn remedy(run: Run) -> Text {
   need = run.need()
   ending = "it would have ended the day at {run.levels(need.fixes)[last_tick]}%"
+  expected: Text = "It drained about as expected, and no known fix would have saved it"
   match need {
     :unknown if run.recorded[0] == 0 =>
       "A full charge isn't enough, and no known fix would have got it through the day"
-    :nothing | :unknown => "Its charge, its battery and its lessons don't account for that"
+    :unknown if run.is_mystery() => "Its charge, its battery and its lessons don't account for that"
+    :unknown if health.condition(run.health) == :close_call =>
+      "{expected}. Its battery is too close to call"
+    :nothing | :unknown => expected
     :full_charge => "From full, {ending}"
     else => "A full charge isn't enough, but with {need.label.lower_ascii()} too, {ending}"
   }
