@@ -110,9 +110,24 @@ test "the prediction matches a minute-by-minute model" (
   percent: Health,
   lessons: [Lesson; 7],
 ) {
-  run = run_of(start, percent, lessons[..])
+  day = school_day(start, percent, lessons[..])
+  run = whole(percent, day)
+
+  // The sample doesn't know that a reading of 100% counts as a charge.
+  if run.recorded[1] == 100 {
+    expect_plain(day, percent, Fixes { full_charge: each(false, true) })
+    return
+  }
+
   expect run.predict(Fixes {}) == run.recorded
   expect run.predict(Fixes { full_charge: true }) == run_of(100, percent, lessons[..]).recorded
+}
+
+// Asleep, this battery loses 0.96 points in a quarter hour, and its gauge rounds up.
+test "a tablet that still reads 100% at 8:15 is replayed from full from then" {
+  run = run_of(100, 8, [:lunch, :math, :reading, :reading, :reading, :reading, :reading])
+  expect run.recorded[..5] == [100, 100, 99, 98, 97]
+  expect run.predict(Fixes {})[..5] == [100, 100, 100, 99, 98]
 }
 
 // A plain version of what a Finch should have had, which watches the clock a minute at a time.
@@ -144,6 +159,11 @@ fn plain_prediction(day: Day, percent: Health, fixes: Fixes) -> List<Int> {
   levels
 }
 
+fn expect_plain(day: Day, percent: Health, fixes: Fixes) {
+  expect whole(percent, day).predict(fixes).map(level => Int(level))
+    == plain_prediction(day, percent, fixes)
+}
+
 test "however a tablet reports, runs and is charged, the prediction matches a plain version" (
   start: Percent,
   percent: Health,
@@ -153,8 +173,7 @@ test "however a tablet reports, runs and is charged, the prediction matches a pl
 ) {
   day = drawn_day(start, lessons[..], steps)
   tried = Fixes { ..fixes, new_battery: fixes.new_battery and percent <= 65 }
-  expect whole(percent, day).predict(tried).map(level => Int(level))
-    == plain_prediction(day, percent, tried)
+  expect_plain(day, percent, tried)
 }
 
 test "every fix together does at least as well as some" (
