@@ -76,7 +76,10 @@ fn on_day(tablet: Tablet, day: Int, health: Percent?, faulty_slots: [Slot]) -> F
       and spares_light_days(failure, tablet.days[day])
   }
 
+  // Most days are no failure, and a run is slow to make.
   record = tablet.days[day]
+  if seen_flat_at(record) is none and morning_level(record) != 0 { return none }
+
   run = Run.of(tablet.model, health, record)
   died_at = try if run is some(whole) { whole.died_at() } else { seen_flat_at(record) }
 
