@@ -10,13 +10,32 @@ It's written in Stet, whose pages are experimental. It has been tried only in Ch
 
 ## Limits
 
+Failures:
+
 - **The bells and the apps' power are fixed.** School is seven lessons of an hour, from 8 am to 3 pm, and the files can't change that or what an app draws.
-- **A tablet that goes silent above 10%, or from 2 pm on, isn't counted as dead.** Nor is one that goes silent before 8 am with some charge. After more than an hour of school time, its day has a gap.
-- **A battery that's truly a little under 70% may never be called worn,** since it can read as too close to call, or as sound. In 18 of the first 1,000 districts, one worn battery is a close call.
-- **A narrow replay counts as an answer.** It uses an estimated health and the apps' listed power, so about 1 in 200 tablets that "would have lasted from full" wouldn't have.
+- **A tablet that goes silent above 10%, or from 2 pm on, isn't counted as dead.** Nor is one that goes silent before 8 am with some charge, or that switches off and reports again by 3 pm, even from its charger. After more than an hour of school time, its day has a gap.
+- **A level may be old.** A tablet that read 0% at 5 am and 95% at 8:05 "was flat before school". One that went silent at 4% at 2 pm "lasted, with 4% to spare".
+- **Monday needs readings from 3 pm on Sunday.** Without them it has a gap, and its failures are mostly "Unexplained".
+
+Batteries and slots:
+
+- **Each is judged on the whole period.** One that has just gone bad may read "Sound" or not be blamed, and one that's been replaced or mended may still be called for. After a repair, open only the days since.
+- **A battery that's truly a little under 70% may never be called worn,** since it can read as too close to call, or as sound. In 18 of the first 1,000 districts, one worn battery is a close call. One that a charger holds under 100% in class reads too high as well.
+- **A good slot can be blamed if tablets stop charging at 80%,** since a night from 73% to 80% counts as failed.
+- **A cart with no power isn't noticed.** If that's on some nights, all its slots may be blamed. If it's on every night, none is, and the plan says to check the tablets' ports.
+
+The replay and the plan:
+
+- **A narrow replay counts as an answer.** It uses an estimated health and the apps' listed power, so about 1 in 150 tablets that "would have lasted from full" wouldn't have. One that dies late, a few points sooner than expected, can be a "Missed charge" even though it was charged to full in class.
 - **A replay runs down to 0%,** even for a tablet that switches off sooner. So one that "would have ended the day at 2%" may still switch off in its last lesson.
 - **A battery with too few readings is replayed as new,** though it may be worn. Its sheet and its stories say so.
 - **The plan credits only what one job would prevent.** With $2,000 it claims 514 of the first district's 584 failures, though its jobs together would prevent 545. A battery that would help only along with another job is never offered.
+- **The budget stops at $2,000,** and the repairs that are left can't go on the work order. The plan also says "The budget doesn't cover any repair" when none is called for.
+
+Files:
+
+- **A file of over about 520 MB may be refused for its header,** though that's right. Export fewer days.
+- **A row of blank cells above the header refuses the files,** and so does a space outside a cell's quotes.
 
 ## Using it
 
@@ -48,7 +67,7 @@ The page lists its lessons and apps where you choose the files. A repeated readi
 - A day with a gap never counts toward a battery's health, the evidence about a slot, or a job.
 - Reordering or repeating readings changes no finding, and nor does downloading a district and opening it again.
 
-Files of 500 tablets for 30 days, with 660,000 readings, opened in under 2 seconds where this was written. With 500 carts of 40 slots and a failure on every day, it took 9.
+Files of 500 tablets for 30 days, with 660,000 readings, opened in about 3 seconds where this was written. With 500 carts of 40 slots and a failure on every day, it took 25.
 
 ## The rules that it keeps
 
@@ -69,7 +88,7 @@ The proofs cover the rules that turn readings into findings, for any tablets and
 **A slot is blamed only after several different tablets failed to charge there.** A night runs from the day's first reading to the first bell. If a reading after 5 am and up to 8 am names another slot, it ends at the reading before that. It fails if it adds under 10 points and leaves the tablet under 90%.
 
 - Proved: a slot is called faulty exactly when three tablets with different names failed in it, each of which gained 10 points or more on a night in another slot, and it failed on at least a quarter of its nights. Only the nights of days with no gap count, each once.
-- Proved: a tablet that's put in a slot only after 5 am is never evidence against it, and a slot gets neither credit nor blame for the charge after its tablet was moved.
+- Proved: a tablet that's put in a slot only after 5 am is never evidence against it, and a slot's night leaves out what came after its tablet was moved.
 - Proved: a failure is put down to a slot only if the tablet spent the night before in a faulty one, and that night failed or left it flat at the first bell.
 - Proved: a slot reads "Charges" exactly when it failed on under half of its nights, and on two at most. Any other that isn't blamed reads "Not enough evidence", and so does one with no night that counts.
 - Only tested: that every slot is listed, and that the rule finds the dead ones.
@@ -105,10 +124,10 @@ The proofs cover the rules that turn readings into findings, for any tablets and
 **The spells, the replay and the plan.**
 
 - Proved: the spells cover a day's readings with nothing left out and no overlap. A level that holds steady after a rise is still "Charging", up to 8 am.
-- Proved: a replay keeps to the record until a fix changes something, and all day if the tablet should still have had over 15% when it died. Once a fix acts, its levels are what its charges and the apps' listed power would leave, but never less than the tablet really had. They rise only where its readings show a charge, and to no more than that.
+- Proved: a replay keeps to the record until a fix changes something, and all day if the tablet should still have had over 15% when it died. Once a fix acts, its levels are what its charges and the apps' listed power would leave, but never less than the tablet really had. They rise only where a reading does, or is at 100%, and to no more than that reading.
 - Proved: the plan stays within its budget, and lists no job twice. It lists a free job exactly when that prevents 5 failures or more. Every job with a price is either bought or left waiting.
 - Proved: a job is credited with just the failures whose cause it mends, and that it would have prevented alone. Mending a slot, checking a port and putting tablets away are each taken to give a charge of 100%.
-- Only tested: the prices, and that the plan is the best one, against every other choice from six repairs.
+- Only tested: which sentence a story ends with, the prices, and that the plan is the best one, against every other choice from six repairs.
 
 What the screens show is only tested, and so is their passing the right values to the rules. Where it isn't proved that a number is in range, such as a made-up level or the day to replay, that's checked as the page runs, and so is the readings' order.
 
@@ -122,10 +141,10 @@ What the screens show is only tested, and so is their passing the right values t
 - In the replay, a failure on a day with a gap counts as dead while it reads 0% or has switched off, and is listed under "Gap in readings".
 - "Later that day" means up to 3 pm. A reading after that is in the next day or in none, so a tablet that's back on its charger at 4 pm has still switched off.
 - A tablet that reads 0%, comes back on and then switches off is one failure, timed by the 0%. Its story tells of both.
-- Headers, lessons and apps are spelled as the page lists them, in UTF-8. Spaces around a cell and rows of blank cells are ignored. A blank name is a mistake, and so is a row with more or fewer cells than its header.
+- Headers, lessons and apps are spelled as the page lists them, in UTF-8. Spaces around an unquoted cell are ignored, and so are rows of blank cells below the header. A blank name is a mistake, and so is a row with more or fewer cells than its header.
 - A downloaded name that a spreadsheet would run as a formula gets a ' before it, which opening takes off.
 - A battery with too few readings has no health, and is never blamed or replaced.
-- A lighter timetable swaps only a heavy app in a heavy lesson, for the browser. The heavy lessons are Coding, Film and Science, and their three apps are the heavy ones. The apps' power and the prices are made up, and a weekend is treated as one night.
+- A lighter timetable swaps only a heavy app in a heavy lesson, for the browser. The heavy lessons are Coding, Film and Science, and their three apps are the heavy ones. The apps' power and the prices are made up, and a made-up district treats a weekend as one night.
 - The plan credits a job only with the failures that it would have prevented alone, and each failure to one job at most. It leaves out a free job that would prevent fewer than 5 failures, and so does the work order.
 
 ## The code
