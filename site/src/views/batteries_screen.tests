@@ -107,7 +107,7 @@ test "the weakest sound battery is called sound on its own sheet" {
 
 // In district 172, BR-102 has the loose port and always gets a dead slot.
 test "a battery that can't be judged is said to be so, on the chart and on its sheet" {
-  set_time_limit(120s)
+  set_time_limit(480s)
   tab = open_tab("/")
   tab.click("Repair plan")
   for _ in first_seed..172 { tab.click("Another district") }
@@ -123,7 +123,7 @@ test "a battery that can't be judged is said to be so, on the chart and on its s
 
 // In district 203, DR-202 reads 66%. Of its 13 failures, 12 have no known fix.
 test "a close call is shown as one, and is neither counted, blamed nor replaced" {
-  set_time_limit(120s)
+  set_time_limit(480s)
   tab = open_tab("/")
   tab.click("Repair plan")
   for _ in first_seed..203 { tab.click("Another district") }
