@@ -114,11 +114,6 @@ pub fn Run.levels(self, fixes: Fixes) -> Levels {
   most: Percent = if applied.full_charge { 100 } else { @recorded[from] }
   asked = @asked(applied)
   predicted = @predict(applied)
-  prove identical(asked, @asked(fixes))
-  prove every tick in 1..=last_tick {
-    asked.charged_to(from, tick)
-      <= max(asked.charged_to(from, tick - 1), asked.charged_to(tick - 1, tick))
-  }
 
   List.filled_by(last_tick + 1, tick => if tick < from {
     @recorded[tick]

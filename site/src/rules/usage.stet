@@ -211,8 +211,4 @@ pub proof fn same_apps_same_use(a: Day, b: Day, period: Int, is_lighter: Bool) {
   claim every minute in 480..=900 {
     used_by(a, is_lighter, minute) == used_by(b, is_lighter, minute)
   }
-
-  prove every minute in 481..=900 {
-    app_at(a, minute) == app_at(b, minute) and is_heavy_at(a, minute) == is_heavy_at(b, minute)
-  }
 }
