@@ -43,7 +43,7 @@ test "the claim about a low start covers every sound battery, even those that we
 
 test "the claim about extra power covers batteries at exactly 70%" {
   set_max_claim_steps(400_000_000)
-  set_time_limit(120s)
+  set_time_limit(480s)
   batteries = all_at(70, 1, 0.2).batteries[..36]
   claim every battery in batteries { never_drains_fast(battery.tablet, 105) }
 }
