@@ -4,6 +4,7 @@ import test_tabs { BrowserTab, css, open_tab }
 import time { Date }
 import ./expected { findings_of }
 import ./files/zed { Lines, all_reading, choose, open_with, zed }
+import ./own_readings/screens { expect_worn, failures_in, jobs_in, no_gaps }
 import ./views/words
 
 with test_tabs
@@ -14,39 +15,6 @@ fn zed_without(times: [Str]) -> Lines {
   lines
 }
 
-fn failures_in(tab: BrowserTab) -> List<Text> {
-  tab.texts(css(".failures tbody td"))
-    .chunks(7)
-    .list()
-    .map(cells => "{cells[1]}, {cells[4]}: {cells[6]}")
-}
-
-// Each job is followed by the number of failures that it prevents.
-fn jobs_in(tab: BrowserTab) -> List<Text> {
-  tab.texts(css(".job-list .cause-icon + span, .job-list b"))
-}
-
-const no_gaps = "No days have gaps in their readings."
-
-fn expect_worn(tab: BrowserTab) {
-  expect tab.texts(css("h1")) == ["1 of 1 tablet died in class. Only 1 battery is worn."]
-  expect tab.texts(css(".gap-count")) == [no_gaps]
-  expect failures_in(tab)
-    == ["Thu, Jan 7, 1:00 pm: Worn battery", "Wed, Jan 6, 1:00 pm: Worn battery"]
-  expect tab.texts(css(".carts h3, .cart small")) == ["Elm Street cart 3", "1", "2", "3", "4"]
-  expect tab.texts(css("[aria-label=School] span:first-child, [aria-label=Model] span:first-child"))
-    == ["Elm Street", "Wren 7"]
-  tab.click("Batteries")
-  expect tab.texts(css("tbody td"))
-    == ["Zed", "Elm Street", "Wren 7", "Worn", "Worn battery", "2", "0", "55%"]
-  tab.click("Repair plan")
-  expect jobs_in(tab) == ["Replace the battery in Zed", "2"]
-}
-
-test "Zed is worn, and so it is with three hours of a night missing" {
-  expect_worn(open_with(if each(true, false) { zed() } else { zed_without(["01:00", "02:00"]) }))
-}
-
 test "a 0% reading is a failure though the tablet is charging by the quarter hour" {
   var lines = zed_without(["13:00"])
   for reading in ["12:50,0", "12:55,4", "13:55,30", "14:55,50"] {
@@ -54,67 +22,6 @@ test "a 0% reading is a failure though the tablet is charging by the quarter hou
   }
 
   expect_worn(open_with(lines))
-}
-
-test "with a gap on Thursday, Zed has too few readings, and nothing is blamed" {
-  tab = open_with(
-    if each(true, false) {
-      zed_without(["01:00", "02:00", "03:00"])
-    } else {
-      zed_without(["10:00"])
-    }
-  )
-  expect tab.has_text(css(".gap-count"), "1 day has a gap in its readings, out of 2 tablet-days.")
-  expect tab.is_visible("No battery is known to be worn.")
-  expect failures_in(tab)
-    == ["Thu, Jan 7, 1:00 pm: Unexplained", "Wed, Jan 6, 1:00 pm: Unexplained"]
-  tab.click("Repair plan")
-  expect tab.count(css(".job-list li")) == 0
-  tab.click("Batteries")
-  expect tab.texts(css("tbody td"))[3..] == ["Too few readings", "Unexplained", "2", "1", ""]
-  tab.click("Zed")
-  expect tab.is_visible("Thu, Jan 7: Unexplained, Gap in readings")
-
-  tab.click("Close")
-  tab.click("Replay")
-  tab.type("Day", "Thu, Jan 7")
-  expect tab.has_text(css("h1"), "1 died on Thu, Jan 7.")
-  for fix in ["Full charge", "Replace worn batteries", "Lighter timetable"] { tab.click(fix) }
-  expect tab.is_visible("Zed: Gap in readings, 0%") and tab.is_visible("1 dead")
-  tab.type("Time", "19")
-  expect tab.is_visible("Zed: Gap in readings") and tab.is_visible("0 dead")
-}
-
-test "a tablet that goes silent with some charge is neither dead nor said to have lasted" {
-  tab = open_with(zed_without(["12:00", "13:00"]))
-  expect tab.has_text(css(".gap-count"), "1 day has a gap")
-  expect failures_in(tab) == ["Wed, Jan 6, 1:00 pm: Unexplained"]
-  tab.click("Replay")
-  tab.type("Day", "Thu, Jan 7")
-  expect tab.texts(css("[aria-label='Gap in readings'] button")) == ["Zed"]
-  tab.click("Zed: Gap in readings")
-  expect tab.is_visible("Thu, Jan 7: Gap in readings")
-  expect tab.texts(css("dialog .badge, .story")) == [
-    "Gap in readings",
-    "It sent no reading from 11:00 am to 3:00 pm. So there's no telling how its day went.",
-  ]
-
-  // The bells are at x = 176 and 596.
-  expect ["x", "width"].map(name => tab.attribute(css(".day-chart .gap"), name) else "")
-    == ["356", "240"]
-}
-
-test "files with no readings at all show on every screen" {
-  tab = open_with(Lines { ..zed(), readings: ["tablet,time,level,app,slot"] })
-  expect tab.has_text(css(".gap-count"), "2 days have gaps")
-    and tab.is_visible("No reading names a slot.")
-  tab.click("Repair plan")
-  expect tab.has_text(css("h1"), "prevent 0 of 0 failures")
-  tab.click("Replay")
-  expect tab.is_visible("Zed: Gap in readings")
-  tab.click("Batteries")
-  tab.click("Zed")
-  expect tab.has_text(css(".story"), "It sent no reading from 3:00 pm the day before to 3:00 pm.")
 }
 
 test "a school may have a model's name or a lesson's" {
