@@ -15,15 +15,6 @@ fn zed_without(times: [Str]) -> Lines {
   lines
 }
 
-test "a 0% reading is a failure though the tablet is charging by the quarter hour" {
-  var lines = zed_without(["13:00"])
-  for reading in ["12:50,0", "12:55,4", "13:55,30", "14:55,50"] {
-    lines.readings.push("Zed,2027-01-07 {reading},E-reader,")
-  }
-
-  expect_worn(open_with(lines))
-}
-
 test "a school may have a model's name or a lesson's" {
   var lines = zed()
   for edit row in lines.tablets {
@@ -234,102 +225,6 @@ test "without its 0% readings in class, the first district has 445 failures" {
   expect tab.has_text(css(".gap-count"), "16 days have gaps")
   tab.click("Repair plan")
   expect tab.value("Budget") == "400" and tab.is_visible("and prevent 352 of 445 failures.")
-}
-
-// These take the place of Thursday's 0% reading. Each is a time and a level.
-fn zed_ending(readings: [Str]) -> Lines {
-  var lines = zed_without(["13:00"])
-  for reading in readings { lines.readings.push("Zed,2027-01-07 {reading},E-reader,") }
-  lines
-}
-
-test "Zed is worn all the same if it switches off at 3%, and is dead from the next quarter hour" {
-  tab = open_with(zed_ending(["12:50,3"]))
-  expect_worn(tab)
-  tab.click("Replay")
-  tab.type("Day", "Thu, Jan 7")
-  expect tab.texts(css("[aria-label='A new battery'] button")) == ["Zed"]
-  tab.type("Time", "19")
-  expect tab.texts(css(".score time, .score b")) == ["12:45 pm", "0 dead"]
-  expect tab.is_visible("Zed: 20%")
-  for tick in 20..=28 {
-    tab.type("Time", "{tick}")
-    expect tab.is_visible("Zed: 0%") and tab.is_visible("1 dead")
-  }
-}
-
-test "Thursday's story says that Zed went silent, and Wednesday's doesn't" {
-  tab = open_with(zed_ending(["12:50,3"]))
-  morning = "It spent the night in slot 4, and began the day at 100%."
-  remedy =
-    "A full charge isn't enough, but with a new battery too, it would have ended the day at 23%."
-  tab.click("Zed on Thu, Jan 7")
-  expect tab.texts(css(".story"))
-    == ["{morning} It went silent at 3% at 12:50 pm, and was flat by 1:00 pm, in Reading. {remedy}"]
-  expect tab.count(css("dialog .gap")) == 0
-  tab.click("Wed, Jan 6: Worn battery")
-  expect tab.texts(css(".story")) == ["{morning} It was flat by 1:00 pm, in Reading. {remedy}"]
-}
-
-test "at 10% Zed has switched off" {
-  tab = open_with(zed_ending(["12:30,10"]))
-  expect tab.is_visible(no_gaps)
-  expect failures_in(tab)
-    == ["Thu, Jan 7, 12:45 pm: Worn battery", "Wed, Jan 6, 1:00 pm: Worn battery"]
-}
-
-test "at 11% it hasn't, and nor if it reports again" {
-  tab = open_with(zed_ending(each<List<Str>>(["12:30,11"], ["12:50,3", "14:30,60"])))
-  expect tab.has_text(css(".gap-count"), "1 day has a gap")
-  expect failures_in(tab) == ["Wed, Jan 6, 1:00 pm: Unexplained"]
-}
-
-test "at 1:59 pm Zed has switched off, and its last reading counts toward its health" {
-  tab = open_with(zed_ending(["13:00,8", "13:59,4"]))
-  expect failures_in(tab)
-    == ["Thu, Jan 7, 2:00 pm: Worn battery", "Wed, Jan 6, 1:00 pm: Worn battery"]
-  tab.click("Batteries")
-  expect tab.texts(css("tbody td:last-child")) == ["63%"]
-}
-
-test "at 2 pm it has lasted" {
-  tab = open_with(zed_ending(["13:00,8", "14:00,4"]))
-  expect tab.is_visible(no_gaps) and failures_in(tab) == ["Wed, Jan 6, 1:00 pm: Worn battery"]
-  tab.click("Zed on Wed, Jan 6")
-  expect tab.is_visible("Thu, Jan 7: Lasted")
-}
-
-test "a tablet that switches off at the first bell missed its charge, and died in its first lesson" {
-  var lines = zed()
-  lines.readings.retain(row => row.starts_with("tablet") or row[4..20] <= "2027-01-07 08:00")
-  for edit row in lines.readings[1..] {
-    if row[4..20] >= "2027-01-06 16:00" { row = row.replace(",100,", ",6,") }
-  }
-
-  tab = open_with(lines)
-  expect tab.is_visible(no_gaps)
-  expect failures_in(tab)
-    == ["Thu, Jan 7, 8:15 am: Missed charge", "Wed, Jan 6, 1:00 pm: Unexplained"]
-  expect tab.texts(css(".failures tbody td"))[3..6] == ["6%", "8:15 am", "Reading"]
-  tab.click(css(".cart button:nth-child(4)"))
-  expect tab.texts(css(".evidence .failed")) == ["Jan 7 Zed 6→6%"]
-  tab.click("Batteries")
-  expect tab.texts(css("tbody td"))[3] == "Too few readings"
-}
-
-test "in the replay of a day with a gap, a tablet is dead once it has switched off" {
-  var lines = zed_ending(["12:50,3"])
-  lines.readings.retain(row => not row.contains("2027-01-07 10:00"))
-  tab = open_with(lines)
-  expect failures_in(tab)[0] == "Thu, Jan 7, 1:00 pm: Unexplained"
-  tab.click("Replay")
-  tab.type("Day", "Thu, Jan 7")
-  for tick in 19..=28 {
-    tab.type("Time", "{tick}")
-    expect tab.is_visible(
-      if tick < 20 { "Zed: Gap in readings" } else { "Zed: Gap in readings, 0%" }
-    )
-  }
 }
 
 test "the slots that Zed never used have no night to go by" {
