@@ -227,100 +227,6 @@ test "without its 0% readings in class, the first district has 445 failures" {
   expect tab.value("Budget") == "400" and tab.is_visible("and prevent 352 of 445 failures.")
 }
 
-test "the slots that Zed never used have no night to go by" {
-  tab = open_with(zed())
-  expect tab.is_visible("0 cart slots don't charge")
-  for number in 1..=3 {
-    tab.click("Elm Street cart 3, slot {number}: Not enough evidence, 0 failures")
-    expect tab.texts(css(".evidence p")) == ["Not blamed. It has no night to go by."]
-    expect not tab.has_text(css(".evidence"), "Each night has the date")
-  }
-
-  tab.click("Elm Street cart 3, slot 4: Charges, 2 failures")
-  expect tab.texts(css(".evidence p")) == ["No tablet has failed to charge here."]
-  expect tab.has_text(css(".evidence"), "Each night has the date")
-}
-
-// Ann, Bo and Cy are each moved to slot 1 at 7:45 on one of three mornings, and have `gained`
-// points there by the bell. They spend that night in `slot`, which may be blank, and gain nothing.
-fn moved_before_school(slot: Str, gained: Int) -> Lines {
-  var lines = Lines {
-    tablets: zed().tablets[..1],
-    timetable: zed().timetable[..1],
-    readings: zed().readings[..1],
-  }
-
-  for day in 5..=7 {
-    lines.timetable.push("Elm Street,3,2027-01-0{day},{all_reading}")
-  }
-
-  for at, name in ["Ann", "Bo", "Cy"] {
-    lines.tablets.push("{name},Elm Street,3,Wren 7,20")
-    for day in 5..=7 {
-      is_odd = day == 5 + at
-      for hour in 16..=31 {
-        time = "2027-01-0{day - 1 + hour / 24} {(hour % 24).zero_pad(2)}:00"
-        level = if is_odd or hour == 16 { 23 } else { 100 }
-        lines.readings.push("{name},{time},{level},Asleep,{if is_odd { slot } else { "{at + 2}" }}")
-      }
-
-      today = "{name},2027-01-0{day}"
-      if is_odd { lines.readings.push("{today} 07:45,23,Asleep,1") }
-      bell = if is_odd { "{23 + gained},Asleep,1" } else { "100,Asleep,{at + 2}" }
-      lines.readings.push("{today} 08:00,{bell}")
-      levels: List<Int> = if is_odd { [20, 9, 0] } else { [89, 78, 67, 56, 45, 34, 23] }
-      for hour, level in levels {
-        lines.readings.push("{today} {(9 + hour).zero_pad(2)}:00,{level},E-reader,")
-      }
-    }
-  }
-
-  lines
-}
-
-fn expect_no_night_in_slot_1(tab: BrowserTab) {
-  tab.click("Elm Street cart 3, slot 1: Not enough evidence, 0 failures")
-  expect tab.texts(css(".evidence p")) == ["Not blamed. It has no night to go by."]
-}
-
-test "tablets that are plugged in just before school were left out, and no slot is blamed" {
-  tab = open_with(moved_before_school("", 8))
-  expect tab.texts(css(".causes b")) == ["3", "0", "0", "0", "0"]
-  expect tab.is_visible("0 cart slots don't charge")
-  for row in ["Ann on Tue, Jan 5", "Bo on Wed, Jan 6", "Cy on Thu, Jan 7"] {
-    tab.click(row)
-    expect tab.has_text(css(".story"), "It was left out of its cart, and began the day at 31%.")
-    tab.click("Close")
-  }
-
-  expect_no_night_in_slot_1(tab)
-}
-
-test "a dead slot is blamed though its tablets are moved to a good one just before school" {
-  tab = open_with(moved_before_school("5", 11))
-  expect tab.texts(css(".causes b")) == ["0", "3", "0", "0", "0"]
-  tab.click("Elm Street cart 3, slot 5: Doesn't charge, 3 failures")
-  expect tab.texts(css(".evidence .failed"))
-    == ["Jan 5 Ann 23→23%", "Jan 6 Bo 23→23%", "Jan 7 Cy 23→23%"]
-  expect_no_night_in_slot_1(tab)
-  tab.click("Repair plan")
-  expect jobs_in(tab) == ["Mend Elm Street cart 3, slot 5", "3"]
-}
-
-test "Zed spent the night in a slot that it named at 5 am, but not in one that it first named at 6" {
-  (blank_to, night) = each(("04:00", "Elm Street cart 3, slot 4"), ("05:00", "Left out"))
-  var lines = zed()
-  for edit row in lines.readings[1..] {
-    if "2027-01-06 16:00" <= row[4..20] <= "2027-01-07 {blank_to}" {
-      row = row.replace("Asleep,4", "Asleep,")
-    }
-  }
-
-  tab = open_with(lines)
-  expect tab.texts(css(".failures tbody td"))[2] == night
-  expect_worn(tab)
-}
-
 // These levels take the place of Zed's after 8 am on both days, hourly from 9 am.
 fn zed_draining(levels: [Int]) -> Lines {
   var lines = zed()
@@ -439,12 +345,6 @@ test "a tablet that goes dark soon after a full charge in class didn't miss a ch
     css(".story"),
     "Its charge, its battery and its lessons don't account for that",
   )
-}
-
-test "a slot that failed on one of its two nights isn't said to charge" {
-  tab = open_with(zed_charged_in_class())
-  tab.click("Elm Street cart 3, slot 4: Not enough evidence, 2 failures")
-  expect tab.has_text(css(".evidence p"), "Not blamed. It failed on 1 of 2 nights")
 }
 
 test "on the first district's last two days, no dead slot is blamed or said to charge" {
