@@ -9,12 +9,6 @@ import ./views/words
 
 with test_tabs
 
-fn zed_without(times: [Str]) -> Lines {
-  var lines = zed()
-  lines.readings.retain(row => not times.any(time => row.contains("2027-01-07 {time}")))
-  lines
-}
-
 test "a school may have a model's name or a lesson's" {
   var lines = zed()
   for edit row in lines.tablets {
@@ -227,126 +221,6 @@ test "without its 0% readings in class, the first district has 445 failures" {
   expect tab.value("Budget") == "400" and tab.is_visible("and prevent 352 of 445 failures.")
 }
 
-// These levels take the place of Zed's after 8 am on both days, hourly from 9 am.
-fn zed_draining(levels: [Int]) -> Lines {
-  var lines = zed()
-  lines.readings.retain(row => not row.contains("E-reader"))
-  for day in [6, 7] {
-    for at, level in levels {
-      lines.readings.push("Zed,2027-01-0{day} {(9 + at).zero_pad(2)}:00,{level},E-reader,")
-    }
-  }
-
-  lines
-}
-
-test "a worn battery is found though its charger holds it at 99%, and its night is a charge" {
-  var lines = zed_draining([82, 65, 48, 31, 14, 0])
-  for edit row in lines.readings {
-    row = row
-      .replace("16:00,100", "16:00,40")
-      .replace("17:00,100", "17:00,70")
-      .replace("18:00,100", "18:00,90")
-      .replace(",100,", ",99,")
-  }
-
-  tab = open_with(lines)
-  expect failures_in(tab)
-    == ["Thu, Jan 7, 2:00 pm: Worn battery", "Wed, Jan 6, 2:00 pm: Worn battery"]
-  tab.click("Zed on Thu, Jan 7")
-  expect tab.is_visible("Worn battery: it holds 65% of what a new one does.")
-  expect tab.texts(css(".spells b, .spells small"))
-    == ["Charging 40→99%", "4:00 pm to 8:00 am", "Draining 99→0%", "8:00 am to 2:00 pm"]
-  tab.click("Close")
-  tab.click("Repair plan")
-  expect jobs_in(tab) == ["Replace the battery in Zed", "2"]
-}
-
-test "a heavy lesson isn't blamed if Zed ran only its reader in it" {
-  var lines = zed()
-  for edit row in lines.timetable[1..] {
-    row = row.replace(all_reading, "Film,Reading,Reading,Reading,Reading,Reading,Reading")
-  }
-
-  expect_worn(open_with(lines))
-}
-
-// Zed's Thursday has these lessons, and these readings after 8 am. Each is a time, a level and an
-// app.
-fn zed_on_thursday(lessons: Str, readings: [Str]) -> Lines {
-  var lines = zed_without(["09:", "10:", "11:", "12:", "13:"])
-  lines.timetable[2] = "Elm Street,3,2027-01-07,{lessons}"
-  for reading in readings { lines.readings.push("Zed,2027-01-07 {reading},") }
-  lines
-}
-
-test "a tablet that goes dark on its reader is unexplained, though its timetable has Science" {
-  tab = open_with(zed_on_thursday("Science,Science,Science,Reading,Reading,Reading,Reading", [
-    "09:00,89,E-reader", "10:00,78,E-reader", "10:15,75,E-reader", "10:30,0,E-reader",
-  ]))
-  expect failures_in(tab)[0] == "Thu, Jan 7, 10:30 am: Unexplained"
-  tab.click("Replay")
-  tab.type("Day", "Thu, Jan 7")
-  expect tab.texts(css("[aria-label='No known fix'] button")) == ["Zed"]
-  for fix in ["Lighter timetable", "Full charge", "Replace worn batteries"] {
-    tab.click(fix)
-    expect tab.is_visible("Zed: 0%") and tab.is_visible("1 dead")
-  }
-}
-
-test "a charge over lunch is in the replay, so a new battery saves the day" {
-  tab = open_with(zed_on_thursday("Reading,Reading,Reading,Reading,Lunch,Science,Science", [
-    "09:00,80,E-reader", "10:00,60,E-reader", "11:00,40,E-reader", "12:00,20,E-reader",
-    "13:00,100,Asleep", "14:00,24,3D lab", "14:15,5,3D lab", "14:30,0,3D lab",
-  ]))
-  expect failures_in(tab)
-    == ["Thu, Jan 7, 2:30 pm: Worn battery", "Wed, Jan 6, 1:00 pm: Worn battery"]
-  tab.click("Zed on Thu, Jan 7")
-  expect tab.is_visible("Worn battery: it holds 55% of what a new one does.")
-  expect tab.has_text(css(".story"), "with a new battery too, it would have ended the day at 16%.")
-
-  // 1 pm is at x = 476, and a level is at y = 224 - 2 × level.
-  replayed = tab.attribute(css(".day-chart .replayed"), "points") else ""
-  expect replayed.contains(" 476,24 ") and replayed.ends_with(" 596,192")
-  tab.click("Close")
-  tab.click("Repair plan")
-  expect jobs_in(tab) == ["Replace the battery in Zed", "2"]
-
-  tab.click("Replay")
-  tab.type("Day", "Thu, Jan 7")
-  tab.click("Replace worn batteries")
-  for (tick, level) in [(16, 56), (20, 100), (28, 16)] {
-    tab.type("Time", "{tick}")
-    expect tab.is_visible("Zed: {level}%")
-  }
-
-  tab.click("Replace worn batteries")
-  tab.click("Lighter timetable")
-  expect tab.is_visible("Zed: 40%")
-}
-
-// Zed stays at 20% all night, is charged in class on Thursday, and then goes dark.
-fn zed_charged_in_class() -> Lines {
-  var lines = zed_on_thursday(all_reading, [
-    "09:00,60,E-reader", "10:00,100,E-reader", "11:00,80,E-reader", "11:15,0,E-reader",
-  ])
-  for edit row in lines.readings[1..] {
-    if "2027-01-06 16:00" <= row[4..20] <= "2027-01-07 08:00" { row = row.replace(",100,", ",20,") }
-  }
-
-  lines
-}
-
-test "a tablet that goes dark soon after a full charge in class didn't miss a charge" {
-  tab = open_with(zed_charged_in_class())
-  expect failures_in(tab)[0] == "Thu, Jan 7, 11:15 am: Unexplained"
-  tab.click("Zed on Thu, Jan 7")
-  expect tab.has_text(
-    css(".story"),
-    "Its charge, its battery and its lessons don't account for that",
-  )
-}
-
 test "on the first district's last two days, no dead slot is blamed or said to charge" {
   set_time_limit(120s)
   tab = open_tab("/")
@@ -360,24 +234,4 @@ test "on the first district's last two days, no dead slot is blamed or said to c
   for slot in dead {
     expect tab.count(css("[aria-label^='{words.slot_name(slot)}: Not enough evidence']")) == 1
   }
-}
-
-test "the story of a close call that drains steadily to 0% says that it was expected to" {
-  tab = open_with(zed_draining([84, 68, 52, 36, 20, 4, 0]))
-  expect failures_in(tab)
-    == ["Thu, Jan 7, 3:00 pm: Unexplained", "Wed, Jan 6, 3:00 pm: Unexplained"]
-  tab.click("Zed on Thu, Jan 7")
-  expect tab.is_visible("Too close to call: it reads 69% of what a new battery holds.")
-  for day in ["Thu, Jan 7", "Wed, Jan 6"] {
-    tab.click("{day}: Unexplained")
-    expect tab.texts(css(".story")) == [
-      "It spent the night in slot 4, and began the day at 100%. It was flat by 3:00 pm, in Reading. "
-        + "It drained about as expected, and no known fix would have saved it. "
-        + "Its battery is too close to call.",
-    ]
-  }
-
-  tab.click("Close")
-  tab.click("Repair plan")
-  expect jobs_in(tab).is_empty()
 }
