@@ -21,6 +21,21 @@ test "another district replaces every figure, and drops the filters" {
   expect tab.has_text(css(".answer-key"), "found 15 of 15 worn")
 }
 
+test "another district keeps the budget, and the replay's day and switches" {
+  tab = open_tab("/")
+  tab.click("Repair plan")
+  tab.type("Budget", "140")
+  tab.click("Replay")
+  tab.type("Day", "Wed, Oct 21")
+  tab.click("Full charge")
+  tab.click("Another district")
+  expect tab.is_checked("Full charge")
+  expect tab.texts(css("h1")) == ["35 died on Wed, Oct 21. A full charge would have saved 9."]
+  expect tab.texts(css(".score > *")) == ["3:00 pm", "26 dead", "against 35 on the day"]
+  tab.click("Repair plan")
+  expect tab.value("Budget") == "140"
+}
+
 test "the district on show is downloaded as three files" {
   set_time_limit(120s)
   tab = open_tab("/")

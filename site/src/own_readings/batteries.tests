@@ -1,7 +1,7 @@
-// What's said of a battery that's near the line between worn and sound.
+// What's said of a battery's health, and of the days that it had.
 import test_tabs { css }
 import ../files/zed { Diary, asleep, from_9_am, open_with, zed }
-import ./screens { failures_in, jobs_in }
+import ./screens { failures_in, jobs_in, story_in }
 
 with test_tabs
 
@@ -38,4 +38,15 @@ test "the story of a close call that drains steadily to 0% says that it was expe
   tab.click("Close")
   tab.click("Repair plan")
   expect jobs_in(tab).is_empty()
+}
+
+test "a battery that never ran flat has no cause, and opens on its first day" {
+  day = Diary { in_class: from_9_am([89, 78, 67, 56, 45, 34, 23]) }
+  tab = open_with(zed(day, day))
+  expect tab.texts(css("h1")) == ["0 of 1 tablet died in class. No battery is known to be worn."]
+  tab.click("Batteries")
+  expect tab.texts(css("tbody td"))[3..] == ["Sound", "", "0", "0", "100%"]
+  tab.click("Zed")
+  expect tab.texts(css("dialog h3")) == ["Wed, Jan 6"]
+  expect story_in(tab).ends_with("It lasted, with 23% to spare.")
 }

@@ -3,17 +3,9 @@ import test_tabs { BrowserTab, css, open_tab }
 import ../expected { findings_of }
 import ../files/zed { Lines, choose }
 import ../views/words
-import ./screens { jobs_in, no_gaps }
+import ./screens { download, jobs_in, no_gaps }
 
 with test_tabs
-
-fn download(tab: BrowserTab) -> Lines {
-  tab.click("Download readings")
-  [tablets, timetable, readings] = tab.downloads()
-      .map(file => file.text().lines().map(line => Text(line)))
-    else panic("there are three")
-  Lines { tablets, timetable, readings }
-}
 
 // A downloaded reading's cells. None of the first district's has a comma in it.
 data Cells { tablet: Str, date: Str, time: Str, level: Str, slot: Str }

@@ -1,7 +1,8 @@
 // How the apps that a tablet ran, and its charges in class, decide its replay and so its cause.
 import test_tabs { css }
 import ../files/zed { Diary, asleep, from_9_am, open_with, read_at, zed }
-import ./screens { expect_worn, failures_in, jobs_in }
+import ../rules/timetable { Lesson }
+import ./screens { expect_worn, failures_in, jobs_in, story_in }
 
 with test_tabs
 
@@ -77,5 +78,42 @@ test "a tablet that goes dark soon after a full charge in class didn't miss a ch
   expect tab.has_text(
     css(".story"),
     "Its charge, its battery and its lessons don't account for that",
+  )
+}
+
+// Zed runs the 3D lab from the first bell, whichever lesson that is.
+fn in_the_lab_during(first: Lesson) -> Diary {
+  Diary {
+    lessons: [first, :reading, :reading, :reading, :reading, :reading, :reading],
+    in_class: [
+      read_at("09:00", 24, :virtual_lab),
+      read_at("09:15", 5, :virtual_lab),
+      read_at("09:30", 0, :virtual_lab),
+    ],
+  }
+}
+
+test "a heavy app in a light lesson isn't swapped, so no fix saves that day" {
+  tab = open_with(zed(thursday: in_the_lab_during(:reading)))
+  expect failures_in(tab)
+    == ["Thu, Jan 7, 9:30 am: Unexplained", "Wed, Jan 6, 1:00 pm: Worn battery"]
+  expect tab.texts(css(".causes .unexplained small"))
+    == ["The readings don't account for it, or no known fix would help."]
+  tab.click("Zed on Thu, Jan 7")
+  expect story_in(tab)
+    .ends_with("It drained about as expected, and no known fix would have saved it.")
+  tab.click("Close")
+  tab.click("Batteries")
+  expect tab.texts(css("tbody td"))[3..] == ["Worn", "Worn battery", "2", "0", "55%"]
+  tab.click("Repair plan")
+  expect jobs_in(tab) == ["Replace the battery in Zed", "1"]
+}
+
+test "the same app in a heavy lesson is swapped, so the lessons are blamed" {
+  tab = open_with(zed(thursday: in_the_lab_during(:science)))
+  expect failures_in(tab)[0] == "Thu, Jan 7, 9:30 am: Heavy lessons"
+  tab.click("Zed on Thu, Jan 7")
+  expect story_in(tab).ends_with(
+    "with a new battery and a lighter timetable too, it would have ended the day at 10%."
   )
 }

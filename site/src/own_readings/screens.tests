@@ -1,6 +1,7 @@
 // The tests in this folder open a district's own files, and read the screens back. There's a file
 // for each subject. They write their tablets' days with files/zed.tests, and share these helpers.
 import test_tabs { BrowserTab, css }
+import ../files/zed { Lines }
 
 pub const no_gaps = "No days have gaps in their readings."
 
@@ -16,6 +17,8 @@ pub fn jobs_in(tab: BrowserTab) -> List<Text> {
   tab.texts(css(".job-list .cause-icon + span, .job-list b"))
 }
 
+pub fn story_in(tab: BrowserTab) -> Text { tab.texts(css(".story"))[0] }
+
 // The screens say what they do of Zed's own files.
 pub fn expect_worn(tab: BrowserTab) {
   expect tab.texts(css("h1")) == ["1 of 1 tablet died in class. Only 1 battery is worn."]
@@ -30,4 +33,12 @@ pub fn expect_worn(tab: BrowserTab) {
     == ["Zed", "Elm Street", "Wren 7", "Worn", "Worn battery", "2", "0", "55%"]
   tab.click("Repair plan")
   expect jobs_in(tab) == ["Replace the battery in Zed", "2"]
+}
+
+pub fn download(tab: BrowserTab) -> Lines {
+  tab.click("Download readings")
+  [tablets, timetable, readings] = tab.downloads()
+      .map(file => file.text().lines().map(line => Text(line)))
+    else panic("there are three")
+  Lines { tablets, timetable, readings }
 }

@@ -1,8 +1,8 @@
 // Which slot a tablet spent its night in, and what's said of that slot.
 import test_tabs { BrowserTab, css }
-import ../files/zed { Diary, OwnCart, asleep, from_9_am, january, open_with, read_at, zed }
+import ../files/zed { Diary, OwnCart, asleep, choose, from_9_am, january, open_with, read_at, zed }
 import ../rules/fleet { Percent, SlotNumber }
-import ./screens { expect_worn, jobs_in }
+import ./screens { expect_worn, failures_in, jobs_in }
 
 with test_tabs
 
@@ -40,6 +40,20 @@ test "Zed spent the night in a slot that it named at 5 am, but not in one that i
   tab = open_with(zed(thursday: thursday))
   expect tab.texts(css(".failures tbody td"))[2] == night
   expect_worn(tab)
+}
+
+test "a slot that's first named at 7 am is the night's only on a day with a gap, which isn't counted" {
+  thursday = Diary { night: asleep([100], slot: none, to: 6) + asleep([100], slot: 2, from: 7) }
+  tab = open_with(zed(thursday: thursday))
+  expect failures_in(tab)[0] == "Thu, Jan 7, 1:00 pm: Worn battery"
+  expect tab.texts(css(".failures tbody td"))[2] == "Left out"
+
+  choose(tab, zed(thursday: thursday.without(["10:00"])).files())
+  expect failures_in(tab)
+    == ["Thu, Jan 7, 1:00 pm: Unexplained", "Wed, Jan 6, 1:00 pm: Unexplained"]
+  expect tab.texts(css(".failures tbody td"))[2] == "Elm Street cart 3, slot 2"
+  tab.click("Elm Street cart 3, slot 2: Not enough evidence, 1 failure")
+  expect tab.has_text(css(".evidence"), "Not counted, for gaps in the readings: 1 night.")
 }
 
 // On one morning each, Ann, Bo and Cy are moved to slot 1 after a night in `slot` that gave them
