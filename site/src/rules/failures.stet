@@ -3,9 +3,11 @@ import time { Date }
 import ./fleet { Cart, Day, Model, Percent, Slot, Tablet }
 import ./gaps { has_gap, morning_level }
 import ./replay { Fixes, Run }
+import ./running_flat { first_died_by }
 import ./slots { got_no_charge, is_morning_of }
-import ./timetable { Lesson, Tick, Timetable, period_of, tick_by }
-import ./usage { is_heavy_at }
+import ./switching_off { has_switched_off_by }
+import ./timetable { Lesson, Tick, Timetable, period_of }
+import ./usage { differ_in_lesson_only, got_through_lightly, is_heavy_at }
 
 pub table Cause | label: Str {
   missed_charge | "Missed charge"
@@ -76,12 +78,9 @@ fn on_day(tablet: Tablet, day: Int, health: Percent?, faulty_slots: [Slot]) -> F
       and spares_light_days(failure, tablet.days[day])
   }
 
-  // Most days are no failure, and a run is slow to make.
   record = tablet.days[day]
-  if seen_flat_at(record) is none and morning_level(record) != 0 { return none }
-
+  died_at = try running_flat.died_at(record)
   run = Run.of(tablet.model, health, record)
-  died_at = try if run is some(whole) { whole.died_at() } else { seen_flat_at(record) }
 
   prove (died_at == 0) == (morning_level(record) == 0)
   prove if run is some(whole) { whole.recorded[0] == record.level_at(8 * 60) }
@@ -104,16 +103,6 @@ fn on_day(tablet: Tablet, day: Int, health: Percent?, faulty_slots: [Slot]) -> F
     run,
     died_at,
   }
-}
-
-// A day with a gap is a failure only if it reads 0% in school time, or switches off.
-pub fn seen_flat_at(day: Day) -> Tick? {
-  claim (result is not none) == ran_flat_in_school(day)
-  claim if result is some(tick) { is_first_seen_flat(day, tick) }
-
-  zero = day.readings.first_where(reading => reading.is_flat_in_school())
-  tick = if zero is some(first) { tick_by(first.minute) } else { try day.off_from() }
-  if morning_level(day) == 0 { 0 } else { tick }
 }
 
 // A tablet that was flat at the first bell is put down to its night, whatever else it needed.
@@ -144,8 +133,8 @@ pub proof fn lesson_is_ignored(
   faulty_slots: [Slot],
 ) {
   require a.model == b.model and 0 <= day < min(a.days.size, b.days.size)
-  require a.days[day].differs_in_lesson_only(b.days[day], period)
-  require a.days[day].got_through_lightly(period)
+  require differ_in_lesson_only(a.days[day], b.days[day], period)
+  require got_through_lightly(a.days[day], period)
 
   claim if on_day(a, day, health, faulty_slots) returns x
       and on_day(b, day, health, faulty_slots) returns y {
@@ -163,7 +152,7 @@ pub spec fn died_on(tablet: Tablet, day: Int) -> Bool {
 }
 
 spec fn ran_flat_in_school(day: Day) -> Bool {
-  day.is_off_at(15 * 60)
+  has_switched_off_by(day, 15 * 60)
     or any reading in day.readings { reading.level == 0 and 8 * 60 <= reading.minute <= 15 * 60 }
 }
 
@@ -179,13 +168,6 @@ spec fn is_not_written_off(failure: Failure, day: Day) -> Bool {
 // Lessons are blamed only if a heavy one had a heavy app, or was still to come when it ran flat.
 spec fn spares_light_days(failure: Failure, day: Day) -> Bool {
   failure.cause != :heavy_lessons or any minute in 481..=900 { is_heavy_at(day, minute) }
-}
-
-spec fn is_first_seen_flat(day: Day, tick: Tick) -> Bool {
-  if morning_level(day) == 0 { return tick == 0 }
-  tick > 0
-    and day.is_seen_flat_by(tick)
-    and every earlier in 0..tick { not day.is_seen_flat_by(earlier) }
 }
 
 spec fn ran_out_in(run: Run, lessons: Timetable, lesson: Lesson) -> Bool {
@@ -212,10 +194,10 @@ pub spec fn is_true_of(
         is_morning_of(morning, day) and got_no_charge(day.readings[0].level, morning)
       }))
 
-  is_timed_right = if failure.run is some(run) {
+  is_run_right = if failure.run is some(run) {
     run.is_of(tablet.model, health, day) and run.first_died_at(failure.died_at)
   } else {
-    is_first_seen_flat(day, failure.died_at)
+    true
   }
 
   failure.tablet == tablet.name
@@ -226,7 +208,8 @@ pub spec fn is_true_of(
     and failure.lessons == day.lessons
     and failure.start == morning_level(day)
     and (failure.run is none) == has_gap(day)
-    and is_timed_right
+    and is_run_right
+    and first_died_by(day, failure.died_at)
     and failure.cause == right_cause(failure.run, failure.died_at, is_slot_at_fault)
 }
 

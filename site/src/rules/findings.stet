@@ -4,7 +4,7 @@ import ./fleet { Percent, Slot, Tablet }
 import ./gaps { has_gap }
 import ./health { Condition, never_drains_fast }
 import ./replay { Fixes, Run }
-import ./timetable { last_tick }
+import ./running_flat
 import ./slots { Inspection, Night, deserves_blame, has_three_witnesses, is_night_of }
 
 pub type Battery { pub readonly tablet: Tablet, pub readonly health: Percent? }
@@ -32,8 +32,7 @@ pub fn Battery.run(self, day: Int) -> Run? {
 
 pub fn Battery.days_with_gaps(self) -> Int { @tablet.days.count(day => has_gap(day)) }
 
-// Returns the level that the replay shows at each tick. On a day with a gap, all that's known is
-// when a tablet that failed was flat.
+// Returns the level that the replay shows at each tick.
 pub fn Battery.levels(self, day: Int, fixes: Fixes) -> List<Percent?> {
   require 0 <= day < @tablet.days.size
 
@@ -42,15 +41,8 @@ pub fn Battery.levels(self, day: Int, fixes: Fixes) -> List<Percent?> {
     every level in result { level is none or (level == 0 and died_on(@tablet, day)) }
   }
 
-  if @run(day) is some(run) { return run.levels(fixes).map(level => some(level)) }
-  record = @tablet.days[day]
-  died_at = failures.seen_flat_at(record) else return List.filled(last_tick + 1, none)
-  seen = replay.levels_of(record)
-  List.filled_by(last_tick + 1, tick => if tick >= died_at and seen[tick] == 0 {
-    some(0)
-  } else {
-    none
-  })
+  run = @run(day) else return running_flat.levels_despite_gap(@tablet.days[day])
+  run.levels(fixes).map(level => some(level))
 }
 
 pub type Findings {

@@ -1,6 +1,6 @@
 // What the district knows about its tablets. Everything else is worked out from these records.
 import time { Date }
-import ./timetable { App, Tick, Timetable, day_start, first_bell, last_bell, tick_by }
+import ./timetable { App, Timetable, day_start, first_bell, last_bell }
 
 pub type Percent = Int where 0 <= it <= 100
 
@@ -60,85 +60,4 @@ pub fn Day.level_at(self, minute: Int) -> Percent {
   claim if (every reading in @readings { reading.minute > minute }) { result == @readings[0].level }
 
   @readings[@readings.find_last_where(reading => reading.minute <= minute) else 0].level
-}
-
-// Real tablets switch off with a few points left, and never send a 0% reading. From 2 pm on, the
-// silence is too short to tell that from a tablet that lasted.
-pub const off_up_to = 10
-pub const off_before = 14 * 60
-
-// Returns the day's last reading, if the tablet switched off after it.
-pub fn Day.switched_off_after(self) -> Reading? {
-  claim (result is not none) == @is_off_at(15 * 60)
-
-  // It's never taken to have switched off above 10%, or if it reports again later that day.
-  claim if result is some(last) {
-    @readings.has(last)
-      and last.level <= 10
-      and every reading in @readings { reading.minute <= last.minute }
-  }
-
-  last = try @readings.last()
-  if 0 < last.level <= off_up_to and first_bell <= last.minute < off_before { last } else { none }
-}
-
-// It was still on at its last reading, so it's flat from the first quarter hour after that.
-pub fn Day.off_from(self) -> Tick? {
-  claim every tick in 0..=28 {
-    @is_off_at(8 * 60 + 15 * tick) == (result is some(first) and first <= tick)
-  }
-
-  @switched_off_after().map(last => tick_by(last.minute + 1))
-}
-
-// The day's last reading came before this minute, from 8:00 am to 1:59 pm, and was 1% to 10%.
-pub spec fn Day.is_off_at(self, minute: Int) -> Bool {
-  any last in @readings {
-    1 <= last.level <= 10
-      and 8 * 60 <= last.minute <= 13 * 60 + 59
-      and last.minute < minute
-      and every reading in @readings { reading.minute <= last.minute }
-  }
-}
-
-// A tablet that read 0% in school time was flat by that quarter hour or the next, even if it's
-// charging by then.
-pub spec fn Reading.is_flat_by(self, tick: Int) -> Bool {
-  @level == 0 and @minute >= 8 * 60 and 8 * 60 + 15 * tick - 15 < @minute <= 8 * 60 + 15 * tick
-}
-
-pub spec fn Day.is_seen_flat_by(self, tick: Int) -> Bool {
-  @is_off_at(8 * 60 + 15 * tick) or any reading in @readings { reading.is_flat_by(tick) }
-}
-
-pub spec fn Day.level_by(self, tick: Int) -> Int {
-  require @readings.size > 0
-
-  if @is_seen_flat_by(tick) { 0 } else { @level_at(8 * 60 + 15 * tick) }
-}
-
-// It was neither flat at the first bell, nor has it read 0% since.
-pub spec fn Day.is_on_by(self, minute: Int) -> Bool {
-  @readings.size > 0
-    and @level_at(8 * 60) > 0
-    and every reading in @readings { reading.level > 0 or not (8 * 60 < reading.minute <= minute) }
-}
-
-// A reading shows that it was still on at the end of this period, and none that tells of the period
-// names a heavy app.
-pub spec fn Day.got_through_lightly(self, period: Int) -> Bool {
-  (from, to) = (8 * 60 + 60 * period, 9 * 60 + 60 * period)
-  any last in @readings {
-    last.minute >= to and @is_on_by(last.minute) and every reading in @readings {
-      if from < reading.minute <= last.minute {
-        reading.app is not :game_maker | :video_editor | :virtual_lab
-      }
-    }
-  }
-}
-
-pub spec fn Day.differs_in_lesson_only(self, other: Day, period: Int) -> Bool {
-  @slot == other.slot
-    and @readings == other.readings
-    and every at in 0..7 { at == period or @lessons[at] == other.lessons[at] }
 }

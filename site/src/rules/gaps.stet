@@ -1,5 +1,6 @@
 // Finds where a day's readings are missing for too long to say what happened.
 import ./fleet { Day, Percent }
+import ./switching_off { has_switched_off_by, switched_off_after }
 import ./timetable { day_start, first_bell, last_bell }
 
 // These are the most minutes that may pass with no reading.
@@ -37,7 +38,7 @@ fn gap_before(day: Day, at: Int) -> Gap? {
 
   // A flat tablet doesn't report, so its silence in school time is no gap.
   is_flat = (at > 0 and day.readings[at - 1].level == 0)
-    or (at == day.readings.size and day.switched_off_after() is not none)
+    or (at == day.readings.size and switched_off_after(day) is not none)
   is_too_long = min(to, first_bell) - from > night_silence
     or (not is_flat and to - max(from, first_bell) > school_silence)
   if is_too_long { Gap { from, to } } else { none }
@@ -62,7 +63,7 @@ pub spec fn falls_silent(day: Day) -> Bool {
     or any from in 8 * 60..=15 * 60 - 61 {
       is_silent(day, from, from + 61)
         and not last_read_flat(day, from)
-        and not day.is_off_at(from + 1)
+        and not has_switched_off_by(day, from + 1)
     }
 }
 

@@ -2,8 +2,9 @@
 import ./fleet { Day, Model, Percent }
 import ./gaps { has_gap }
 import ./health
-import ./timetable { Tick, last_tick, minute_of, tick_by }
-import ./usage { Usage }
+import ./running_flat { Levels, recorded_level }
+import ./timetable { Tick, last_tick }
+import ./usage { Usage, differ_in_lesson_only, got_through_lightly }
 
 pub data Fixes {
   full_charge: Bool = false,
@@ -26,11 +27,17 @@ const every_fix = Fixes { full_charge: true, new_battery: true, lighter_lessons:
 // A death is a mystery if the tablet should still have had more than this many points.
 pub const mystery_margin = 15
 
-// The battery's level at each tick.
-pub type Levels = List<Percent> where it.size == last_tick + 1
-
 // `usual` is what the day asked of the battery, and `lighter` is that on a lighter timetable.
-pub data Run { model: Model, health: Percent?, usual: Usage, lighter: Usage, recorded: Levels }
+pub type Run {
+  model: Model,
+  pub readonly health: Percent?,
+  usual: Usage,
+  lighter: Usage,
+  pub readonly recorded: Levels,
+  died_at: Tick?,
+}
+  // It died at its record's first 0.
+  claim @died_at == @recorded.find(0)
 
 // A day with a gap can't be played again, so it has no run.
 pub fn Run.of(model: Model, health: Percent?, day: Day) -> Run? {
@@ -43,33 +50,9 @@ pub fn Run.of(model: Model, health: Percent?, day: Day) -> Run? {
     health,
     usual: Usage(day, false),
     lighter: Usage(day, true),
-    recorded: levels_of(day),
+    recorded: running_flat.levels_of(day),
+    died_at: running_flat.died_at(day),
   }
-}
-
-pub fn levels_of(day: Day) -> Levels {
-  require day.readings.size > 0
-  claim every tick in 0..=28 { result[tick] == day.level_by(tick) }
-
-  var levels = List.filled_by(last_tick + 1, tick => day.level_at(minute_of(tick)))
-  for at, reading in day.readings {
-    invariant every tick in 0..=28 {
-      levels[tick]
-        == if (any seen in day.readings[..at] { seen.is_flat_by(tick) }) {
-          0
-        } else {
-          day.level_at(8 * 60 + 15 * tick)
-        }
-    }
-
-    if reading.is_flat_in_school() { levels[tick_by(reading.minute)] = 0 }
-  }
-
-  if day.off_from() is some(first) {
-    for tick in first..=last_tick { levels[tick] = 0 }
-  }
-
-  levels
 }
 
 pub fn Run.is_worn(self) -> Bool {
@@ -77,8 +60,6 @@ pub fn Run.is_worn(self) -> Bool {
 
   health.condition(@health) == :worn
 }
-
-pub fn Run.died_at(self) -> Tick? { @recorded.find(0) }
 
 pub fn Run.lasts(self, fixes: Fixes) -> Bool {
   claim result == @would_last(fixes)
@@ -148,7 +129,7 @@ pub fn Run.need(self) -> Need {
   // Nobody is told to replace a battery that isn't worn, or where a charge would have done.
   claim if result.fixes.new_battery { @is_worn() and not @lasts(Fixes { full_charge: true }) }
 
-  if not @recorded.has(0) { return :nothing }
+  if @died_at is none { return :nothing }
   if @lasts(Need.full_charge.fixes) { return :full_charge }
   if @is_worn() and @lasts(Need.new_battery.fixes) { return :new_battery }
   if @lasts(Need.lighter_lessons.fixes) { return :lighter_lessons }
@@ -167,7 +148,7 @@ pub fn Run.applicable(self, fixes: Fixes) -> Fixes {
 pub fn Run.is_mystery(self) -> Bool {
   claim result == @went_dark_early()
 
-  tick = @died_at() else return false
+  tick = @died_at else return false
   @predict(Fixes {})[tick] > mystery_margin
 }
 
@@ -200,7 +181,7 @@ fn Run.predict(self, fixes: Fixes) -> Levels {
 }
 
 pub proof fn same_apps_same_run(model: Model, health: Percent?, a: Day, b: Day, period: Int) {
-  require a.differs_in_lesson_only(b, period) and a.got_through_lightly(period)
+  require differ_in_lesson_only(a, b, period) and got_through_lightly(a, period)
 
   claim if Run.of(model, health, a) returns x and Run.of(model, health, b) returns y { x == y }
 
@@ -220,7 +201,7 @@ pub spec fn Run.is_of(self, model: Model, health: Percent?, day: Day) -> Bool {
     and @health == health
     and @usual.is_of(day, false)
     and @lighter.is_of(day, true)
-    and every tick in 0..=28 { @recorded[tick] == day.level_by(tick) }
+    and every tick in 0..=28 { @recorded[tick] == recorded_level(day, 8 * 60 + 15 * tick) }
 }
 
 // The level that the apps and charges should leave, going by the battery's health alone.

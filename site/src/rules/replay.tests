@@ -16,7 +16,7 @@ fn run_of(start: Percent, percent: Percent, lessons: Timetable = all_writing) ->
 
 test "a tablet that started low needs only a charge" {
   run = run_of(30, 100)
-  expect run.died_at() == 12
+  expect run.died_at == 12
   expect run.need() == :full_charge
   levels = run.levels(Fixes { full_charge: true })
   expect [0, 4, 16, 20, 28].map(tick => levels[tick]) == [100, 90, 60, 60, 40]
@@ -28,7 +28,7 @@ test "so does a worn one, if it would have lasted from full" {
 }
 
 test "a worn battery that can't last from full needs replacing, however it started" {
-  expect run_of(100, 60).died_at() == last_tick
+  expect run_of(100, 60).died_at == last_tick
   expect run_of(each(0, 30, 100), 60).need() == :new_battery
 }
 
@@ -59,7 +59,7 @@ test "a close call is replayed at the health that it reads, and isn't replaced" 
 test "a lighter afternoon does nothing for a tablet that died in the morning" {
   late_lab: Timetable = [:writing, :writing, :writing, :writing, :lunch, :science, :writing]
   run = whole(100, school_day(34, 88, late_lab))
-  expect run.died_at() == 12
+  expect run.died_at == 12
   expect run.levels(Fixes { lighter_lessons: true }) == run.recorded
 }
 

@@ -1,6 +1,7 @@
 // Works out what a school day asked of a tablet's battery. Its readings say which apps it ran for
 // as long as it was on, and its timetable says what would have come next.
 import ./fleet { Day, Percent, Reading }
+import ./running_flat { flat_from, has_died_by }
 import ./timetable {
   App, Tick, first_bell, last_bell, last_tick, period_minutes, tick_by, tick_minutes,
 }
@@ -18,7 +19,6 @@ pub type Usage { pub readonly used: List<Int>, pub readonly charges: List<Charge
   claim every charge in @charges { charge.tick > 0 and 0 <= charge.used <= @used[charge.tick] }
 
 pub fn Usage.new(day: Day, is_lighter: Bool) -> Usage {
-  require day.readings.size > 0
   claim result.is_of(day, is_lighter)
 
   used = used_by_minute(day, is_lighter)
@@ -76,10 +76,9 @@ pub fn Usage.charged_to(self, after: Int, tick: Tick) -> Percent {
 }
 
 fn charges_in(day: Day) -> List<Reading> {
-  require day.readings.size > 0
   claim result == charge_readings(day)
 
-  flat = flat_from(day)
+  flat = flat_from(day) else (last_bell + 1)
   var charges = List<Reading>()
   for at in 1..day.readings.size {
     invariant charges
@@ -95,7 +94,6 @@ fn charges_in(day: Day) -> List<Reading> {
 
 // Returns the energy that the apps had taken by each minute, counting from the first bell.
 fn used_by_minute(day: Day, is_lighter: Bool) -> List<Int> {
-  require day.readings.size > 0
   claim result.size == 421
   claim every minutes, used in result { used == used_by(day, is_lighter, 8 * 60 + minutes) }
   claim result.is_sorted()
@@ -114,10 +112,9 @@ fn used_by_minute(day: Day, is_lighter: Bool) -> List<Int> {
 
 // Returns the app of each minute from the first bell to the last reading before it ran flat.
 fn named_apps(day: Day) -> List<App> {
-  require day.readings.size > 0
   claim every minutes in 0..420 { result.get(minutes) == named_app(day, 8 * 60 + minutes + 1) }
 
-  flat = flat_from(day)
+  flat = flat_from(day) else (last_bell + 1)
   var apps = List<App>()
   for reading in day.readings {
     if first_bell < reading.minute < flat {
@@ -126,15 +123,6 @@ fn named_apps(day: Day) -> List<App> {
   }
 
   apps
-}
-
-// Returns the first minute of school at which it's known to be at 0%, or else one past the last.
-fn flat_from(day: Day) -> Int {
-  require day.readings.size > 0
-  claim every minute in 481..=900 { day.is_on_by(minute) == (minute < result) }
-
-  if day.level_at(first_bell) == 0 { return first_bell }
-  day.readings.first_where(reading => reading.is_flat_in_school())?.minute else (last_bell + 1)
 }
 
 // The specs spell out their numbers, so that a change to one of the code's constants doesn't move
@@ -159,7 +147,7 @@ spec fn charge_readings(day: Day) -> [Reading] {
 spec fn is_charge(day: Day, at: Int) -> Bool {
   1 <= at < day.readings.size
     and day.readings[at].minute > 8 * 60
-    and day.is_on_by(day.readings[at].minute)
+    and not has_died_by(day, day.readings[at].minute)
     and (day.readings[at].level > day.readings[at - 1].level or day.readings[at].level == 100)
 }
 
@@ -189,7 +177,7 @@ spec fn app_at(day: Day, minute: Int) -> App {
 // The next reading tells of this minute, unless the tablet had run flat by then.
 spec fn named_app(day: Day, minute: Int) -> App? {
   next = try day.readings.first_where(reading => reading.minute >= minute)
-  if day.is_on_by(next.minute) { next.app } else { none }
+  if has_died_by(day, next.minute) { none } else { next.app }
 }
 
 pub proof fn rises_only_by_a_charge(asked: Usage, tick: Tick, start: Percent, per_point: Int) {
@@ -206,9 +194,28 @@ pub proof fn only_heavy_minutes_are_lightened(day: Day) {
 }
 
 pub proof fn same_apps_same_use(a: Day, b: Day, period: Int, is_lighter: Bool) {
-  require a.differs_in_lesson_only(b, period) and a.got_through_lightly(period)
+  require differ_in_lesson_only(a, b, period) and got_through_lightly(a, period)
 
   claim every minute in 480..=900 {
     used_by(a, is_lighter, minute) == used_by(b, is_lighter, minute)
   }
+}
+
+// A reading shows that it was still on at the end of this period, and none that tells of the period
+// names a heavy app.
+pub spec fn got_through_lightly(day: Day, period: Int) -> Bool {
+  (from, to) = (8 * 60 + 60 * period, 9 * 60 + 60 * period)
+  any last in day.readings {
+    last.minute >= to and not has_died_by(day, last.minute) and every reading in day.readings {
+      if from < reading.minute <= last.minute {
+        reading.app is not :game_maker | :video_editor | :virtual_lab
+      }
+    }
+  }
+}
+
+pub spec fn differ_in_lesson_only(a: Day, b: Day, period: Int) -> Bool {
+  a.slot == b.slot
+    and a.readings == b.readings
+    and every at in 0..7 { at == period or a.lessons[at] == b.lessons[at] }
 }

@@ -1,7 +1,8 @@
 // One night and day of a tablet's readings, drawn as spells.
 import ../rules/fleet { Day, Percent }
 import ../rules/gaps
-import ../rules/replay { Levels, Need, Run }
+import ../rules/replay { Need, Run }
+import ../rules/running_flat { Levels }
 import ../rules/spells
 import ../rules/timetable { first_bell, last_bell, minute_of, period_minutes }
 import ./words

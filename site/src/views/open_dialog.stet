@@ -8,7 +8,7 @@ import ../files/forms { Form }
 import ../files/opening { Chosen, most_dates, most_tablets }
 import ../files/sheet { Mistake }
 import ../player
-import ../rules/fleet { off_before, off_up_to }
+import ../rules/switching_off { off_before, off_up_to }
 import ../rules/timetable { App, Lesson, first_bell }
 import ./words
 

@@ -4,6 +4,7 @@ import ../rules/fleet { Day }
 import ../rules/gaps
 import ../rules/health
 import ../rules/replay { Run }
+import ../rules/switching_off { switched_off_after }
 import ../rules/timetable { last_tick }
 import ./words
 
@@ -42,7 +43,7 @@ fn of_death(day: Day, death: Failure) -> Text {
     "before school"
   }
 
-  last = day.switched_off_after() else return "{blame}It was flat {when}."
+  last = switched_off_after(day) else return "{blame}It was flat {when}."
   silent = "went silent at {last.level}% at {words.clock(last.minute)}"
   if death.died_at == 0 or day.readings.any(reading => reading.is_flat_in_school()) {
     "{blame}It was flat {when}. It came back on, and {silent}."
