@@ -1,10 +1,11 @@
 // Finds each day on which a tablet died in school hours, and gives it one cause.
 import time { Date }
 import ./fleet { Cart, Day, Model, Percent, Slot, Tablet }
-import ./gaps { has_gap, morning_level }
+import ./gaps { has_gap, level_at_first_bell }
+import ./overnight { is_level_on_leaving }
 import ./replay { Fixes, Run }
 import ./running_flat { first_died_by }
-import ./slots { got_no_charge, is_morning_of }
+import ./slots { got_no_charge }
 import ./switching_off { has_switched_off_by }
 import ./timetable { Lesson, Tick, Timetable, period_of }
 import ./usage { differ_in_lesson_only, got_through_lightly, is_heavy_at }
@@ -82,7 +83,7 @@ fn on_day(tablet: Tablet, day: Int, health: Percent?, faulty_slots: [Slot]) -> F
   died_at = try running_flat.died_at(record)
   run = Run.of(tablet.model, health, record)
 
-  prove (died_at == 0) == (morning_level(record) == 0)
+  prove (died_at == 0) == (level_at_first_bell(record) == 0)
   prove if run is some(whole) { whole.recorded[0] == record.level_at(8 * 60) }
   proof usage.only_heavy_minutes_are_lightened(record)
 
@@ -98,7 +99,7 @@ fn on_day(tablet: Tablet, day: Int, health: Percent?, faulty_slots: [Slot]) -> F
     slot: record.slot,
     model: tablet.model,
     lessons: record.lessons,
-    start: morning_level(record),
+    start: level_at_first_bell(record),
     cause: cause_of(run, died_at, is_slot_at_fault),
     run,
     died_at,
@@ -190,8 +191,8 @@ pub spec fn is_true_of(
   is_slot_at_fault = day.slot is some(slot)
     and faulty_slots.has(slot)
     and (failure.died_at == 0
-      or (not has_gap(day) and any morning in 0..=100 {
-        is_morning_of(morning, day) and got_no_charge(day.readings[0].level, morning)
+      or (not has_gap(day) and any level in 0..=100 {
+        is_level_on_leaving(level, day) and got_no_charge(day.readings[0].level, level)
       }))
 
   is_run_right = if failure.run is some(run) {
@@ -206,7 +207,7 @@ pub spec fn is_true_of(
     and failure.slot == day.slot
     and failure.model == tablet.model
     and failure.lessons == day.lessons
-    and failure.start == morning_level(day)
+    and failure.start == level_at_first_bell(day)
     and (failure.run is none) == has_gap(day)
     and is_run_right
     and first_died_by(day, failure.died_at)

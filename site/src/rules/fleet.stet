@@ -26,9 +26,6 @@ pub data Reading { minute: Minute, level: Percent, app: App, slot: SlotNumber? =
 
 pub fn Reading.is_flat_in_school(self) -> Bool { @level == 0 and @minute >= first_bell }
 
-// A tablet that's put in a slot any later than this didn't spend the night there.
-pub const in_slot_by = 5 * 60
-
 // A night and the school day after it. `slot` is none if the tablet was left out of its cart.
 pub data Day { date: Date, slot: Slot?, lessons: Timetable, readings: List<Reading> }
   where is_in_time_order(readings)

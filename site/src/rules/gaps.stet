@@ -46,7 +46,7 @@ fn gap_before(day: Day, at: Int) -> Gap? {
 
 // Returns the level at the first bell, if the readings give it. One from before a gap in the night
 // is too old to go by, unless the tablet was flat and next read 0% too.
-pub fn morning_level(day: Day) -> Percent? {
+pub fn level_at_first_bell(day: Day) -> Percent? {
   claim if not has_gap(day) { result == day.level_at(8 * 60) }
 
   at = try day.readings.find_last_where(reading => reading.minute <= first_bell)

@@ -47,10 +47,10 @@ test "a flat tablet may be silent in school, but not at night or once it has ove
 }
 
 test "the level at the first bell is never taken from across a gap, unless it's 0% on both sides" {
-  expect morning_level(day_of([])) is none
-  expect morning_level(day_of([(481, 0)])) is none
-  expect morning_level(day_of([(300, 70), (481, 0)])) == 70
-  expect morning_level(day_of([(299, 70), (481, 70)])) is none
-  expect morning_level(day_of([(299, 0), (510, 80), (720, 0)])) is none
-  expect morning_level(day_of([(299, 0), (720, 0)])) == 0
+  expect level_at_first_bell(day_of([])) is none
+  expect level_at_first_bell(day_of([(481, 0)])) is none
+  expect level_at_first_bell(day_of([(300, 70), (481, 0)])) == 70
+  expect level_at_first_bell(day_of([(299, 70), (481, 70)])) is none
+  expect level_at_first_bell(day_of([(299, 0), (510, 80), (720, 0)])) is none
+  expect level_at_first_bell(day_of([(299, 0), (720, 0)])) == 0
 }

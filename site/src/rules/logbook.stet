@@ -1,8 +1,8 @@
 // Turns one tablet's dated readings into its school days, and back.
 import time { Date }
-import ./fleet { Cart, Day, Percent, Reading, Slot, SlotNumber, in_slot_by }
-import ./gaps { falls_silent, has_gap }
-import ./timetable { App, Timetable, day_start, first_bell, last_bell }
+import ./fleet { Cart, Day, Percent, Reading, SlotNumber }
+import ./overnight { is_last_slot }
+import ./timetable { App, Timetable, day_start, last_bell }
 
 pub const minutes_a_day = 24 * 60
 
@@ -74,9 +74,7 @@ fn day_of(log: [Entry], cart: Cart, school_day: SchoolDay) -> Day {
     })
 
   var day = Day { date: school_day.date, slot: none, lessons: school_day.lessons, readings }
-  until = if has_gap(day) { first_bell } else { in_slot_by }
-  named = day.readings.last_where(reading => reading.minute <= until and reading.slot is not none)
-  day.slot = (named?.slot).map(number => Slot { cart, number })
+  day.slot = overnight.slot_of(day, cart)
   day
 }
 
@@ -125,8 +123,7 @@ proof fn cut_alike(x: Day, y: Day, a: [Entry], b: [Entry], cart: Cart, school_da
   same_members_sorted(x.readings, y.readings, (p, q) => p.minute < q.minute)
 }
 
-// The day has just the readings from 3 pm to 3 pm, and the last slot that they name up to 5 am. If
-// it has a gap, that's up to 8 am.
+// The day has just the readings from 3 pm to 3 pm, and the slot that they give it.
 spec fn is_cut_from(day: Day, entries: [Entry], cart: Cart, school_day: SchoolDay) -> Bool {
   start = Int(school_day.date.day_number()) * 24 * 60
   day.date == school_day.date
@@ -139,7 +136,7 @@ spec fn is_cut_from(day: Day, entries: [Entry], cart: Cart, school_day: SchoolDa
         any reading in day.readings { is_same(reading, entry, start) }
       }
     })
-    and has_last_slot(day, cart)
+    and is_last_slot(day.slot, day, cart)
 }
 
 spec fn is_same(reading: Reading, entry: Entry, start: Int) -> Bool {
@@ -147,17 +144,6 @@ spec fn is_same(reading: Reading, entry: Entry, start: Int) -> Bool {
     and reading.level == entry.level
     and reading.app == entry.app
     and reading.slot == entry.slot
-}
-
-spec fn has_last_slot(day: Day, cart: Cart) -> Bool {
-  until = if falls_silent(day) { 8 * 60 } else { 5 * 60 }
-  slot = day.slot
-    else return every reading in day.readings { reading.minute > until or reading.slot is none }
-  slot.cart == cart and any at, named in day.readings {
-    named.minute <= until
-      and named.slot == slot.number
-      and every later in day.readings[at + 1..] { later.minute > until or later.slot is none }
-  }
 }
 
 spec fn have_same_entries(a: [Entry], b: [Entry]) -> Bool {

@@ -1,7 +1,7 @@
 // Says when a tablet ran flat, and what its level was through the school day. Only `flat_from`
 // decides when, for any day, with a gap or without. `died_at` is that as a tick, for the screens.
 import ./fleet { Day, Percent, Reading }
-import ./gaps { has_gap, morning_level }
+import ./gaps { has_gap, level_at_first_bell }
 import ./switching_off { has_switched_off_by, off_from }
 import ./timetable { Tick, first_bell, last_tick, minute_of, tick_by }
 
@@ -16,7 +16,10 @@ pub fn flat_from(day: Day) -> Int? {
   in_school = if zero is some(first) { some(first.minute) } else { off_from(day) }
 
   // On a day with a gap, a 0% from before school counts only if school time bears it out.
-  if morning_level(day) == 0 and (in_school is not none or not has_gap(day)) { return first_bell }
+  if level_at_first_bell(day) == 0 and (in_school is not none or not has_gap(day)) {
+    return first_bell
+  }
+
   in_school
 }
 
@@ -75,7 +78,7 @@ pub fn levels_despite_gap(day: Day) -> List<Percent?> {
 // It came to school flat, or has read 0% or switched off since.
 pub spec fn has_died_by(day: Day, minute: Int) -> Bool {
   is_seen_flat_by(day, minute)
-    or (morning_level(day) == 0 and (is_seen_flat_by(day, 15 * 60) or not has_gap(day)))
+    or (level_at_first_bell(day) == 0 and (is_seen_flat_by(day, 15 * 60) or not has_gap(day)))
 }
 
 spec fn is_seen_flat_by(day: Day, minute: Int) -> Bool {

@@ -1,8 +1,8 @@
 // Finds the cart slots that fail to charge.
-import ./fleet { Day, Percent, Slot, Tablet, in_slot_by }
+import ./fleet { Day, Percent, Slot, Tablet }
 import ./gaps { has_gap }
 import ./logbook { Entry, SchoolDay, days_of, midnight }
-import ./timetable { first_bell }
+import ./overnight { is_level_on_leaving, was_moved_by }
 
 // A night has failed if it added less than `least_gain`, and left the tablet below `ready_level`.
 pub const least_gain = 10
@@ -10,8 +10,9 @@ pub const ready_level = 90
 
 pub const least_witnesses = 3
 
-// One tablet's night in one slot. `day` is the number of the school day that followed.
-pub data Night { slot: Slot, tablet: Text, day: Int, evening: Percent, morning: Percent }
+// One tablet's night in one slot. `day` is the number of the school day that followed. The levels
+// are the day's first, and the last before it left the slot, which may be before the first bell.
+pub data Night { slot: Slot, tablet: Text, day: Int, first_level: Percent, last_level: Percent }
 
 pub table Verdict | label: Str {
   faulty          | "Doesn't charge"
@@ -27,8 +28,8 @@ pub type Inspection {
   pub readonly verdict: Verdict,
 }
 
-pub fn Night.has_charged(self) -> Bool { @morning - @evening >= least_gain }
-pub fn Night.has_failed(self) -> Bool { not @has_charged() and @morning < ready_level }
+pub fn Night.has_charged(self) -> Bool { @last_level - @first_level >= least_gain }
+pub fn Night.has_failed(self) -> Bool { not @has_charged() and @last_level < ready_level }
 
 // A day with a gap is no evidence, for a slot or against it.
 pub fn night_before(tablet: Tablet, day: Int) -> Night? {
@@ -39,7 +40,7 @@ pub fn night_before(tablet: Tablet, day: Int) -> Night? {
   // A slot gets neither the credit nor the blame for what came after its tablet was moved.
   claim if result is some(night) {
     any last in tablet.days[day].readings {
-      last.level == night.morning and not was_moved_by(tablet.days[day], last.minute)
+      last.level == night.last_level and not was_moved_by(tablet.days[day], last.minute)
     }
   }
 
@@ -50,19 +51,9 @@ pub fn night_before(tablet: Tablet, day: Int) -> Night? {
     slot,
     tablet: tablet.name,
     day,
-    evening: record.readings[0].level,
-    morning: record.level_at(last_minute_in(slot, record)),
+    first_level: record.readings[0].level,
+    last_level: overnight.level_on_leaving(record),
   }
-}
-
-// A night ends at the first bell, or just before a reading names another slot.
-fn last_minute_in(slot: Slot, day: Day) -> Int {
-  moved = day.readings.first_where(
-    reading => in_slot_by < reading.minute <= first_bell
-      and reading.slot is some(named)
-      and named != slot.number
-  )
-  if moved is some(reading) { reading.minute - 1 } else { first_bell }
 }
 
 // `nights` are those of every slot, since a tablet's nights elsewhere say if it's to be believed.
@@ -73,13 +64,13 @@ pub fn inspect(slot: Slot, nights: [Night]) -> Inspection {
 
   // Nobody is sent to mend a slot whose tablets were all ready in the morning, and none is
   // said to charge without a night to go by.
-  claim if (every night in nights { night.slot != slot or night.morning >= 90 }) {
+  claim if (every night in nights { night.slot != slot or night.last_level >= 90 }) {
     result.verdict == if (any night in nights { night.slot == slot }) { :fine } else { :unproven }
   }
 
   // A slot is said to charge just when it failed on under half of its nights, and on two at most.
   spec own = nights.filter(night => night.slot == slot)
-  spec failures = own.count(night => got_no_charge(night.evening, night.morning))
+  spec failures = own.count(night => got_no_charge(night.first_level, night.last_level))
   claim (result.verdict == :fine) == (2 * failures < own.size and failures <= 2)
 
   claim result.slot == slot and result.nights == nights.filter(night => night.slot == slot)
@@ -172,37 +163,18 @@ pub spec fn is_night_of(night: Night, tablet: Tablet) -> Bool {
   not has_gap(day)
     and night.tablet == tablet.name
     and day.slot == night.slot
-    and night.evening == day.readings[0].level
-    and is_morning_of(night.morning, day)
+    and night.first_level == day.readings[0].level
+    and is_level_on_leaving(night.last_level, day)
 }
 
-// The level is that of the last reading up to 8 am by which the tablet hadn't been moved.
-pub spec fn is_morning_of(level: Percent, day: Day) -> Bool {
-  any at, last in day.readings {
-    last.level == level
-      and last.minute <= 8 * 60
-      and not was_moved_by(day, last.minute)
-      and every later in day.readings[at + 1..] {
-        later.minute > 8 * 60 or was_moved_by(day, later.minute)
-      }
-  }
-}
-
-// Some reading after 5 am, and no later than this minute, names a slot that isn't the day's.
-spec fn was_moved_by(day: Day, minute: Int) -> Bool {
-  any reading in day.readings {
-    5 * 60 < reading.minute <= minute and reading.slot is some(named) and day.slot?.number != named
-  }
-}
-
-pub spec fn got_no_charge(evening: Percent, morning: Percent) -> Bool {
-  morning < min(90, evening + 10)
+pub spec fn got_no_charge(first_level: Percent, last_level: Percent) -> Bool {
+  last_level < min(90, first_level + 10)
 }
 
 pub spec fn deserves_blame(slot: Slot, nights: [Night]) -> Bool {
   here = nights.filter(night => night.slot == slot)
   has_three_witnesses(slot, nights)
-    and 4 * here.count(night => got_no_charge(night.evening, night.morning)) >= here.size
+    and 4 * here.count(night => got_no_charge(night.first_level, night.last_level)) >= here.size
 }
 
 pub spec fn has_three_witnesses(slot: Slot, nights: [Night]) -> Bool {
@@ -221,7 +193,11 @@ pub spec fn has_three_witnesses(slot: Slot, nights: [Night]) -> Bool {
 }
 
 spec fn is_evidence(night: Night, slot: Slot, nights: [Night]) -> Bool {
-  night.slot == slot and got_no_charge(night.evening, night.morning) and any other in nights {
-    other.tablet == night.tablet and other.slot != slot and other.morning >= other.evening + 10
-  }
+  night.slot == slot
+    and got_no_charge(night.first_level, night.last_level)
+    and any other in nights {
+      other.tablet == night.tablet
+        and other.slot != slot
+        and other.last_level >= other.first_level + 10
+    }
 }

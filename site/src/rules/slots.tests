@@ -3,8 +3,11 @@ import ./samples { cart, finch, school_day, without }
 const slot = Slot { cart, number: 1 }
 const other_slot = Slot { cart, number: 2 }
 
-fn failed(tablet: Str) -> Night { Night { slot, tablet, day: 0, evening: 30, morning: 26 } }
-fn charged(tablet: Str) -> Night { Night { ..failed(tablet), morning: 100 } }
+fn failed(tablet: Str) -> Night {
+  Night { slot, tablet, day: 0, first_level: 30, last_level: 26 }
+}
+
+fn charged(tablet: Str) -> Night { Night { ..failed(tablet), last_level: 100 } }
 
 // Each tablet fails in the slot, and charges in another.
 fn failures_of(tablets: [Str]) -> List<Night> {
@@ -49,9 +52,9 @@ test "a slot that failed on half of its nights or more has not enough evidence" 
 }
 
 test "a night fails only if the tablet needed a charge and got next to none" {
-  expect Night { ..failed("a"), evening: 80, morning: 89 }.has_failed()
-  expect not Night { ..failed("a"), evening: 79, morning: 89 }.has_failed()
-  expect not Night { ..failed("a"), evening: 95, morning: 90 }.has_failed()
+  expect Night { ..failed("a"), first_level: 80, last_level: 89 }.has_failed()
+  expect not Night { ..failed("a"), first_level: 79, last_level: 89 }.has_failed()
+  expect not Night { ..failed("a"), first_level: 95, last_level: 90 }.has_failed()
 }
 
 test "a night runs from the day's first reading to the first bell" {
@@ -60,17 +63,17 @@ test "a night runs from the day's first reading to the first bell" {
   tablet = finch([Day { ..in_cart, slot: none }, in_cart])
   expect night_before(tablet, 0) is none
   expect night_before(tablet, 1)
-    == Night { slot, tablet: "AG-101", day: 1, evening: 35, morning: 31 }
+    == Night { slot, tablet: "AG-101", day: 1, first_level: 35, last_level: 31 }
 }
 
 // The sample reports on the hour, so its reading at 5 am is number 14, and the bell's is 17.
 test "a night ends at the reading before one after 5 am that names another slot" {
-  (moved_at, morning) = each((14, 100), (15, 44), (16, 45), (17, 46), (18, 100))
+  (moved_at, level) = each((14, 100), (15, 44), (16, 45), (17, 46), (18, 100))
   var day = school_day(100, slot: slot)
   for at in 0..17 { day.readings[at].level = 30 + at }
   day.readings[moved_at].slot = other_slot.number
   day.readings[moved_at + 1].slot = slot.number
-  expect night_before(finch([day]), 0)?.morning == morning
+  expect night_before(finch([day]), 0)?.last_level == level
 }
 
 test "a day with a gap has no night, even if the gap is in school time" {

@@ -105,7 +105,7 @@ view Nights(inspection: Inspection) {
 view NightTile(night: Night) {
   <li class.failed={night.has_failed()}>
     <small>{words.short_date(dashboard.roster.dates[night.day])}</small>" "<b>{night.tablet}</b>
-    " {night.evening}→{night.morning}%"
+    " {night.first_level}→{night.last_level}%"
   </li>
 }
 

@@ -13,7 +13,7 @@ test "clicking a faulty slot shows its failures, and the nights that convict it"
 
   for inspection in found.inspections.filter(inspection => inspection.verdict == :faulty) {
     failures = found.failures.filter(failure => failure.slot == inspection.slot)
-    failed = inspection.nights.filter(night => night.morning < 90)
+    failed = inspection.nights.filter(night => night.last_level < 90)
     tablets = Set.of(failed.map(night => night.tablet)).size
     tab.click("{words.slot_name(inspection.slot)}: Doesn't charge, {failures.size} failures")
     expect tab.texts(css(".causes b")) == by_cause(failures)
@@ -36,7 +36,7 @@ test "the slot where one tablet keeps failing isn't blamed" {
   expect tab.has_text(css(".evidence p"), "but always with {inspection.nights[0].tablet}")
   expect tab.texts(css(".causes .bad_slot b")) == ["0"]
   expect tab.texts(css(".evidence li")) == inspection.nights.map(
-    night => "Oct {5 + night.day / 5 * 7 + night.day % 5} {night.tablet} {night.evening}→{night.morning}%"
+    night => "Oct {5 + night.day / 5 * 7 + night.day % 5} {night.tablet} {night.first_level}→{night.last_level}%"
   )
 }
 
@@ -51,8 +51,8 @@ test "a slot's nights show their dates without a pointer" {
 // Each of these tablets fails for one night in a slot, which also charges a fourth on some nights.
 fn advice(tablets: [Str], charge_elsewhere: Bool = true, good_nights: Size = 0) -> Text {
   (slot, other) = (cast.slots[0], cast.slots[1])
-  good = Night { slot, tablet: "d", day: 0, evening: 30, morning: 100 }
-  failed = tablets.map(tablet => Night { ..good, tablet, morning: 26 })
+  good = Night { slot, tablet: "d", day: 0, first_level: 30, last_level: 100 }
+  failed = tablets.map(tablet => Night { ..good, tablet, last_level: 26 })
   var nights = failed + List.filled(good_nights, good)
   if charge_elsewhere {
     nights.append(tablets.map(tablet => Night { ..good, tablet, slot: other }))
