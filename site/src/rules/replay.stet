@@ -48,8 +48,8 @@ pub fn Run.of(model: Model, health: Percent?, day: Day) -> Run? {
   Run {
     model,
     health,
-    usual: Usage(day, false),
-    lighter: Usage(day, true),
+    usual: Usage(day, :usual),
+    lighter: Usage(day, :lighter),
     recorded: running_flat.levels_of(day),
     died_at: running_flat.died_at(day),
   }
@@ -83,42 +83,23 @@ pub fn Run.levels(self, fixes: Fixes) -> Levels {
 
   claim every tick in 1..=last_tick {
     result[tick] <= max(result[tick - 1], @recorded[tick])
-      or result[tick] <= @asked(fixes).charged_to(tick - 1, tick)
+      or result[tick] <= @should_ask(fixes).charged_to(tick - 1, tick)
   }
 
-  applied = @applicable(fixes)
-  if applied == (Fixes {}) or @is_mystery() { return @recorded }
+  setup = @set_up(fixes)
+  from = setup.acts_from else return @recorded
+  if @is_mystery() { return @recorded }
 
   // The prediction may be a few points out. So it only takes over when a fix does, and from no
   // higher than the tablet then was or was later charged to, which leaves a dead one dead.
-  from = @takes_effect_at(applied)
-  most: Percent = if applied.full_charge { 100 } else { @recorded[from] }
-  asked = @asked(applied)
-  predicted = @predict(applied)
+  most = if from == 0 { setup.start } else { @recorded[from] }
+  predicted = setup.predict()
 
   List.filled_by(last_tick + 1, tick => if tick < from {
     @recorded[tick]
   } else {
-    max(min(predicted[tick], max(most, asked.charged_to(from, tick))), @recorded[tick])
+    max(min(predicted[tick], max(most, setup.asked.charged_to(from, tick))), @recorded[tick])
   })
-}
-
-fn Run.takes_effect_at(self, applied: Fixes) -> Tick {
-  if applied.full_charge or applied.new_battery { return 0 }
-  (@first_lightened() else panic("some fix applies")) - 1
-}
-
-// Returns the first tick by which a lighter timetable has swapped an app.
-fn Run.first_lightened(self) -> Tick? {
-  claim every tick in 0..=28 {
-    @is_lightened_by(tick) == (result is some(first) and first <= tick)
-  }
-
-  for tick in 1..=last_tick {
-    if @lighter.used[tick] != @usual.used[tick] { return tick }
-  }
-
-  none
 }
 
 pub fn Run.need(self) -> Need {
@@ -136,48 +117,67 @@ pub fn Run.need(self) -> Need {
   if @is_worn() and @lasts(Need.both.fixes) { :both } else { :unknown }
 }
 
-// Only a worn battery is replaced, and only a heavy app in a heavy lesson is swapped.
-pub fn Run.applicable(self, fixes: Fixes) -> Fixes {
-  Fixes {
-    full_charge: fixes.full_charge and @recorded[0] < 100,
-    new_battery: fixes.new_battery and @is_worn(),
-    lighter_lessons: fixes.lighter_lessons and @first_lightened() is not none,
-  }
-}
-
 pub fn Run.is_mystery(self) -> Bool {
   claim result == @went_dark_early()
 
   tick = @died_at else return false
-  @predict(Fixes {})[tick] > mystery_margin
+  @set_up(Fixes {}).level_at(tick) > mystery_margin
 }
 
-fn Run.asked(self, fixes: Fixes) -> read Usage {
-  if fixes.lighter_lessons and @first_lightened() is not none { @lighter } else { @usual }
-}
+// What some fixes come to on one day: the level that it starts at, the energy in each point of its
+// battery, and what's asked of that. `acts_from` is none if they change nothing.
+data Setup { start: Percent, per_point: Int, asked: read Usage, acts_from: Tick? }
+  where per_point > 0
 
-// A battery that hasn't been measured is taken to be as good as new.
-fn Run.predict(self, fixes: Fixes) -> Levels {
-  proved require @is_worn() or not fixes.new_battery
-  claim every tick in 0..=last_tick { result[tick] == @should_have(fixes, tick) }
-  claim every tick in 1..=last_tick {
-    result[tick] <= max(result[tick - 1], @asked(fixes).charged_to(tick - 1, tick))
-  }
+// Only a worn battery is replaced, and only a heavy app in a heavy lesson is swapped.
+fn Run.set_up(self, fixes: Fixes) -> Setup {
+  claim every tick in 0..=last_tick { result.level_at(tick) == @should_have(fixes, tick) }
 
-  percent = if fixes.new_battery { 100 } else { max(@health else 100, 1) }
+  is_charged = fixes.full_charge and @recorded[0] < 100
+  is_replaced = fixes.new_battery and @is_worn()
+  lightened = if fixes.lighter_lessons { @first_lightened() } else { none }
+
+  // A battery that hasn't been measured is taken to be as good as new.
+  percent = if is_replaced { 100 } else { max(@health else 100, 1) }
   per_point = @model.energy_per_point() * percent / 100
-  start: Percent = if fixes.full_charge { 100 } else { @recorded[0] }
-
-  asked = @asked(fixes)
   prove per_point == @model.watt_hours * 6 * percent
-  prove every tick in 1..=last_tick {
-    asked.level_at(tick, start, per_point)
-      <= max(asked.level_at(tick - 1, start, per_point), asked.charged_to(tick - 1, tick))
-  } by {
-    usage.rises_only_by_a_charge(asked, tick, start, per_point)
+
+  Setup {
+    start: if is_charged { 100 } else { @recorded[0] },
+    per_point,
+    asked: if lightened is none { @usual } else { @lighter },
+    acts_from: if is_charged or is_replaced { 0 } else { lightened.map(tick => tick - 1) },
+  }
+}
+
+// Returns the first tick by which a lighter timetable has swapped an app.
+fn Run.first_lightened(self) -> Tick? {
+  claim every tick in 0..=28 {
+    @is_lightened_by(tick) == (result is some(first) and first <= tick)
   }
 
-  List.filled_by(last_tick + 1, tick => asked.level_at(tick, start, per_point))
+  for tick in 1..=last_tick {
+    if @lighter.used[tick] != @usual.used[tick] { return tick }
+  }
+
+  none
+}
+
+fn Setup.level_at(self, tick: Tick) -> Percent { @asked.level_at(tick, @start, @per_point) }
+
+fn Setup.predict(self) -> Levels {
+  claim every tick in 0..=last_tick { result[tick] == @level_at(tick) }
+  claim every tick in 1..=last_tick {
+    result[tick] <= max(result[tick - 1], @asked.charged_to(tick - 1, tick))
+  }
+
+  prove every tick in 1..=last_tick {
+    @level_at(tick) <= max(@level_at(tick - 1), @asked.charged_to(tick - 1, tick))
+  } by {
+    usage.rises_only_by_a_charge(@asked, tick, @start, @per_point)
+  }
+
+  List.filled_by(last_tick + 1, tick => @level_at(tick))
 }
 
 pub proof fn same_apps_same_run(model: Model, health: Percent?, a: Day, b: Day, period: Int) {
@@ -187,8 +187,8 @@ pub proof fn same_apps_same_run(model: Model, health: Percent?, a: Day, b: Day, 
 
   prove has_gap(a) == has_gap(b)
 
-  usage.same_apps_same_use(a, b, period, false)
-  usage.same_apps_same_use(a, b, period, true)
+  usage.same_apps_same_use(a, b, period, :usual)
+  usage.same_apps_same_use(a, b, period, :lighter)
 }
 
 // The rest says what the replay should come to. It spells out its numbers, so that a change to one
@@ -199,8 +199,8 @@ pub spec fn Run.is_of(self, model: Model, health: Percent?, day: Day) -> Bool {
   day.readings.size > 0
     and @model == model
     and @health == health
-    and @usual.is_of(day, false)
-    and @lighter.is_of(day, true)
+    and @usual.is_of(day, :usual)
+    and @lighter.is_of(day, :lighter)
     and every tick in 0..=28 { @recorded[tick] == recorded_level(day, 8 * 60 + 15 * tick) }
 }
 
@@ -208,8 +208,11 @@ pub spec fn Run.is_of(self, model: Model, health: Percent?, day: Day) -> Bool {
 pub spec fn Run.should_have(self, fixes: Fixes, tick: Tick) -> Int {
   start = if fixes.full_charge { 100 } else { @recorded[0] }
   percent = if fixes.new_battery and @is_worn() { 100 } else { max(@health else 100, 1) }
-  asked = if fixes.lighter_lessons and @is_lightened_by(28) { @lighter } else { @usual }
-  asked.level_at(tick, start, @model.watt_hours * 6 * percent)
+  @should_ask(fixes).level_at(tick, start, @model.watt_hours * 6 * percent)
+}
+
+spec fn Run.should_ask(self, fixes: Fixes) -> read Usage {
+  if fixes.lighter_lessons and @is_lightened_by(28) { @lighter } else { @usual }
 }
 
 pub spec fn Run.first_died_at(self, tick: Tick) -> Bool {

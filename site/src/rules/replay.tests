@@ -89,8 +89,8 @@ test "a charge to a lower level takes nothing away, and one after it ran flat ad
   run = hourly_run(30, List.filled(7, Lesson.writing), [
     (10, :notes), (40, :notes), (20, :notes), (0, :notes), (100, :asleep), (0, :notes),
   ])
-  expect run.predict(Fixes { full_charge: true })[8] == 60
-  expect run.predict(Fixes {})[20] == 0
+  expect run.set_up(Fixes { full_charge: true }).predict()[8] == 60
+  expect run.set_up(Fixes {}).predict()[20] == 0
 }
 
 test "no fix is promised for a tablet that went dark with plenty left" {
@@ -119,15 +119,16 @@ test "the prediction matches a minute-by-minute model" (
     return
   }
 
-  expect run.predict(Fixes {}) == run.recorded
-  expect run.predict(Fixes { full_charge: true }) == run_of(100, percent, lessons[..]).recorded
+  expect run.set_up(Fixes {}).predict() == run.recorded
+  expect run.set_up(Fixes { full_charge: true }).predict()
+    == run_of(100, percent, lessons[..]).recorded
 }
 
 // Asleep, this battery loses 0.96 points in a quarter hour, and its gauge rounds up.
 test "a tablet that still reads 100% at 8:15 is replayed from full from then" {
   run = run_of(100, 8, [:lunch, :math, :reading, :reading, :reading, :reading, :reading])
   expect run.recorded[..5] == [100, 100, 99, 98, 97]
-  expect run.predict(Fixes {})[..5] == [100, 100, 100, 99, 98]
+  expect run.set_up(Fixes {}).predict()[..5] == [100, 100, 100, 99, 98]
 }
 
 // A plain version of what a Finch should have had, which watches the clock a minute at a time.
@@ -160,7 +161,7 @@ fn plain_prediction(day: Day, percent: Health, fixes: Fixes) -> List<Int> {
 }
 
 fn expect_plain(day: Day, percent: Health, fixes: Fixes) {
-  expect whole(percent, day).predict(fixes).map(level => Int(level))
+  expect whole(percent, day).set_up(fixes).predict().map(level => Int(level))
     == plain_prediction(day, percent, fixes)
 }
 

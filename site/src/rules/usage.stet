@@ -6,6 +6,9 @@ import ./timetable {
   App, Tick, first_bell, last_bell, last_tick, period_minutes, tick_by, tick_minutes,
 }
 
+// The day as it was taught, or on a lighter timetable.
+pub type Load = usual | lighter
+
 // A reading that shows a charge in school. It came in the quarter hour up to `tick`, when the apps
 // had taken `used`.
 pub data Charge { tick: Tick, level: Percent, used: Int }
@@ -18,10 +21,10 @@ pub type Usage { pub readonly used: List<Int>, pub readonly charges: List<Charge
   }
   claim every charge in @charges { charge.tick > 0 and 0 <= charge.used <= @used[charge.tick] }
 
-pub fn Usage.new(day: Day, is_lighter: Bool) -> Usage {
-  claim result.is_of(day, is_lighter)
+pub fn Usage.new(day: Day, load: Load) -> Usage {
+  claim result.is_of(day, load)
 
-  used = used_by_minute(day, is_lighter)
+  used = used_by_minute(day, load)
   Usage {
     used: List.filled_by(last_tick + 1, tick => used[tick * tick_minutes]),
     charges: charges_in(day).map(reading => Charge {
@@ -93,9 +96,9 @@ fn charges_in(day: Day) -> List<Reading> {
 }
 
 // Returns the energy that the apps had taken by each minute, counting from the first bell.
-fn used_by_minute(day: Day, is_lighter: Bool) -> List<Int> {
+fn used_by_minute(day: Day, load: Load) -> List<Int> {
   claim result.size == 421
-  claim every minutes, used in result { used == used_by(day, is_lighter, 8 * 60 + minutes) }
+  claim every minutes, used in result { used == used_by(day, load, 8 * 60 + minutes) }
   claim result.is_sorted()
 
   named = named_apps(day)
@@ -103,7 +106,7 @@ fn used_by_minute(day: Day, is_lighter: Bool) -> List<Int> {
   for minutes in 0..last_bell - first_bell {
     lesson = day.lessons[minutes / period_minutes]
     app = named.get(minutes) else lesson.app
-    running = if is_lighter { lesson.lighten(app) } else { app }
+    running = if load == :lighter { lesson.lighten(app) } else { app }
     used.push(used[minutes] + running.milliwatts)
   }
 
@@ -127,15 +130,15 @@ fn named_apps(day: Day) -> List<App> {
 
 // The specs spell out their numbers, so that a change to one of the code's constants doesn't move
 // them too.
-pub spec fn Usage.is_of(self, day: Day, is_lighter: Bool) -> Bool {
+pub spec fn Usage.is_of(self, day: Day, load: Load) -> Bool {
   readings = charge_readings(day)
-  (every tick in 0..=28 { @used[tick] == used_by(day, is_lighter, 8 * 60 + 15 * tick) })
+  (every tick in 0..=28 { @used[tick] == used_by(day, load, 8 * 60 + 15 * tick) })
     and @charges.size == readings.size
     and every at, charge in @charges {
       minute = readings[at].minute
       8 * 60 < minute <= 8 * 60 + 15 * charge.tick < minute + 15
         and charge.level == readings[at].level
-        and charge.used == used_by(day, is_lighter, minute)
+        and charge.used == used_by(day, load, minute)
     }
 }
 
@@ -152,12 +155,17 @@ spec fn is_charge(day: Day, at: Int) -> Bool {
 }
 
 // The energy that the apps take from 8 am to this minute.
-pub spec fn used_by(day: Day, is_lighter: Bool, minute: Int) -> Int {
+pub spec fn used_by(day: Day, load: Load, minute: Int) -> Int {
   require 8 * 60 <= minute <= 15 * 60
 
   if minute == 8 * 60 { return 0 }
-  app: App = if is_lighter and is_heavy_at(day, minute) { :browser } else { app_at(day, minute) }
-  used_by(day, is_lighter, minute - 1) + app.milliwatts
+  app: App = if load == :lighter and is_heavy_at(day, minute) {
+    :browser
+  } else {
+    app_at(day, minute)
+  }
+
+  used_by(day, load, minute - 1) + app.milliwatts
 }
 
 // The minute that ends at this time had a heavy app in a heavy lesson.
@@ -189,16 +197,16 @@ pub proof fn rises_only_by_a_charge(asked: Usage, tick: Tick, start: Percent, pe
 
 pub proof fn only_heavy_minutes_are_lightened(day: Day) {
   claim if (every minute in 481..=900 { not is_heavy_at(day, minute) }) {
-    every minute in 480..=900 { used_by(day, true, minute) == used_by(day, false, minute) }
+    every minute in 480..=900 {
+      used_by(day, :lighter, minute) == used_by(day, :usual, minute)
+    }
   }
 }
 
-pub proof fn same_apps_same_use(a: Day, b: Day, period: Int, is_lighter: Bool) {
+pub proof fn same_apps_same_use(a: Day, b: Day, period: Int, load: Load) {
   require differ_in_lesson_only(a, b, period) and got_through_lightly(a, period)
 
-  claim every minute in 480..=900 {
-    used_by(a, is_lighter, minute) == used_by(b, is_lighter, minute)
-  }
+  claim every minute in 480..=900 { used_by(a, load, minute) == used_by(b, load, minute) }
 }
 
 // A reading shows that it was still on at the end of this period, and none that tells of the period
