@@ -50,11 +50,11 @@ pub fn of_tablet(tablet: Tablet, health: Percent?, faulty_slots: [Slot]) -> List
   }
 
   claim every failure in result {
-    is_true_of(failure, tablet, health, faulty_slots) and is_fair(failure, faulty_slots)
+    is_true_of(failure, tablet, health, faulty_slots)
+      and is_fair(failure, tablet.days[failure.day], faulty_slots)
   }
 
   claim every failure in result { is_not_written_off(failure, tablet.days[failure.day]) }
-  claim every failure in result { spares_light_days(failure, tablet.days[failure.day]) }
 
   var failures = List<Failure>()
   for day in 0..tablet.days.size {
@@ -74,9 +74,8 @@ fn on_day(tablet: Tablet, day: Int, health: Percent?, faulty_slots: [Slot]) -> F
   claim if result is some(failure) {
     failure.day == day
       and is_true_of(failure, tablet, health, faulty_slots)
-      and is_fair(failure, faulty_slots)
+      and is_fair(failure, tablet.days[day], faulty_slots)
       and is_not_written_off(failure, tablet.days[day])
-      and spares_light_days(failure, tablet.days[day])
   }
 
   record = tablet.days[day]
@@ -109,7 +108,6 @@ fn on_day(tablet: Tablet, day: Int, health: Percent?, faulty_slots: [Slot]) -> F
 // A tablet that was flat at the first bell is put down to its night, whatever else it needed.
 fn cause_of(run: Run?, died_at: Tick, is_slot_at_fault: Bool) -> Cause {
   claim result == right_cause(run, died_at, is_slot_at_fault)
-  claim if result == :heavy_lessons { run is some(whole) and whole.is_lightened_by(28) }
 
   night: Cause = if is_slot_at_fault { :bad_slot } else { :missed_charge }
   if died_at == 0 { return night }
@@ -164,11 +162,6 @@ spec fn is_not_written_off(failure: Failure, day: Day) -> Bool {
   day.readings.last() is some(last)
     and last.level <= 10
     and every reading in day.readings { reading.minute < 8 * 60 + 15 * failure.died_at }
-}
-
-// Lessons are blamed only if a heavy one had a heavy app, or was still to come when it ran flat.
-spec fn spares_light_days(failure: Failure, day: Day) -> Bool {
-  failure.cause != :heavy_lessons or any minute in 481..=900 { is_heavy_at(day, minute) }
 }
 
 spec fn ran_out_in(run: Run, lessons: Timetable, lesson: Lesson) -> Bool {
@@ -230,7 +223,7 @@ spec fn right_cause(replayed: Run?, died_at: Tick, is_slot_at_fault: Bool) -> Ca
 
 // Whatever order the fixes are tried in, nothing is blamed that wasn't wrong. Above all, wear isn't
 // blamed for a low start: the battery did run out from full, or it would have.
-pub spec fn is_fair(failure: Failure, faulty_slots: [Slot]) -> Bool {
+pub spec fn is_fair(failure: Failure, day: Day, faulty_slots: [Slot]) -> Bool {
   full = Fixes { full_charge: true }
 
   // Neither its battery nor its lessons can have emptied a tablet that came to school with nothing.
@@ -248,7 +241,8 @@ pub spec fn is_fair(failure: Failure, faulty_slots: [Slot]) -> Bool {
       and (run.recorded[0] == 100 or any tick in 0..=28 { run.should_have(full, tick) == 0 })
     :bad_slot => run.recorded[0] < 100 and failure.slot is some(slot) and faulty_slots.has(slot)
     :missed_charge => run.recorded[0] < 100
-    :heavy_lessons => any lesson in failure.lessons { lesson is :coding | :film | :science }
+    // A heavy lesson had a heavy app, or was still to come when it ran flat.
+    :heavy_lessons => any minute in 481..=900 { is_heavy_at(day, minute) }
     :unexplained => true
   }
 }

@@ -66,8 +66,7 @@ pub type Findings {
   // Every failure is counted once, is true to its tablet's readings and health, and is fairly
   // blamed.
   claim counts_each_once(@failures, @batteries)
-  claim every failure in @failures { is_real(failure, @batteries, @faulty_slots) }
-  claim every failure in @failures { is_fair(failure, @faulty_slots) }
+  claim every failure in @failures { is_real_and_fair(failure, @batteries, @faulty_slots) }
 
 pub fn Findings.new(tablets: [Tablet], all_slots: [Slot]) -> Findings {
   claim result.inspections.map(found => found.slot) == all_slots
@@ -125,8 +124,7 @@ fn nights_of(tablet: Tablet) -> List<Night> {
 
 fn all_failures(batteries: [Battery], faulty_slots: [Slot]) -> List<Failure> {
   claim counts_each_once(result, batteries)
-  claim every failure in result { is_real(failure, batteries, faulty_slots) }
-  claim every failure in result { is_fair(failure, faulty_slots) }
+  claim every failure in result { is_real_and_fair(failure, batteries, faulty_slots) }
 
   var all = List<Failure>()
   for at, battery in batteries {
@@ -155,8 +153,9 @@ spec fn lists_each_night(nights: [Night], batteries: [Battery]) -> Bool {
   }
 }
 
-spec fn is_real(failure: Failure, batteries: [Battery], faulty_slots: [Slot]) -> Bool {
+spec fn is_real_and_fair(failure: Failure, batteries: [Battery], faulty_slots: [Slot]) -> Bool {
   any battery in batteries {
     is_true_of(failure, battery.tablet, battery.health, faulty_slots)
+      and is_fair(failure, battery.tablet.days[failure.day], faulty_slots)
   }
 }

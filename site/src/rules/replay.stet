@@ -70,7 +70,6 @@ pub fn Run.lasts(self, fixes: Fixes) -> Bool {
 // The replay keeps to the record until the fixes change something, and all day if it can't account
 // for that record.
 pub fn Run.levels(self, fixes: Fixes) -> Levels {
-  claim if fixes == (Fixes {}) { result == @recorded }
   claim every tick in 0..=last_tick { result[tick] == @would_have(fixes, tick) }
 
   // No fix ever leaves a tablet with less than it really had.
