@@ -8,7 +8,17 @@ import ./overnight { is_level_on_leaving, was_moved_by }
 pub const least_gain = 10
 pub const ready_level = 90
 
+// It takes this many different tablets to blame a slot.
 pub const least_witnesses = 3
+
+// Given enough nights, three pupils will forget the cable of any slot. So to be blamed, it must
+// also fail on this percentage of its nights.
+const blamed_share = 25
+
+// A slot that isn't blamed is still in doubt if it failed on this many nights, or on this
+// percentage of them.
+const doubtful_nights = 3
+const doubtful_share = 50
 
 // One tablet's night in one slot. `day` is the number of the school day that followed. The levels
 // are the day's first, and the last before it left the slot, which may be before the first bell.
@@ -20,11 +30,32 @@ pub table Verdict | label: Str {
   fine            | "Charges"
 }
 
+// Why a slot has its verdict.
+pub type Reason =
+  | failed_many_tablets
+  | has_no_nights
+  | failed_one_tablet(name: Text)
+  | has_few_witnesses
+  | failed_small_share
+  | has_few_nights
+  | seldom_failed
+  | never_failed
+
+fn Reason.verdict(self) -> Verdict {
+  match self {
+    :failed_many_tablets => :faulty
+    :seldom_failed | :never_failed => :fine
+    :has_no_nights | :has_few_nights | :has_few_witnesses => :unproven
+    :failed_one_tablet(_) | :failed_small_share => :unproven
+  }
+}
+
 // The witnesses are the tablets that failed to charge here, though they charged in another slot.
 pub type Inspection {
   pub readonly slot: Slot,
   pub readonly nights: List<Night>,
   pub readonly witnesses: List<Text>,
+  pub readonly reason: Reason,
   pub readonly verdict: Verdict,
 }
 
@@ -62,12 +93,6 @@ pub fn inspect(slot: Slot, nights: [Night]) -> Inspection {
   claim if result.verdict == :faulty { has_three_witnesses(slot, nights) }
   claim (result.verdict == :faulty) == deserves_blame(slot, nights)
 
-  // Nobody is sent to mend a slot whose tablets were all ready in the morning, and none is
-  // said to charge without a night to go by.
-  claim if (every night in nights { night.slot != slot or night.last_level >= 90 }) {
-    result.verdict == if (any night in nights { night.slot == slot }) { :fine } else { :unproven }
-  }
-
   // A slot is said to charge just when it failed on under half of its nights, and on two at most.
   spec own = nights.filter(night => night.slot == slot)
   spec failures = own.count(night => got_no_charge(night.first_level, night.last_level))
@@ -76,24 +101,31 @@ pub fn inspect(slot: Slot, nights: [Night]) -> Inspection {
   claim result.slot == slot and result.nights == nights.filter(night => night.slot == slot)
 
   here = nights.filter(night => night.slot == slot)
-  failed = here.count(night => night.has_failed())
   witnesses = witnesses_against(slot, nights)
 
   // The first three witnesses have different names, and each has a night to show.
   proof three_will_do(slot, nights, witnesses)
 
-  // Given enough nights, three pupils will forget the cable of any slot, so it must also fail
-  // often.
-  is_faulty = witnesses.size >= least_witnesses and failed * 4 >= here.size
-  verdict: Verdict = if is_faulty {
-    :faulty
-  } else if failed * 2 >= here.size or failed >= least_witnesses {
-    :unproven
-  } else {
-    :fine
+  reason = reason_for(here, witnesses.size)
+  Inspection { slot, nights: here, witnesses, reason, verdict: reason.verdict() }
+}
+
+// `nights` are one slot's own.
+fn reason_for(nights: [Night], witnesses: Size) -> Reason {
+  if nights.is_empty() { return :has_no_nights }
+  first = nights.first_where(night => night.has_failed()) else return :never_failed
+  failed = nights.count(night => night.has_failed())
+  if witnesses >= least_witnesses {
+    is_often = 100 * failed >= blamed_share * nights.size
+    return if is_often { :failed_many_tablets } else { :failed_small_share }
   }
 
-  Inspection { slot, nights: here, witnesses, verdict }
+  if failed >= doubtful_nights {
+    is_one_tablet = nights.all(night => not night.has_failed() or night.tablet == first.tablet)
+    return if is_one_tablet { :failed_one_tablet(first.tablet) } else { :has_few_witnesses }
+  }
+
+  if 100 * failed >= doubtful_share * nights.size { :has_few_nights } else { :seldom_failed }
 }
 
 fn witnesses_against(slot: Slot, nights: [Night]) -> List<Text> {

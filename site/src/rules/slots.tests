@@ -51,6 +51,21 @@ test "a slot that failed on half of its nights or more has not enough evidence" 
     == :unproven
 }
 
+fn reason_after(failed_with: [Str], good_nights: Size) -> Reason {
+  inspect(slot, failures_of(failed_with) + List.filled(good_nights, charged("d"))).reason
+}
+
+test reason_after {
+  [], 0               => :has_no_nights
+  [], 1               => :never_failed
+  ["a", "a"], 2       => :has_few_nights
+  ["a", "a"], 3       => :seldom_failed
+  ["a", "a", "a"], 20 => :failed_one_tablet("a")
+  ["a", "a", "b"], 20 => :has_few_witnesses
+  ["a", "b", "c"], 9  => :failed_many_tablets
+  ["a", "b", "c"], 10 => :failed_small_share
+}
+
 test "a night fails only if the tablet needed a charge and got next to none" {
   expect Night { ..failed("a"), first_level: 80, last_level: 89 }.has_failed()
   expect not Night { ..failed("a"), first_level: 79, last_level: 89 }.has_failed()

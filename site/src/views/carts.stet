@@ -110,18 +110,16 @@ view NightTile(night: Night) {
 }
 
 fn explain(inspection: Inspection) -> Text {
-  failed = inspection.nights.filter(night => night.has_failed())
-  record = "It failed on {failed.size} of {inspection.nights.size.with_noun("night", "nights")}"
-  witnesses = inspection.witnesses.size
-  is_pattern = failed.size >= least_witnesses
-  match inspection.verdict {
-    :faulty => "Mend this slot. {record}, with {witnesses} different tablets that charge elsewhere."
-    :unproven if inspection.nights.is_empty() => "Not blamed. It has no night to go by."
-    :unproven if is_pattern and failed.all(night => night.tablet == failed[0].tablet) =>
-      "Not blamed. {record}, but always with {failed[0].tablet}. Try another tablet in it."
-    :unproven if is_pattern and witnesses < least_witnesses =>
-      "Not blamed. {record}, but with too few tablets that charge elsewhere."
-    :fine if failed.is_empty() => "No tablet has failed to charge here."
-    :unproven | :fine => "Not blamed. {record}, which could be forgotten cables."
+  failed = inspection.nights.count(night => night.has_failed())
+  record = "It failed on {failed} of {inspection.nights.size.with_noun("night", "nights")}"
+  match inspection.reason {
+    :failed_many_tablets => "Mend this slot. {record}, with {inspection.witnesses.size} different tablets that charge elsewhere."
+    :has_no_nights => "Not blamed. It has no night to go by."
+    :failed_one_tablet(name) =>
+      "Not blamed. {record}, but always with {name}. Try another tablet in it."
+    :has_few_witnesses => "Not blamed. {record}, but with too few tablets that charge elsewhere."
+    :failed_small_share | :has_few_nights | :seldom_failed =>
+      "Not blamed. {record}, which could be forgotten cables."
+    :never_failed => "No tablet has failed to charge here."
   }
 }
