@@ -45,6 +45,7 @@ pub fn Run.of(model: Model, health: Percent?, day: Day) -> Run? {
   claim if result is some(run) { run.is_of(model, health, day) }
 
   if has_gap(day) { return none }
+  proof running_flat.dies_at_first_zero(day)
   Run {
     model,
     health,

@@ -72,6 +72,20 @@ pub fn levels_despite_gap(day: Day) -> List<Percent?> {
   })
 }
 
+// With no gap, it died at the first tick whose level is 0.
+pub proof fn dies_at_first_zero(day: Day) {
+  require not has_gap(day)
+
+  claim died_at(day) == levels_of(day).find(0)
+
+  spec levels = levels_of(day)
+  prove every tick in 0..=28 {
+    if levels[tick] == 0 { has_died_by(day, 8 * 60 + 15 * tick) }
+  }
+
+  prove if died_at(day) is some(tick) { levels[tick] == 0 }
+}
+
 // The specs spell out their numbers, so that a change to one of the code's constants doesn't move
 // them too.
 

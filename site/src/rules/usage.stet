@@ -118,8 +118,21 @@ fn named_apps(day: Day) -> List<App> {
   claim every minutes in 0..420 { result.get(minutes) == named_app(day, 8 * 60 + minutes + 1) }
 
   flat = flat_from(day) else (last_bell + 1)
+  prove every minute in 481..=900 { has_died_by(day, minute) == (minute >= flat) }
   var apps = List<App>()
-  for reading in day.readings {
+  for at, reading in day.readings {
+    invariant if at == 0 {
+      apps.is_empty()
+    } else {
+      apps.size <= max(day.readings[at - 1].minute - 480, 0)
+    }
+
+    invariant every seen in day.readings[..at] {
+      seen.minute <= 480 + apps.size or seen.minute >= flat
+    }
+
+    invariant every minutes, app in apps { named_app(day, 8 * 60 + minutes + 1) == app }
+
     if first_bell < reading.minute < flat {
       apps.grow_by(reading.minute - first_bell - apps.size, reading.app)
     }
