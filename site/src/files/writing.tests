@@ -50,10 +50,11 @@ test "a spreadsheet can't run a downloaded name" {
   expect text_of(:tablets, tablets).contains("'=1+1")
 }
 
-// Most waits are an hour or less, so that some days have no gap. A third of the levels are 0.
-type Wait = Int where 0 <= it <= 99
+// `timed` turns each code into a wait. Most are an hour or less, so that some days have no gap. A
+// third of the levels are 0.
+type WaitCode = Int where 0 <= it <= 99
 type Level = Int where -50 <= it <= 100
-data Report { wait: Wait, level: Level, app: App, slot: SlotNumber? }
+data Report { wait: WaitCode, level: Level, app: App, slot: SlotNumber? }
 
 // Zed's two days run from minute -540 to minute 2340, counting from Wednesday's midnight.
 fn timed(reports: [Report]) -> List<(Int, Report)> {
@@ -128,13 +129,13 @@ test "an opened day's gap and failure match a plain version" (reports: [Report; 
 }
 
 type SchoolTime = Int where 470 <= it <= 900
-type Low = Int where 0 <= it <= 12
+type LastLevel = Int where 0 <= it <= 12
 
 // Readings at random almost never stop in school time with a few points left.
 test "so do those of a day whose last reading is a low one" (
   reports: [Report; 70],
   end: SchoolTime,
-  level: Low,
+  level: LastLevel,
 ) {
   least = each(0, 1)
   var log = timed(reports).filter(((at, _)) => not (end <= at <= 900))

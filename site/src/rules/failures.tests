@@ -1,9 +1,8 @@
 import ./fleet { Day, Minute, Reading }
-import ./samples { cart, cut_short, ending_with, finch, school_day, three_labs, without }
+import ./samples {
+  Health, bad_slot, cut_short, ending_with, finch, good_slot, school_day, three_labs, without,
+}
 import ./timetable { Lesson, Timetable }
-
-const bad_slot = Slot { cart, number: 1 }
-const good_slot = Slot { cart, number: 2 }
 
 fn causes(day: Day, health: Percent = 100) -> List<Cause> {
   of_tablet(finch([day]), health, [bad_slot]).map(failure => failure.cause)
@@ -54,8 +53,6 @@ test "lessons are blamed if even a new battery wouldn't last them" {
 test "a tablet that goes dark with plenty left is unexplained" {
   expect causes(cut_short(school_day(100))) == [:unexplained]
 }
-
-type Health = Int where 1 <= it <= 100
 
 test "a tablet that's flat at the first bell is counted once, under its night" (
   health: Health,

@@ -1,12 +1,12 @@
 import ./repairs
-import ./samples { cart, cut_short, finch, school_day, steady_day, without }
+import ./samples { bad_slot, cut_short, finch, good_slot, school_day, steady_day, without }
 
 type Sound = Int where 70 <= it <= 100
-type Low = Int where 0 <= it <= 40
+type LowStart = Int where 0 <= it <= 40
 
 test "a sound battery isn't found worn, however low it starts and however often it goes dark" (
   percent: Sound,
-  mornings: [(Low, Bool); 20],
+  mornings: [(LowStart, Bool); 20],
 ) {
   days = mornings.map(((start, goes_dark)) => {
     day = school_day(start, percent)
@@ -52,16 +52,15 @@ test "a close call isn't blamed or replaced, though a new battery would have las
 }
 
 test "a slot gets the blame for a tablet's failure only once two others have failed there too" {
-  (dead, good) = (Slot { cart, number: 1 }, Slot { cart, number: 2 })
-  days = [school_day(28, slot: dead), school_day(100, slot: good)]
+  days = [school_day(28, slot: bad_slot), school_day(100, slot: good_slot)]
   tablets = ["a", "b", "c"].map(name => finch(days, name))
   (count, cause) = each((2, failures.Cause.missed_charge), (3, failures.Cause.bad_slot))
-  found = Findings(tablets[..count], [dead, good])
+  found = Findings(tablets[..count], [bad_slot, good_slot])
   expect found.failures.map(failure => failure.cause) == List.filled(count, cause)
 }
 
 test "a district with no tablets, or no days, has nothing to blame" {
-  found = Findings(List.filled(each(0, 1), finch([])), [Slot { cart, number: 1 }])
+  found = Findings(List.filled(each(0, 1), finch([])), [bad_slot])
   expect found.failures.is_empty() and found.faulty_slots.is_empty()
   expect found.batteries.all(battery => battery.condition() == :unmeasured)
 }

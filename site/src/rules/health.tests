@@ -48,7 +48,7 @@ test "a battery isn't judged on too few readings" {
 }
 
 // A battery at 71% falls like this when its screen is turned up, and so does one at 67%.
-test "a close call reads the same before and after it has lost 1,000 points" {
+test "a close call reads the same however many days it has been seen on" {
   expect health_after(each(3, 17), [100, 85, 70, 55, 40]) == 67
   expect health_after(each(19, 20), [100, 83, 66, 49], app: :quiz) == 69
 }
@@ -87,14 +87,14 @@ fn plain_health(tablet: Tablet) -> Int? {
   min(energy * 100 / (points * tablet.model.watt_hours * 600), 100)
 }
 
-// Most steps are small falls, so that the spells are long.
-type Fall = Int where -1 <= it <= 9
+// Most steps are small falls, so that the spells are long. A fall of -1 is a charge.
+type SmallFall = Int where -1 <= it <= 9
 type Copies = Int where 1 <= it <= 20
 
 test "the estimate matches a plain version" (
   model: Model,
   start: Percent,
-  steps: [(Fall, App); 46],
+  steps: [(SmallFall, App); 46],
   copies: Copies,
 ) {
   var readings: List<Reading> = [Reading { minute: 440, level: start, app: :asleep }]

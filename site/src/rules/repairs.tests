@@ -1,17 +1,18 @@
 import time { Date }
 import ./failures
 import ./fleet { Day }
-import ./samples { all_writing, cart, cut_short, finch, school_day, three_labs, without }
+import ./samples {
+  all_writing, bad_slot, cart, cut_short, finch, good_slot, school_day, three_labs, without,
+}
 
 const thursday = Date { year: 2027, month: 1, day: 7 }
-const bad_slot = Slot { cart, number: 1 }
 
 test "each failure is credited to the one job that would have prevented it" {
   sound = finch([
     school_day(28, slot: bad_slot),
     school_day(28),
     school_day(28),
-    school_day(28, slot: Slot { cart, number: 2 }),
+    school_day(28, slot: good_slot),
     cut_short(school_day(100)),
     school_day(28, lessons: three_labs),
     Day { ..school_day(100, lessons: three_labs), date: thursday },
@@ -31,7 +32,7 @@ test "a new battery gets no credit for a day on which it wouldn't have been char
 }
 
 test "no job gets credit for a flat morning, if a full charge wouldn't have been enough" {
-  slot = each(none, some(bad_slot), some(Slot { cart, number: 2 }))
+  slot = each(none, some(bad_slot), some(good_slot))
   (health, lessons) = each((50, all_writing), (100, three_labs), (50, three_labs), (66, three_labs))
   tablet = finch([school_day(0, health, lessons, slot)])
   found = failures.of_tablet(tablet, health, [bad_slot])
@@ -39,8 +40,7 @@ test "no job gets credit for a flat morning, if a full charge wouldn't have been
 }
 
 test "a flat morning that needed only a charge is credited to its night's job" {
-  days =
-    [none, some(bad_slot), some(Slot { cart, number: 2 })].map(slot => school_day(0, slot: slot))
+  days = [none, some(bad_slot), some(good_slot)].map(slot => school_day(0, slot: slot))
   expect called_for(failures.of_tablet(finch(days), 100, [bad_slot])) == [
     Repair { job: :put_away(cart), saves: 1 },
     Repair { job: :mend_slot(bad_slot), saves: 1 },

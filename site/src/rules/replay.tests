@@ -1,10 +1,8 @@
 import ./fleet { Reading }
 import ./samples {
-  Step, all_writing, cut_short, drawn_day, finch_8, school_day, three_labs, without,
+  Health, Step, all_writing, cut_short, drawn_day, finch_8, school_day, three_labs, without,
 }
 import ./timetable { App, Lesson, Timetable }
-
-type Health = Int where 1 <= it <= 100
 
 fn whole(percent: Percent?, day: Day) -> Run {
   Run.of(finch_8, percent, day) else panic("the samples have no gaps")

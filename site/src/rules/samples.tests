@@ -5,6 +5,8 @@ import ./timetable { App, Lesson, Timetable }
 
 pub const monday = Date { year: 2026, month: 10, day: 5 }
 pub const cart = Cart { school: "Alder Grove", number: 1 }
+pub const bad_slot = Slot { cart, number: 1 }
+pub const good_slot = Slot { cart, number: 2 }
 pub const finch_8 = Model { name: "Finch 8", watt_hours: 26 }
 
 // An hour of writing takes exactly ten points from a new Finch.
@@ -30,6 +32,9 @@ pub const three_labs: Timetable = [:science, :science, :film, :writing, :lunch, 
 fn night_at_30() -> List<Reading> {
   List.filled_by(17, hour => Reading { minute: -540 + hour * 60, level: 30, app: :asleep })
 }
+
+// A battery that holds something.
+pub type Health = Int where 1 <= it <= 100
 
 // A Finch's day, worked out minute by minute. It had 30 points the evening before.
 pub fn school_day(

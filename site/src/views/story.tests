@@ -1,11 +1,10 @@
 import ../rules/failures
-import ../rules/fleet { Percent, Slot }
+import ../rules/fleet { Percent }
 import ../rules/samples {
-  cart, cut_short, ending_with, finch, finch_8, school_day, three_labs, without,
+  Health, bad_slot, cut_short, ending_with, finch, finch_8, good_slot, school_day, three_labs,
+  without,
 }
 import ../rules/timetable { Lesson }
-
-const bad_slot = Slot { cart, number: 1 }
 
 fn told(day: Day, health: Percent? = 100) -> Text {
   failure = failures.of_tablet(finch([day]), health, [bad_slot]).first()
@@ -16,7 +15,7 @@ test "a story blames a slot only if it's a faulty one" {
   ending = "It was flat by 11:00 am, in Writing. From full, it would have ended the day at 40%."
   expect told(school_day(28, slot: bad_slot))
     == "It spent the night in slot 1, and began the day at 28%. That slot doesn't charge. {ending}"
-  expect told(school_day(28, slot: Slot { cart, number: 2 }))
+  expect told(school_day(28, slot: good_slot))
     == "It spent the night in slot 2, and began the day at 28%. {ending}"
   expect told(school_day(28)) == "It was left out of its cart, and began the day at 28%. {ending}"
 }
@@ -56,8 +55,6 @@ test "a story doesn't promise that a battery which was never judged would last" 
   expect told(school_day(0, 42), none)
     .ends_with("From full, it would have ended the day at 40%, if its battery is as good as new.")
 }
-
-type Health = Int where 1 <= it <= 100
 
 test "the story of any failure says whether it rests on a guess about the battery" (
   start: Percent,
