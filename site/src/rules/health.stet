@@ -11,7 +11,7 @@ pub const worn_up_to = 65
 pub const sound_from = 70
 
 // A battery isn't judged until it has been seen to lose this many points, all told.
-pub const least_points = 150
+const least_points = 150
 
 pub table Condition | label: Str {
   worn              | "Worn"
@@ -21,7 +21,7 @@ pub table Condition | label: Str {
 }
 
 // The points that a draining spell lost, and the energy that its apps took.
-pub data Drain { points: Int, energy: Int }
+data Drain { points: Int, energy: Int }
 
 // Health is the share of a new battery's energy that this one holds.
 pub fn estimate(tablet: Tablet) -> Percent? {
@@ -62,7 +62,7 @@ fn drains(day: Day) -> List<Drain> {
 }
 
 // A step that ends at zero is left out, since nobody knows how much of it the tablet was on for.
-pub fn measure(readings: [Reading], spell: Spell) -> Drain {
+fn measure(readings: [Reading], spell: Spell) -> Drain {
   last = if readings[spell.last].level == 0 { spell.last - 1 } else { spell.last }
   Drain {
     points: readings[spell.first].level - readings[last].level,

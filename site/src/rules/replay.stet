@@ -25,7 +25,7 @@ pub table Need    | label: Str                              | fixes: Fixes {
 const every_fix = Fixes { full_charge: true, new_battery: true, lighter_lessons: true }
 
 // A death is a mystery if the tablet should still have had more than this many points.
-pub const mystery_margin = 15
+const mystery_margin = 15
 
 // `usual` is what the day asked of the battery, and `lighter` is that on a lighter timetable.
 pub type Run {
@@ -224,7 +224,7 @@ pub spec fn Run.went_dark_early(self) -> Bool {
   any tick in 0..=28 { @first_died_at(tick) and @should_have(Fixes {}, tick) > 15 }
 }
 
-pub spec fn Run.is_lightened_by(self, tick: Tick) -> Bool {
+spec fn Run.is_lightened_by(self, tick: Tick) -> Bool {
   any earlier in 0..=tick { @lighter.used[earlier] != @usual.used[earlier] }
 }
 

@@ -5,8 +5,8 @@ import ./logbook { Entry, SchoolDay, days_of, midnight }
 import ./overnight { is_level_on_leaving, was_moved_by }
 
 // A night has failed if it added less than `least_gain`, and left the tablet below `ready_level`.
-pub const least_gain = 10
-pub const ready_level = 90
+const least_gain = 10
+const ready_level = 90
 
 // It takes this many different tablets to blame a slot.
 pub const least_witnesses = 3
@@ -59,7 +59,7 @@ pub type Inspection {
   pub readonly verdict: Verdict,
 }
 
-pub fn Night.has_charged(self) -> Bool { @last_level - @first_level >= least_gain }
+fn Night.has_charged(self) -> Bool { @last_level - @first_level >= least_gain }
 pub fn Night.has_failed(self) -> Bool { not @has_charged() and @last_level < ready_level }
 
 // A day with a gap is no evidence, for a slot or against it.

@@ -10,7 +10,7 @@ pub const period_count = 7
 // This is the usual one. A district's own timetable may have lunch at any time, or none.
 pub const lunch_period = 4
 
-// In school hours, a tablet reports its battery once in each tick.
+// The replay and a failure's time go by ticks. A tablet's readings may come at any minute.
 pub const tick_minutes = 15
 pub const ticks_per_period = period_minutes / tick_minutes
 pub const last_tick = period_count * ticks_per_period
@@ -62,7 +62,7 @@ pub fn tick_by(minute: Int) -> Tick {
   (minute - first_bell).ceil_div(tick_minutes)
 }
 
-// A reading tells of the quarter hour before it, so one that's on the hour belongs to the period
+// A tick tells of the quarter hour before it, so one that's on the hour belongs to the period
 // that has just ended.
 pub fn period_of(tick: Tick) -> Int {
   claim 0 <= result < period_count
