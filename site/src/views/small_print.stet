@@ -1,6 +1,8 @@
 // The rules that the page keeps, and how well they did on a made-up district.
 import ../dashboard
 import ../made_up/answer_key
+import ../made_up/cast { Cast }
+import ../rules/findings { Findings }
 import ../rules/health { sound_from, worn_up_to }
 import ../rules/slots { least_witnesses }
 
@@ -28,15 +30,18 @@ pub view SmallPrint() {
 }
 
 view AnswerKey() {
-  live batteries = answer_key.for_batteries(dashboard.made_up.cast, dashboard.found)
-  live dead_slots = answer_key.for_slots(dashboard.made_up.cast, dashboard.found)
-
-  false_alarms = @batteries.false_alarms + @dead_slots.false_alarms
+  live marks = marks_of(dashboard.made_up.cast, dashboard.found)
 
   <p class="answer-key">
-    <b>"The readings are made up"</b>
-    "So the page can mark its own work. It found {@batteries.found} of {@batteries.planted} worn batteries "
-    "and {@dead_slots.found} of {@dead_slots.planted} dead slots, "
-    "with {false_alarms.with_noun("false alarm", "false alarms")}."
+    <b>"The readings are made up"</b>"So the page can mark its own work. {@marks}"
   </p>
+}
+
+fn marks_of(truth: Cast, findings: Findings) -> Text {
+  batteries = answer_key.for_batteries(truth, findings)
+  dead_slots = answer_key.for_slots(truth, findings)
+  false_alarms = batteries.false_alarms + dead_slots.false_alarms
+  "It found {batteries.found} of {batteries.planted} worn batteries "
+    + "and {dead_slots.found} of {dead_slots.planted} dead slots, "
+    + "with {false_alarms.with_noun("false alarm", "false alarms")}."
 }
