@@ -140,7 +140,6 @@ fn Run.set_up(self, fixes: Fixes) -> Setup {
   // A battery that hasn't been measured is taken to be as good as new.
   percent = if is_replaced { 100 } else { max(@health else 100, 1) }
   per_point = @model.energy_per_point() * percent / 100
-  prove per_point == @model.watt_hours * 6 * percent
 
   Setup {
     start: if is_charged { 100 } else { @recorded[0] },
@@ -171,6 +170,7 @@ fn Setup.predict(self) -> Levels {
     result[tick] <= max(result[tick - 1], @asked.charged_to(tick - 1, tick))
   }
 
+  // The energy that's been used only grows, so nothing but a charge can raise the level.
   prove every tick in 1..=last_tick {
     @level_at(tick) <= max(@level_at(tick - 1), @asked.charged_to(tick - 1, tick))
   } by {

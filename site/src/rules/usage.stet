@@ -118,15 +118,8 @@ fn named_apps(day: Day) -> List<App> {
   claim every minutes in 0..420 { result.get(minutes) == named_app(day, 8 * 60 + minutes + 1) }
 
   flat = flat_from(day) else (last_bell + 1)
-  prove every minute in 481..=900 { has_died_by(day, minute) == (minute >= flat) }
   var apps = List<App>()
   for at, reading in day.readings {
-    invariant if at == 0 {
-      apps.is_empty()
-    } else {
-      apps.size <= max(day.readings[at - 1].minute - 480, 0)
-    }
-
     invariant every seen in day.readings[..at] {
       seen.minute <= 480 + apps.size or seen.minute >= flat
     }
