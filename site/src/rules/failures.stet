@@ -84,6 +84,13 @@ fn on_day(tablet: Tablet, day: Int, health: Percent?, faulty_slots: [Slot]) -> F
 
   prove (died_at == 0) == (level_at_first_bell(record) == 0)
   prove if run is some(whole) { whole.recorded[0] == record.level_at(8 * 60) }
+
+  // These two say that the run and the night agree with the day, which keeps the proof quick.
+  prove if run is some(whole) { whole.first_died_at(died_at) }
+  prove if not has_gap(record) {
+    is_level_on_leaving(overnight.level_on_leaving(record), record)
+  }
+
   proof usage.only_heavy_minutes_are_lightened(record)
 
   // A night that ends at 0% has failed, whatever gaps it has.
@@ -188,12 +195,6 @@ pub spec fn is_true_of(
         is_level_on_leaving(level, day) and got_no_charge(day.readings[0].level, level)
       }))
 
-  is_run_right = if failure.run is some(run) {
-    run.is_of(tablet.model, health, day) and run.first_died_at(failure.died_at)
-  } else {
-    true
-  }
-
   failure.tablet == tablet.name
     and failure.date == day.date
     and failure.cart == tablet.cart
@@ -202,7 +203,9 @@ pub spec fn is_true_of(
     and failure.lessons == day.lessons
     and failure.start == level_at_first_bell(day)
     and (failure.run is none) == has_gap(day)
-    and is_run_right
+    and (if failure.run is some(run) {
+      run.is_of(tablet.model, health, day) and run.first_died_at(failure.died_at)
+    })
     and first_died_by(day, failure.died_at)
     and failure.cause == right_cause(failure.run, failure.died_at, is_slot_at_fault)
 }

@@ -24,10 +24,12 @@ pub type Usage { pub readonly used: List<Int>, pub readonly charges: List<Charge
 pub fn Usage.new(day: Day, load: Load) -> Usage {
   claim result.is_of(day, load)
 
-  used = used_by_minute(day, load)
+  // Only the readings from before this minute tell what it ran, and how it was charged.
+  flat = flat_from(day) else (last_bell + 1)
+  used = used_by_minute(day, load, flat)
   Usage {
     used: List.filled_by(last_tick + 1, tick => used[tick * tick_minutes]),
-    charges: charges_in(day).map(reading => Charge {
+    charges: charges_in(day, flat).map(reading => Charge {
       tick: tick_by(reading.minute),
       level: reading.level,
       used: used[reading.minute - first_bell],
@@ -78,10 +80,10 @@ pub fn Usage.charged_to(self, after: Int, tick: Tick) -> Percent {
   most
 }
 
-fn charges_in(day: Day) -> List<Reading> {
+fn charges_in(day: Day, flat: Int) -> List<Reading> {
+  proved require is_when_it_died(flat, day)
   claim result == charge_readings(day)
 
-  flat = flat_from(day) else (last_bell + 1)
   var charges = List<Reading>()
   for at in 1..day.readings.size {
     invariant charges
@@ -96,12 +98,13 @@ fn charges_in(day: Day) -> List<Reading> {
 }
 
 // Returns the energy that the apps had taken by each minute, counting from the first bell.
-fn used_by_minute(day: Day, load: Load) -> List<Int> {
+fn used_by_minute(day: Day, load: Load, flat: Int) -> List<Int> {
+  proved require is_when_it_died(flat, day)
   claim result.size == 421
   claim every minutes, used in result { used == used_by(day, load, 8 * 60 + minutes) }
   claim result.is_sorted()
 
-  named = named_apps(day)
+  named = named_apps(day, flat)
   var used: List<Int> = [0]
   for minutes in 0..last_bell - first_bell {
     lesson = day.lessons[minutes / period_minutes]
@@ -114,10 +117,10 @@ fn used_by_minute(day: Day, load: Load) -> List<Int> {
 }
 
 // Returns the app of each minute from the first bell to the last reading before it ran flat.
-fn named_apps(day: Day) -> List<App> {
+fn named_apps(day: Day, flat: Int) -> List<App> {
+  proved require is_when_it_died(flat, day)
   claim every minutes in 0..420 { result.get(minutes) == named_app(day, 8 * 60 + minutes + 1) }
 
-  flat = flat_from(day) else (last_bell + 1)
   var apps = List<App>()
   for at, reading in day.readings {
     invariant every seen in day.readings[..at] {
@@ -146,6 +149,10 @@ pub spec fn Usage.is_of(self, day: Day, load: Load) -> Bool {
         and charge.level == readings[at].level
         and charge.used == used_by(day, load, minute)
     }
+}
+
+spec fn is_when_it_died(flat: Int, day: Day) -> Bool {
+  every minute in 481..=900 { has_died_by(day, minute) == (minute >= flat) }
 }
 
 // Each reading after 8 am, and before it first ran flat, that's above the one before or at 100%.
