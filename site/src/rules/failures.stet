@@ -91,7 +91,7 @@ fn on_day(tablet: Tablet, day: Int, health: Percent?, faulty_slots: [Slot]) -> F
     is_level_on_leaving(overnight.level_on_leaving(record), record)
   }
 
-  proof usage.only_heavy_minutes_are_lightened(record)
+  proof light_days_are_spared(run, tablet.model, health, record)
 
   // A night that ends at 0% has failed, whatever gaps it has.
   has_night_failed =
@@ -127,6 +127,21 @@ fn cause_of(run: Run?, died_at: Tick, is_slot_at_fault: Bool) -> Cause {
     :unknown => :unexplained
     :nothing => panic("only a tablet that died has a cause")
   }
+}
+
+// A lighter timetable can only save a day that it changes, and it only changes a heavy minute.
+proof fn light_days_are_spared(run: Run?, model: Model, health: Percent?, day: Day) {
+  require if run is some(whole) { whole.is_of(model, health, day) }
+
+  claim every died_at: Tick {
+    every is_slot_at_fault: Bool {
+      if right_cause(run, died_at, is_slot_at_fault) == :heavy_lessons {
+        any minute in 481..=900 { is_heavy_at(day, minute) }
+      }
+    }
+  }
+
+  usage.only_heavy_minutes_are_lightened(day)
 }
 
 // If a tablet got through a lesson with no heavy app, which lesson it was changes no cause.
